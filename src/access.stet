@@ -1,0 +1,10 @@
+// Who may do what. Handlers don't test the caller themselves.
+
+// Each role may do all that the ones above it may. The number is what's stored with a member.
+pub table Role | rank: Int {
+  operator     | 0
+  officer      | 1
+  chief        | 2
+}
+
+pub fn is_officer(rank: Int) -> Bool { rank >= Role.officer.rank }

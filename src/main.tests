@@ -1,0 +1,88 @@
+// These tests run the real server on a simulated network, disk and clock.
+import json
+import server/access_test { Customer }
+import server/request_search
+import server/scenarios { Reply, TestClient, anonymous, as_user, day, wait }
+import ./notice { Hazard }
+import ./samples { hazard }
+
+with scenarios
+
+fn with_server(scene: fn()) {
+  scenarios.run(main, settings: ["CHIEF_NAME=chief", "CHIEF_PASSWORD=chief password"], scene)
+}
+
+fn sign_up(name: Str) -> TestClient {
+  as_user(name).with_login(anonymous().post("/join", "name={name}&password={name}+password", :form))
+}
+
+fn log_in(name: Str) -> TestClient {
+  as_user(name)
+    .with_login(anonymous().post("/login", "name={name}&password={name}+password", :form))
+}
+
+fn post_notice(officer: TestClient, posted: Hazard) -> Reply {
+  officer.post("/notices", json.encode(posted))
+}
+
+// Accounts
+
+test "an old session needs the password to delete the account" {
+  with_server(() => {
+    ann = sign_up("ann")
+    wait(day)
+    expect ann.delete("/me").status() == 403
+    expect ann.call("DELETE", "/me", `{"password":"ann password"}`).status() == 204
+  })
+}
+
+// Notices
+
+test "an officer posts a notice, and nobody else can" {
+  with_server(() => {
+    crane = hazard("Crane", 2, 4)
+    expect post_notice(anonymous(), crane).status() == 401
+    expect post_notice(sign_up("ann"), crane).status() == 403
+    reply = post_notice(log_in("chief"), crane)
+    expect reply.status() == 201
+    expect reply.text_at("title") == "Crane" and reply.int_at("revision") == 1
+  })
+}
+
+test "a notice that makes no sense is refused, with the field at fault" {
+  with_server(() => {
+    chief = log_in("chief")
+    good = json.encode(hazard("Crane", 2, 4))
+    for (right, wrong, field) in [
+      (`"Crane"`, `" "`, "title"),
+      (`"lat":0.0100000`, `"lat":90`, "outline[2].lat"),
+      (`"lon":0.0200000`, `"lon":-180`, "outline[0].lon"),
+      (`"lon":0.0200000`, `"lon":0.02000001`, "outline[0].lon"),
+      (`"floor_m":0.00`, `"floor_m":120.01`, "heights"),
+      ("T18:00", "T07:59", "active[0]"),
+    ] {
+      reply = chief.post("/notices", good.replace(right, wrong))
+      expect reply.status() == 400 and reply.text_at("field") == field
+    }
+  })
+}
+
+// Every route
+
+// Each operator is a customer. The tests below find each route by themselves.
+fn set_up_customer(name: Str) -> Customer {
+  (operator, chief) = (sign_up(name), log_in("chief"))
+  _ = post_notice(chief, hazard("Crane", 2, 4))
+  Customer { people: [operator], staff: [chief], staff_only: ["POST /notices"] }
+}
+
+test "each route keeps operators apart" {
+  set_time_limit(5m)
+  access_test.run(with_server, set_up_customer)
+}
+
+// This sends thousands of generated requests, and fails if one breaks a rule in state.stet, causes
+// a panic or gets a 500.
+test "no sequence of requests breaks a rule" (seed: request_search.Seed) {
+  request_search.run(with_server, seed, set_up_customer)
+}

@@ -1,0 +1,29 @@
+// A notice: a hazard, and the space and time that it takes up.
+import json { Json }
+import ./period { Period }
+import ./space { Height, Position }
+
+pub type Title = Text where not it.is_blank() and it.size <= 200, "must have 1 to 200 bytes"
+pub type Details = Text where it.size <= 4_000
+
+// The corners in order, either way round. The last is joined to the first.
+pub type Outline = List<Position> where 3 <= it.size <= 100
+
+// Both ends are included.
+pub data Band is Json { floor_m: Height, ceiling_m: Height }
+  where floor_m <= ceiling_m, "can't have its ceiling below its floor"
+
+// There's room for a year of daily hours. They may overlap, and come in any order.
+pub type ActiveHours = List<Period> where 1 <= it.size <= 400
+
+// What an officer writes.
+pub data Hazard is Json {
+  title: Title,
+  details: Details = "",
+  outline: Outline,
+  heights: Band,
+  active: ActiveHours,
+}
+
+// `revised_by` is the id of the officer who wrote this revision.
+pub data Notice { hazard: Hazard, revision: Int, revised_at: Moment, revised_by: Text }

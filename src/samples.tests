@@ -1,0 +1,29 @@
+// Values that several modules' tests share.
+import time
+import ./notice { Band, Hazard, Notice }
+import ./period { Period }
+import ./space { Degrees, Position }
+
+// A time of day, such as "10:00:30", on the day after a scene begins.
+pub fn at(clock: Str) -> Moment { time.parse("2027-03-02T{clock}Z") else panic("not a time") }
+
+pub fn period(from: Str, until: Str) -> Period { Period { from: at(from), until: at(until) } }
+
+// A point on a grid of hundredths of a degree, x to the east and y to the north.
+pub fn point(x: Int, y: Int) -> Position {
+  Position { lat: Degrees.units(y * 100_000), lon: Degrees.units(x * 100_000) }
+}
+
+// A square around the equator from `west` to `east`, up to 120 m, from 08:00 to 18:00.
+pub fn hazard(title: Str, west: Int, east: Int) -> Hazard {
+  Hazard {
+    title,
+    outline: [point(west, -1), point(east, -1), point(east, 1), point(west, 1)],
+    heights: Band { floor_m: 0, ceiling_m: 120 },
+    active: [period("08:00:00", "18:00:00")],
+  }
+}
+
+pub fn posted(hazard: Hazard) -> Notice {
+  Notice { hazard, revision: 1, revised_at: at("07:00:00"), revised_by: "olga" }
+}

@@ -1,0 +1,31 @@
+// These tests break each rule in `State.rules` on purpose. The routes never do, so nothing else
+// would notice if a rule were weakened or removed.
+import ./access { Role }
+import ./samples { hazard, posted }
+
+const crane = posted(hazard("Crane", 2, 4))
+
+// Returns whether the rules let this member make this edit, starting from one notice.
+fn is_allowed(user_id: Str, role: Role, make_edit: fn(edit State)) -> Bool {
+  var before = State {}
+  before.notices.put("crane", crane)
+  var after = copy before, tx = saved_state.fake_tx(user_id, Moment.epoch(), role.rank)
+  make_edit(edit after)
+  saved_state.run_rules(before, after, edit tx)
+  tx.broken_rule is none
+}
+
+test "only an officer changes a notice" {
+  role = each(Role.all)
+  expect is_allowed("ann", role, state => state.notices.put("new", crane)) == (role != :operator)
+  expect is_allowed("ann", role, state => state.notices.remove("crane")) == (role != :operator)
+}
+
+fn add_notices(edit state: State, count: Int) {
+  for i in 0..count { state.notices.put("{i}", crane) }
+}
+
+test "there are at most 10,000 notices" {
+  expect is_allowed("olga", :officer, state => add_notices(edit state, 9_999))
+  expect not is_allowed("olga", :officer, state => add_notices(edit state, 10_000))
+}

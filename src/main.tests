@@ -1,5 +1,6 @@
 // These tests run the real server on a simulated network, disk and clock.
 import json
+import tasks
 import server/access_test { Customer }
 import server/request_search
 import server/scenarios { Reply, TestClient, anonymous, as_user, day, wait }
@@ -23,6 +24,10 @@ fn log_in(name: Str) -> TestClient {
 
 fn post_notice(officer: TestClient, posted: Hazard) -> Reply {
   officer.post("/notices", json.encode(posted))
+}
+
+fn amend_notice(officer: TestClient, id: Str, revision: Int, amended: Hazard) -> Reply {
+  officer.put("/notices/{id}", "\{\"revision\":{revision},{json.encode(amended)[1..]}")
 }
 
 // Accounts
@@ -67,18 +72,74 @@ test "a notice that makes no sense is refused, with the field at fault" {
   })
 }
 
+test "any member reads the notices, a page at a time" {
+  with_server(() => {
+    (chief, ann) = (log_in("chief"), sign_up("ann"))
+    id = post_notice(chief, hazard("Crane", 2, 4)).text_at("id")
+    _ = post_notice(chief, hazard("Kites", 6, 8))
+    expect ann.get("/notices/{id}").text_at("title") == "Crane"
+    expect anonymous().get("/notices/{id}").status() == 401
+
+    first = ann.get("/notices?limit=1")
+    second = ann.get("/notices?limit=1&from={first.text_at("next")}")
+    expect [first, second].map(page => page.text_at("notices.0.title")) == ["Crane", "Kites"]
+    expect second.json_at("next") == "null"
+  })
+}
+
+test "an amendment makes a new revision if it changes something, and has to name the current one" {
+  with_server(() => {
+    chief = log_in("chief")
+    id = post_notice(chief, hazard("Crane", 2, 4)).text_at("id")
+    expect amend_notice(chief, id, 1, hazard("Crane", 2, 4)).int_at("revision") == 1
+    expect amend_notice(chief, id, 1, hazard("Crane", 2, 5)).int_at("revision") == 2
+    expect amend_notice(chief, id, 1, hazard("Mast", 2, 4)).text_at("error") == "stale_revision"
+    expect chief.get("/notices/{id}").text_at("title") == "Crane"
+  })
+}
+
+test "when two officers amend the same revision, only one succeeds" {
+  with_server(() => {
+    chief = log_in("chief")
+    id = post_notice(chief, hazard("Crane", 2, 4)).text_at("id")
+    statuses = simulate(only: [], () => {
+      tasks.map_index(2, i => amend_notice(chief, id, 1, hazard("Crane {i}", 2, 4)).status())
+    })
+
+    expect statuses.sorted() == [200, 409]
+    expect statuses.find(200) is some(winner)
+      and chief.get("/notices/{id}").text_at("title") == "Crane {winner}"
+  })
+}
+
+test "a withdrawn notice is gone" {
+  with_server(() => {
+    chief = log_in("chief")
+    id = post_notice(chief, hazard("Crane", 2, 4)).text_at("id")
+    expect chief.delete("/notices/{id}").status() == 204
+    expect chief.get("/notices/{id}").status() == 404
+    expect chief.delete("/notices/{id}").status() == 404
+    expect amend_notice(chief, id, 1, hazard("Crane", 2, 4)).status() == 404
+  })
+}
+
 // Every route
 
 // Each operator is a customer. The tests below find each route by themselves.
 fn set_up_customer(name: Str) -> Customer {
   (operator, chief) = (sign_up(name), log_in("chief"))
-  _ = post_notice(chief, hazard("Crane", 2, 4))
-  Customer { people: [operator], staff: [chief], staff_only: ["POST /notices"] }
+  crane = post_notice(chief, hazard("Crane", 2, 4)).text_at("id")
+  _ = amend_notice(chief, crane, 1, hazard("Crane", 2, 4))
+  Customer {
+    people: [operator],
+    staff: [chief],
+    staff_only: ["POST /notices", "PUT DELETE /notices/:id"],
+  }
 }
 
 test "each route keeps operators apart" {
   set_time_limit(5m)
-  access_test.run(with_server, set_up_customer)
+  access_test.run(with_server, set_up_customer, [:shared("GET /notices/*")])
 }
 
 // This sends thousands of generated requests, and fails if one breaks a rule in state.stet, causes

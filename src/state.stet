@@ -30,6 +30,14 @@ pub State is saved_state.Stored {
     by_officer = notices.all_changes(before.notices, (_, _, _) => access.is_officer(tx.role))
     tx.guard_rule("only an officer changes a notice", by_officer)
 
+    // An acknowledgement names a revision, so a revision must never stand for two hazards.
+    revised = notices.all_changes(before.notices, (_, was, now) => match (was, now) {
+      (some(earlier), some(later)) => later == earlier or later.revision > earlier.revision
+      _ => true
+    })
+
+    tx.guard_rule("a changed notice has a later revision", revised)
+
     // This has a message, so going over the limit gets 409 and that text.
     tx.guard_rule(
       "there are at most 10,000 notices",

@@ -21,6 +21,12 @@ test "only an officer changes a notice" {
   expect is_allowed("ann", role, state => state.notices.remove("crane")) == (role != :operator)
 }
 
+test "a changed notice has a later revision" {
+  revision = each(0, 1, 2)
+  moved = Notice { ..crane, hazard: hazard("Crane", 2, 5), revision }
+  expect is_allowed("olga", :officer, state => state.notices.put("crane", moved)) == (revision == 2)
+}
+
 fn add_notices(edit state: State, count: Int) {
   for i in 0..count { state.notices.put("{i}", crane) }
 }

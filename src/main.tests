@@ -41,6 +41,24 @@ test "an old session needs the password to delete the account" {
   })
 }
 
+test "only the chief appoints and dismisses officers, and their notices outlast them" {
+  with_server(() => {
+    (chief, olga, ann) = (log_in("chief"), sign_up("olga"), sign_up("ann"))
+    expect ann.put("/officers/ann", "").status() == 403
+    expect chief.put("/officers/nobody", "").status() == 404
+    expect chief.put("/officers/olga", "").status() == 204
+    expect olga.put("/officers/ann", "").status() == 403
+    expect olga.delete("/officers/chief").status() == 403
+    expect post_notice(olga, hazard("Crane", 2, 4)).status() == 201
+
+    expect chief.delete("/officers/olga").status() == 204
+    expect post_notice(olga, hazard("Kites", 6, 8)).status() == 403
+    expect olga.delete("/me").status() == 204
+    wait(day)
+    expect ann.get("/notices").int_at("notices.size") == 1
+  })
+}
+
 // Notices
 
 test "an officer posts a notice, and nobody else can" {
@@ -133,7 +151,7 @@ fn set_up_customer(name: Str) -> Customer {
   Customer {
     people: [operator],
     staff: [chief],
-    staff_only: ["POST /notices", "PUT DELETE /notices/:id"],
+    staff_only: ["POST /notices", "PUT DELETE /notices/:id", "/officers/*"],
   }
 }
 

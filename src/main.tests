@@ -81,6 +81,7 @@ test "a notice that makes no sense is refused, with the field at fault" {
       (`"lat":0.0100000`, `"lat":90`, "outline[2].lat"),
       (`"lon":0.0200000`, `"lon":-180`, "outline[0].lon"),
       (`"lon":0.0200000`, `"lon":0.02000001`, "outline[0].lon"),
+      (`"lat":0.0100000`, `"lat":-0.01`, "outline"),
       (`"floor_m":0.00`, `"floor_m":120.01`, "heights"),
       ("T18:00", "T07:59", "active[0]"),
     ] {

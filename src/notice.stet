@@ -1,13 +1,11 @@
 // A notice: a hazard, and the space and time that it takes up.
 import json { Json }
+import ./outline { Outline }
 import ./period { Period }
-import ./space { Height, Position }
+import ./space { Height }
 
 pub type Title = Text where not it.is_blank() and it.size <= 200, "must have 1 to 200 bytes"
 pub type Details = Text where it.size <= 4_000
-
-// The corners in order, either way round. The last is joined to the first.
-pub type Outline = List<Position> where 3 <= it.size <= 100
 
 // Both ends are included.
 pub data Band is Json { floor_m: Height, ceiling_m: Height }

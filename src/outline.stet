@@ -1,0 +1,59 @@
+// The ground that a notice covers, as a polygon. It may be concave.
+import ./space { Position, is_short_way }
+
+// The corners in order, either way round. The last is joined to the first, and may repeat it.
+pub type Outline = List<Position>
+  where it.size <= 100 and is_simple(it),
+    "must have 3 to 100 corners, enclose an area, and not touch itself or cross the 180th meridian"
+
+data Edge { from: Position, to: Position }
+
+// Leaves out the empty edge between a corner and its repeat.
+fn edges_of(corners: [Position]) -> List<Edge> {
+  var edges = List<Edge>()
+  for i, from in corners {
+    to = corners[(i + 1) % corners.size]
+    if from != to { edges.push(Edge { from, to }) }
+  }
+
+  edges
+}
+
+// An outline that crosses itself or has a spike of no width is most likely a typing mistake, and
+// has no clear inside.
+fn is_simple(corners: [Position]) -> Bool {
+  edges = edges_of(corners)
+  if edges.size < 3 { return false }
+
+  for i, edge in edges {
+    next = edges[(i + 1) % edges.size]
+    if not is_short_way(edge.from, edge.to) { return false }
+    if edge.has(next.to) or next.has(edge.from) { return false }  // It doubles back.
+
+    // Neighbours share a corner, and the first edge's neighbour is the last.
+    for j in i + 2..if i == 0 { edges.size - 1 } else { edges.size } {
+      if edge.meets(edges[j]) { return false }
+    }
+  }
+
+  true
+}
+
+// 1 if the point is to the left of the edge's line, -1 to the right, and 0 on it.
+fn Edge.side_of(self, point: Position) -> Int {
+  Int(@from.step_to(@to).cross(@from.step_to(point)).sign())
+}
+
+fn Edge.has(self, point: Position) -> Bool { @meets(Edge { from: point, to: point }) }
+
+fn Edge.meets(self, other: Edge) -> Bool {
+  ranges_meet(@from.lat.units, @to.lat.units, other.from.lat.units, other.to.lat.units)
+    and ranges_meet(@from.lon.units, @to.lon.units, other.from.lon.units, other.to.lon.units)
+    and @side_of(other.from) * @side_of(other.to) <= 0
+    and other.side_of(@from) * other.side_of(@to) <= 0
+}
+
+// Each range's ends may come in either order.
+fn ranges_meet(a1: Int, a2: Int, b1: Int, b2: Int) -> Bool {
+  min(a1, a2) <= max(b1, b2) and min(b1, b2) <= max(a1, a2)
+}

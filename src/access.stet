@@ -1,6 +1,12 @@
 // Who may do what. Handlers don't test the caller themselves.
 import error
 import server/http
+import server/private_rows { Private }
+import server/saved_state { Tx }
+import server/store
+import ./flight { Flight }
+import ./paging { PageQuery }
+import ./state { State }
 
 // Each role may do all that the ones above it may. The number is what's stored with a member.
 pub table Role | rank: Int {
@@ -13,4 +19,47 @@ pub fn is_officer(rank: Int) -> Bool { rank >= Role.officer.rank }
 
 pub fn check_chief(officer: http.Staff<Text>) {
   if officer.role < Role.chief.rank { fail error.forbidden("Only the chief officer may do that.") }
+}
+
+// An operator sees their own flights, and an officer sees everyone's.
+fn read_flight(stored: Private<Flight>, member_id: Str, rank: Int) -> Flight? {
+  claim (result is not none) == (stored.owner == member_id or rank >= Role.officer.rank)
+
+  stored.read(private_rows.read_as(if is_officer(rank) { stored.owner } else { member_id }))
+}
+
+// A flight that the caller may not see gets 404, as if it didn't exist.
+pub fn flight_to_read(state: State, caller: http.SignedIn<Text>, id: Str) -> Flight {
+  error.found(read_flight(error.found(state.flights.get(id)), caller.id, caller.role))
+}
+
+// Not even an officer may change a flight for its operator.
+pub fn flight_to_change(state: State, tx: Tx, id: Str) -> Flight {
+  stored = error.found(state.flights.get(id))
+  flight = error.found(read_flight(stored, tx.user_id, tx.role))
+  if stored.owner != tx.user_id {
+    fail error.forbidden("Only the flight's operator may do that.")
+  }
+
+  flight
+}
+
+// The flights that the caller may see, newest first. `to_item` is given each one's id and its
+// operator's.
+pub fn page_of_flights<Item: Owned>(
+  state: State,
+  caller: http.SignedIn<Text>,
+  query: PageQuery,
+  to_item: fn(Text, Text, Flight) -> Item,
+) -> store.Page<Item> {
+  if is_officer(caller.role) {
+    state.flights.all().reversed().page(query.from, query.limit, (id, stored) => {
+      to_item(id, stored.owner, try read_flight(stored, caller.id, caller.role))
+    })
+  } else {
+    own = state.flights.all_with_key(it => it.operator, caller.id)
+    own.reversed().page(query.from, query.limit, (id, stored) => {
+      to_item(id, stored.owner, try read_flight(stored, caller.id, caller.role))
+    })
+  }
 }

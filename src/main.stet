@@ -8,15 +8,21 @@ import server/auth
 import server/config
 import server/http
 import server/members
+import server/private_rows
 import server/saved_state
 import ./access { Role }
 import ./accounts
+import ./flight_routes
 import ./notice_routes
 import ./state { database }
+
+// A saved flight can only be read through this one function, whose claim says by whom.
+claim never uses private_rows.read_as except [access.read_flight]
 
 fn add_routes(edit router: http.Router<Text>) {
   accounts.add_routes(edit router)
   notice_routes.add_routes(edit router)
+  flight_routes.add_routes(edit router)
   router.health("/healthz", () => true)
 }
 

@@ -4,8 +4,10 @@ import tasks
 import server/access_test { Customer }
 import server/request_search
 import server/scenarios { Reply, TestClient, anonymous, as_user, day, wait }
+import server/two_worlds
 import ./notice { Hazard }
-import ./samples { hazard }
+import ./route { Waypoint }
+import ./samples { eastward, hazard, waypoint }
 
 with scenarios
 
@@ -28,6 +30,10 @@ fn post_notice(officer: TestClient, posted: Hazard) -> Reply {
 
 fn amend_notice(officer: TestClient, id: Str, revision: Int, amended: Hazard) -> Reply {
   officer.put("/notices/{id}", "\{\"revision\":{revision},{json.encode(amended)[1..]}")
+}
+
+fn file_flight(operator: TestClient, label: Str, waypoints: List<Waypoint>) -> Reply {
+  operator.post("/flights", json.object().put("label", label).put("waypoints", waypoints).finish())
 }
 
 // Accounts
@@ -142,17 +148,49 @@ test "a withdrawn notice is gone" {
   })
 }
 
+// Flights
+
+test "a flight is seen by its operator and by officers, and only its operator cancels it" {
+  with_server(() => {
+    (chief, ann, bo) = (log_in("chief"), sign_up("ann"), sign_up("bo"))
+    path = "/flights/{file_flight(ann, "Blood", eastward()).text_at("id")}"
+    expect ann.get(path).json_at("waypoints") == json.encode(eastward())
+    expect [chief, ann, bo].map(member => member.get(path).status()) == [200, 200, 404]
+    expect [chief, ann, bo].map(member => member.get("/flights").int_at("flights.size"))
+      == [1, 1, 0]
+    expect [chief, bo, ann].map(member => member.delete(path).status()) == [403, 404, 204]
+    expect ann.get(path).status() == 404
+  })
+}
+
+test "a route needs two waypoints, in order of time, on one side of the 180th meridian" {
+  with_server(() => {
+    ann = sign_up("ann")
+    first = waypoint("10:00:00", 17_999, 0, 100)
+    expect file_flight(ann, "Blood", [first]).text_at("field") == "waypoints"
+    for second in [
+      waypoint("10:00:00", 17_998, 0, 100),
+      waypoint("09:59:59", 17_998, 0, 100),
+      waypoint("10:10:00", -17_999, 0, 100),
+    ] {
+      expect file_flight(ann, "Blood", [first, second]).text_at("field") == "waypoints"
+    }
+  })
+}
+
 // Every route
 
 // Each operator is a customer. The tests below find each route by themselves.
 fn set_up_customer(name: Str) -> Customer {
-  (operator, chief) = (sign_up(name), log_in("chief"))
+  (operator, spare, chief) = (sign_up(name), log_in(name), log_in("chief"))
   crane = post_notice(chief, hazard("Crane", 2, 4)).text_at("id")
   _ = amend_notice(chief, crane, 1, hazard("Crane", 2, 4))
+  _ = file_flight(operator, "{name}'s blood", eastward())
   Customer {
     people: [operator],
     staff: [chief],
     staff_only: ["POST /notices", "PUT DELETE /notices/:id", "/officers/*"],
+    leavers: [(spare, spare.new_request("POST", "/logout", ""))],
   }
 }
 
@@ -165,4 +203,17 @@ test "each route keeps operators apart" {
 // a panic or gets a 500.
 test "no sequence of requests breaks a rule" (seed: request_search.Seed) {
   request_search.run(with_server, seed, set_up_customer)
+}
+
+// This runs in two worlds, and Ann files her flight in only one. Then Bo and a guest try every
+// route, and the test fails if they're sent anything different.
+test "no other operator can tell that Ann has a flight" {
+  two_worlds.run(with_server, worlds => {
+    (ann, bo) = (set_up_customer("ann").people[0], set_up_customer("bo").people[0])
+    _ = worlds.secretly(
+      owner: ann,
+      outsiders: [bo, anonymous()],
+      () => file_flight(ann, "Serum", eastward()),
+    )
+  })
 }

@@ -2,7 +2,8 @@
 import time
 import ./notice { Band, Hazard, Notice }
 import ./period { Period }
-import ./space { Degrees, Position }
+import ./route { Route, Waypoint }
+import ./space { Degrees, Metres, Position }
 
 // A time of day, such as "10:00:30", on the day after a scene begins.
 pub fn at(clock: Str) -> Moment { time.parse("2027-03-02T{clock}Z") else panic("not a time") }
@@ -26,4 +27,14 @@ pub fn hazard(title: Str, west: Int, east: Int) -> Hazard {
 
 pub fn posted(hazard: Hazard) -> Notice {
   Notice { hazard, revision: 1, revised_at: at("07:00:00"), revised_by: "olga" }
+}
+
+pub fn waypoint(clock: Str, x: Int, y: Int, metres: Int) -> Waypoint {
+  position = point(x, y)
+  Waypoint { at: at(clock), lat: position.lat, lon: position.lon, height_m: Metres(metres) }
+}
+
+// Along the equator at 100 m, passing x at x minutes past 10:00.
+pub fn eastward() -> Route {
+  [waypoint("10:00:00", 0, 0, 100), waypoint("10:10:00", 10, 0, 100)]
 }

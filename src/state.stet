@@ -1,23 +1,35 @@
 // The stored data, and the rules that it follows. Rows are kept in memory, and each change is
 // synced to a log on disk before its response is sent.
+import server/private_rows { Private }
 import server/saved_state { Tx }
 import server/store
 import ./access
+import ./flight { Flight }
 import ./notice { Notice }
 
 pub type State {
   // By id. Every member may read them.
   pub notices: store.Table<Text, Notice> = store.Table(),
+
+  // By id. A row's owner is its operator, and only access.stet can look inside one.
+  pub flights: store.Table<Text, Private<Flight>, store.InMemory, FlightIndexes> = store.Table(),
 }
 
 pub State is store.Tables
+
+pub data FlightIndexes { operator: store.Index<Text> }
+
+pub FlightIndexes is store.Indexes<Text, Private<Flight>> {
+  fn add_keys(edit self, _id: Text, stored: Private<Flight>) { @operator.add(stored.owner) }
+}
 
 pub const database = saved_state.Database<State>.new()
 
 // The library calls this as a member who has been removed. An officer's notices stay, since the
 // hazards are still there.
-pub fn State.remove_member(edit self, edit _tx: Tx, _member_id: Str) {
-  State { notices: _ } = self  // A new table won't compile until it's listed here.
+pub fn State.remove_member(edit self, edit tx: Tx, _member_id: Str) {
+  State { notices: _, flights: _ } = self  // A new table won't compile until it's listed here.
+  for id in @flights.all_with_key(it => it.operator, tx.user_id).keys() { @flights.remove(id) }
 }
 
 pub State is saved_state.Stored {
@@ -25,7 +37,7 @@ pub State is saved_state.Stored {
 
   // This runs after every change. If a rule is broken, nothing is saved.
   fn rules(before: State, after: State, edit tx: Tx) {
-    State { notices } = after  // A new table won't compile until it's listed here.
+    State { notices, flights } = after  // A new table won't compile until it's listed here.
 
     by_officer = notices.all_changes(before.notices, (_, _, _) => access.is_officer(tx.role))
     tx.guard_rule("only an officer changes a notice", by_officer)
@@ -38,7 +50,17 @@ pub State is saved_state.Stored {
 
     tx.guard_rule("a changed notice has a later revision", revised)
 
-    // This has a message, so going over the limit gets 409 and that text.
+    by_operator = flights.all_old_rows(before.flights, stored => stored.owner == tx.user_id)
+      and flights.all_new_values(before.flights, stored => stored.owner, id => id == tx.user_id)
+    tx.guard_rule("only its operator changes a flight", by_operator)
+
+    // These have a message, so going over a limit gets 409 and that text.
+    tx.guard_rule(
+      "an operator has at most 10,000 flights",
+      flights.count_by(it => it.operator, tx.user_id) <= 10_000,
+      message: "You have too many flights. Delete some that have been flown.",
+    )
+
     tx.guard_rule(
       "there are at most 10,000 notices",
       notices.size() <= 10_000,

@@ -1,14 +1,20 @@
 // These tests break each rule in `State.rules` on purpose. The routes never do, so nothing else
 // would notice if a rule were weakened or removed.
 import ./access { Role }
-import ./samples { hazard, posted }
+import ./samples { eastward, hazard, posted }
 
 const crane = posted(hazard("Crane", 2, 4))
 
-// Returns whether the rules let this member make this edit, starting from one notice.
+fn flight_of(operator: Str) -> Private<Flight> {
+  Private(operator, Flight { label: "Blood", waypoints: eastward() })
+}
+
+// Returns whether the rules let this member make this edit, starting from one notice and one
+// flight of Ann's.
 fn is_allowed(user_id: Str, role: Role, make_edit: fn(edit State)) -> Bool {
   var before = State {}
   before.notices.put("crane", crane)
+  before.flights.put("blood", flight_of("ann"))
   var after = copy before, tx = saved_state.fake_tx(user_id, Moment.epoch(), role.rank)
   make_edit(edit after)
   saved_state.run_rules(before, after, edit tx)
@@ -34,4 +40,31 @@ fn add_notices(edit state: State, count: Int) {
 test "there are at most 10,000 notices" {
   expect is_allowed("olga", :officer, state => add_notices(edit state, 9_999))
   expect not is_allowed("olga", :officer, state => add_notices(edit state, 10_000))
+}
+
+test "only its operator changes a flight" {
+  expect is_allowed("ann", :operator, state => state.flights.remove("blood"))
+  expect is_allowed("bo", :operator, state => state.flights.put("new", flight_of("bo")))
+
+  role = each(Role.all)
+  expect not is_allowed("bo", role, state => state.flights.remove("blood"))
+  expect not is_allowed("bo", role, state => state.flights.put("blood", flight_of("bo")))
+  expect not is_allowed("bo", role, state => state.flights.put("new", flight_of("ann")))
+}
+
+fn add_flights(edit state: State, count: Int) {
+  flight = flight_of("ann")
+  for i in 0..count { state.flights.put("{i}", flight) }
+}
+
+test "an operator has at most 10,000 flights" {
+  expect is_allowed("ann", :operator, state => add_flights(edit state, 9_999))
+  expect not is_allowed("ann", :operator, state => add_flights(edit state, 10_000))
+}
+
+test "a removed member's flights are deleted, and nobody else's are" {
+  var state = State {}, tx = saved_state.fake_tx("ann", Moment.epoch())
+  for operator in ["ann", "bo"] { state.flights.put(operator, flight_of(operator)) }
+  state.remove_member(edit tx, "ann")
+  expect state.flights.all().keys() == ["bo"]
 }

@@ -1,0 +1,64 @@
+// The routes for filing, reading and canceling flights.
+import json { Json }
+import server/http { Created, Reply, Request, Response, SignedIn }
+import server/private_rows { Private }
+import server/verbs { Verbs }
+import ./access
+import ./flight { Flight, Label }
+import ./paging { PageQuery }
+import ./route { Route }
+import ./state { database }
+
+pub fn add_routes(edit router: http.Router<Text>) {
+  router.write("POST /flights", file)
+  router.read("GET /flights", list)
+  router.read("GET /flights/:id", show)
+  router.write("DELETE /flights/:id", cancel)
+}
+
+data FlightView is Json { id: Text, label: Text, waypoints: Route }
+
+fn view(id: Str, flight: Flight) -> FlightView {
+  FlightView { id, label: flight.label, waypoints: flight.waypoints }
+}
+
+data NewFlight is Json { label: Label, waypoints: Route }
+
+fn file(caller: SignedIn<Text>, request: Request, new: NewFlight) -> Response {
+  database.write(request, caller, (state, tx) => {
+    id = tx.new_id()
+    flight = Flight { label: new.label, waypoints: new.waypoints }
+    state.flights.insert(id, Private(tx.user_id, flight))
+    Created(view(id, flight)).respond()
+  })
+}
+
+fn show(caller: SignedIn<Text>, id: Str) -> FlightView {
+  view(id, access.flight_to_read(database.state(), caller, id))
+}
+
+data FlightSummary { id: Text, label: Text, operator_id: Text, departure: Moment, arrival: Moment }
+data FlightPage { flights: List<FlightSummary>, next: Text? }
+FlightPage is Json { writes_null = true }
+
+fn list(caller: SignedIn<Text>, request: Request, query: PageQuery) -> FlightPage {
+  database.read(request, state => {
+    page = access.page_of_flights(state, caller, query, (id, operator_id, flight) => FlightSummary {
+      id,
+      label: flight.label,
+      operator_id,
+      departure: route.departure(flight.waypoints),
+      arrival: route.arrival(flight.waypoints),
+    })
+
+    FlightPage { flights: page.items, next: page.next }
+  })
+}
+
+fn cancel(caller: SignedIn<Text>, request: Request, id: Str) -> Response {
+  database.write(request, caller, (state, tx) => {
+    _ = access.flight_to_change(state, tx, id)
+    state.flights.remove(id)
+    http.empty(204)
+  })
+}

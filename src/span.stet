@@ -1,0 +1,75 @@
+// Exact parts of a leg, which is the flight from one waypoint to the next. Nothing is rounded here,
+// so a part that's a single instant, where a flight just touches a boundary, is never lost.
+
+// This has room for the cross product of any two steps, and the product of two of these fits in an
+// i128.
+pub type Term = i128 where -13_000_000_000_000_000_000 <= it <= 13_000_000_000_000_000_000
+
+// How far along a leg: 0 at its start and 1 at its end. It isn't reduced, so compare two with
+// `is_at_most` and not with `==`.
+pub data Fraction { top: Term, bottom: Term } where bottom > 0
+
+pub fn ratio(top: Term, bottom: Term) -> Fraction {
+  require bottom != 0
+
+  if bottom > 0 { Fraction { top, bottom } } else { Fraction { top: -top, bottom: -bottom } }
+}
+
+pub fn Fraction.is_at_most(self, other: Fraction) -> Bool {
+  claim result == at_most(self, other)
+
+  @top * other.bottom <= other.top * @bottom
+}
+
+pub spec fn at_most(a: Fraction, b: Fraction) -> Bool { a.top * b.bottom <= b.top * a.bottom }
+
+// Both ends are included.
+pub data Span { from: Fraction, until: Fraction }
+
+pub spec fn Span.has(self, at: Fraction) -> Bool { at_most(@from, at) and at_most(at, @until) }
+
+pub const leg_start = Fraction { top: 0, bottom: 1 }
+pub const whole_leg = Span { from: leg_start, until: Fraction { top: 1, bottom: 1 } }
+
+// Returns none if they have no instant in common.
+pub fn Span.overlap(self, other: Span) -> Span? {
+  claim every at: Fraction {
+    (result is some(both) and both.has(at)) == (@has(at) and other.has(at))
+  }
+
+  claim if result is some(both) { at_most(both.from, both.until) }
+
+  from = if @from.is_at_most(other.from) { other.from } else { @from }
+  until = if @until.is_at_most(other.until) { @until } else { other.until }
+  if from.is_at_most(until) { Span { from, until } } else { none }
+}
+
+// A height or a time, in its smallest unit.
+pub type Level = Int where -(1 << 59) <= it <= 1 << 59
+
+// Whether something that goes steadily from `start` to `end` is from `low` to `high` at this point.
+pub spec fn is_within(start: Int, end: Int, low: Int, high: Int, at: Fraction) -> Bool {
+  low * at.bottom <= start * at.bottom + (end - start) * at.top <= high * at.bottom
+}
+
+// Returns the part of a leg on which something that goes steadily from `start` to `end` is from
+// `low` to `high`.
+pub fn span_within(start: Level, end: Level, low: Level, high: Level) -> Span? {
+  claim every at: Fraction {
+    (result is some(span) and span.has(at))
+      == (whole_leg.has(at) and is_within(start, end, low, high, at))
+  }
+
+  if max(start, end) < low or high < min(start, end) { return none }
+  if start == end { return whole_leg }
+
+  at_low = ratio(low - start, end - start)
+  at_high = ratio(high - start, end - start)
+  whole_leg.overlap(
+    if start < end {
+      Span { from: at_low, until: at_high }
+    } else {
+      Span { from: at_high, until: at_low }
+    }
+  )
+}

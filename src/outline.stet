@@ -1,10 +1,51 @@
 // The ground that a notice covers, as a polygon. It may be concave.
-import ./space { Position, is_short_way }
+import ./space { Position, Step, is_short_way }
+import ./span { Fraction, Span, leg_start, ratio, whole_leg }
 
 // The corners in order, either way round. The last is joined to the first, and may repeat it.
 pub type Outline = List<Position>
   where it.size <= 100 and is_simple(it),
     "must have 3 to 100 corners, enclose an area, and not touch itself or cross the 180th meridian"
+
+// Returns the parts of the leg from `from` to `to` that are inside the outline or on it. They come
+// in no order, and may overlap.
+pub fn spans_inside(outline: Outline, from: Position, to: Position) -> List<Span> {
+  if from != to {
+    return spans_of_line(outline, from, from.step_to(to))
+      .filter_map(span => span.overlap(whole_leg))
+  }
+
+  // A hover is inside throughout or not at all, and any line through it tells which.
+  here = Span { from: leg_start, until: leg_start }
+  spans = spans_of_line(outline, from, Step { east: 1, north: 0 })
+  if spans.any(span => span.overlap(here) is not none) { [whole_leg] } else { [] }
+}
+
+// Returns the parts of an endless line that are inside the outline or on it, in `step`s from
+// `origin`.
+//
+// A line goes in and out at every other edge that it crosses, but that's unclear where it runs
+// through a corner or along an edge. So this takes the line a hair to its left, and then a hair to
+// its right. Every point of the outline has some of the inside next to it, so one of the two finds
+// each place that the line only touches.
+fn spans_of_line(outline: Outline, origin: Position, step: Step) -> List<Span> {
+  sides = outline.map(corner => step.cross(origin.step_to(corner)).sign())
+  var spans = List<Span>()
+  for side in [1, -1] {
+    var crossings = List<Fraction>()
+    for i, corner in outline {
+      next = (i + 1) % outline.size
+      if (sides[i] == side) == (sides[next] == side) { continue }
+      edge = corner.step_to(outline[next])
+      crossings.push(ratio(origin.step_to(corner).cross(edge), step.cross(edge)))
+    }
+
+    crossings.sort_with((a, b) => not b.is_at_most(a))
+    for pair in crossings.chunks(2) { spans.push(Span { from: pair[0], until: pair[1] }) }
+  }
+
+  spans
+}
 
 data Edge { from: Position, to: Position }
 

@@ -23,6 +23,21 @@ pub fn Fraction.is_at_most(self, other: Fraction) -> Bool {
 
 pub spec fn at_most(a: Fraction, b: Fraction) -> Bool { a.top * b.bottom <= b.top * a.bottom }
 
+// This fraction of `whole`.
+pub fn Fraction.of_rounded_down(self, whole: Int) -> Int {
+  require 0 <= @top <= @bottom
+  claim result * @bottom <= whole * @top < (result + 1) * @bottom
+
+  Int((@top * whole).floor_div(@bottom))
+}
+
+pub fn Fraction.of_rounded_up(self, whole: Int) -> Int {
+  require 0 <= @top <= @bottom
+  claim (result - 1) * @bottom < whole * @top <= result * @bottom
+
+  -@of_rounded_down(-whole)
+}
+
 // Both ends are included.
 pub data Span { from: Fraction, until: Fraction }
 
@@ -42,6 +57,21 @@ pub fn Span.overlap(self, other: Span) -> Span? {
   from = if @from.is_at_most(other.from) { other.from } else { @from }
   until = if @until.is_at_most(other.until) { @until } else { other.until }
   if from.is_at_most(until) { Span { from, until } } else { none }
+}
+
+pub spec fn covers(spans: [Span], at: Fraction) -> Bool {
+  any span in spans { span.has(at) }
+}
+
+// Returns the parts that are in both lists.
+pub fn overlaps(these: [Span], those: [Span]) -> List<Span> {
+  claim every at: Fraction {
+    covers(result, at) == (covers(these, at) and covers(those, at))
+  }
+
+  claim every span in result { at_most(span.from, span.until) }
+
+  these.flat_map(one => those.filter_map(other => one.overlap(other)))
 }
 
 // A height or a time, in its smallest unit.

@@ -1,0 +1,112 @@
+// Where a route is inside a hazard's outline, heights and hours all at once.
+import ./notice { Band, Hazard }
+import ./outline { Outline, spans_inside }
+import ./period { Instant, Period, is_during }
+import ./route { Route, Waypoint }
+import ./span { Fraction, Span, at_most, covers, is_within, overlaps, span_within, whole_leg }
+
+// Returns each period from entering the hazard's space to leaving it, in order. Whether there's a
+// conflict is decided exactly. Only then are its times rounded, outward to whole microseconds.
+pub fn periods_inside(waypoints: Route, hazard: Hazard) -> List<Period> {
+  // No instant of conflict is left out.
+  claim every i in 1..waypoints.size {
+    every at: Fraction {
+      leg = Leg { from: waypoints[i - 1], to: waypoints[i] }
+      if leg.is_in_conflict(leg.spans_over(hazard.outline), hazard.heights, hazard.active, at) {
+        is_during(result, leg.time(at))
+      }
+    }
+  }
+
+  // And there's no period unless there is such an instant.
+  claim if not result.is_empty() {
+    any i in 1..waypoints.size {
+      any at: Fraction {
+        leg = Leg { from: waypoints[i - 1], to: waypoints[i] }
+        leg.is_in_conflict(leg.spans_over(hazard.outline), hazard.heights, hazard.active, at)
+      }
+    }
+  }
+
+  claim every i in 1..result.size { result[i - 1].until < result[i].from }
+
+  // Hours that overlap would otherwise give each passage many times over.
+  hours = period.merged(hazard.active)
+  var periods = List<Period>()
+  for i in 1..waypoints.size {
+    leg = Leg { from: waypoints[i - 1], to: waypoints[i] }
+    periods.extend(leg.periods_inside(hazard.outline, hazard.heights, hours))
+  }
+
+  period.merged(periods)
+}
+
+data Leg { from: Waypoint, to: Waypoint } where from.at < to.at
+
+// The spec's rule: position, height and time overlap at one instant, and boundaries are included.
+spec fn Leg.is_in_conflict(self, over: [Span], band: Band, hours: [Period], at: Fraction) -> Bool {
+  whole_leg.has(at)
+    and covers(over, at)
+    and is_within(
+      @from.height_m.units, @to.height_m.units, band.floor_m.units, band.ceiling_m.units, at,
+    )
+    and is_during(hours, @time(at))
+}
+
+spec fn Leg.time(self, at: Fraction) -> Instant {
+  (start, end) = (@from.at.micros(), @to.at.micros())
+  Instant { top: start * at.bottom + (end - start) * at.top, bottom: at.bottom }
+}
+
+fn Leg.spans_over(self, outline: Outline) -> List<Span> {
+  spans_inside(outline, @from.position(), @to.position())
+}
+
+fn Leg.periods_inside(self, outline: Outline, band: Band, hours: [Period]) -> List<Period> {
+  claim every at: Fraction {
+    if @is_in_conflict(@spans_over(outline), band, hours, at) { is_during(result, @time(at)) }
+  }
+
+  claim if not result.is_empty() {
+    any at: Fraction { @is_in_conflict(@spans_over(outline), band, hours, at) }
+  }
+
+  @spans_in_conflict(outline, band, hours).map(span => @period_of(span))
+}
+
+fn Leg.spans_in_conflict(self, outline: Outline, band: Band, hours: [Period]) -> List<Span> {
+  claim every at: Fraction {
+    covers(result, at) == @is_in_conflict(@spans_over(outline), band, hours, at)
+  }
+
+  claim every span in result { span.has(span.from) and span.has(span.until) }
+
+  (floor, ceiling) = (band.floor_m.units, band.ceiling_m.units)
+  in_band = span_within(@from.height_m.units, @to.height_m.units, floor, ceiling) else return []
+  in_hours = hours.filter_map(period => {
+    span_within(@from.at.micros(), @to.at.micros(), period.from.micros(), period.until.micros())
+  })
+
+  // The outline costs the most, so it comes last.
+  in_both = overlaps([in_band], in_hours)
+  if in_both.is_empty() { return [] }
+  overlaps(in_both, @spans_over(outline))
+}
+
+// Rounding outward never makes a conflict shorter.
+fn Leg.period_of(self, span: Span) -> Period {
+  proved require whole_leg.has(span.from) and whole_leg.has(span.until)
+  proved require at_most(span.from, span.until)
+  claim every at: Fraction {
+    if span.has(at) { result.has(@time(at)) }
+  }
+
+  length = (@to.at - @from.at).micros()
+  (first, last) = (span.from.of_rounded_down(length), span.until.of_rounded_up(length))
+  prove every at: Fraction {
+    if span.has(at) { first * at.bottom <= length * at.top <= last * at.bottom }
+  }
+
+  prove 0 <= first <= last <= length
+  Period { from: @from.at + first * 1us, until: @from.at + last * 1us }
+}

@@ -1,5 +1,6 @@
-import ./samples { at, eastward, hazard, period, waypoint }
-import ./space { Degrees, Position }
+import random
+import ./samples { at, eastward, hazard, period, point, waypoint }
+import ./space { Degrees, Metres, Position }
 
 const crane = hazard("Crane", 2, 4)
 
@@ -88,4 +89,113 @@ test "the largest coordinates and times don't overflow" {
     Waypoint { at: always.until, lat: south, lon: east, height_m: -1_000 },
   ]
   expect periods_inside(across, world) == [always]
+}
+
+// A plain model, which asks where the drone is at one moment and whether that's in the hazard.
+//
+// Everything is on a grid from 0 to 4, so that flights often run along edges and through corners. A
+// leg can then only meet a boundary at a fraction whose bottom is at most 32. Each leg lasts twice
+// the least common multiple of 1 to 32, so that all of those are whole microseconds, and have
+// others between them.
+const leg_micros = 2 * 144_403_552_893_600
+
+fn model_is_inside(from: Waypoint, to: Waypoint, tested: Hazard, elapsed: Int) -> Bool {
+  now = from.at + elapsed * 1us
+  height = scaled_between(from.height_m.units, to.height_m.units, elapsed)
+  x = scaled_between(from.lon.units, to.lon.units, elapsed)
+  y = scaled_between(from.lat.units, to.lat.units, elapsed)
+  tested.active.any(hours => hours.from <= now <= hours.until)
+    and scaled(tested.heights.floor_m.units) <= height <= scaled(tested.heights.ceiling_m.units)
+    and model_encloses(tested.outline, x, y)
+}
+
+fn scaled(units: Int) -> i128 { i128(units) * leg_micros }
+
+fn scaled_between(start: Int, end: Int, elapsed: Int) -> i128 {
+  scaled(start) + i128(end - start) * elapsed
+}
+
+// The point is on an edge, or the outline winds round it.
+fn model_encloses(corners: [Position], x: i128, y: i128) -> Bool {
+  var winding = 0
+  for i, a in corners {
+    b = corners[(i + 1) % corners.size]
+    (ax, ay) = (scaled(a.lon.units), scaled(a.lat.units))
+    (bx, by) = (scaled(b.lon.units), scaled(b.lat.units))
+    left = (y - ay) * (b.lon.units - a.lon.units) - (x - ax) * (b.lat.units - a.lat.units)
+    if left == 0 and min(ax, bx) <= x <= max(ax, bx) and min(ay, by) <= y <= max(ay, by) {
+      return true
+    }
+
+    if ay <= y < by and left > 0 { winding += 1 }
+    if by <= y < ay and left < 0 { winding -= 1 }
+  }
+
+  winding != 0
+}
+
+fn grid_outline(edit rng: random.Rng) -> Outline {
+  var corners: Outline = [point(1, 1), point(3, 1), point(2, 3)]
+  for _ in 0..rng.below(30) {
+    var changed: List<Position> = copy corners
+    (place, corner) = (rng.below(corners.size), point(rng.below(5), rng.below(5)))
+    if rng.below(2) == 0 { changed.insert(place, corner) } else { changed[place] = corner }
+    corners = Outline.of(changed) else continue
+  }
+
+  if rng.below(2) == 0 { corners } else { corners.reversed() }
+}
+
+fn quarter_legs(count: Int) -> Moment { Moment.epoch() + count * (leg_micros / 4) * 1us }
+
+fn grid_hazard(edit rng: random.Rng) -> Hazard {
+  var hours = List<Period>()
+  for _ in 0..=rng.below(4) {
+    from = rng.below(13)
+    hours.push(Period { from: quarter_legs(from), until: quarter_legs(from + rng.below(8)) })
+  }
+
+  floor = rng.below(3)
+  heights = Band { floor_m: Metres(floor), ceiling_m: Metres(floor + rng.below(5 - floor)) }
+  Hazard { title: "Grid", outline: grid_outline(edit rng), heights, active: hours }
+}
+
+fn grid_route(edit rng: random.Rng) -> Route {
+  var waypoints = List<Waypoint>(), here = point(rng.below(5), rng.below(5))
+  for i in 0..4 {
+    height_m = Metres(rng.below(5))
+    waypoints.push(Waypoint { at: quarter_legs(4 * i), lat: here.lat, lon: here.lon, height_m })
+    if rng.below(5) > 0 { here = point(rng.below(5), rng.below(5)) }
+  }
+
+  waypoints
+}
+
+// Each moment of a leg at which it could meet a boundary, and those just before and after.
+fn moments_to_try() -> List<Int> {
+  var moments = Set<Int>()
+  for bottom in 1..=32 {
+    for top in 0..=bottom {
+      exact = leg_micros / bottom * top
+      moments.extend([exact - 1, exact, exact + 1])
+    }
+  }
+
+  moments.keys().filter(elapsed => 0 <= elapsed <= leg_micros)
+}
+
+const tried_moments = moments_to_try()
+
+test "the periods agree with a plain model wherever a flight could enter or leave" (seed: u64) {
+  var rng = random.new(seed)
+  (tested, waypoints) = (grid_hazard(edit rng), grid_route(edit rng))
+  found = periods_inside(waypoints, tested)
+  for i in 1..waypoints.size {
+    (from, to) = (waypoints[i - 1], waypoints[i])
+    for elapsed in tried_moments {
+      now = from.at + elapsed * 1us
+      expect found.any(inside => inside.from <= now <= inside.until)
+        == model_is_inside(from, to, tested, elapsed)
+    }
+  }
 }

@@ -12,6 +12,7 @@ import server/private_rows
 import server/saved_state
 import ./access { Role }
 import ./accounts
+import ./briefing_routes
 import ./flight_routes
 import ./notice_routes
 import ./state { database }
@@ -23,6 +24,7 @@ fn add_routes(edit router: http.Router<Text>) {
   accounts.add_routes(edit router)
   notice_routes.add_routes(edit router)
   flight_routes.add_routes(edit router)
+  briefing_routes.add_routes(edit router)
   router.health("/healthz", () => true)
 }
 

@@ -36,6 +36,14 @@ fn file_flight(operator: TestClient, label: Str, waypoints: List<Waypoint>) -> R
   operator.post("/flights", json.object().put("label", label).put("waypoints", waypoints).finish())
 }
 
+fn briefing_of(member: TestClient, flight: Str) -> Reply {
+  member.get("/flights/{flight}/briefing")
+}
+
+fn titles(briefing: Reply) -> List<Text> {
+  List.filled_by(briefing.int_at("entries.size"), i => briefing.text_at("entries.{i}.notice.title"))
+}
+
 // Accounts
 
 test "an old session needs the password to delete the account" {
@@ -178,12 +186,49 @@ test "a route needs two waypoints, in order of time, on one side of the 180th me
   })
 }
 
+// Briefings
+
+test "a briefing has each conflict once, in the order of encounter, with where it's entered and left" {
+  with_server(() => {
+    (chief, ann) = (log_in("chief"), sign_up("ann"))
+    _ = post_notice(chief, hazard("Kites", 6, 8))
+    _ = post_notice(chief, hazard("Far away", 11, 12))
+    there_and_back = eastward() + [waypoint("10:20:00", 0, 0, 100)]
+    flight = file_flight(ann, "Blood", there_and_back).text_at("id")
+    _ = post_notice(chief, hazard("Crane", 2, 4))
+    _ = post_notice(chief, hazard("Met with the crane", 2, 3))
+
+    briefing = briefing_of(ann, flight)
+    expect titles(briefing) == ["Crane", "Met with the crane", "Kites"]
+    expect briefing.int_at("entries.0.passages.size") == 2
+    for (path, expected) in [
+      ("0.enter", waypoint("10:02:00", 2, 0, 100)),
+      ("0.leave", waypoint("10:04:00", 4, 0, 100)),
+      ("1.enter", waypoint("10:16:00", 4, 0, 100)),
+      ("1.leave", waypoint("10:18:00", 2, 0, 100)),
+    ] {
+      expect briefing.json_at("entries.0.passages.{path}") == json.encode(expected)
+    }
+
+    expect briefing_of(chief, flight).body == briefing.body
+    expect briefing_of(sign_up("bo"), flight).status() == 404
+  })
+}
+
 // Every route
+
+// The notice is the whole base's, so it's posted before any operator is set up.
+fn with_crane(scene: fn()) {
+  with_server(() => {
+    _ = post_notice(log_in("chief"), hazard("Crane", 2, 4))
+    scene()
+  })
+}
 
 // Each operator is a customer. The tests below find each route by themselves.
 fn set_up_customer(name: Str) -> Customer {
   (operator, spare, chief) = (sign_up(name), log_in(name), log_in("chief"))
-  crane = post_notice(chief, hazard("Crane", 2, 4)).text_at("id")
+  crane = chief.get("/notices").text_at("notices.0.id")
   _ = amend_notice(chief, crane, 1, hazard("Crane", 2, 4))
   _ = file_flight(operator, "{name}'s blood", eastward())
   Customer {
@@ -196,19 +241,19 @@ fn set_up_customer(name: Str) -> Customer {
 
 test "each route keeps operators apart" {
   set_time_limit(5m)
-  access_test.run(with_server, set_up_customer, [:shared("GET /notices/*")])
+  access_test.run(with_crane, set_up_customer, [:shared("GET /notices/*")])
 }
 
 // This sends thousands of generated requests, and fails if one breaks a rule in state.stet, causes
 // a panic or gets a 500.
 test "no sequence of requests breaks a rule" (seed: request_search.Seed) {
-  request_search.run(with_server, seed, set_up_customer)
+  request_search.run(with_crane, seed, set_up_customer)
 }
 
 // This runs in two worlds, and Ann files her flight in only one. Then Bo and a guest try every
 // route, and the test fails if they're sent anything different.
 test "no other operator can tell that Ann has a flight" {
-  two_worlds.run(with_server, worlds => {
+  two_worlds.run(with_crane, worlds => {
     (ann, bo) = (set_up_customer("ann").people[0], set_up_customer("bo").people[0])
     _ = worlds.secretly(
       owner: ann,

@@ -1,7 +1,7 @@
 // A route as timed waypoints. Between two of them, latitude, longitude and height each change at a
 // steady rate. Two in the same place are a hover, or a wait on the ground.
 import json { Json }
-import ./space { Height, Latitude, Longitude, Position, is_short_way }
+import ./space { Degrees, Height, Latitude, Longitude, Metres, Position, is_short_way }
 
 pub data Waypoint is Json { at: Moment, lat: Latitude, lon: Longitude, height_m: Height }
 
@@ -18,3 +18,23 @@ fn is_leg(from: Waypoint, to: Waypoint) -> Bool {
 pub fn departure(route: Route) -> Moment { route[0].at }
 
 pub fn arrival(route: Route) -> Moment { route[route.size - 1].at }
+
+// Where the flight is at this moment, to the nearest place that a waypoint can hold.
+pub fn point_at(route: Route, at: Moment) -> Waypoint {
+  require departure(route) <= at <= arrival(route)
+
+  next = max(route.partition_point(waypoint => waypoint.at < at), 1)
+  (from, to) = (route[next - 1], route[next])
+  (elapsed, length) = (at - from.at, to.at - from.at)
+  Waypoint {
+    at,
+    lat: Degrees.units(part_way(from.lat.units, to.lat.units, elapsed, length)),
+    lon: Degrees.units(part_way(from.lon.units, to.lon.units, elapsed, length)),
+    height_m: Metres.units(part_way(from.height_m.units, to.height_m.units, elapsed, length)),
+  }
+}
+
+fn part_way(start: Int, end: Int, elapsed: Duration, length: Duration) -> Int {
+  moved = (end - start).mul_div(elapsed.micros(), length.micros(), :half_even)
+  start + (moved else panic("part of a leg is no longer than the leg"))
+}

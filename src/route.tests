@@ -1,0 +1,14 @@
+import ./samples { at, waypoint }
+
+const dogleg: Route = [
+  waypoint("10:00:00", 0, 0, 0),
+  waypoint("10:04:00", 4, -8, 100),
+  waypoint("10:06:00", 2, -8, 50),
+]
+
+test "a flight moves steadily from each waypoint to the next" {
+  for filed in dogleg { expect point_at(dogleg, filed.at) == filed }
+  expect point_at(dogleg, at("10:01:00")) == waypoint("10:01:00", 1, -2, 25)
+  expect point_at(dogleg, at("10:05:00")) == waypoint("10:05:00", 3, -8, 75)
+  expect point_at(dogleg, at("10:00:01")).height_m == 0.42
+}

@@ -1,12 +1,15 @@
 // A flight's briefing. It's never stored, but worked out from the flight and the notices as they
 // are now, so no change to either can leave it out of date.
+import codec
+import sha256
 import ./conflict { periods_inside }
-import ./flight { Flight }
+import ./flight { Acknowledgement, Flight }
 import ./notice { Notice }
 import ./period { Period }
+import ./route
 
 // A notice that conflicts with the flight, and each period that the flight is inside its space.
-pub data Entry { notice_id: Text, notice: Notice, passages: List<Period> }
+pub data Entry { notice_id: Text, notice: Notice, passages: List<Period>, revision: Text }
   where not passages.is_empty()
 
 pub fn Entry.first_met(self) -> Moment { @passages[0].from }
@@ -15,11 +18,30 @@ pub fn Entry.first_met(self) -> Moment { @passages[0].from }
 pub fn entry_for(flight: Flight, notice_id: Str, notice: Notice) -> Entry? {
   passages = periods_inside(flight.waypoints, notice.hazard)
   if passages.is_empty() { return none }
-  Entry { notice_id, notice, passages }
+  revision = revision_of(notice_id, notice.revision, passages, route.departure(flight.waypoints))
+  Entry { notice_id, notice, passages, revision }
+}
+
+// Names what the operator is told: which revision of which notice, and which stretches of the
+// route. Those are measured from the departure, so a delay that only moves the clock keeps the
+// name.
+fn revision_of(
+  notice_id: Str,
+  notice_revision: Int,
+  passages: [Period],
+  departure: Moment,
+) -> Text {
+  var hash = sha256.Sha256.new()
+  hash.add(notice_id)
+  for passage in passages {
+    hash.add(" {(passage.from - departure).micros()} {(passage.until - departure).micros()}")
+  }
+
+  "{notice_revision}-{codec.hex(hash.digest()[..16])}"
 }
 
 // Notices that are met at the same moment stay in the order that they're given.
-pub fn entries(flight: Flight, notices: [(Text, Notice)]) -> List<Entry> {
+fn entries(flight: Flight, notices: [(Text, Notice)]) -> List<Entry> {
   claim every (id, notice) in notices {
     periods_inside(flight.waypoints, notice.hazard).is_empty()
       or any entry in result { entry.notice_id == id and entry.notice == notice }
@@ -28,6 +50,12 @@ pub fn entries(flight: Flight, notices: [(Text, Notice)]) -> List<Entry> {
   claim every entry in result {
     notices.has((entry.notice_id, entry.notice))
       and entry.passages == periods_inside(flight.waypoints, entry.notice.hazard)
+      and entry.revision == revision_of(
+        entry.notice_id,
+        entry.notice.revision,
+        entry.passages,
+        flight.waypoints[0].at,
+      )
   }
 
   claim every i in 1..result.size { result[i - 1].passages[0].from <= result[i].passages[0].from }
@@ -35,4 +63,54 @@ pub fn entries(flight: Flight, notices: [(Text, Notice)]) -> List<Entry> {
   var found = notices.filter_map(((id, notice)) => entry_for(flight, id, notice))
   found.sort_by(entry => entry.first_met())
   found
+}
+
+// Returns none if the entry is open, as it is when only an earlier revision was acknowledged.
+pub fn acknowledged_at(flight: Flight, entry: Entry) -> Moment? {
+  given = try flight.acknowledged.get(entry.notice_id)
+  if given.revision == entry.revision { given.at } else { none }
+}
+
+pub data Briefing { entries: List<Entry>, is_briefed: Bool }
+
+pub fn assemble(flight: Flight, notices: [(Text, Notice)]) -> Briefing {
+  claim result.entries == entries(flight, notices)
+
+  // It's briefed exactly when the current revision of every conflict has been acknowledged.
+  claim result.is_briefed == every (id, notice) in notices {
+    passages = periods_inside(flight.waypoints, notice.hazard)
+    passages.is_empty()
+      or flight.acknowledged.get(id)?.revision
+        == revision_of(id, notice.revision, passages, flight.waypoints[0].at)
+  }
+
+  found = entries(flight, notices)
+  Briefing {
+    entries: found,
+    is_briefed: found.all(entry => acknowledged_at(flight, entry) is not none),
+  }
+}
+
+pub type Refusal = no_conflict | stale_revision
+
+// Doing this again keeps the first time.
+pub fn acknowledge(
+  edit flight: Flight,
+  notice_id: Str,
+  notice: Notice,
+  revision: Str,
+  now: Moment,
+) {
+  claim succeeds == (entry_for(old flight, notice_id, notice)?.revision == revision)
+  claim if succeeds { flight.acknowledged.get(notice_id)?.revision == revision }
+  claim flight.waypoints == (old flight).waypoints
+  claim every other: Text {
+    other == notice_id or flight.acknowledged.get(other) == (old flight).acknowledged.get(other)
+  }
+
+  entry = entry_for(flight, notice_id, notice) else fail Refusal.no_conflict
+  if entry.revision != revision { fail Refusal.stale_revision }
+  if acknowledged_at(flight, entry) is none {
+    flight.acknowledged[notice_id] = Acknowledgement { revision, at: now }
+  }
 }

@@ -1,31 +1,48 @@
 // The routes for a flight's briefing.
+import error
 import json { Json }
-import server/http { Request, SignedIn }
+import server/http { Request, Response, SignedIn }
+import server/private_rows { Private }
 import server/verbs { Verbs }
 import ./access
 import ./briefing { Entry }
+import ./flight { Flight }
 import ./notice_routes { NoticeView }
-import ./route { Route, Waypoint }
+import ./route { Waypoint }
 import ./state { database }
 
-pub fn add_routes(edit router: http.Router<Text>) { router.read("GET /flights/:id/briefing", show) }
+pub fn add_routes(edit router: http.Router<Text>) {
+  router.read("GET /flights/:id/briefing", show)
+  router.write("POST /flights/:id/acknowledgements", acknowledge)
+}
 
 data Passage { enter: Waypoint, leave: Waypoint }
-data EntryView { notice: NoticeView, passages: List<Passage> }
+
+data EntryView {
+  revision: Text,
+  acknowledged_at: Moment?,
+  notice: NoticeView,
+  passages: List<Passage>,
+}
+
+EntryView is Json { writes_null = true }
 
 data BriefingView is Json {
   flight_id: Text,
   label: Text,
   departure: Moment,
+  briefed: Bool,
   entries: List<EntryView>,
 }
 
-fn view(entry: Entry, waypoints: Route) -> EntryView {
+fn view(flight: Flight, entry: Entry) -> EntryView {
   EntryView {
+    revision: entry.revision,
+    acknowledged_at: briefing.acknowledged_at(flight, entry),
     notice: notice_routes.view(entry.notice_id, entry.notice),
     passages: entry.passages.map(inside => Passage {
-      enter: route.point_at(waypoints, inside.from),
-      leave: route.point_at(waypoints, inside.until),
+      enter: route.point_at(flight.waypoints, inside.from),
+      leave: route.point_at(flight.waypoints, inside.until),
     }),
   }
 }
@@ -33,12 +50,34 @@ fn view(entry: Entry, waypoints: Route) -> EntryView {
 fn show(caller: SignedIn<Text>, request: Request, id: Str) -> BriefingView {
   database.read(request, state => {
     flight = access.flight_to_read(state, caller, id)
-    entries = briefing.entries(flight, state.notices.all().to_list())
+    current = briefing.assemble(flight, state.notices.all().to_list())
     BriefingView {
       flight_id: id,
       label: flight.label,
       departure: route.departure(flight.waypoints),
-      entries: entries.map(entry => view(entry, flight.waypoints)),
+      briefed: current.is_briefed,
+      entries: current.entries.map(entry => view(flight, entry)),
     }
+  })
+}
+
+data EntrySeen is Json { notice_id: Text, revision: Text }
+
+// The reply doesn't say whether the flight is now briefed. A repeated request gets the stored
+// reply, which could by then be wrong.
+fn acknowledge(caller: SignedIn<Text>, request: Request, id: Str, seen: EntrySeen) -> Response {
+  database.write(request, caller, (state, tx) => {
+    var flight = access.flight_to_change(state, tx, id)
+    notice = error.found(state.notices.get(seen.notice_id))
+    briefing.acknowledge(edit flight, seen.notice_id, notice, seen.revision, tx.now) catch refusal {
+      fail match refusal {
+        :no_conflict => error.conflict("That notice isn't in the briefing.", code: "no_conflict")
+        :stale_revision =>
+          error.conflict("That isn't the entry's current revision.", code: "stale_revision")
+      }
+    }
+
+    state.flights.put(id, Private(tx.user_id, flight))
+    http.empty(204)
   })
 }

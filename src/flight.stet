@@ -3,4 +3,11 @@ import ./route { Route }
 
 pub type Label = Text where not it.is_blank() and it.size <= 200, "must have 1 to 200 bytes"
 
-pub data Flight { label: Label, waypoints: Route }
+// `revision` is that of the briefing's entry, as the operator saw it.
+pub data Acknowledgement { revision: Text, at: Moment }
+
+pub data Flight {
+  label: Label,
+  waypoints: Route,
+  acknowledged: Map<Text, Acknowledgement> = Map(),  // by the notice's id
+}

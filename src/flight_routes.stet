@@ -4,6 +4,7 @@ import server/http { Created, Reply, Request, Response, SignedIn }
 import server/private_rows { Private }
 import server/verbs { Verbs }
 import ./access
+import ./briefing
 import ./flight { Flight, Label }
 import ./paging { PageQuery }
 import ./route { Route }
@@ -37,18 +38,28 @@ fn show(caller: SignedIn<Text>, id: Str) -> FlightView {
   view(id, access.flight_to_read(database.state(), caller, id))
 }
 
-data FlightSummary { id: Text, label: Text, operator_id: Text, departure: Moment, arrival: Moment }
+data FlightSummary {
+  id: Text,
+  label: Text,
+  operator_id: Text,
+  departure: Moment,
+  arrival: Moment,
+  briefed: Bool,
+}
+
 data FlightPage { flights: List<FlightSummary>, next: Text? }
 FlightPage is Json { writes_null = true }
 
 fn list(caller: SignedIn<Text>, request: Request, query: PageQuery) -> FlightPage {
   database.read(request, state => {
+    notices = state.notices.all().to_list()
     page = access.page_of_flights(state, caller, query, (id, operator_id, flight) => FlightSummary {
       id,
       label: flight.label,
       operator_id,
       departure: route.departure(flight.waypoints),
       arrival: route.arrival(flight.waypoints),
+      briefed: briefing.assemble(flight, notices).is_briefed,
     })
 
     FlightPage { flights: page.items, next: page.next }

@@ -44,6 +44,39 @@ fn titles(briefing: Reply) -> List<Text> {
   List.filled_by(briefing.int_at("entries.size"), i => briefing.text_at("entries.{i}.notice.title"))
 }
 
+fn open_titles(briefing: Reply) -> List<Text> {
+  var open = List<Text>()
+  for i, title in titles(briefing) {
+    if briefing.json_at("entries.{i}.acknowledged_at") == "null" { open.push(title) }
+  }
+
+  expect briefing.json_at("briefed") == "{open.is_empty()}"
+  open
+}
+
+// Acknowledges an entry as it was in this briefing.
+fn acknowledge(member: TestClient, briefing: Reply, entry: Int) -> Reply {
+  seen = json.object()
+    .put("notice_id", briefing.text_at("entries.{entry}.notice.id"))
+    .put("revision", briefing.text_at("entries.{entry}.revision"))
+  member.post("/flights/{briefing.text_at("flight_id")}/acknowledgements", seen.finish())
+}
+
+fn acknowledge_all(operator: TestClient, flight: Str) {
+  briefing = briefing_of(operator, flight)
+  for i in 0..briefing.int_at("entries.size") {
+    expect acknowledge(operator, briefing, i).status() == 204
+  }
+}
+
+// Starts with one notice. It's the whole base's, so it's posted before any operator is set up.
+fn with_crane(scene: fn()) {
+  with_server(() => {
+    _ = post_notice(log_in("chief"), hazard("Crane", 2, 4))
+    scene()
+  })
+}
+
 // Accounts
 
 test "an old session needs the password to delete the account" {
@@ -215,22 +248,76 @@ test "a briefing has each conflict once, in the order of encounter, with where i
   })
 }
 
-// Every route
+test "a flight is briefed once its own operator has acknowledged every conflict" {
+  with_crane(() => {
+    (chief, ann) = (log_in("chief"), sign_up("ann"))
+    _ = post_notice(chief, hazard("Kites", 6, 8))
+    flight = file_flight(ann, "Blood", eastward()).text_at("id")
+    briefing = briefing_of(ann, flight)
+    expect acknowledge(chief, briefing, 0).status() == 403
+    expect acknowledge(sign_up("bo"), briefing, 0).status() == 404
+    expect open_titles(briefing_of(ann, flight)) == ["Crane", "Kites"]
 
-// The notice is the whole base's, so it's posted before any operator is set up.
-fn with_crane(scene: fn()) {
-  with_server(() => {
-    _ = post_notice(log_in("chief"), hazard("Crane", 2, 4))
-    scene()
+    expect acknowledge(ann, briefing, 1).status() == 204
+    expect open_titles(briefing_of(ann, flight)) == ["Crane"]
+    expect chief.get("/flights").json_at("flights.0.briefed") == "false"
+
+    expect acknowledge(ann, briefing, 0).status() == 204
+    done = briefing_of(ann, flight)
+    expect open_titles(done) == []
+    expect chief.get("/flights").json_at("flights.0.briefed") == "true"
+
+    // Doing it again changes nothing, and it says nothing for another flight on the same route.
+    wait(1h)
+    acknowledge_all(ann, flight)
+    expect briefing_of(ann, flight).body == done.body
+    second = file_flight(ann, "Serum", eastward()).text_at("id")
+    expect open_titles(briefing_of(ann, second)) == ["Crane", "Kites"]
   })
 }
+
+test "a new or amended notice opens its own entry, and no other" {
+  with_crane(() => {
+    (chief, ann) = (log_in("chief"), sign_up("ann"))
+    kites = post_notice(chief, hazard("Kites", 6, 8)).text_at("id")
+    flight = file_flight(ann, "Blood", eastward()).text_at("id")
+    acknowledge_all(ann, flight)
+    earlier = briefing_of(ann, flight)
+
+    _ = amend_notice(chief, kites, 1, hazard("Kites", 6, 8))
+    _ = post_notice(chief, hazard("Far away", 11, 12))
+    expect open_titles(briefing_of(ann, flight)) == []
+
+    _ = amend_notice(chief, kites, 1, Hazard { ..hazard("Kites", 6, 8), details: "Steel lines" })
+    expect acknowledge(ann, earlier, 1).text_at("error") == "stale_revision"
+    expect open_titles(briefing_of(ann, flight)) == ["Kites"]
+
+    _ = amend_notice(chief, kites, 2, hazard("Kites", 16, 18))
+    expect acknowledge(ann, earlier, 1).text_at("error") == "no_conflict"
+    expect open_titles(briefing_of(ann, flight)) == []
+
+    // It's back as it first was, but the operator may have seen it go.
+    _ = amend_notice(chief, kites, 3, hazard("Kites", 6, 8))
+    _ = post_notice(chief, hazard("Mast", 1, 2))
+    expect open_titles(briefing_of(ann, flight)) == ["Mast", "Kites"]
+
+    _ = chief.delete("/notices/{kites}")
+    expect acknowledge(ann, earlier, 1).status() == 404
+    expect open_titles(briefing_of(ann, flight)) == ["Mast"]
+  })
+}
+
+// Every route
 
 // Each operator is a customer. The tests below find each route by themselves.
 fn set_up_customer(name: Str) -> Customer {
   (operator, spare, chief) = (sign_up(name), log_in(name), log_in("chief"))
   crane = chief.get("/notices").text_at("notices.0.id")
   _ = amend_notice(chief, crane, 1, hazard("Crane", 2, 4))
-  _ = file_flight(operator, "{name}'s blood", eastward())
+  _ = chief.put("/officers/{name}", "")
+  _ = chief.delete("/officers/{name}")
+  flight = file_flight(operator, "{name}'s blood", eastward()).text_at("id")
+  acknowledge_all(operator, flight)
   Customer {
     people: [operator],
     staff: [chief],

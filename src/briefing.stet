@@ -6,7 +6,7 @@ import ./conflict { periods_inside }
 import ./flight { Acknowledgement, Flight }
 import ./notice { Notice }
 import ./period { Period }
-import ./route
+import ./route { Route }
 
 // A notice that conflicts with the flight, and each period that the flight is inside its space.
 pub data Entry { notice_id: Text, notice: Notice, passages: List<Period>, revision: Text }
@@ -15,10 +15,10 @@ pub data Entry { notice_id: Text, notice: Notice, passages: List<Period>, revisi
 pub fn Entry.first_met(self) -> Moment { @passages[0].from }
 
 // Returns none if the notice doesn't conflict with the flight.
-pub fn entry_for(flight: Flight, notice_id: Str, notice: Notice) -> Entry? {
-  passages = periods_inside(flight.waypoints, notice.hazard)
+pub fn entry_for(waypoints: Route, notice_id: Str, notice: Notice) -> Entry? {
+  passages = periods_inside(waypoints, notice.hazard)
   if passages.is_empty() { return none }
-  revision = revision_of(notice_id, notice.revision, passages, route.departure(flight.waypoints))
+  revision = revision_of(notice_id, notice.revision, passages, route.departure(waypoints))
   Entry { notice_id, notice, passages, revision }
 }
 
@@ -60,7 +60,7 @@ fn entries(flight: Flight, notices: [(Text, Notice)]) -> List<Entry> {
 
   claim every i in 1..result.size { result[i - 1].passages[0].from <= result[i].passages[0].from }
 
-  var found = notices.filter_map(((id, notice)) => entry_for(flight, id, notice))
+  var found = notices.filter_map(((id, notice)) => entry_for(flight.waypoints, id, notice))
   found.sort_by(entry => entry.first_met())
   found
 }
@@ -101,16 +101,46 @@ pub fn acknowledge(
   revision: Str,
   now: Moment,
 ) {
-  claim succeeds == (entry_for(old flight, notice_id, notice)?.revision == revision)
+  claim succeeds == (entry_for(flight.waypoints, notice_id, notice)?.revision == revision)
   claim if succeeds { flight.acknowledged.get(notice_id)?.revision == revision }
   claim flight.waypoints == (old flight).waypoints
   claim every other: Text {
     other == notice_id or flight.acknowledged.get(other) == (old flight).acknowledged.get(other)
   }
 
-  entry = entry_for(flight, notice_id, notice) else fail Refusal.no_conflict
+  entry = entry_for(flight.waypoints, notice_id, notice) else fail Refusal.no_conflict
   if entry.revision != revision { fail Refusal.stale_revision }
   if acknowledged_at(flight, entry) is none {
     flight.acknowledged[notice_id] = Acknowledgement { revision, at: now }
   }
+}
+
+// Gives the flight its delayed route, and forgets each acknowledgement whose entry has changed or
+// gone. Otherwise a second delay could bring the entry back already acknowledged, after the
+// operator had seen it go. `notices` has to have every notice that was acknowledged.
+pub fn reschedule(edit flight: Flight, delayed: Route, notices: [(Text, Notice)]) {
+  claim flight.waypoints == delayed
+
+  // An acknowledgement is kept exactly when it's of the entry as that now is.
+  claim every (id, notice) in notices {
+    if (old flight).acknowledged.get(id) is some(given)
+        and entry_for(delayed, id, notice)?.revision == given.revision {
+      flight.acknowledged.get(id) == given
+    }
+  }
+
+  claim every id, given in flight.acknowledged {
+    (old flight).acknowledged.get(id) == given and any (notice_id, notice) in notices {
+      notice_id == id and entry_for(delayed, id, notice)?.revision == given.revision
+    }
+  }
+
+  var kept = Map<Text, Acknowledgement>()
+  for (id, notice) in notices {
+    given = flight.acknowledged.get(id) else continue
+    if entry_for(delayed, id, notice)?.revision == given.revision { kept[id] = given }
+  }
+
+  flight.waypoints = delayed
+  flight.acknowledged = kept
 }

@@ -1,4 +1,5 @@
-// The routes for filing, reading and canceling flights.
+// The routes for filing, reading, delaying and canceling flights.
+import error
 import json { Json }
 import server/http { Created, Reply, Request, Response, SignedIn }
 import server/private_rows { Private }
@@ -14,6 +15,7 @@ pub fn add_routes(edit router: http.Router<Text>) {
   router.write("POST /flights", file)
   router.read("GET /flights", list)
   router.read("GET /flights/:id", show)
+  router.write("PUT /flights/:id/departure", reschedule)
   router.write("DELETE /flights/:id", cancel)
 }
 
@@ -63,6 +65,24 @@ fn list(caller: SignedIn<Text>, request: Request, query: PageQuery) -> FlightPag
     })
 
     FlightPage { flights: page.items, next: page.next }
+  })
+}
+
+data NewDeparture is Json { departure: Moment }
+
+// It may be earlier too, so that a mistyped delay can be put right.
+fn reschedule(caller: SignedIn<Text>, request: Request, id: Str, new: NewDeparture) -> Response {
+  database.write(request, caller, (state, tx) => {
+    var flight = access.flight_to_change(state, tx, id)
+    delayed = error.check_field(
+      "departure",
+      route.leaving_at(flight.waypoints, new.departure),
+      "is too late",
+    )
+    notices = state.notices.get_all(flight.acknowledged.keys())
+    briefing.reschedule(edit flight, delayed, notices)
+    state.flights.put(id, Private(tx.user_id, flight))
+    http.json_of(200, view(id, flight))
   })
 }
 

@@ -7,7 +7,7 @@ import server/scenarios { Reply, TestClient, anonymous, as_user, day, wait }
 import server/two_worlds
 import ./notice { Hazard }
 import ./route { Waypoint }
-import ./samples { eastward, hazard, waypoint }
+import ./samples { at, eastward, hazard, period, waypoint }
 
 with scenarios
 
@@ -34,6 +34,10 @@ fn amend_notice(officer: TestClient, id: Str, revision: Int, amended: Hazard) ->
 
 fn file_flight(operator: TestClient, label: Str, waypoints: List<Waypoint>) -> Reply {
   operator.post("/flights", json.object().put("label", label).put("waypoints", waypoints).finish())
+}
+
+fn depart_at(operator: TestClient, flight: Str, departure: Moment) -> Reply {
+  operator.put("/flights/{flight}/departure", json.object().put("departure", departure).finish())
 }
 
 fn briefing_of(member: TestClient, flight: Str) -> Reply {
@@ -307,6 +311,56 @@ test "a new or amended notice opens its own entry, and no other" {
   })
 }
 
+// Delays
+
+// `eastward` is over these 6 to 8 minutes after it leaves.
+const morning_kites = Hazard { ..hazard("Kites", 6, 8), active: [period("09:00:00", "10:30:00")] }
+
+test "a delay reopens only the entries whose stretch of the route changed" {
+  with_crane(() => {
+    (chief, ann) = (log_in("chief"), sign_up("ann"))
+    _ = post_notice(chief, morning_kites)
+    _ = post_notice(chief, Hazard {
+      ..hazard("Closed", 0, 1),
+      active: [period("11:00:00", "12:00:00")],
+    })
+
+    flight = file_flight(ann, "Blood", eastward()).text_at("id")
+    acknowledge_all(ann, flight)
+    on_time = briefing_of(ann, flight)
+    expect depart_at(chief, flight, at("10:22:00")).status() == 403
+
+    // It leaves the kites just as they come down, so only the clock has moved.
+    expect depart_at(ann, flight, at("10:22:00")).status() == 200
+    delayed = briefing_of(ann, flight)
+    expect titles(delayed) == ["Crane", "Kites"] and open_titles(delayed) == []
+    expect delayed.json_at("entries.0.passages.0.enter")
+      == json.encode(waypoint("10:24:00", 2, 0, 100))
+
+    // Now they come down while it's half way across.
+    _ = depart_at(ann, flight, at("10:23:00"))
+    expect acknowledge(ann, on_time, 1).text_at("error") == "stale_revision"
+    expect acknowledge(ann, on_time, 0).status() == 204
+    expect open_titles(briefing_of(ann, flight)) == ["Kites"]
+
+    _ = depart_at(ann, flight, at("11:00:00"))
+    expect titles(briefing_of(ann, flight)) == ["Closed", "Crane"]
+    expect open_titles(briefing_of(ann, flight)) == ["Closed"]
+  })
+}
+
+test "an entry that one delay removes and another brings back is open" {
+  with_crane(() => {
+    ann = sign_up("ann")
+    _ = post_notice(log_in("chief"), morning_kites)
+    flight = file_flight(ann, "Blood", eastward()).text_at("id")
+    acknowledge_all(ann, flight)
+    _ = depart_at(ann, flight, at("12:00:00"))
+    _ = depart_at(ann, flight, at("10:00:00"))
+    expect open_titles(briefing_of(ann, flight)) == ["Kites"]
+  })
+}
+
 // Every route
 
 // Each operator is a customer. The tests below find each route by themselves.
@@ -318,6 +372,7 @@ fn set_up_customer(name: Str) -> Customer {
   _ = chief.delete("/officers/{name}")
   flight = file_flight(operator, "{name}'s blood", eastward()).text_at("id")
   acknowledge_all(operator, flight)
+  _ = depart_at(operator, flight, at("10:05:00"))
   Customer {
     people: [operator],
     staff: [chief],

@@ -1,6 +1,7 @@
 // A route as timed waypoints. Between two of them, latitude, longitude and height each change at a
 // steady rate. Two in the same place are a hover, or a wait on the ground.
 import json { Json }
+import time
 import ./space { Degrees, Height, Latitude, Longitude, Metres, Position, is_short_way }
 
 pub data Waypoint is Json { at: Moment, lat: Latitude, lon: Longitude, height_m: Height }
@@ -18,6 +19,15 @@ fn is_leg(from: Waypoint, to: Waypoint) -> Bool {
 pub fn departure(route: Route) -> Moment { route[0].at }
 
 pub fn arrival(route: Route) -> Moment { route[route.size - 1].at }
+
+const last_writable_time = time.parse("9999-12-31T23:59:59.999999Z") else panic("that's a time")
+
+// Moves every waypoint by the same time. Returns none if it would arrive after the year 9999.
+pub fn leaving_at(route: Route, new_departure: Moment) -> Route? {
+  delay = new_departure - departure(route)
+  if arrival(route) + delay > last_writable_time { return none }
+  route.map(waypoint => Waypoint { ..waypoint, at: waypoint.at + delay })
+}
 
 // Where the flight is at this moment, to the nearest place that a waypoint can hold.
 pub fn point_at(route: Route, at: Moment) -> Waypoint {

@@ -1,11 +1,13 @@
 // These tests run the real server on a simulated network, disk and clock.
 import json
+import random
 import tasks
 import server/access_test { Customer }
 import server/request_search
-import server/scenarios { Reply, TestClient, anonymous, as_user, day, wait }
+import server/scenarios { Reply, TestClient, anonymous, as_user, day, power_loss, start, wait }
 import server/two_worlds
 import ./notice { Hazard }
+import ./period as periods { Period }
 import ./route { Waypoint }
 import ./samples { at, eastward, hazard, period, waypoint }
 
@@ -358,6 +360,156 @@ test "an entry that one delay removes and another brings back is open" {
     _ = depart_at(ann, flight, at("12:00:00"))
     _ = depart_at(ann, flight, at("10:00:00"))
     expect open_titles(briefing_of(ann, flight)) == ["Kites"]
+  })
+}
+
+// Races and failures
+
+test "an acknowledgement that races an amendment or a delay never covers the new revision" {
+  with_server(() => {
+    (chief, ann) = (log_in("chief"), sign_up("ann"))
+    crane = post_notice(chief, hazard("Crane", 2, 4)).text_at("id")
+    _ = post_notice(chief, morning_kites)
+    _ = post_notice(chief, hazard("Mast", 9, 10))
+    flight = file_flight(ann, "Blood", eastward()).text_at("id")
+    seen = briefing_of(ann, flight)
+    replies = simulate(only: [], () => tasks.map_index(5, i => match i {
+      3 => amend_notice(chief, crane, 1, hazard("Crane", 2, 5))
+      4 => depart_at(ann, flight, at("10:23:00"))
+      _ => acknowledge(ann, seen, i)
+    }))
+
+    expect replies[..2].all(
+      reply => reply.status() == 204 or reply.text_at("error") == "stale_revision"
+    )
+    expect replies[2..].map(reply => reply.status()) == [204, 200, 200]
+    expect open_titles(briefing_of(ann, flight)) == ["Crane", "Kites"]
+  })
+}
+
+// `simulate` runs this many times, each with a different crash, power loss or disk fault.
+test "whatever fails, a confirmed write is kept and a retry doesn't make it twice" {
+  with_crane(() => {
+    (chief, ann) = (log_in("chief"), sign_up("ann"))
+    flight = file_flight(ann, "Blood", eastward()).text_at("id")
+    seen = briefing_of(ann, flight)
+    replies = simulate(() => tasks.map_index(3, i => keyed_write(chief, ann, seen, i)))
+
+    // A call that was cut off has no status, so this matches on how it ended.
+    saved = briefing_of(ann, flight)
+    if replies[0].end is :status(201) { expect titles(saved).has("Kites") }
+    if replies[1].end is :status(204) { expect not open_titles(saved).has("Crane") }
+    if replies[2].end is :status(200) {
+      expect saved.json_at("departure") == json.encode(at("10:05:00"))
+    }
+
+    expect tasks.map_index(3, i => keyed_write(chief, ann, seen, i).status()) == [201, 204, 200]
+    retried = briefing_of(ann, flight)
+    expect titles(retried) == ["Crane", "Kites"] and open_titles(retried) == ["Kites"]
+  })
+}
+
+fn keyed_write(officer: TestClient, operator: TestClient, seen: Reply, which: Int) -> Reply {
+  client =
+    (if which == 0 { officer } else { operator }).with_header("idempotency-key", "key-{which}")
+  match which {
+    0 => post_notice(client, hazard("Kites", 6, 8))
+    1 => acknowledge(client, seen, 0)
+    _ => depart_at(client, seen.text_at("flight_id"), at("10:05:00"))
+  }
+}
+
+// A plain model
+
+// It has one flight, `eastward`, and counts in whole minutes, so a stretch of the route is a range
+// of x. It keeps a flag for each notice, and clears it whenever that notice's entry changes.
+data Shape { west: Int, from: Int, until: Int }
+data ModelNotice { id: Text, title: Text, shape: Shape, revision: Int, is_acknowledged: Bool }
+
+type Action = post | amend | withdraw | delay | acknowledge_one | acknowledge_each | lose_power
+
+fn random_shape(edit rng: random.Rng) -> Shape {
+  from = 4 * rng.below(3)
+  Shape { west: 3 * rng.below(5), from, until: from + 6 * rng.below(4) }
+}
+
+fn Shape.hazard(self, title: Str) -> Hazard {
+  hours = Period { from: at("10:00:00") + @from * 1m, until: at("10:00:00") + @until * 1m }
+  Hazard { ..hazard(title, @west, @west + 2), active: [hours] }
+}
+
+fn Shape.stretch(self, delay: Int) -> (Int, Int)? {
+  (enter, leave) = (max(@west, @from - delay), min(min(@west + 2, 10), @until - delay))
+  if enter <= leave { (enter, leave) } else { none }
+}
+
+test "the briefing agrees with a plain model after every action" (seed: u64) {
+  with_server(() => {
+    (chief, ann) = (log_in("chief"), sign_up("ann"))
+    flight = file_flight(ann, "Blood", eastward()).text_at("id")
+    var rng = random.new(seed), model = List<ModelNotice>(), delay = 0
+    for step in 0..30 {
+      action = if model.size < 3 { Action.post } else { Action.all[rng.below(Action.all.size)] }
+      (chosen, shape) = (rng.below(max(model.size, 1)), random_shape(edit rng))
+      match action {
+        :post => {
+          title = "Notice {step}"
+          id = post_notice(chief, shape.hazard(title)).text_at("id")
+          model.push(ModelNotice { id, title, shape, revision: 1, is_acknowledged: false })
+        }
+        :amend => {
+          edit amended = model[chosen]
+          expect amend_notice(chief, amended.id, amended.revision, shape.hazard(amended.title))
+              .status()
+            == 200
+          if shape != amended.shape {
+            amended = ModelNotice {
+              ..amended,
+              shape,
+              revision: amended.revision + 1,
+              is_acknowledged: false,
+            }
+          }
+        }
+        :withdraw => expect chief.delete("/notices/{model.remove(chosen).id}").status() == 204
+        :delay => {
+          new_delay = rng.below(10)
+          expect depart_at(ann, flight, at("10:00:00") + new_delay * 1m).status() == 200
+          for edit posted in model {
+            if posted.shape.stretch(new_delay) != posted.shape.stretch(delay) {
+              posted.is_acknowledged = false
+            }
+          }
+
+          delay = new_delay
+        }
+        :acknowledge_one => {
+          seen = briefing_of(ann, flight)
+          if titles(seen).find(model[chosen].title) is some(entry) {
+            expect acknowledge(ann, seen, entry).status() == 204
+            model[chosen].is_acknowledged = true
+          }
+        }
+        :acknowledge_each => {
+          acknowledge_all(ann, flight)
+          for edit posted in model {
+            posted.is_acknowledged = posted.shape.stretch(delay) is not none
+          }
+        }
+        :lose_power => {
+          power_loss()
+          start([])
+        }
+      }
+
+      conflicts = model
+        .filter(posted => posted.shape.stretch(delay) is not none)
+        .sorted_by(posted => max(posted.shape.west, posted.shape.from - delay))
+      briefing = briefing_of(ann, flight)
+      expect titles(briefing) == conflicts.map(posted => posted.title)
+      expect open_titles(briefing)
+        == conflicts.filter(posted => not posted.is_acknowledged).map(posted => posted.title)
+    }
   })
 }
 

@@ -41,7 +41,7 @@ fn revision_of(
 }
 
 // Notices that are met at the same moment stay in the order that they're given.
-fn entries(flight: Flight, notices: [(Text, Notice)]) -> List<Entry> {
+pub fn entries(flight: Flight, notices: [(Text, Notice)]) -> List<Entry> {
   claim every (id, notice) in notices {
     periods_inside(flight.waypoints, notice.hazard).is_empty()
       or any entry in result { entry.notice_id == id and entry.notice == notice }
@@ -71,24 +71,19 @@ pub fn acknowledged_at(flight: Flight, entry: Entry) -> Moment? {
   if given.revision == entry.revision { given.at } else { none }
 }
 
-pub data Briefing { entries: List<Entry>, is_briefed: Bool }
-
-pub fn assemble(flight: Flight, notices: [(Text, Notice)]) -> Briefing {
-  claim result.entries == entries(flight, notices)
-
-  // It's briefed exactly when the current revision of every conflict has been acknowledged.
-  claim result.is_briefed == every (id, notice) in notices {
+pub fn is_briefed(flight: Flight, notices: [(Text, Notice)]) -> Bool {
+  // The current revision of every conflict has been acknowledged.
+  claim result == every (id, notice) in notices {
     passages = periods_inside(flight.waypoints, notice.hazard)
     passages.is_empty()
       or flight.acknowledged.get(id)?.revision
         == revision_of(id, notice.revision, passages, flight.waypoints[0].at)
   }
 
-  found = entries(flight, notices)
-  Briefing {
-    entries: found,
-    is_briefed: found.all(entry => acknowledged_at(flight, entry) is not none),
-  }
+  notices.all(((id, notice)) => {
+    entry = entry_for(flight.waypoints, id, notice) else return true
+    acknowledged_at(flight, entry) is not none
+  })
 }
 
 pub type Refusal = no_conflict | stale_revision

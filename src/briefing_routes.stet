@@ -50,13 +50,13 @@ fn view(flight: Flight, entry: Entry) -> EntryView {
 fn show(caller: SignedIn<Text>, request: Request, id: Str) -> BriefingView {
   database.read(request, state => {
     flight = access.flight_to_read(state, caller, id)
-    current = briefing.assemble(flight, state.notices.all().to_list())
+    notices = state.notices.all().to_list()
     BriefingView {
       flight_id: id,
       label: flight.label,
       departure: route.departure(flight.waypoints),
-      briefed: current.is_briefed,
-      entries: current.entries.map(entry => view(flight, entry)),
+      briefed: briefing.is_briefed(flight, notices),
+      entries: briefing.entries(flight, notices).map(entry => view(flight, entry)),
     }
   })
 }

@@ -1,6 +1,6 @@
 // Where a route is inside a hazard's outline, heights and hours all at once.
 import ./notice { Band, Hazard }
-import ./outline { Outline, spans_inside }
+import ./outline { Area }
 import ./period { Instant, Period, is_during }
 import ./route { Route, Waypoint }
 import ./span { Fraction, Span, at_most, covers, is_within, overlaps, span_within, whole_leg }
@@ -12,7 +12,12 @@ pub fn periods_inside(waypoints: Route, hazard: Hazard) -> List<Period> {
   claim every i in 1..waypoints.size {
     every at: Fraction {
       leg = Leg { from: waypoints[i - 1], to: waypoints[i] }
-      if leg.is_in_conflict(leg.spans_over(hazard.outline), hazard.heights, hazard.active, at) {
+      if leg.is_in_conflict(
+        leg.spans_over(Area(hazard.outline)),
+        hazard.heights,
+        hazard.active,
+        at,
+      ) {
         is_during(result, leg.time(at))
       }
     }
@@ -23,7 +28,7 @@ pub fn periods_inside(waypoints: Route, hazard: Hazard) -> List<Period> {
     any i in 1..waypoints.size {
       any at: Fraction {
         leg = Leg { from: waypoints[i - 1], to: waypoints[i] }
-        leg.is_in_conflict(leg.spans_over(hazard.outline), hazard.heights, hazard.active, at)
+        leg.is_in_conflict(leg.spans_over(Area(hazard.outline)), hazard.heights, hazard.active, at)
       }
     }
   }
@@ -31,14 +36,29 @@ pub fn periods_inside(waypoints: Route, hazard: Hazard) -> List<Period> {
   claim every i in 1..result.size { result[i - 1].until < result[i].from }
 
   // Hours that overlap would otherwise give each passage many times over.
-  hours = period.merged(hazard.active)
+  hours = period.merged(hours_in_flight(waypoints, hazard))
+  if hours.is_empty() { return [] }
+
+  area = Area(hazard.outline)
   var periods = List<Period>()
   for i in 1..waypoints.size {
     leg = Leg { from: waypoints[i - 1], to: waypoints[i] }
-    periods.extend(leg.periods_inside(hazard.outline, hazard.heights, hours))
+    periods.extend(leg.periods_inside(area, hazard.heights, hours))
   }
 
   period.merged(periods)
+}
+
+fn hours_in_flight(waypoints: Route, hazard: Hazard) -> List<Period> {
+  claim every i in 1..waypoints.size {
+    every at: Fraction {
+      time = Leg { from: waypoints[i - 1], to: waypoints[i] }.time(at)
+      if whole_leg.has(at) { is_during(result, time) == is_during(hazard.active, time) }
+    }
+  }
+
+  (departure, arrival) = (route.departure(waypoints), route.arrival(waypoints))
+  hazard.active.filter(hours => hours.from <= arrival and departure <= hours.until)
 }
 
 data Leg { from: Waypoint, to: Waypoint } where from.at < to.at
@@ -58,28 +78,31 @@ spec fn Leg.time(self, at: Fraction) -> Instant {
   Instant { top: start * at.bottom + (end - start) * at.top, bottom: at.bottom }
 }
 
-fn Leg.spans_over(self, outline: Outline) -> List<Span> {
-  spans_inside(outline, @from.position(), @to.position())
+fn Leg.spans_over(self, area: Area) -> List<Span> {
+  area.spans_inside(@from.position(), @to.position())
 }
 
-fn Leg.periods_inside(self, outline: Outline, band: Band, hours: [Period]) -> List<Period> {
+fn Leg.periods_inside(self, area: Area, band: Band, hours: [Period]) -> List<Period> {
   claim every at: Fraction {
-    if @is_in_conflict(@spans_over(outline), band, hours, at) { is_during(result, @time(at)) }
+    if @is_in_conflict(@spans_over(area), band, hours, at) { is_during(result, @time(at)) }
   }
 
   claim if not result.is_empty() {
-    any at: Fraction { @is_in_conflict(@spans_over(outline), band, hours, at) }
+    any at: Fraction { @is_in_conflict(@spans_over(area), band, hours, at) }
   }
 
-  @spans_in_conflict(outline, band, hours).map(span => @period_of(span))
+  @spans_in_conflict(area, band, hours).map(span => @period_of(span))
 }
 
-fn Leg.spans_in_conflict(self, outline: Outline, band: Band, hours: [Period]) -> List<Span> {
+fn Leg.spans_in_conflict(self, area: Area, band: Band, hours: [Period]) -> List<Span> {
   claim every at: Fraction {
-    covers(result, at) == @is_in_conflict(@spans_over(outline), band, hours, at)
+    covers(result, at) == @is_in_conflict(@spans_over(area), band, hours, at)
   }
 
   claim every span in result { span.has(span.from) and span.has(span.until) }
+
+  over = @spans_over(area)
+  if over.is_empty() { return [] }
 
   (floor, ceiling) = (band.floor_m.units, band.ceiling_m.units)
   in_band = span_within(@from.height_m.units, @to.height_m.units, floor, ceiling) else return []
@@ -87,10 +110,7 @@ fn Leg.spans_in_conflict(self, outline: Outline, band: Band, hours: [Period]) ->
     span_within(@from.at.micros(), @to.at.micros(), period.from.micros(), period.until.micros())
   })
 
-  // The outline costs the most, so it comes last.
-  in_both = overlaps([in_band], in_hours)
-  if in_both.is_empty() { return [] }
-  overlaps(in_both, @spans_over(outline))
+  overlaps(overlaps([in_band], in_hours), over)
 }
 
 // Rounding outward never makes a conflict shorter.

@@ -134,13 +134,13 @@ fn model_encloses(corners: [Position], x: i128, y: i128) -> Bool {
   winding != 0
 }
 
-fn grid_outline(edit rng: random.Rng) -> Outline {
-  var corners: Outline = [point(1, 1), point(3, 1), point(2, 3)]
+fn grid_outline(edit rng: random.Rng) -> outline.Outline {
+  var corners: outline.Outline = [point(1, 1), point(3, 1), point(2, 3)]
   for _ in 0..rng.below(30) {
     var changed: List<Position> = copy corners
     (place, corner) = (rng.below(corners.size), point(rng.below(5), rng.below(5)))
     if rng.below(2) == 0 { changed.insert(place, corner) } else { changed[place] = corner }
-    corners = Outline.of(changed) else continue
+    corners = outline.Outline.of(changed) else continue
   }
 
   if rng.below(2) == 0 { corners } else { corners.reversed() }

@@ -61,7 +61,7 @@ fn list(caller: SignedIn<Text>, request: Request, query: PageQuery) -> FlightPag
       operator_id,
       departure: route.departure(flight.waypoints),
       arrival: route.arrival(flight.waypoints),
-      briefed: briefing.assemble(flight, notices).is_briefed,
+      briefed: briefing.is_briefed(flight, notices),
     })
 
     FlightPage { flights: page.items, next: page.next }

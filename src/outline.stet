@@ -7,17 +7,35 @@ pub type Outline = List<Position>
   where it.size <= 100 and is_simple(it),
     "must have 3 to 100 corners, enclose an area, and not touch itself or cross the 180th meridian"
 
+// An outline with the box around it, which rules out most legs at little cost.
+pub type Area { outline: Outline, south: Int, north: Int, west: Int, east: Int }
+
+pub fn Area.new(outline: Outline) -> Area {
+  var south = Int.max_value(), north = Int.min_value()
+  var west = Int.max_value(), east = Int.min_value()
+  for corner in outline {
+    (south, north) = (min(south, corner.lat.units), max(north, corner.lat.units))
+    (west, east) = (min(west, corner.lon.units), max(east, corner.lon.units))
+  }
+
+  Area { outline, south, north, west, east }
+}
+
 // Returns the parts of the leg from `from` to `to` that are inside the outline or on it. They come
 // in no order, and may overlap.
-pub fn spans_inside(outline: Outline, from: Position, to: Position) -> List<Span> {
+pub fn Area.spans_inside(self, from: Position, to: Position) -> List<Span> {
+  is_near = ranges_meet(@south, @north, from.lat.units, to.lat.units)
+    and ranges_meet(@west, @east, from.lon.units, to.lon.units)
+  if not is_near { return [] }
+
   if from != to {
-    return spans_of_line(outline, from, from.step_to(to))
+    return spans_of_line(@outline, from, from.step_to(to))
       .filter_map(span => span.overlap(whole_leg))
   }
 
   // A hover is inside throughout or not at all, and any line through it tells which.
   here = Span { from: leg_start, until: leg_start }
-  spans = spans_of_line(outline, from, Step { east: 1, north: 0 })
+  spans = spans_of_line(@outline, from, Step { east: 1, north: 0 })
   if spans.any(span => span.overlap(here) is not none) { [whole_leg] } else { [] }
 }
 

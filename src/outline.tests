@@ -31,7 +31,7 @@ const u_shape: Outline = corners([(2, 0), (8, 0), (8, 4), (6, 4), (6, 2), (4, 2)
 
 // Draws a leg at each tenth of its length, with # where it's inside the U.
 fn drawn(from: (Int, Int), to: (Int, Int)) -> Text {
-  spans = spans_inside(u_shape, point(from.0, from.1), point(to.0, to.1))
+  spans = Area(u_shape).spans_inside(point(from.0, from.1), point(to.0, to.1))
   var drawing = ""
   for tenth in 0..=10 {
     here = Span { from: ratio(tenth, 10), until: ratio(tenth, 10) }

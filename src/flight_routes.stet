@@ -43,7 +43,7 @@ fn show(caller: SignedIn<Text>, id: Str) -> FlightView {
 data FlightSummary {
   id: Text,
   label: Text,
-  operator_id: Text,
+  operator: Text?,  // Their name, or none if they have just left.
   departure: Moment,
   arrival: Moment,
   briefed: Bool,
@@ -53,12 +53,13 @@ data FlightPage { flights: List<FlightSummary>, next: Text? }
 FlightPage is Json { writes_null = true }
 
 fn list(caller: SignedIn<Text>, request: Request, query: PageQuery) -> FlightPage {
+  members = database.members()
   database.read(request, state => {
     notices = state.notices.all().to_list()
     page = access.page_of_flights(state, caller, query, (id, operator_id, flight) => FlightSummary {
       id,
       label: flight.label,
-      operator_id,
+      operator: members.get(operator_id)?.name,
       departure: route.departure(flight.waypoints),
       arrival: route.arrival(flight.waypoints),
       briefed: briefing.is_briefed(flight, notices),

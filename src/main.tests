@@ -205,6 +205,7 @@ test "a flight is seen by its operator and by officers, and only its operator ca
     expect [chief, ann, bo].map(member => member.get(path).status()) == [200, 200, 404]
     expect [chief, ann, bo].map(member => member.get("/flights").int_at("flights.size"))
       == [1, 1, 0]
+    expect chief.get("/flights").text_at("flights.0.operator") == "ann"
     expect [chief, bo, ann].map(member => member.delete(path).status()) == [403, 404, 204]
     expect ann.get(path).status() == 404
   })

@@ -23,14 +23,13 @@ pub data Hazard is Json {
   active: ActiveHours,
 }
 
-// `revised_by` is the id of the officer who wrote this revision.
-pub data Notice { hazard: Hazard, revision: Int, revised_at: Moment, revised_by: Text }
+pub data Notice { hazard: Hazard, revision: Int, revised_at: Moment }
 
 // Sending the same hazard again makes no new revision, so it reopens nobody's briefing.
-pub fn Notice.amended(self, hazard: Hazard, now: Moment, officer: Str) -> Notice {
+pub fn Notice.amended(self, hazard: Hazard, now: Moment) -> Notice {
   claim result.hazard == hazard
   claim result.revision == if hazard == @hazard { @revision } else { @revision + 1 }
 
   if hazard == @hazard { return self }
-  Notice { hazard, revision: @revision + 1, revised_at: now, revised_by: officer }
+  Notice { hazard, revision: @revision + 1, revised_at: now }
 }

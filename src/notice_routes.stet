@@ -35,7 +35,7 @@ pub fn view(id: Str, notice: Notice) -> NoticeView {
 fn post(officer: Staff<Text>, request: Request, hazard: Hazard) -> Response {
   database.write(request, officer, (state, tx) => {
     id = tx.new_id()
-    notice = Notice { hazard, revision: 1, revised_at: tx.now, revised_by: tx.user_id }
+    notice = Notice { hazard, revision: 1, revised_at: tx.now }
     state.notices.insert(id, notice)
     Created(view(id, notice)).respond()
   })
@@ -66,7 +66,7 @@ fn amend(officer: Staff<Text>, request: Request, id: Str, amendment: Amendment) 
       fail error.conflict("That isn't the notice's current revision.", code: "stale_revision")
     }
 
-    notice = current.amended(amendment.hazard.value, tx.now, tx.user_id)
+    notice = current.amended(amendment.hazard.value, tx.now)
     state.notices.put(id, notice)
     http.json_of(200, view(id, notice))
   })

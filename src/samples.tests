@@ -26,7 +26,7 @@ pub fn hazard(title: Str, west: Int, east: Int) -> Hazard {
 }
 
 pub fn posted(hazard: Hazard) -> Notice {
-  Notice { hazard, revision: 1, revised_at: at("07:00:00"), revised_by: "olga" }
+  Notice { hazard, revision: 1, revised_at: at("07:00:00") }
 }
 
 pub fn waypoint(clock: Str, x: Int, y: Int, metres: Int) -> Waypoint {

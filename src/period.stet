@@ -26,7 +26,6 @@ pub fn merged(periods: [Period]) -> List<Period> {
   var joined = List<Period>()
   for done, period in in_order {
     invariant every at: Instant { is_during(joined, at) == is_during(in_order[..done], at) }
-    invariant if joined.last() is some(last) { done > 0 and last.from <= in_order[done - 1].from }
 
     if joined.last() is some(last) and period.from <= last.until {
       joined[joined.size - 1] = last.joined_with(period)

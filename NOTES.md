@@ -16,3 +16,19 @@
 5. A delay or an amendment reopens the entries that it changed, and no others.
 6. Only I can change my flight or acknowledge its briefing, and only a safety officer can change a notice.
 7. Nothing that the service has confirmed is lost in a crash.
+
+## Other rules
+- An outline is a polygon of 3 to 100 corners, which may be concave but can't touch or cross itself. To cover a circle, draw a polygon around it.
+- Nothing may lie on a pole or the 180th meridian, or cross that meridian.
+- Heights run from -1,000 to 100,000 m. A position or a height with too many decimal places is refused, and not rounded.
+- Active hours are 1 to 400 periods, in any order, which may overlap. Daily hours are one period for each day.
+- A route has 2 to 200 waypoints, each later than the one before. Two in the same place are a hover.
+- A notice has one entry, however many times the flight passes through it. Notices that are first met at the same moment are listed oldest first.
+- A passage's times are rounded outward to whole microseconds, and passages that then touch are shown as one.
+- A flight with no conflicts is briefed, with nothing to acknowledge. Being briefed isn't clearance to fly.
+- An amendment that changes nothing makes no new revision. Withdrawing a notice deletes it, and removes its entries from every briefing.
+- An entry that goes away and comes back has to be acknowledged again.
+- A departure may be moved earlier as well as later. To change the path, cancel the flight and file another.
+- Notices and flights may be in the past, and stay until they're deleted. An officer's notices outlast their account.
+- There may be 10,000 notices, and 10,000 flights for each operator. A title or a label has at most 200 bytes, and details 4,000.
+- A briefing is sent whole or not at all. One too large for a request's 256 MiB of memory, which takes thousands of the largest notices on one route or a hundred or so with thousands of passages each, gets 507.

@@ -1,4 +1,92 @@
 # Airspace notices
 
 An HTTP service that tests posted hazards against delivery drone routes in position, height and
-time, and gives each operator a briefing to acknowledge.
+time, and gives each operator a briefing to acknowledge. NOTES.md has the choices that were made
+where SPEC.md is silent.
+
+## Running it
+
+    stet build
+    CHIEF_NAME=chief CHIEF_PASSWORD='a long password' tmp/main
+
+It listens on `HOST` and `PORT` (127.0.0.1:8080), and keeps its data in the folder `DATA` (data/).
+The chief officer's account is made the first time that its name is given. In another shell:
+
+```sh
+# Prints one field of a JSON reply.
+field() { python3 -c "import json, sys; print(json.load(sys.stdin)$1)"; }
+call() { token=$1; route=$2; shift 2; curl -sS "127.0.0.1:8080$route" -H "Authorization: Bearer $token" "$@"; }
+
+CHIEF=$(curl -sS 127.0.0.1:8080/login --json '{"name": "chief", "password": "a long password"}' | field '["token"]')
+ANN=$(curl -sS 127.0.0.1:8080/join --json '{"name": "ann", "password": "another long one"}' | field '["token"]')
+
+CRANE=$(call $CHIEF /notices --json '{
+  "title": "Tower crane", "details": "Lit at night",
+  "outline": [{"lat": -1.951, "lon": 30.062}, {"lat": -1.951, "lon": 30.064},
+              {"lat": -1.949, "lon": 30.064}, {"lat": -1.949, "lon": 30.062}],
+  "heights": {"floor_m": 1500, "ceiling_m": 1620},
+  "active": [{"from": "2027-03-02T06:00:00Z", "until": "2027-03-02T18:00:00Z"}]}' | field '["id"]')
+
+FLIGHT=$(call $ANN /flights --json '{"label": "Blood to the clinic", "waypoints": [
+  {"at": "2027-03-02T10:00:00Z", "lat": -1.95, "lon": 30.06, "height_m": 1600},
+  {"at": "2027-03-02T10:01:00Z", "lat": -1.95, "lon": 30.07, "height_m": 1600}]}' | field '["id"]')
+
+call $ANN /flights/$FLIGHT/briefing    # enters at 10:00:12, leaves at 10:00:24, "briefed":false
+REVISION=$(call $ANN /flights/$FLIGHT/briefing | field '["entries"][0]["revision"]')
+call $ANN /flights/$FLIGHT/acknowledgements --json "{\"notice_id\": \"$CRANE\", \"revision\": \"$REVISION\"}"
+
+call $ANN /flights/$FLIGHT/departure -X PUT --json '{"departure": "2027-03-02T10:30:00Z"}'
+call $ANN /flights                     # "briefed":true, since it crosses the same stretch
+```
+
+## Routes
+
+| Route | Who | What it does |
+|-|-|-|
+| `POST /join`, `POST /login` | anyone | Takes `name` and `password`, and returns a bearer `token` |
+| `POST /logout`, `DELETE /me` | any member | Ends the session, or deletes the account and its flights |
+| `PUT`, `DELETE /officers/:name` | the chief | Appoints or dismisses a safety officer |
+| `POST /notices` | officers | Posts a notice |
+| `PUT /notices/:id` | officers | Amends it. Send the whole notice, and the `revision` that you started from |
+| `DELETE /notices/:id` | officers | Withdraws it |
+| `GET /notices`, `GET /notices/:id` | any member | Reads notices, oldest first |
+| `POST /flights` | any member | Files a flight, as its operator |
+| `GET /flights`, `GET /flights/:id` | its operator, officers | Reads flights. The list is newest first, and says which are `briefed` |
+| `GET /flights/:id/briefing` | its operator, officers | Gives `briefed`, and an entry for each conflict with its `notice`, `revision`, `acknowledged_at` and `passages`, each of which has an `enter` and a `leave` |
+| `POST /flights/:id/acknowledgements` | its operator | Acknowledges an entry, by `notice_id` and the entry's `revision` |
+| `PUT /flights/:id/departure` | its operator | Moves the whole flight to a new `departure` |
+| `DELETE /flights/:id` | its operator | Cancels it |
+| `GET /healthz` | anyone | Says whether the service is up |
+
+Positions are degrees with at most seven decimal places, heights are metres above mean sea level
+with at most two, and times are RFC 3339. Lists take `limit`, and `from`, which is the `next` of the
+page before. An error has an `error` code and a `message`, and naming an old revision gets 409
+`stale_revision`. A write to a notice or a flight can be retried safely under an `idempotency-key`
+header.
+
+## What's proved, tested and checked
+
+Proved, given the parts of each leg that lie over an outline. Finding those parts is only tested.
+- Every instant at which a flight is inside a notice's outline, heights and hours, boundaries
+  included, lies within one of that notice's passages. A notice with no such instant has none.
+- A briefing's entries are just the notices that have a passage, in order of their first one.
+- A flight is briefed exactly when each conflict's current revision has been acknowledged, and no
+  other revision can be acknowledged.
+- A delay keeps just those acknowledgements whose entry has the same revision afterward.
+
+Also proved:
+- Amending a notice raises its revision exactly when it changes something.
+- A stored flight is opened by one function, and only for its operator or an officer.
+
+Only tested:
+- Where a leg is over an outline, and that a passage is no longer than it should be. Both are
+  compared with a plain model on generated flights. The positions shown for entering and leaving,
+  and refusing an outline that crosses itself, have examples.
+- That an entry's revision changes just when its notice or its stretches do, and that the routes
+  give the proved functions the right flight, notices and caller. The whole server is compared with
+  a second model.
+- That requests which race can't leave a changed entry acknowledged, that confirmed writes survive
+  crashes and disk faults, and that no route shows one operator another's flights.
+
+Checked on every write: only an officer changes a notice, a changed notice has a later revision, and
+only its operator changes a flight or its acknowledgements.

@@ -47,17 +47,21 @@ fn view(flight: Flight, entry: Entry) -> EntryView {
   }
 }
 
-fn show(caller: SignedIn<Text>, request: Request, id: Str) -> BriefingView {
+// The JSON is written inside the read, so that a very large briefing doesn't hold up other
+// requests.
+fn show(caller: SignedIn<Text>, request: Request, id: Str) -> Response {
   database.read(request, state => {
     flight = access.flight_to_read(state, caller, id)
     notices = state.notices.all().to_list()
-    BriefingView {
+    current = BriefingView {
       flight_id: id,
       label: flight.label,
       departure: route.departure(flight.waypoints),
       briefed: briefing.is_briefed(flight, notices),
       entries: briefing.entries(flight, notices).map(entry => view(flight, entry)),
     }
+
+    http.json_of(200, current)
   })
 }
 

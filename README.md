@@ -77,6 +77,8 @@ Proved, given the parts of each leg that lie over an outline. Finding those part
 Also proved:
 - Amending a notice raises its revision exactly when it changes something.
 - A stored flight is opened by one function, and only for its operator or an officer.
+- No route lets anyone but an officer change a notice, or anyone but its operator change a flight or
+  its acknowledgements. A changed notice has a later revision.
 
 Only tested:
 - Where a leg is over an outline, and that a passage is no longer than it should be. Both are
@@ -88,5 +90,4 @@ Only tested:
 - That requests which race can't leave a changed entry acknowledged, that confirmed writes survive
   crashes and disk faults, and that no route shows one operator another's flights.
 
-Checked on every write: only an officer changes a notice, a changed notice has a later revision, and
-only its operator changes a flight or its acknowledgements.
+Checked on every write: the limits on how many notices and flights there are.

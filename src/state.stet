@@ -35,12 +35,14 @@ pub fn State.remove_member(edit self, edit tx: Tx, _member_id: Str) {
 pub State is saved_state.Stored {
   keeps_members = true
 
-  // This runs after every change. If a rule is broken, nothing is saved.
+  // This runs after every change. If a rule is broken, nothing is saved. Those that use
+  // `keeps_rule` are also proved for every route, including any that's added later.
   fn rules(before: State, after: State, edit tx: Tx) {
     State { notices, flights } = after  // A new table won't compile until it's listed here.
 
     by_officer = notices.all_changes(before.notices, (_, _, _) => access.is_officer(tx.role))
-    tx.guard_rule("only an officer changes a notice", by_officer)
+    kept_by_officer = tx.keeps_rule("only an officer changes a notice", by_officer)
+    proved require kept_by_officer
 
     // An acknowledgement names a revision, so a revision must never stand for two hazards.
     revised = notices.all_changes(before.notices, (_, was, now) => match (was, now) {
@@ -48,11 +50,13 @@ pub State is saved_state.Stored {
       _ => true
     })
 
-    tx.guard_rule("a changed notice has a later revision", revised)
+    kept_revised = tx.keeps_rule("a changed notice has a later revision", revised)
+    proved require kept_revised
 
     by_operator = flights.all_old_rows(before.flights, stored => stored.owner == tx.user_id)
       and flights.all_new_values(before.flights, stored => stored.owner, id => id == tx.user_id)
-    tx.guard_rule("only its operator changes a flight", by_operator)
+    kept_by_operator = tx.keeps_rule("only its operator changes a flight", by_operator)
+    proved require kept_by_operator
 
     // These have a message, so going over a limit gets 409 and that text.
     tx.guard_rule(

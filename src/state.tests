@@ -25,6 +25,10 @@ test "only an officer changes a notice" {
   role = each(Role.all)
   expect is_allowed("ann", role, state => state.notices.put("new", crane)) == (role != :operator)
   expect is_allowed("ann", role, state => state.notices.remove("crane")) == (role != :operator)
+
+  amended = crane.amended(hazard("Crane", 2, 5), Moment.epoch())
+  expect is_allowed("ann", role, state => state.notices.put("crane", amended))
+    == (role != :operator)
 }
 
 test "a changed notice has a later revision" {
@@ -50,6 +54,14 @@ test "only its operator changes a flight" {
   expect not is_allowed("bo", role, state => state.flights.remove("blood"))
   expect not is_allowed("bo", role, state => state.flights.put("blood", flight_of("bo")))
   expect not is_allowed("bo", role, state => state.flights.put("new", flight_of("ann")))
+
+  // The flight stays Ann's, but someone else acknowledges for her.
+  var signed = Flight { label: "Blood", waypoints: eastward() }
+  signed.acknowledged["crane"] = flight.Acknowledgement { revision: "1-0", at: Moment.epoch() }
+  for member in ["ann", "bo"] {
+    expect is_allowed(member, role, state => state.flights.put("blood", Private("ann", signed)))
+      == (member == "ann")
+  }
 }
 
 fn add_flights(edit state: State, count: Int) {

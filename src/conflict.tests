@@ -1,4 +1,5 @@
 import random
+import ./models
 import ./samples { at, eastward, hazard, period, point, waypoint }
 import ./space { Degrees, Metres, Position }
 
@@ -106,32 +107,13 @@ fn model_is_inside(from: Waypoint, to: Waypoint, tested: Hazard, elapsed: Int) -
   y = scaled_between(from.lat.units, to.lat.units, elapsed)
   tested.active.any(hours => hours.from <= now <= hours.until)
     and scaled(tested.heights.floor_m.units) <= height <= scaled(tested.heights.ceiling_m.units)
-    and model_encloses(tested.outline, x, y)
+    and models.encloses(tested.outline, x, y, leg_micros)
 }
 
 fn scaled(units: Int) -> i128 { i128(units) * leg_micros }
 
 fn scaled_between(start: Int, end: Int, elapsed: Int) -> i128 {
   scaled(start) + i128(end - start) * elapsed
-}
-
-// The point is on an edge, or the outline winds round it.
-fn model_encloses(corners: [Position], x: i128, y: i128) -> Bool {
-  var winding = 0
-  for i, a in corners {
-    b = corners[(i + 1) % corners.size]
-    (ax, ay) = (scaled(a.lon.units), scaled(a.lat.units))
-    (bx, by) = (scaled(b.lon.units), scaled(b.lat.units))
-    left = (y - ay) * (b.lon.units - a.lon.units) - (x - ax) * (b.lat.units - a.lat.units)
-    if left == 0 and min(ax, bx) <= x <= max(ax, bx) and min(ay, by) <= y <= max(ay, by) {
-      return true
-    }
-
-    if ay <= y < by and left > 0 { winding += 1 }
-    if by <= y < ay and left < 0 { winding -= 1 }
-  }
-
-  winding != 0
 }
 
 fn grid_outline(edit rng: random.Rng) -> outline.Outline {

@@ -43,29 +43,54 @@ pub fn Area.spans_inside(self, from: Position, to: Position) -> List<Span> {
 // `origin`.
 //
 // A line goes in and out at every other edge that it crosses, but that's unclear where it runs
-// through a corner or along an edge. So this takes the line a hair to its left, and then a hair to
-// its right. Every point of the outline has some of the inside next to it, so one of the two finds
-// each place that the line only touches.
+// through a corner or along an edge. So this counts the crossings of a line a hair to its left, and
+// then adds each corner and edge that's on the line itself.
 fn spans_of_line(outline: Outline, origin: Position, step: Step) -> List<Span> {
-  sides = outline.map(corner => step.cross(origin.step_to(corner)).sign())
-  var spans = List<Span>()
-  for side in [1, -1] {
-    var crossings = List<Fraction>()
-    for i, corner in outline {
-      next = (i + 1) % outline.size
-      if (sides[i] == side) == (sides[next] == side) { continue }
-      edge = corner.step_to(outline[next])
-      crossings.push(ratio(origin.step_to(corner).cross(edge), step.cross(edge)))
-    }
-
-    crossings.sort_with((a, b) => not b.is_at_most(a))
-    for pair in crossings.chunks(2) { spans.push(Span { from: pair[0], until: pair[1] }) }
+  var crossings = List<Fraction>(), touches = List<Span>()
+  for i in 0..outline.size {
+    edge = edge_at(outline, i)
+    if edge.crossing(origin, step) is some(crossing) { crossings.push(crossing) }
+    if edge.touch(origin, step) is some(touch) { touches.push(touch) }
   }
 
-  spans
+  span.between_pairs(crossings) + touches
 }
 
 data Edge { from: Position, to: Position }
+
+fn edge_at(corners: [Position], i: Int) -> Edge {
+  require 0 <= i < corners.size
+
+  Edge { from: corners[i], to: corners[if i + 1 < corners.size { i + 1 } else { 0 }] }
+}
+
+// Where the edge meets the line, if just one of its ends is to the line's left.
+fn Edge.crossing(self, origin: Position, step: Step) -> Fraction? {
+  (from, to) = (origin.step_to(@from), origin.step_to(@to))
+  if (step.cross(from) > 0) == (step.cross(to) > 0) { return none }
+  along = @from.step_to(@to)
+  ratio(from.cross(along), step.cross(along))
+}
+
+// The part of the line that the edge runs along, or else the end of the edge that's on the line.
+fn Edge.touch(self, origin: Position, step: Step) -> Span? {
+  match (steps_to(origin, step, @from), steps_to(origin, step, @to)) {
+    (some(from), some(to)) => if from.is_at_most(to) {
+      Span { from, until: to }
+    } else {
+      Span { from: to, until: from }
+    }
+    (some(end), none) | (none, some(end)) => Span { from: end, until: end }
+    (none, none) => none
+  }
+}
+
+// Returns none if the corner isn't on the line.
+fn steps_to(origin: Position, step: Step, corner: Position) -> Fraction? {
+  offset = origin.step_to(corner)
+  if step.cross(offset) != 0 { return none }
+  if step.east != 0 { ratio(offset.east, step.east) } else { ratio(offset.north, step.north) }
+}
 
 // Leaves out the empty edge between a corner and its repeat.
 fn edges_of(corners: [Position]) -> List<Edge> {

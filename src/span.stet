@@ -74,6 +74,13 @@ pub fn overlaps(these: [Span], those: [Span]) -> List<Span> {
   these.flat_map(one => those.filter_map(other => one.overlap(other)))
 }
 
+// Returns the spans from the first of these to the second, from the third to the fourth, and so on,
+// once they're in order.
+pub fn between_pairs(take ends: List<Fraction>) -> List<Span> {
+  ends.sort_with((a, b) => not b.is_at_most(a))
+  List.filled_by(ends.size / 2, i => Span { from: ends[2 * i], until: ends[2 * i + 1] })
+}
+
 // A height or a time, in its smallest unit.
 pub type Level = Int where -(1 << 59) <= it <= 1 << 59
 

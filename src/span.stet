@@ -1,5 +1,6 @@
 // Exact parts of a leg, which is the flight from one waypoint to the next. Nothing is rounded here,
 // so a part that's a single instant, where a flight just touches a boundary, is never lost.
+part proofs/span
 
 // This has room for the cross product of any two steps, and the product of two of these fits in an
 // i128.
@@ -77,8 +78,36 @@ pub fn overlaps(these: [Span], those: [Span]) -> List<Span> {
 // Returns the spans from the first of these to the second, from the third to the fourth, and so on,
 // once they're in order.
 pub fn between_pairs(take ends: List<Fraction>) -> List<Span> {
+  proved require ends.size % 2 == 0
+  claim every at: Fraction {
+    covers(result, at) == (is_among(old ends, at) or count_beyond(old ends, at) % 2 == 1)
+  }
+
+  prove every a in ends {
+    every b in ends {
+      every c in ends {
+        if at_most(a, b) and at_most(b, c) { at_most(a, c) }
+      }
+    }
+  }
+
   ends.sort_with((a, b) => not b.is_at_most(a))
-  List.filled_by(ends.size / 2, i => Span { from: ends[2 * i], until: ends[2 * i + 1] })
+  spans = List.filled_by(ends.size / 2, i => Span { from: ends[2 * i], until: ends[2 * i + 1] })
+  prove every at: Fraction {
+    covers(spans, at) == (is_among(ends, at) or count_beyond(ends, at) % 2 == 1)
+  } by {
+    pairs_cover(ends, spans, at)
+  }
+
+  spans
+}
+
+pub spec fn is_among(places: [Fraction], at: Fraction) -> Bool {
+  any place in places { at_most(place, at) and at_most(at, place) }
+}
+
+pub spec fn count_beyond(places: [Fraction], at: Fraction) -> Int {
+  places.count(place => not at_most(place, at))
 }
 
 // A height or a time, in its smallest unit.

@@ -1,6 +1,8 @@
 // Where a route is inside a hazard's outline, heights and hours all at once.
 import ./notice { Band, Hazard }
-import ./outline { Area }
+import ./outline { Area, point_along }
+import ./plane { encloses }
+import ./space { Position }
 import ./period { Instant, Period, is_during }
 import ./route { Route, Waypoint }
 import ./span { Fraction, Span, at_most, covers, is_within, overlaps, span_within, whole_leg }
@@ -12,12 +14,7 @@ pub fn periods_inside(waypoints: Route, hazard: Hazard) -> List<Period> {
   claim every i in 1..waypoints.size {
     every at: Fraction {
       leg = Leg { from: waypoints[i - 1], to: waypoints[i] }
-      if leg.is_in_conflict(
-        leg.spans_over(Area(hazard.outline)),
-        hazard.heights,
-        hazard.active,
-        at,
-      ) {
+      if leg.is_in_conflict(hazard.outline, hazard.heights, hazard.active, at) {
         is_during(result, leg.time(at))
       }
     }
@@ -28,7 +25,7 @@ pub fn periods_inside(waypoints: Route, hazard: Hazard) -> List<Period> {
     any i in 1..waypoints.size {
       any at: Fraction {
         leg = Leg { from: waypoints[i - 1], to: waypoints[i] }
-        leg.is_in_conflict(leg.spans_over(Area(hazard.outline)), hazard.heights, hazard.active, at)
+        leg.is_in_conflict(hazard.outline, hazard.heights, hazard.active, at)
       }
     }
   }
@@ -64,13 +61,24 @@ fn hours_in_flight(waypoints: Route, hazard: Hazard) -> List<Period> {
 data Leg { from: Waypoint, to: Waypoint } where from.at < to.at
 
 // The spec's rule: position, height and time overlap at one instant, and boundaries are included.
-spec fn Leg.is_in_conflict(self, over: [Span], band: Band, hours: [Period], at: Fraction) -> Bool {
+spec fn Leg.is_in_conflict(
+  self,
+  corners: [Position],
+  band: Band,
+  hours: [Period],
+  at: Fraction,
+) -> Bool {
   whole_leg.has(at)
-    and covers(over, at)
+    and @is_over(corners, at)
     and is_within(
       @from.height_m.units, @to.height_m.units, band.floor_m.units, band.ceiling_m.units, at,
     )
     and is_during(hours, @time(at))
+}
+
+spec fn Leg.is_over(self, corners: [Position], at: Fraction) -> Bool {
+  opaque
+  encloses(corners, point_along(@from.position(), @to.position(), at))
 }
 
 spec fn Leg.time(self, at: Fraction) -> Instant {
@@ -79,16 +87,20 @@ spec fn Leg.time(self, at: Fraction) -> Instant {
 }
 
 fn Leg.spans_over(self, area: Area) -> List<Span> {
+  claim every at: Fraction {
+    covers(result, at) == (whole_leg.has(at) and @is_over(area.outline, at))
+  }
+
   area.spans_inside(@from.position(), @to.position())
 }
 
 fn Leg.periods_inside(self, area: Area, band: Band, hours: [Period]) -> List<Period> {
   claim every at: Fraction {
-    if @is_in_conflict(@spans_over(area), band, hours, at) { is_during(result, @time(at)) }
+    if @is_in_conflict(area.outline, band, hours, at) { is_during(result, @time(at)) }
   }
 
   claim if not result.is_empty() {
-    any at: Fraction { @is_in_conflict(@spans_over(area), band, hours, at) }
+    any at: Fraction { @is_in_conflict(area.outline, band, hours, at) }
   }
 
   @spans_in_conflict(area, band, hours).map(span => @period_of(span))
@@ -96,7 +108,7 @@ fn Leg.periods_inside(self, area: Area, band: Band, hours: [Period]) -> List<Per
 
 fn Leg.spans_in_conflict(self, area: Area, band: Band, hours: [Period]) -> List<Span> {
   claim every at: Fraction {
-    covers(result, at) == @is_in_conflict(@spans_over(area), band, hours, at)
+    covers(result, at) == @is_in_conflict(area.outline, band, hours, at)
   }
 
   claim every span in result { span.has(span.from) and span.has(span.until) }

@@ -6,7 +6,11 @@ import ./space { Degrees, Height, Latitude, Longitude, Metres, Position, is_shor
 
 pub data Waypoint is Json { at: Moment, lat: Latitude, lon: Longitude, height_m: Height }
 
-pub fn Waypoint.position(self) -> Position { Position { lat: @lat, lon: @lon } }
+pub fn Waypoint.position(self) -> Position {
+  claim result.lat == @lat and result.lon == @lon
+
+  Position { lat: @lat, lon: @lon }
+}
 
 pub type Route = List<Waypoint>
   where 2 <= it.size <= 200 and every i in 1..it.size { is_leg(it[i - 1], it[i]) },

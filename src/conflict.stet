@@ -1,9 +1,11 @@
 // Where a route is inside a hazard's outline, heights and hours all at once.
+part proofs/conflict
+
 import ./notice { Band, Hazard }
 import ./outline { Area, point_along }
 import ./plane { encloses }
 import ./space { Position }
-import ./period { Instant, Period, is_during }
+import ./period { Instant, Period, half_micros, is_during }
 import ./route { Route, Waypoint }
 import ./span { Fraction, Span, at_most, covers, is_within, overlaps, span_within, whole_leg }
 
@@ -20,7 +22,18 @@ pub fn periods_inside(waypoints: Route, hazard: Hazard) -> List<Period> {
     }
   }
 
-  // And there's no period unless there is such an instant.
+  // And all of each period is there because of such an instant, so none begins early, ends late or
+  // bridges a gap, by any more than the rounding.
+  claim every halves: Int {
+    if is_during(result, half_micros(halves)) {
+      any i in 1..waypoints.size {
+        leg = Leg { from: waypoints[i - 1], to: waypoints[i] }
+        leg.has_conflict_over(hazard.outline, hazard.heights, hazard.active, halves)
+      }
+    }
+  }
+
+  // So there's no period unless there is such an instant.
   claim if not result.is_empty() {
     any i in 1..waypoints.size {
       any at: Fraction {
@@ -39,7 +52,12 @@ pub fn periods_inside(waypoints: Route, hazard: Hazard) -> List<Period> {
   area = Area(hazard.outline)
   var periods = List<Period>()
   for i in 1..waypoints.size {
+    invariant every halves: Int {
+      if is_during(periods, half_micros(halves)) { is_accounted_for(waypoints, i, hazard, halves) }
+    }
+
     leg = Leg { from: waypoints[i - 1], to: waypoints[i] }
+    proof same_hours_same_conflicts(leg, hazard, hours)
     periods.extend(leg.periods_inside(area, hazard.heights, hours))
   }
 
@@ -76,6 +94,19 @@ spec fn Leg.is_in_conflict(
     and is_during(hours, @time(at))
 }
 
+spec fn Leg.has_conflict_over(
+  self,
+  corners: [Position],
+  band: Band,
+  hours: [Period],
+  halves: Int,
+) -> Bool {
+  opaque
+  any at: Fraction {
+    @is_in_conflict(corners, band, hours, at) and @time(at).rounds_over(halves)
+  }
+}
+
 spec fn Leg.is_over(self, corners: [Position], at: Fraction) -> Bool {
   opaque
   encloses(corners, point_along(@from.position(), @to.position(), at))
@@ -97,6 +128,12 @@ fn Leg.spans_over(self, area: Area) -> List<Span> {
 fn Leg.periods_inside(self, area: Area, band: Band, hours: [Period]) -> List<Period> {
   claim every at: Fraction {
     if @is_in_conflict(area.outline, band, hours, at) { is_during(result, @time(at)) }
+  }
+
+  claim every halves: Int {
+    if is_during(result, half_micros(halves)) {
+      @has_conflict_over(area.outline, band, hours, halves)
+    }
   }
 
   claim if not result.is_empty() {
@@ -133,6 +170,12 @@ fn Leg.period_of(self, span: Span) -> Period {
     if span.has(at) { result.has(@time(at)) }
   }
 
+  claim every halves: Int {
+    if result.has(half_micros(halves)) {
+      any at: Fraction { span.has(at) and @time(at).rounds_over(halves) }
+    }
+  }
+
   length = (@to.at - @from.at).micros()
   (first, last) = (span.from.of_rounded_down(length), span.until.of_rounded_up(length))
   prove every at: Fraction {
@@ -140,5 +183,13 @@ fn Leg.period_of(self, span: Span) -> Period {
   }
 
   prove 0 <= first <= last <= length
+  prove every halves: Int {
+    if 2 * first <= halves - 2 * @from.at.micros() <= 2 * last {
+      any at: Fraction { span.has(at) and @time(at).rounds_over(halves) }
+    }
+  } by {
+    rounding_adds_no_more(self, span, first, last, halves)
+  }
+
   Period { from: @from.at + first * 1us, until: @from.at + last * 1us }
 }

@@ -49,6 +49,12 @@ test "a touch between two microseconds counts, and a miss by less than one doesn
   expect periods_inside(touching, active("09:00:00", "10:00:00.333333")) == []
 }
 
+test "a gap of one microsecond parts two passages" {
+  hours = [period("10:03:00.000001", "11:00:00"), period("09:00:00", "10:03:00")]
+  expect periods_inside(eastward(), Hazard { ..crane, active: hours })
+    == [period("10:02:00", "10:03:00"), period("10:03:00.000001", "10:04:00")]
+}
+
 test "a passage goes on through waypoints and hovers, and a return is another passage" {
   there_and_back: Route = [
     waypoint("10:00:00", 0, 0, 100),

@@ -12,6 +12,15 @@ pub spec fn Period.has(self, at: Instant) -> Bool {
   at.bottom > 0 and @from.micros() * at.bottom <= at.top <= @until.micros() * at.bottom
 }
 
+// The time `halves` half microseconds after the epoch. These are each Moment and each gap between
+// two, so the ones that some Periods have say exactly what time those cover.
+pub spec fn half_micros(halves: Int) -> Instant { Instant { top: halves, bottom: 2 } }
+
+// Whether this instant, once it's rounded outward to whole microseconds, has that time.
+pub spec fn Instant.rounds_over(self, halves: Int) -> Bool {
+  (halves - 1).floor_div(2) * @bottom < @top < (halves.floor_div(2) + 1) * @bottom
+}
+
 pub spec fn is_during(periods: [Period], at: Instant) -> Bool {
   any period in periods { period.has(at) }
 }

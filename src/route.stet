@@ -28,6 +28,15 @@ const last_writable_time = time.parse("9999-12-31T23:59:59.999999Z") else panic(
 
 // Moves every waypoint by the same time. Returns none if it would arrive after the year 9999.
 pub fn leaving_at(route: Route, new_departure: Moment) -> Route? {
+  spec shift = new_departure.micros() - route[0].at.micros()
+  claim (result is none)
+    == (route[route.size - 1].at.micros() + shift > last_writable_time.micros())
+  claim if result is some(moved) {
+    moved.size == route.size and every i, was in route {
+      moved[i].at.micros() == was.at.micros() + shift and Waypoint { ..moved[i], at: was.at } == was
+    }
+  }
+
   delay = new_departure - departure(route)
   if arrival(route) + delay > last_writable_time { return none }
   route.map(waypoint => Waypoint { ..waypoint, at: waypoint.at + delay })
@@ -36,6 +45,8 @@ pub fn leaving_at(route: Route, new_departure: Moment) -> Route? {
 // Where the flight is at this moment, to the nearest place that a waypoint can hold.
 pub fn point_at(route: Route, at: Moment) -> Waypoint {
   require departure(route) <= at <= arrival(route)
+  claim result.at == at
+  claim any i in 1..route.size { is_on_leg(route[i - 1], route[i], result) }
 
   next = max(route.partition_point(waypoint => waypoint.at < at), 1)
   (from, to) = (route[next - 1], route[next])
@@ -48,7 +59,23 @@ pub fn point_at(route: Route, at: Moment) -> Waypoint {
   }
 }
 
+spec fn is_on_leg(from: Waypoint, to: Waypoint, point: Waypoint) -> Bool {
+  (elapsed, length) = (point.at.micros() - from.at.micros(), to.at.micros() - from.at.micros())
+  0 <= elapsed <= length
+    and is_nearest(point.lat.units, from.lat.units, to.lat.units, elapsed, length)
+    and is_nearest(point.lon.units, from.lon.units, to.lon.units, elapsed, length)
+    and is_nearest(point.height_m.units, from.height_m.units, to.height_m.units, elapsed, length)
+}
+
+// Whether `value` is within half a unit of something that goes steadily from `start` to `end`.
+spec fn is_nearest(value: Int, start: Int, end: Int, elapsed: Int, length: Int) -> Bool {
+  2 * ((value - start) * length - (end - start) * elapsed).abs() <= length
+}
+
 fn part_way(start: Int, end: Int, elapsed: Duration, length: Duration) -> Int {
+  proved require length > 0s
+  claim is_nearest(result, start, end, elapsed.micros(), length.micros())
+
   moved = (end - start).mul_div(elapsed.micros(), length.micros(), :half_even)
   start + (moved else panic("part of a leg is no longer than the leg"))
 }

@@ -1,5 +1,7 @@
 // A flight's briefing. It's never stored, but worked out from the flight and the notices as they
 // are now, so no change to either can leave it out of date.
+part proofs/briefing
+
 import codec
 import sha256
 import ./conflict { periods_inside }
@@ -40,7 +42,7 @@ fn revision_of(
   "{notice_revision}-{codec.hex(hash.digest()[..16])}"
 }
 
-// Notices that are met at the same moment stay in the order that they're given.
+// `notices` are oldest first, as the store lists them.
 pub fn entries(flight: Flight, notices: [(Text, Notice)]) -> List<Entry> {
   claim every (id, notice) in notices {
     periods_inside(flight.waypoints, notice.hazard).is_empty()
@@ -60,8 +62,27 @@ pub fn entries(flight: Flight, notices: [(Text, Notice)]) -> List<Entry> {
 
   claim every i in 1..result.size { result[i - 1].passages[0].from <= result[i].passages[0].from }
 
+  // No notice is listed twice.
+  claim if notices.all_distinct(given => given.0) { result.all_distinct(entry => entry.notice_id) }
+
+  // Notices that are met at the same moment stay in the order that they're given.
+  claim every j in 0..result.size {
+    every i in 0..j {
+      if result[i].passages[0].from == result[j].passages[0].from {
+        appears_before(
+          notices,
+          (result[i].notice_id, result[i].notice),
+          (result[j].notice_id, result[j].notice),
+        )
+      }
+    }
+  }
+
   var found = notices.filter_map(((id, notice)) => entry_for(flight.waypoints, id, notice))
+  spec unsorted = found
+  prove is_in_given_order(found, notices)
   found.sort_by(entry => entry.first_met())
+  proof sorting_keeps_given_order(found, unsorted, notices)
   found
 }
 

@@ -33,14 +33,65 @@ fn revision_of(
   passages: [Period],
   departure: Moment,
 ) -> Text {
-  var hash = sha256.Sha256.new()
-  hash.add(notice_id)
-  for passage in passages {
-    hash.add(" {(passage.from - departure).micros()} {(passage.until - departure).micros()}")
+  claim result
+    == signed_decimal(notice_revision)
+      + "-"
+      + fingerprint(description(notice_id, passages, departure))
+
+  var described: Text = notice_id
+  for done, passage in passages {
+    invariant described == description(notice_id, passages[..done], departure)
+
+    described.add(" {(passage.from - departure).micros()} {(passage.until - departure).micros()}")
   }
 
-  "{notice_revision}-{codec.hex(hash.digest()[..16])}"
+  "{notice_revision}-{codec.hex(sha256.sha256(described)[..16])}"
 }
+
+// The id, and then each number of the stretches after a space.
+spec fn description(notice_id: Str, passages: [Period], departure: Moment) -> [u8] {
+  notice_id.bytes + spaced(stretches(passages, departure))
+}
+
+spec fn spaced(numbers: [Int]) -> [u8] { numbers.flat_map(n => [' '] + signed_decimal(n)) }
+
+// How long after the departure each passage begins and ends.
+spec fn stretches(passages: [Period], departure: Moment) -> [Int] {
+  passages.flat_map(passage => [
+    passage.from.micros() - departure.micros(),
+    passage.until.micros() - departure.micros(),
+  ])
+}
+
+spec fn fingerprint(text: [u8]) -> [u8] { codec.hex_of(sha256.sha256_of(text)[..16]) }
+
+// An entry's revision stays the same exactly when its notice's revision and its stretches do,
+// unless two different texts have the same first 128 bits of SHA-256.
+pub proof fn revision_follows_the_entry(id: Str, was: Told, now: Told) {
+  spec is_same_revision = revision_of(id, was.notice_revision, was.passages, was.departure)
+    == revision_of(id, now.notice_revision, now.passages, now.departure)
+  spec is_same_stretches =
+    stretches(was.passages, was.departure) == stretches(now.passages, now.departure)
+  spec a = description(id, was.passages, was.departure)
+  spec b = description(id, now.passages, now.departure)
+  claim if was.notice_revision == now.notice_revision and is_same_stretches { is_same_revision }
+  claim if is_same_revision { was.notice_revision == now.notice_revision }
+  claim if is_same_revision {
+    is_same_stretches or (a != b and fingerprint(a) == fingerprint(b))
+  }
+
+  spaced_reads_back(stretches(was.passages, was.departure), stretches(now.passages, now.departure))
+  same_size_endings(
+    signed_decimal(was.notice_revision),
+    fingerprint(a),
+    signed_decimal(now.notice_revision),
+    fingerprint(b),
+  )
+  distinct_ints_print_differently(was.notice_revision, now.notice_revision)
+}
+
+// What an entry tells the operator.
+pub data Told { notice_revision: Int, passages: List<Period>, departure: Moment }
 
 // `notices` are oldest first, as the store lists them.
 pub fn entries(flight: Flight, notices: [(Text, Notice)]) -> List<Entry> {
@@ -88,6 +139,9 @@ pub fn entries(flight: Flight, notices: [(Text, Notice)]) -> List<Entry> {
 
 // Returns none if the entry is open, as it is when only an earlier revision was acknowledged.
 pub fn acknowledged_at(flight: Flight, entry: Entry) -> Moment? {
+  claim (result is not none)
+    == (flight.acknowledged.get(entry.notice_id)?.revision == entry.revision)
+
   given = try flight.acknowledged.get(entry.notice_id)
   if given.revision == entry.revision { given.at } else { none }
 }
@@ -119,6 +173,7 @@ pub fn acknowledge(
 ) {
   claim succeeds == (entry_for(flight.waypoints, notice_id, notice)?.revision == revision)
   claim if succeeds { flight.acknowledged.get(notice_id)?.revision == revision }
+  claim if fails { identical(flight, old flight) }
   claim flight.waypoints == (old flight).waypoints
   claim every other: Text {
     other == notice_id or flight.acknowledged.get(other) == (old flight).acknowledged.get(other)

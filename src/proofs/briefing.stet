@@ -36,3 +36,33 @@ proof fn sorting_keeps_given_order(sorted: [Entry], unsorted: [Entry], notices: 
     tied_items_kept_order(sorted, unsorted, i, j, (a, b) => a.first_met() < b.first_met())
   }
 }
+
+proof fn same_size_endings(a: [u8], a_end: [u8], b: [u8], b_end: [u8]) {
+  require a_end.size == b_end.size
+  claim if a + "-" + a_end == b + "-" + b_end { a == b and a_end == b_end }
+}
+
+proof fn spaced_reads_back(a: [Int], b: [Int]) {
+  claim if spaced(a) == spaced(b) { a == b }
+  decreases a.size
+
+  if a.size > 0 { first_number_ends(a) }
+  if b.size > 0 { first_number_ends(b) }
+  if a.size > 0 and b.size > 0 and spaced(a) == spaced(b) {
+    prove signed_decimal(a[0]).size == signed_decimal(b[0]).size
+    prove signed_decimal(a[0]) == signed_decimal(b[0])
+    distinct_ints_print_differently(a[0], b[0])
+    prove spaced(a[1..]) == spaced(b[1..])
+    spaced_reads_back(a[1..], b[1..])
+  }
+}
+
+// The first number runs up to the next space, or else to the end.
+proof fn first_number_ends(numbers: [Int]) {
+  require numbers.size > 0
+
+  spec end = 1 + signed_decimal(numbers[0]).size
+  claim spaced(numbers) == [' '] + signed_decimal(numbers[0]) + spaced(numbers[1..])
+  claim every i in 1..end { spaced(numbers)[i] != ' ' }
+  claim spaced(numbers).size == end or spaced(numbers)[end] == ' '
+}

@@ -6,8 +6,8 @@ import server/access_test { Customer }
 import server/request_search
 import server/scenarios { Reply, TestClient, anonymous, as_user, day, power_loss, start, wait }
 import server/two_worlds
+import ./base_model { Base, ModelEntry, ModelFlight, ModelNotice, Shape, clock, random_shape }
 import ./notice { Hazard }
-import ./period as periods { Period }
 import ./route { Waypoint }
 import ./samples { at, eastward, hazard, period, waypoint }
 
@@ -422,94 +422,168 @@ fn keyed_write(officer: TestClient, operator: TestClient, seen: Reply, which: In
 
 // A plain model
 
-// It has one flight, `eastward`, and counts in whole minutes, so a stretch of the route is a range
-// of x. It keeps a flag for each notice, and clears it whenever that notice's entry changes.
-data Shape { west: Int, from: Int, until: Int }
-data ModelNotice { id: Text, title: Text, shape: Shape, revision: Int, is_acknowledged: Bool }
+type Action =
+  | post
+  | amend
+  | withdraw
+  | file
+  | cancel
+  | delay
+  | acknowledge_each
+  | acknowledge_one
+  | acknowledge_any_seen
+  | intrude
+  | lose_power
 
-type Action = post | amend | withdraw | delay | acknowledge_one | acknowledge_each | lose_power
+// An entry that some briefing has had, and the revision that the server gave it.
+data Seen { entry: ModelEntry, revision: Text }
 
-fn random_shape(edit rng: random.Rng) -> Shape {
-  from = 4 * rng.below(3)
-  Shape { west: 3 * rng.below(5), from, until: from + 6 * rng.below(4) }
+// The server's members, and the model of what they've done.
+data Run {
+  operators: List<TestClient>,
+  chief: TestClient,
+  model: Base = Base {},
+  seen: List<Seen> = [],
 }
 
-fn Shape.hazard(self, title: Str) -> Hazard {
-  hours = Period { from: at("10:00:00") + @from * 1m, until: at("10:00:00") + @until * 1m }
-  Hazard { ..hazard(title, @west, @west + 2), active: [hours] }
+fn Run.random_action(self, edit rng: random.Rng) -> Action {
+  if @model.notices.size < 3 { return :post }
+  if @model.flights.size < 2 { return :file }
+
+  // Delays and acknowledgements come up more often, since the rules turn on them.
+  likely: List<Action> = [
+    :delay,
+    :delay,
+    :acknowledge_each,
+    :acknowledge_any_seen,
+    :acknowledge_any_seen,
+  ]
+  actions = Action.all + likely
+  actions[rng.below(actions.size)]
 }
 
-fn Shape.stretch(self, delay: Int) -> (Int, Int)? {
-  (enter, leave) = (max(@west, @from - delay), min(min(@west + 2, 10), @until - delay))
-  if enter <= leave { (enter, leave) } else { none }
+fn Run.act(edit self, edit rng: random.Rng, action: Action) {
+  notice = rng.below(max(@model.notices.size, 1))
+  flight = rng.below(max(@model.flights.size, 1))
+  match action {
+    :post => {
+      shape = random_shape(edit rng)
+      id = post_notice(@chief, shape.hazard()).text_at("id")
+      @model.notices.push(ModelNotice { id, shape, revision: 1 })
+    }
+    :amend => {
+      ModelNotice { id, shape, revision } = @model.notices[notice]
+      reworded = Shape { ..shape, details: "{rng.below(2)}" }
+      amended = [shape, reworded, random_shape(edit rng)][rng.below(3)]
+      expect amend_notice(@chief, id, revision, amended.hazard()).status() == 200
+      @model.amend(notice, amended)
+    }
+    :withdraw => expect @chief.delete("/notices/{@model.notices.remove(notice).id}").status() == 204
+    :file => {
+      filed = base_model.random_flight(edit rng, operator: rng.below(2))
+      id = file_flight(@operators[filed.operator], "Blood", filed.waypoints()).text_at("id")
+      @model.flights.push(ModelFlight { ..filed, id })
+    }
+    :cancel => {
+      canceled = @model.flights.remove(flight)
+      expect @operators[canceled.operator].delete("/flights/{canceled.id}").status() == 204
+    }
+    :delay => {
+      ModelFlight { id, operator, .. } = @model.flights[flight]
+      departure = rng.below(12) - 2
+      expect depart_at(@operators[operator], id, clock(departure)).status() == 200
+      @model.delay(flight, departure)
+    }
+    :acknowledge_each => for seen in @current(flight) { @acknowledge(flight, seen) }
+    :acknowledge_one => if rng.choice(@current(flight)) is some(seen) { @acknowledge(flight, seen) }
+    :acknowledge_any_seen => for _ in 0..3 {
+      if rng.choice(@seen) is some(seen) { @acknowledge(flight, seen) }
+    }
+    :intrude => @intrude(flight, notice)
+    :lose_power => {
+      power_loss()
+      start([])
+    }
+  }
 }
 
-test "the briefing agrees with a plain model after every action" (seed: u64) {
+fn Run.current(self, flight: Int) -> List<Seen> {
+  entries = @model.entries(@model.flights[flight])
+  @seen.filter(seen => entries.has(seen.entry))
+}
+
+fn send_seen(member: TestClient, flight: Str, seen: Seen) -> Reply {
+  body = json.object().put("notice_id", seen.entry.notice_id).put("revision", seen.revision)
+  member.post("/flights/{flight}/acknowledgements", body.finish())
+}
+
+fn Run.acknowledge(edit self, flight: Int, seen: Seen) {
+  reply = send_seen(@operators[@model.flights[flight].operator], @model.flights[flight].id, seen)
+  code = if reply.status() == 204 { "" } else { reply.text_at("error") }
+  expect code == @model.acknowledge(flight, seen.entry)
+}
+
+// Members try to change what isn't theirs, and the model stays as it is.
+fn Run.intrude(self, flight: Int, notice: Int) {
+  ModelFlight { id, operator, .. } = @model.flights[flight]
+  for (member, status) in [(@operators[1 - operator], 404), (@chief, 403)] {
+    for seen in @current(flight) { expect send_seen(member, id, seen).status() == status }
+    expect depart_at(member, id, clock(60)).status() == status
+    expect member.delete("/flights/{id}").status() == status
+  }
+
+  (member, posted) = (@operators[operator], @model.notices[notice])
+  expect amend_notice(member, posted.id, posted.revision, hazard("Crane", 2, 4)).status() == 403
+  expect member.delete("/notices/{posted.id}").status() == 403
+}
+
+fn Run.check_briefing(edit self, flight: ModelFlight) {
+  (briefing, entries) =
+    (briefing_of(@operators[flight.operator], flight.id), @model.entries(flight))
+  expect briefing.json_at("briefed") == "{@model.is_briefed(flight)}"
+  expect briefing.int_at("entries.size") == entries.size
+  for i, entry in entries {
+    expect briefing.text_at("entries.{i}.notice.id") == entry.notice_id
+    expect briefing.int_at("entries.{i}.notice.revision") == entry.notice_revision
+    expect (briefing.json_at("entries.{i}.acknowledged_at") != "null")
+      == flight.acknowledged.has(entry.notice_id)
+
+    passages = entry.passages().map(((first, last)) => {
+      json.object()
+        .put("enter", flight.waypoint(first))
+        .put("leave", flight.waypoint(last))
+        .finish()
+    })
+
+    expect briefing.json_at("entries.{i}.passages") == "[{passages.join(",")}]"
+
+    shown = Seen { entry, revision: briefing.text_at("entries.{i}.revision") }
+    expect @seen.all(seen => (seen.entry == entry) == (seen.revision == shown.revision))
+    @seen.push_unique(shown)
+  }
+}
+
+fn Run.check_list(self, member: TestClient, oldest_first: [ModelFlight]) {
+  page = member.get("/flights")
+  expect page.int_at("flights.size") == oldest_first.size
+  for i, flight in oldest_first.reversed() {
+    expect page.text_at("flights.{i}.id") == flight.id
+    expect page.json_at("flights.{i}.briefed") == "{@model.is_briefed(flight)}"
+  }
+}
+
+test "every briefing and list agrees with a plain model after every action" (seed: u64) {
+  set_time_limit(120s)
   with_server(() => {
-    (chief, ann) = (log_in("chief"), sign_up("ann"))
-    flight = file_flight(ann, "Blood", eastward()).text_at("id")
-    var rng = random.new(seed), model = List<ModelNotice>(), delay = 0
-    for step in 0..30 {
-      action = if model.size < 3 { Action.post } else { Action.all[rng.below(Action.all.size)] }
-      (chosen, shape) = (rng.below(max(model.size, 1)), random_shape(edit rng))
-      match action {
-        :post => {
-          title = "Notice {step}"
-          id = post_notice(chief, shape.hazard(title)).text_at("id")
-          model.push(ModelNotice { id, title, shape, revision: 1, is_acknowledged: false })
-        }
-        :amend => {
-          edit amended = model[chosen]
-          expect amend_notice(chief, amended.id, amended.revision, shape.hazard(amended.title))
-              .status()
-            == 200
-          if shape != amended.shape {
-            amended = ModelNotice {
-              ..amended,
-              shape,
-              revision: amended.revision + 1,
-              is_acknowledged: false,
-            }
-          }
-        }
-        :withdraw => expect chief.delete("/notices/{model.remove(chosen).id}").status() == 204
-        :delay => {
-          new_delay = rng.below(10)
-          expect depart_at(ann, flight, at("10:00:00") + new_delay * 1m).status() == 200
-          for edit posted in model {
-            if posted.shape.stretch(new_delay) != posted.shape.stretch(delay) {
-              posted.is_acknowledged = false
-            }
-          }
-
-          delay = new_delay
-        }
-        :acknowledge_one => {
-          seen = briefing_of(ann, flight)
-          if titles(seen).find(model[chosen].title) is some(entry) {
-            expect acknowledge(ann, seen, entry).status() == 204
-            model[chosen].is_acknowledged = true
-          }
-        }
-        :acknowledge_each => {
-          acknowledge_all(ann, flight)
-          for edit posted in model {
-            posted.is_acknowledged = posted.shape.stretch(delay) is not none
-          }
-        }
-        :lose_power => {
-          power_loss()
-          start([])
-        }
+    var run = Run { operators: [sign_up("ann"), sign_up("bo")], chief: log_in("chief") }
+    var rng = random.new(seed)
+    for _ in 0..40 {
+      run.act(edit rng, run.random_action(edit rng))
+      for flight in copy run.model.flights { run.check_briefing(flight) }
+      run.check_list(run.chief, run.model.flights)
+      for i, operator in run.operators {
+        run.check_list(operator, run.model.flights.filter(flight => flight.operator == i))
       }
-
-      conflicts = model
-        .filter(posted => posted.shape.stretch(delay) is not none)
-        .sorted_by(posted => max(posted.shape.west, posted.shape.from - delay))
-      briefing = briefing_of(ann, flight)
-      expect titles(briefing) == conflicts.map(posted => posted.title)
-      expect open_titles(briefing)
-        == conflicts.filter(posted => not posted.is_acknowledged).map(posted => posted.title)
     }
   })
 }

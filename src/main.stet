@@ -15,6 +15,7 @@ import ./accounts
 import ./briefing_routes
 import ./flight_routes
 import ./notice_routes
+import ./privacy
 import ./state { database }
 
 // A saved flight can only be read through this one function, whose claim says by whom.

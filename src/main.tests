@@ -314,6 +314,24 @@ test "a new or amended notice opens its own entry, and no other" {
   })
 }
 
+test "more notices than fit on a page all count, and are listed oldest first if they tie" {
+  with_server(() => {
+    (chief, ann) = (log_in("chief"), sign_up("ann"))
+    posted = List.filled_by(201, i => "Crane {i}")
+    for title in posted { _ = post_notice(chief, hazard(title, 2, 4)) }
+    flight = file_flight(ann, "Blood", eastward()).text_at("id")
+    briefing = briefing_of(ann, flight)
+    expect titles(briefing) == posted
+
+    for i in 0..200 { expect acknowledge(ann, briefing, i).status() == 204 }
+    expect depart_at(ann, flight, at("10:05:00")).status() == 200
+    expect open_titles(briefing_of(ann, flight)) == ["Crane 200"]
+    for member in [ann, chief] {
+      expect member.get("/flights").json_at("flights.0.briefed") == "false"
+    }
+  })
+}
+
 // Delays
 
 // `eastward` is over these 6 to 8 minutes after it leaves.
@@ -388,6 +406,22 @@ test "an acknowledgement that races an amendment or a delay never covers the new
   })
 }
 
+test "an acknowledgement or a delay that races a cancellation never brings the flight back" {
+  with_crane(() => {
+    ann = sign_up("ann")
+    flight = file_flight(ann, "Blood", eastward()).text_at("id")
+    seen = briefing_of(ann, flight)
+    statuses = simulate(only: [], () => tasks.map_index(3, i => match i {
+      0 => acknowledge(ann, seen, 0).status()
+      1 => depart_at(ann, flight, at("10:05:00")).status()
+      _ => ann.delete("/flights/{flight}").status()
+    }))
+
+    expect statuses[0] is 204 | 404 and statuses[1] is 200 | 404 and statuses[2] == 204
+    expect ann.get("/flights").int_at("flights.size") == 0
+  })
+}
+
 // `simulate` runs this many times, each with a different crash, power loss or disk fault.
 test "whatever fails, a confirmed write is kept and a retry doesn't make it twice" {
   with_crane(() => {
@@ -418,6 +452,70 @@ fn keyed_write(officer: TestClient, operator: TestClient, seen: Reply, which: In
     1 => acknowledge(client, seen, 0)
     _ => depart_at(client, seen.text_at("flight_id"), at("10:05:00"))
   }
+}
+
+test "whatever fails, a confirmed amendment, withdrawal, filing, cancellation or dismissal is kept" {
+  set_time_limit(120s)
+  with_server(() => {
+    (chief, ann, olga) = (log_in("chief"), sign_up("ann"), sign_up("olga"))
+    expect chief.put("/officers/olga", "").status() == 204
+    crane = post_notice(chief, hazard("Crane", 2, 4)).text_at("id")
+    kites = post_notice(chief, hazard("Kites", 6, 8)).text_at("id")
+    blood = file_flight(ann, "Blood", eastward()).text_at("id")
+    spare = file_flight(ann, "Spare", eastward()).text_at("id")
+    acknowledge_all(ann, blood)
+    replies = simulate(() => tasks.map_index(5, i => match i {
+      0 => amend_notice(chief, crane, 1, hazard("Taller crane", 2, 4))
+      1 => chief.delete("/notices/{kites}")
+      2 => file_flight(ann, "Serum", eastward())
+      3 => ann.delete("/flights/{spare}")
+      _ => chief.delete("/officers/olga")
+    }))
+
+    power_loss()
+    start([])
+
+    // Whether or not it was confirmed, the amendment is never saved without reopening its entry.
+    saved = briefing_of(ann, blood)
+    is_amended = titles(saved)[0] == "Taller crane"
+    expect open_titles(saved) == if is_amended { ["Taller crane"] } else { [] }
+    if replies[0].end is :status(200) { expect is_amended }
+    if replies[1].end is :status(204) { expect titles(saved).size == 1 }
+    if replies[2].end is :status(201) {
+      expect ann.get("/flights/{replies[2].text_at("id")}").body == replies[2].body
+    }
+
+    if replies[3].end is :status(204) { expect ann.get("/flights/{spare}").status() == 404 }
+    if replies[4].end is :status(204) {
+      expect post_notice(olga, hazard("Mast", 1, 2)).status() == 403
+    }
+  })
+}
+
+test "the earliest and latest times that can be sent are still there after a power loss" {
+  with_server(() => {
+    (chief, ann) = (log_in("chief"), sign_up("ann"))
+    (first, last) = (`"0000-01-01T00:00:00+23:59"`, `"9999-12-31T23:59:59.999999-23:59"`)
+    always = json.encode(hazard("Crane", 2, 4))
+      .replace(json.encode(at("08:00:00")), first)
+      .replace(json.encode(at("18:00:00")), last)
+    expect chief.post("/notices", always).status() == 201
+    slowest = json.object()
+      .put("label", "Blood")
+      .put("waypoints", eastward())
+      .finish()
+      .replace(json.encode(at("10:00:00")), first)
+      .replace(json.encode(at("10:10:00")), last)
+    flight = ann.post("/flights", slowest).text_at("id")
+    acknowledge_all(ann, flight)
+    confirmed = briefing_of(ann, flight)
+    expect titles(confirmed) == ["Crane"] and open_titles(confirmed) == []
+    expect depart_at(ann, flight, at("10:00:00")).text_at("field") == "departure"
+
+    power_loss()
+    start([])
+    expect briefing_of(ann, flight).body == confirmed.body
+  })
 }
 
 // A plain model

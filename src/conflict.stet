@@ -12,6 +12,9 @@ import ./span { Fraction, Span, at_most, covers, is_within, overlaps, span_withi
 // Returns each period from entering the hazard's space to leaving it, in order. Whether there's a
 // conflict is decided exactly. Only then are its times rounded, outward to whole microseconds.
 pub fn periods_inside(waypoints: Route, hazard: Hazard) -> List<Period> {
+  // No route or notice that was accepted makes a number overflow.
+  claim never panics
+
   // No instant of conflict is left out.
   claim every i in 1..waypoints.size {
     every at: Fraction {

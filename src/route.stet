@@ -29,6 +29,7 @@ const last_writable_time = time.parse("9999-12-31T23:59:59.999999Z") else panic(
 // Moves every waypoint by the same time. Returns none if it would arrive after the year 9999.
 pub fn leaving_at(route: Route, new_departure: Moment) -> Route? {
   spec shift = new_departure.micros() - route[0].at.micros()
+  claim never panics
   claim (result is none)
     == (route[route.size - 1].at.micros() + shift > last_writable_time.micros())
   claim if result is some(moved) {
@@ -45,6 +46,7 @@ pub fn leaving_at(route: Route, new_departure: Moment) -> Route? {
 // Where the flight is at this moment, to the nearest place that a waypoint can hold.
 pub fn point_at(route: Route, at: Moment) -> Waypoint {
   require departure(route) <= at <= arrival(route)
+  claim never panics
   claim result.at == at
   claim any i in 1..route.size { is_on_leg(route[i - 1], route[i], result) }
 

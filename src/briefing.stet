@@ -81,13 +81,6 @@ pub proof fn revision_follows_the_entry(id: Str, was: Told, now: Told) {
   }
 
   spaced_reads_back(stretches(was.passages, was.departure), stretches(now.passages, now.departure))
-  same_size_endings(
-    signed_decimal(was.notice_revision),
-    fingerprint(a),
-    signed_decimal(now.notice_revision),
-    fingerprint(b),
-  )
-  distinct_ints_print_differently(was.notice_revision, now.notice_revision)
 }
 
 // What an entry tells the operator.

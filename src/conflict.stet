@@ -55,10 +55,6 @@ pub fn periods_inside(waypoints: Route, hazard: Hazard) -> List<Period> {
   area = Area(hazard.outline)
   var periods = List<Period>()
   for i in 1..waypoints.size {
-    invariant every halves: Int {
-      if is_during(periods, half_micros(halves)) { is_accounted_for(waypoints, i, hazard, halves) }
-    }
-
     leg = Leg { from: waypoints[i - 1], to: waypoints[i] }
     proof same_hours_same_conflicts(leg, hazard, hours)
     periods.extend(leg.periods_inside(area, hazard.heights, hours))

@@ -60,10 +60,6 @@ pub fn Area.spans_inside(self, from: Position, to: Position) -> List<Span> {
   }
 
   if from != to {
-    prove every at: Fraction {
-      point_along(from, to, at) == point_on(from, from.step_to(to), at)
-    }
-
     return spans_of_line(@outline, from, from.step_to(to))
       .filter_map(span => span.overlap(whole_leg))
   }
@@ -138,9 +134,6 @@ fn Edge.crossing(self, origin: Position, step: Step) -> Fraction? {
     is_on_edge(@from, @to, point_on(origin, step, at))
       or crosses(@from, @to, point_on(origin, step, at), ray_of(step))
         == (result is some(place) and not at_most(place, at))
-  } by {
-    sides_are_seen(self, origin, step, at)
-    if result is some(place) { crossing_is_exact(self, origin, step, place, at) }
   }
 
   (from, to) = (origin.step_to(@from), origin.step_to(@to))

@@ -83,14 +83,6 @@ pub fn between_pairs(take ends: List<Fraction>) -> List<Span> {
     covers(result, at) == (is_among(old ends, at) or count_beyond(old ends, at) % 2 == 1)
   }
 
-  prove every a in ends {
-    every b in ends {
-      every c in ends {
-        if at_most(a, b) and at_most(b, c) { at_most(a, c) }
-      }
-    }
-  }
-
   ends.sort_with((a, b) => not b.is_at_most(a))
   spans = List.filled_by(ends.size / 2, i => Span { from: ends[2 * i], until: ends[2 * i + 1] })
   prove every at: Fraction {

@@ -15,12 +15,7 @@ spec fn is_in_given_order(listed: [Entry], notices: [(Text, Notice)]) -> Bool {
 proof fn sorting_keeps_given_order(sorted: [Entry], unsorted: [Entry], notices: [(Text, Notice)]) {
   require is_in_given_order(unsorted, notices)
   require keeps_ties(sorted, unsorted, (a, b) => a.first_met() < b.first_met())
-  claim if notices.all_distinct(given => given.0) {
-    sorted.all_distinct(entry => entry.notice_id)
-  } by {
-    prove unsorted.all_distinct(entry => entry.notice_id)
-    permutation_distinct(sorted, unsorted, entry => entry.notice_id)
-  }
+  claim if notices.all_distinct(given => given.0) { sorted.all_distinct(entry => entry.notice_id) }
 
   claim every j in 0..sorted.size {
     every i in 0..j {
@@ -32,14 +27,7 @@ proof fn sorting_keeps_given_order(sorted: [Entry], unsorted: [Entry], notices: 
         )
       }
     }
-  } by {
-    tied_items_kept_order(sorted, unsorted, i, j, (a, b) => a.first_met() < b.first_met())
   }
-}
-
-proof fn same_size_endings(a: [u8], a_end: [u8], b: [u8], b_end: [u8]) {
-  require a_end.size == b_end.size
-  claim if a + "-" + a_end == b + "-" + b_end { a == b and a_end == b_end }
 }
 
 proof fn spaced_reads_back(a: [Int], b: [Int]) {
@@ -48,13 +36,7 @@ proof fn spaced_reads_back(a: [Int], b: [Int]) {
 
   if a.size > 0 { first_number_ends(a) }
   if b.size > 0 { first_number_ends(b) }
-  if a.size > 0 and b.size > 0 and spaced(a) == spaced(b) {
-    prove signed_decimal(a[0]).size == signed_decimal(b[0]).size
-    prove signed_decimal(a[0]) == signed_decimal(b[0])
-    distinct_ints_print_differently(a[0], b[0])
-    prove spaced(a[1..]) == spaced(b[1..])
-    spaced_reads_back(a[1..], b[1..])
-  }
+  if a.size > 0 and b.size > 0 and spaced(a) == spaced(b) { spaced_reads_back(a[1..], b[1..]) }
 }
 
 // The first number runs up to the next space, or else to the end.

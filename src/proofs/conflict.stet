@@ -27,14 +27,6 @@ proof fn rounding_adds_no_more(leg: Leg, span: Span, first: Int, last: Int, halv
 
 spec fn Leg.length(self) -> Int { @to.at.micros() - @from.at.micros() }
 
-// Whether a conflict on one of the legs up to waypoint `end` accounts for this time.
-spec fn is_accounted_for(waypoints: Route, end: Int, hazard: Hazard, halves: Int) -> Bool {
-  end <= waypoints.size and any i in 1..end {
-    leg = Leg { from: waypoints[i - 1], to: waypoints[i] }
-    leg.has_conflict_over(hazard.outline, hazard.heights, hazard.active, halves)
-  }
-}
-
 // Only the hours during a leg make a difference to it.
 proof fn same_hours_same_conflicts(leg: Leg, hazard: Hazard, hours: [Period]) {
   require every at: Fraction {

@@ -94,6 +94,8 @@ proof fn sides_are_seen(edge: Edge, origin: Position, step: Step, at: Fraction) 
   }
 
   point = point_on(origin, step, at)
+
+  // Moving along the line changes neither end's distance from it.
   prove ray_of(step).cross(point.arrow_to(edge.from))
     == at.bottom * leftness(origin, step, edge.from)
   prove ray_of(step).cross(point.arrow_to(edge.to)) == at.bottom * leftness(origin, step, edge.to)
@@ -118,12 +120,10 @@ proof fn crossing_is_exact(
   point = point_on(origin, step, at)
   turn = point.arrow_to(edge.from).cross(point.arrow_to(edge.to))
   rise = leftness(origin, step, edge.to) - leftness(origin, step, edge.from)
-  ahead = place.top * at.bottom - at.top * place.bottom
   prove turn == at.bottom * (at.bottom * swept(origin, edge) - at.top * rise)
-  prove turn * place.bottom == at.bottom * (rise * ahead)
-  prove (turn > 0) == (rise * ahead > 0) and (turn < 0) == (rise * ahead < 0)
-  prove (turn == 0) == (ahead == 0)
-  prove ahead == 0 or (turn > 0) == ((rise > 0) == (ahead > 0))
+
+  // So the way that the edge turns about the point says whether the crossing is ahead of it.
+  prove turn * place.bottom == at.bottom * (rise * (place.top * at.bottom - at.top * place.bottom))
   sides_are_seen(edge, origin, step, at)
   plane.on_edge_by_sides(edge.from, edge.to, point, ray_of(step))
 }
@@ -181,11 +181,6 @@ proof fn corner_on_line(
     way = Int(at_most(at, place)) - Int(at_most(place, at))
     arrow.east.sign() == way * step.east.sign() and arrow.north.sign() == way * step.north.sign()
   }
-
-  arrow = point_on(origin, step, at).arrow_to(corner)
-  ahead = place.top * at.bottom - at.top * place.bottom
-  prove arrow.east * place.bottom == step.east * ahead
-  prove arrow.north * place.bottom == step.north * ahead
 }
 
 proof fn one_end_on_line(
@@ -209,7 +204,6 @@ proof fn one_end_on_line(
   sides_are_seen(Edge { from: end, to: other }, origin, step, at)
   corner_on_line(end, origin, step, place, at)
   prove ray.cross(b) * a.north == ray.north * a.cross(b)
-  prove ray.cross(b) * a.east == ray.east * a.cross(b)
   prove (a.cross(b) == 0) == (a.east == 0 and a.north == 0)
 }
 
@@ -229,11 +223,10 @@ proof fn both_ends_on_line(
 
   point = point_on(origin, step, at)
   (ray, a, b) = (ray_of(step), point.arrow_to(edge.from), point.arrow_to(edge.to))
-  sides_are_seen(edge, origin, step, at)
+
+  // The point is on the edge unless both ends are ahead of it, or both behind.
   corner_on_line(edge.from, origin, step, start, at)
   corner_on_line(edge.to, origin, step, end, at)
-  prove ray.cross(a) * b.north - ray.cross(b) * a.north == -ray.north * a.cross(b)
-  prove ray.cross(a) * b.east - ray.cross(b) * a.east == -ray.east * a.cross(b)
   prove a.cross(b) == 0
 }
 

@@ -61,7 +61,6 @@ pub proof fn outside_if_all_behind(corners: [Position], point: Point, ray: Arrow
     }
 
     prove every count in 0..=corners.size { crossing_count(corners, count, point, ray) == 0 }
-    prove is_behind(corners[0], point, ray)
     any_ray_will_do(corners, point, ray)
   }
 }
@@ -113,6 +112,7 @@ pub proof fn scale_makes_no_difference(corners: [Position], point: Point, factor
     edge_at_any_scale(corners[i], corners[after(i, corners.size)], point, factor)
   }
 
+  // So the ray crosses the same edges.
   prove every count in 0..=corners.size {
     crossing_count(corners, count, point.scaled(factor), east)
       == crossing_count(corners, count, point, east)

@@ -14,19 +14,14 @@ proof fn pairs_cover(ends: [Fraction], spans: [Span], at: Fraction) {
   if spans.size > 0 {
     (rest, from, until) = (ends[..ends.size - 2], ends[ends.size - 2], ends[ends.size - 1])
     pairs_cover(rest, spans[..spans.size - 1], at)
-    prove ends == rest + [from, until]
     prove count_beyond(ends, at)
       == count_beyond(rest, at) + Int(not at_most(from, at)) + Int(not at_most(until, at))
     prove covers(spans, at)
       == (covers(spans[..spans.size - 1], at) or spans[spans.size - 1].has(at))
-    prove is_among(ends, at)
-      == (is_among(rest, at) or is_among([from], at) or is_among([until], at))
     prove if at_most(until, at) { at_most(from, at) }
     prove if at_most(at, from) { at_most(at, until) }
     prove if at_most(from, at) {
       every end in rest { at_most(end, at) }
     }
-
-    prove if at_most(from, at) { count_beyond(rest, at) == 0 }
   }
 }

@@ -18,6 +18,14 @@ pub fn Entry.first_met(self) -> Moment { @passages[0].from }
 
 // Returns none if the notice doesn't conflict with the flight.
 pub fn entry_for(waypoints: Route, notice_id: Str, notice: Notice) -> Entry? {
+  spec inside = periods_inside(waypoints, notice.hazard)
+  claim result?.revision
+    == if inside.is_empty() {
+      none
+    } else {
+      some(revision_of(notice_id, notice.revision, inside, waypoints[0].at))
+    }
+
   passages = periods_inside(waypoints, notice.hazard)
   if passages.is_empty() { return none }
   revision = revision_of(notice_id, notice.revision, passages, route.departure(waypoints))

@@ -3,10 +3,10 @@ part proofs/conflict
 
 import ./notice { Band, Hazard }
 import ./outline { Area, point_along }
-import ./plane { encloses }
-import ./space { Position }
 import ./period { Instant, Period, half_micros, is_during }
+import ./plane { encloses }
 import ./route { Route, Waypoint }
+import ./space { Position }
 import ./span { Fraction, Span, at_most, covers, is_within, overlaps, span_within, whole_leg }
 
 // Returns each period from entering the hazard's space to leaving it, in order. Whether there's a

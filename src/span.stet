@@ -47,6 +47,11 @@ pub spec fn Span.has(self, at: Fraction) -> Bool { at_most(@from, at) and at_mos
 pub const leg_start = Fraction { top: 0, bottom: 1 }
 pub const whole_leg = Span { from: leg_start, until: Fraction { top: 1, bottom: 1 } }
 
+// The code and its claims both use `whole_leg`, so only this would notice a mistake in it.
+pub proof fn whole_leg_has_both_ends(at: Fraction) {
+  claim whole_leg.has(at) == (0 <= at.top <= at.bottom)
+}
+
 // Returns none if they have no instant in common.
 pub fn Span.overlap(self, other: Span) -> Span? {
   claim every at: Fraction {

@@ -23,12 +23,12 @@
 - Heights run from -1,000 to 100,000 m. A position or a height with too many decimal places is refused, and not rounded.
 - Active hours are 1 to 400 periods, in any order, which may overlap. Daily hours are one period for each day.
 - A route has 2 to 200 waypoints, each later than the one before. Two in the same place are a hover.
-- A notice has one entry, however many times the flight passes through it. Notices that are first met at the same moment are listed oldest first.
+- A notice has one entry, however many times the flight passes through it. Notices that are first met in the same microsecond are listed oldest first.
 - A passage's times are rounded outward to whole microseconds, and passages that then touch are shown as one.
 - A flight with no conflicts is briefed, with nothing to acknowledge. Being briefed isn't clearance to fly.
 - An amendment that changes nothing makes no new revision. Withdrawing a notice deletes it, and removes its entries from every briefing.
 - An entry that goes away and comes back has to be acknowledged again.
-- A departure may be moved earlier as well as later. To change the path, cancel the flight and file another.
+- A departure may be moved earlier as well as later, but not so that the flight would arrive after the year 9999. To change the path, cancel the flight and file another.
 - Notices and flights may be in the past, and stay until they're deleted. An officer's notices outlast their account.
 - There may be 10,000 notices, and 10,000 flights for each operator. A title or a label has at most 200 bytes, and details 4,000.
 - A briefing is sent whole or not at all. One too large for a request's 256 MiB of memory, which takes thousands of the largest notices on one route or a hundred or so with thousands of passages each, gets 507.

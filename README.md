@@ -66,28 +66,48 @@ header.
 
 ## What's proved, tested and checked
 
-Proved, given the parts of each leg that lie over an outline. Finding those parts is only tested.
-- Every instant at which a flight is inside a notice's outline, heights and hours, boundaries
-  included, lies within one of that notice's passages. A notice with no such instant has none.
-- A briefing's entries are just the notices that have a passage, in order of their first one.
-- A flight is briefed exactly when each conflict's current revision has been acknowledged, and no
-  other revision can be acknowledged.
-- A delay keeps just those acknowledgements whose entry has the same revision afterward.
+The numbers are those of the rules in NOTES.md.
 
-Also proved:
-- Amending a notice raises its revision exactly when it changes something.
+Proved of the functions that work out a briefing:
+- (1, 2) Every instant at which a flight is inside a notice's outline, heights and hours, boundaries
+  included, lies within one of that notice's passages. A passage has nothing but such instants,
+  rounded outward to whole microseconds. No route or notice makes that search panic.
+- (1, 2, 3) A briefing's entries are just the notices that have a passage, each once, in order of
+  their first one. Those that tie stay in the order in which they were read from the store.
+- The place shown for entering or leaving is where the flight is at that time, to the last decimal.
+- (4) A flight is briefed exactly when each conflict's current revision has been acknowledged, and
+  no other revision can be acknowledged.
+- (5) Amending a notice raises its revision exactly when it changes something. An entry's revision
+  changes exactly when its notice's does or a different stretch of the route is in conflict, barring
+  a collision in 128 bits of SHA-256.
+- (5) A delay moves every waypoint by the same time, and changes nothing else about the route. It
+  keeps just those acknowledgements whose entry has the same revision afterward.
+
+Proved of every route, including any that's added later:
+- (6) Only an officer changes a notice, and only its operator changes a flight or its
+  acknowledgements. A changed notice has a later revision.
 - A stored flight is opened by one function, and only for its operator or an officer.
-- No route lets anyone but an officer change a notice, or anyone but its operator change a flight or
-  its acknowledgements. A changed notice has a later revision.
+
+Also proved: looking up a flight by its id, to read or change it, gives an operator the same answer
+or the same refusal whatever flights other operators have.
+
+Where the proofs stop:
+- "Inside an outline" means on an edge, or with an odd number of edges due east (src/plane.stet).
+  An instant is any fraction of a leg whose terms are at most 1.3e19, which has room for every
+  point at which a flight can meet a boundary.
+- They take the server library's word for who is calling, their role, and what the store holds.
+- They don't cover a request that runs out of memory or time.
 
 Only tested:
-- Where a leg is over an outline, and that a passage is no longer than it should be. Both are
-  compared with a plain model on generated flights. The positions shown for entering and leaving,
-  and refusing an outline that crosses itself, have examples.
-- That an entry's revision changes just when its notice or its stretches do, and that the routes
-  give the proved functions the right flight, notices and caller. The whole server is compared with
-  a second model.
-- That requests which race can't leave a changed entry acknowledged, that confirmed writes survive
-  crashes and disk faults, and that no route shows one operator another's flights.
+- That the routes give the proved functions the right flight, all the notices, oldest first, and the
+  right caller, that they accept valid requests, and that they send what was worked out. The whole
+  server is compared with a plain model of two operators' flights, after each of a run of actions.
+- Refusing an outline that touches or crosses itself, which is compared with a plain model on every
+  small outline and on generated ones of up to 100 corners. No proof relies on it.
+- That only the chief appoints and dismisses officers.
+- That requests which race can't leave a changed entry acknowledged, or bring back a canceled flight.
+- (7) That confirmed changes to notices, flights and acknowledgements, and dismissals, survive
+  crashes and disk faults.
+- That no route, including the list of flights, tells one operator anything of another's flights.
 
 Checked on every write: the limits on how many notices and flights there are.

@@ -1,7 +1,11 @@
 // These tests break each rule in `State.rules` on purpose. The routes never do, so nothing else
 // would notice if a rule were weakened or removed.
+import random
+import tasks
 import ./access { Role }
-import ./samples { eastward, hazard, posted }
+import ./briefing
+import ./notice { Hazard }
+import ./samples { eastward, hazard, period, point, posted }
 
 const crane = posted(hazard("Crane", 2, 4))
 
@@ -79,4 +83,22 @@ test "a removed member's flights are deleted, and nobody else's are" {
   for operator in ["ann", "bo"] { state.flights.put(operator, flight_of(operator)) }
   state.remove_member(edit tx, "ann")
   expect state.flights.all().keys() == ["bo"]
+}
+
+test "reading every notice takes memory for how many there are, however large" (seed: u64) {
+  var rng = random.new(seed), state = State {}
+  large = Hazard {
+    ..hazard("Crane", 2, 4),
+    details: "d".repeat(rng.below(4_001)),
+    outline: List.filled_by(3 + rng.below(98), i => point(i * i, 1 + i)),
+    active: List.filled(1 + rng.below(400), period("08:00:00", "18:00:00")),
+  }
+
+  for i in 0..1_000 { state.notices.put("{i}", posted(large)) }
+
+  clear = Flight { label: "Blood", waypoints: eastward() }
+  expect tasks.isolated(limits: tasks.Limits { memory: 1 << 20 }, () => {
+    briefing.entries(clear, state.notices.all().to_list()).is_empty()
+      and briefing.is_briefed(clear, state.notices.get_all(state.notices.all().keys()))
+  })
 }

@@ -18,7 +18,7 @@ pub fn Entry.first_met(self) -> Moment { @passages[0].from }
 
 // Returns none if the notice doesn't conflict with the flight.
 pub fn entry_for(waypoints: Route, notice_id: Str, notice: Notice) -> Entry? {
-  spec inside = periods_inside(waypoints, notice.hazard)
+  spec inside = periods_inside(waypoints, notice.hazard.value)
   claim result?.revision
     == if inside.is_empty() {
       none
@@ -26,7 +26,7 @@ pub fn entry_for(waypoints: Route, notice_id: Str, notice: Notice) -> Entry? {
       some(revision_of(notice_id, notice.revision, inside, waypoints[0].at))
     }
 
-  passages = periods_inside(waypoints, notice.hazard)
+  passages = periods_inside(waypoints, notice.hazard.value)
   if passages.is_empty() { return none }
   revision = revision_of(notice_id, notice.revision, passages, route.departure(waypoints))
   Entry { notice_id, notice, passages, revision }
@@ -97,13 +97,13 @@ pub data Told { notice_revision: Int, passages: List<Period>, departure: Moment 
 // `notices` are oldest first, as the store lists them.
 pub fn entries(flight: Flight, notices: [(Text, Notice)]) -> List<Entry> {
   claim every (id, notice) in notices {
-    periods_inside(flight.waypoints, notice.hazard).is_empty()
+    periods_inside(flight.waypoints, notice.hazard.value).is_empty()
       or any entry in result { entry.notice_id == id and entry.notice == notice }
   }
 
   claim every entry in result {
     notices.has((entry.notice_id, entry.notice))
-      and entry.passages == periods_inside(flight.waypoints, entry.notice.hazard)
+      and entry.passages == periods_inside(flight.waypoints, entry.notice.hazard.value)
       and entry.revision == revision_of(
         entry.notice_id,
         entry.notice.revision,
@@ -150,7 +150,7 @@ pub fn acknowledged_at(flight: Flight, entry: Entry) -> Moment? {
 pub fn is_briefed(flight: Flight, notices: [(Text, Notice)]) -> Bool {
   // The current revision of every conflict has been acknowledged.
   claim result == every (id, notice) in notices {
-    passages = periods_inside(flight.waypoints, notice.hazard)
+    passages = periods_inside(flight.waypoints, notice.hazard.value)
     passages.is_empty()
       or flight.acknowledged.get(id)?.revision
         == revision_of(id, notice.revision, passages, flight.waypoints[0].at)

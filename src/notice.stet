@@ -23,13 +23,14 @@ pub data Hazard is Json {
   active: ActiveHours,
 }
 
-pub data Notice { hazard: Hazard, revision: Int, revised_at: Moment }
+// Every briefing reads every notice, so copies of one share its hazard.
+pub data Notice { hazard: Frozen<Hazard>, revision: Int, revised_at: Moment }
 
 // Sending the same hazard again makes no new revision, so it reopens nobody's briefing.
 pub fn Notice.amended(self, hazard: Hazard, now: Moment) -> Notice {
-  claim result.hazard == hazard
-  claim result.revision == if hazard == @hazard { @revision } else { @revision + 1 }
+  claim result.hazard.value == hazard
+  claim result.revision == if hazard == @hazard.value { @revision } else { @revision + 1 }
 
-  if hazard == @hazard { return self }
-  Notice { hazard, revision: @revision + 1, revised_at: now }
+  if hazard == @hazard.value { return self }
+  Notice { hazard: Frozen.of(hazard), revision: @revision + 1, revised_at: now }
 }

@@ -28,14 +28,14 @@ pub fn view(id: Str, notice: Notice) -> NoticeView {
     id,
     revision: notice.revision,
     revised_at: notice.revised_at,
-    hazard: format.Flat(notice.hazard),
+    hazard: format.Flat(notice.hazard.value),
   }
 }
 
 fn post(officer: Staff<Text>, request: Request, hazard: Hazard) -> Response {
   database.write(request, officer, (state, tx) => {
     id = tx.new_id()
-    notice = Notice { hazard, revision: 1, revised_at: tx.now }
+    notice = Notice { hazard: Frozen.of(hazard), revision: 1, revised_at: tx.now }
     state.notices.insert(id, notice)
     Created(view(id, notice)).respond()
   })

@@ -26,7 +26,7 @@ pub fn hazard(title: Str, west: Int, east: Int) -> Hazard {
 }
 
 pub fn posted(hazard: Hazard) -> Notice {
-  Notice { hazard, revision: 1, revised_at: at("07:00:00") }
+  Notice { hazard: Frozen.of(hazard), revision: 1, revised_at: at("07:00:00") }
 }
 
 pub fn waypoint(clock: Str, x: Int, y: Int, metres: Int) -> Waypoint {

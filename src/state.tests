@@ -7,7 +7,7 @@ import ./briefing
 import ./notice { Hazard }
 import ./samples { eastward, hazard, period, point, posted }
 
-const crane = posted(hazard("Crane", 2, 4))
+fn crane() -> Notice { posted(hazard("Crane", 2, 4)) }
 
 fn flight_of(operator: Str) -> Private<Flight> {
   Private(operator, Flight { label: "Blood", waypoints: eastward() })
@@ -17,7 +17,7 @@ fn flight_of(operator: Str) -> Private<Flight> {
 // flight of Ann's.
 fn is_allowed(user_id: Str, role: Role, make_edit: fn(edit State)) -> Bool {
   var before = State {}
-  before.notices.put("crane", crane)
+  before.notices.put("crane", crane())
   before.flights.put("blood", flight_of("ann"))
   var after = copy before, tx = saved_state.fake_tx(user_id, Moment.epoch(), role.rank)
   make_edit(edit after)
@@ -27,22 +27,22 @@ fn is_allowed(user_id: Str, role: Role, make_edit: fn(edit State)) -> Bool {
 
 test "only an officer changes a notice" {
   role = each(Role.all)
-  expect is_allowed("ann", role, state => state.notices.put("new", crane)) == (role != :operator)
+  expect is_allowed("ann", role, state => state.notices.put("new", crane())) == (role != :operator)
   expect is_allowed("ann", role, state => state.notices.remove("crane")) == (role != :operator)
 
-  amended = crane.amended(hazard("Crane", 2, 5), Moment.epoch())
+  amended = crane().amended(hazard("Crane", 2, 5), Moment.epoch())
   expect is_allowed("ann", role, state => state.notices.put("crane", amended))
     == (role != :operator)
 }
 
 test "a changed notice has a later revision" {
   revision = each(0, 1, 2)
-  moved = Notice { ..crane, hazard: hazard("Crane", 2, 5), revision }
+  moved = Notice { ..posted(hazard("Crane", 2, 5)), revision }
   expect is_allowed("olga", :officer, state => state.notices.put("crane", moved)) == (revision == 2)
 }
 
 fn add_notices(edit state: State, count: Int) {
-  for i in 0..count { state.notices.put("{i}", crane) }
+  for i in 0..count { state.notices.put("{i}", crane()) }
 }
 
 test "there are at most 10,000 notices" {

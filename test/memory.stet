@@ -6,7 +6,7 @@ import /src/route { Waypoint }
 import ./built { Briefing, comb, zigzag }
 
 fn main() {
-  _server = built.start([exec.EnvVar { name: "STET_MEMORY", value: "128M" }])
+  server = built.start([exec.EnvVar { name: "STET_MEMORY", value: "128M" }])
   api = built.log_in_as_chief()
   built.post_notices(api, comb(), 4_000)
   far_away = built.file_flight(api, zigzag().map(waypoint => Waypoint { ..waypoint, lat: 5 }))
@@ -15,4 +15,6 @@ fn main() {
     if not api.get_json<Briefing>("/flights/{far_away}/briefing").briefed { panic("it's clear") }
     _ = api.get("/flights")
   })
+
+  _ = exec.stop(server, :kill, 0s)
 }

@@ -9,7 +9,7 @@ import ./briefing
 import ./flight { Flight, Label }
 import ./paging { PageQuery }
 import ./route { Route }
-import ./state { database }
+import ./state { database, State }
 
 pub fn add_routes(edit router: http.Router<Text>) {
   router.write("POST /flights", file)
@@ -73,18 +73,36 @@ data NewDeparture is Json { departure: Moment }
 
 // It may be earlier too, so that a mistyped delay can be put right.
 fn reschedule(caller: SignedIn<Text>, request: Request, id: Str, new: NewDeparture) -> Response {
-  database.write(request, caller, (state, tx) => {
-    var flight = access.flight_to_change(state, tx, id)
-    delayed = error.check_field(
-      "departure",
-      route.leaving_at(flight.waypoints, new.departure),
-      "is too late",
-    )
-    notices = state.notices.get_all(flight.acknowledged.keys())
-    briefing.reschedule(edit flight, delayed, notices)
-    state.flights.put(id, Private(tx.user_id, flight))
-    http.json_of(200, view(id, flight))
-  })
+  // It starts again if the operator changes the flight during the search. An amendment needs no
+  // such care, since it reopens its entry whichever acknowledgements are kept.
+  loop {
+    (was, moved) = database.read(request, state => {
+      flight = access.flight_to_read(state, caller, id)
+      (flight, rescheduled(state, flight, new.departure))
+    })
+
+    response = database.write(request, caller, (state, tx) => {
+      if access.flight_to_change(state, tx, id) != was {
+        tx.rollback()
+        return http.empty(flight_has_changed)
+      }
+
+      state.flights.put(id, Private(tx.user_id, moved))
+      http.json_of(200, view(id, moved))
+    })
+
+    if response.status != flight_has_changed { return response }
+  }
+}
+
+const flight_has_changed = 412  // This status is never sent.
+
+fn rescheduled(state: State, take flight: Flight, departure: Moment) -> Flight {
+  delayed =
+    error.check_field("departure", route.leaving_at(flight.waypoints, departure), "is too late")
+  notices = state.notices.get_all(flight.acknowledged.keys())
+  briefing.reschedule(edit flight, delayed, notices)
+  flight
 }
 
 fn cancel(caller: SignedIn<Text>, request: Request, id: Str) -> Response {

@@ -406,6 +406,29 @@ test "an acknowledgement that races an amendment or a delay never covers the new
   })
 }
 
+test "delays that race acknowledgements lose none of them, and each is done once" {
+  with_crane(() => {
+    ann = sign_up("ann")
+    _ = post_notice(log_in("chief"), hazard("Kites", 6, 8))
+    flight = file_flight(ann, "Blood", eastward()).text_at("id")
+    seen = briefing_of(ann, flight)
+    keyed = List.filled_by(2, i => ann.with_header("idempotency-key", "key-{i}"))
+    replies = simulate(only: [], () => tasks.map_index(4, i => {
+      if i < 2 { depart_at(keyed[i], flight, clock(5 + i)) } else { acknowledge(ann, seen, i - 2) }
+    }))
+
+    expect replies.map(reply => reply.status()) == [200, 200, 204, 204]
+    expect open_titles(briefing_of(ann, flight)) == []
+
+    expect depart_at(ann, flight, clock(9)).status() == 200
+    for i in 0..2 {
+      expect depart_at(keyed[i], flight, clock(5 + i)).body == replies[i].body
+    }
+
+    expect briefing_of(ann, flight).json_at("departure") == json.encode(clock(9))
+  })
+}
+
 test "an acknowledgement or a delay that races a cancellation never brings the flight back" {
   with_crane(() => {
     ann = sign_up("ann")

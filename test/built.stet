@@ -69,7 +69,7 @@ fn send(api: web.Client, method: Literal, path: Url, body: json.Whole) {
 
 pub fn log_in_as_chief() -> web.Client {
   url = settings.url("URL") else panic("URL isn't set")
-  var api = web.Client { site: web.site(url) }
+  var api = web.Client { site: web.site(url), timeout: 60s }
   token = api.post_json<Joined>("/login", `{"name":"chief","password":"a long password"}`).token
   api.auth = web.bearer_from_secret(copy token, url)
   api

@@ -1,6 +1,8 @@
-// Gives the built server flights whose conflicts take seconds to find, which is longer than a
-// change to the store may run.
+// Gives the built server flights whose conflicts take longer to find than a change to the store may
+// run, and so many of them that no one request could search them all.
 import exec
+import json { Json }
+import web
 import /src/notice { Hazard }
 import /src/period { Period }
 import /src/route { Waypoint }
@@ -8,14 +10,16 @@ import ./built { Briefing, comb, departure, zigzag }
 
 const notice_count = 1_200
 
-fn main() {
-  server = built.start()
-  api = built.log_in_as_chief()
-  all_day = Period { from: departure, until: departure + 24h }
-  built.post_notices(api, Hazard { ..comb(), details: "", active: [all_day] }, notice_count)
+data Listed is Json { id: Text, briefed: Bool }
+data Page is Json { flights: List<Listed>, next: Text }
 
+fn overhead() -> List<Waypoint> {
+  zigzag().map(waypoint => Waypoint { ..waypoint, height_m: 500 })
+}
+
+fn delay_a_flight(api: web.Client) {
   // Every leg has to be searched, but only the first is low enough to meet anything.
-  var climbing = zigzag().map(waypoint => Waypoint { ..waypoint, height_m: 500 })
+  var climbing = overhead()
   climbing[0].height_m = 100
   flight = built.file_flight(api, climbing)
   for entry in api.get_json<Briefing>("/flights/{flight}/briefing").entries {
@@ -25,6 +29,26 @@ fn main() {
   built.delay(api, flight, 90s)
   delayed = api.get_json<Briefing>("/flights/{flight}/briefing")
   if not delayed.briefed or delayed.entries.size != notice_count { panic("something was lost") }
+}
 
+fn list_flights(api: web.Client) {
+  var filed = List<Listed>()
+  for _ in 0..500 {
+    filed.push(Listed { id: built.file_flight(api, overhead()), briefed: true })
+  }
+
+  first = api.get_json<Page>("/flights?limit=200")
+  second = api.get_json<Page>("/flights?limit=200&from={first.next}")
+  listed = first.flights + second.flights
+  if listed.size < 2 or listed != filed.reversed()[..listed.size] { panic("a flight is missing") }
+}
+
+fn main() {
+  server = built.start()
+  api = built.log_in_as_chief()
+  all_day = Period { from: departure, until: departure + 24h }
+  built.post_notices(api, Hazard { ..comb(), details: "", active: [all_day] }, notice_count)
+  delay_a_flight(api)
+  list_flights(api)
   _ = exec.stop(server, :kill, 0s)
 }

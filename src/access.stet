@@ -44,22 +44,24 @@ pub fn flight_to_change(state: State, tx: Tx, id: Str) -> Flight {
   flight
 }
 
-// The flights that the caller may see, newest first. `to_item` is given each one's id and its
-// operator's.
-pub fn page_of_flights<Item: Owned>(
+pub data FiledFlight { id: Text, operator_id: Text, flight: Flight }
+
+// The flights that the caller may see, newest first.
+pub fn page_of_flights(
   state: State,
   caller: http.SignedIn<Text>,
   query: PageQuery,
-  to_item: fn(Text, Text, Flight) -> Item,
-) -> store.Page<Item> {
+) -> store.Page<FiledFlight> {
   if is_officer(caller.role) {
-    state.flights.all().reversed().page(query.from, query.limit, (id, stored) => {
-      to_item(id, stored.owner, try read_flight(stored, caller.id, caller.role))
-    })
+    all = state.flights.all()
+    all.reversed().page(query.from, query.limit, (id, stored) => filed_flight(caller, id, stored))
   } else {
     own = state.flights.all_with_key(it => it.operator, caller.id)
-    own.reversed().page(query.from, query.limit, (id, stored) => {
-      to_item(id, stored.owner, try read_flight(stored, caller.id, caller.role))
-    })
+    own.reversed().page(query.from, query.limit, (id, stored) => filed_flight(caller, id, stored))
   }
+}
+
+fn filed_flight(caller: http.SignedIn<Text>, id: Str, stored: Private<Flight>) -> FiledFlight? {
+  flight = try read_flight(stored, caller.id, caller.role)
+  FiledFlight { id, operator_id: stored.owner, flight }
 }

@@ -3,6 +3,7 @@ import error
 import json { Json }
 import server/http { Created, Reply, Request, Response, SignedIn }
 import server/private_rows { Private }
+import server/store
 import server/verbs { Verbs }
 import ./access
 import ./briefing
@@ -54,19 +55,22 @@ FlightPage is Json { writes_null = true }
 
 fn list(caller: SignedIn<Text>, request: Request, query: PageQuery) -> FlightPage {
   members = database.members()
-  database.read(request, state => {
+  page = paging.fill(query, one => database.read(request, state => {
+    found = access.page_of_flights(state, caller, one)
     notices = state.notices.all().to_list()
-    page = access.page_of_flights(state, caller, query, (id, operator_id, flight) => FlightSummary {
-      id,
-      label: flight.label,
-      operator: members.get(operator_id)?.name,
-      departure: route.departure(flight.waypoints),
-      arrival: route.arrival(flight.waypoints),
-      briefed: briefing.is_briefed(flight, notices),
+    summaries = found.items.map(filed => FlightSummary {
+      id: filed.id,
+      label: filed.flight.label,
+      operator: members.get(filed.operator_id)?.name,
+      departure: route.departure(filed.flight.waypoints),
+      arrival: route.arrival(filed.flight.waypoints),
+      briefed: briefing.is_briefed(filed.flight, notices),
     })
 
-    FlightPage { flights: page.items, next: page.next }
-  })
+    store.Page { items: summaries, next: found.next }
+  }))
+
+  FlightPage { flights: page.items, next: page.next }
 }
 
 data NewDeparture is Json { departure: Moment }

@@ -1,7 +1,23 @@
-// The query string of a route that lists rows.
+// Lists of rows, a page at a time.
 import server/http
+import server/store
 
 pub type PageSize = Int where 1 <= it <= 200
 
 // `from` is the `next` of the page before.
 pub data PageQuery is http.Query { from: Text = "", limit: PageSize = 50 }
+
+// Makes a page of items that may be slow to work out, by asking for them one at a time.
+pub fn fill<Item: Copy + Owned, E>(
+  query: PageQuery,
+  page_for: fn(PageQuery) -> store.Page<Item> fails E,
+) -> store.Page<Item> {
+  var page = page_for(PageQuery { ..query, limit: 1 })
+  while page.items.size < query.limit {
+    more = page_for(PageQuery { from: page.next else break, limit: 1 })
+    page.items.extend(more.items)
+    page.next = more.next
+  }
+
+  page
+}

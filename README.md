@@ -60,9 +60,10 @@ call $ANN /flights                     # "briefed":true, since it crosses the sa
 
 Positions are degrees with at most seven decimal places, heights are metres above mean sea level
 with at most two, and times are RFC 3339. Lists take `limit`, and `from`, which is the `next` of the
-page before. An error has an `error` code and a `message`, and naming an old revision gets 409
-`stale_revision`. A write to a notice or a flight can be retried safely under an `idempotency-key`
-header.
+page before. A page that's large or slow to work out ends early, so read on until `next` is null.
+
+An error has an `error` code and a `message`, and naming an old revision gets 409 `stale_revision`.
+A write to a notice or a flight can be retried safely under an `idempotency-key` header.
 
 ## What's proved, tested and checked
 

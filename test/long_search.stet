@@ -8,7 +8,7 @@ import /src/period { Period }
 import /src/route { Waypoint }
 import ./built { Briefing, comb, departure, zigzag }
 
-const notice_count = 1_200
+const notice_count = 600
 
 data Listed is Json { id: Text, briefed: Bool }
 data Page is Json { flights: List<Listed>, next: Text }

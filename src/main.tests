@@ -226,6 +226,17 @@ test "a route needs two waypoints, in order of time, on one side of the 180th me
   })
 }
 
+// Times
+
+test "an operator can't put a time in an officer's list that isn't RFC 3339" {
+  with_server(() => {
+    filed = json.object().put("label", "Blood").put("waypoints", eastward()).finish()
+    too_early = filed.replace(json.encode(at("10:00:00")), `"0000-01-01T00:00:00+01:00"`)
+    expect sign_up("ann").post("/flights", too_early).status() == 400
+    expect log_in("chief").get("/flights").int_at("flights.size") == 0
+  })
+}
+
 // Briefings
 
 test "a briefing has each conflict once, in the order of encounter, with where it's entered and left" {

@@ -2,12 +2,14 @@
 import json
 import random
 import tasks
+import time
 import server/access_test { Customer }
 import server/request_search
 import server/scenarios { Reply, TestClient, anonymous, as_user, day, power_loss, start, wait }
 import server/two_worlds
 import ./base_model { Base, ModelEntry, ModelFlight, ModelNotice, Shape, clock, random_shape }
 import ./notice { Hazard }
+import ./period as periods { Period }
 import ./route { Waypoint }
 import ./samples { at, eastward, hazard, period, waypoint }
 
@@ -234,6 +236,39 @@ test "an operator can't put a time in an officer's list that isn't RFC 3339" {
     too_early = filed.replace(json.encode(at("10:00:00")), `"0000-01-01T00:00:00+01:00"`)
     expect sign_up("ann").post("/flights", too_early).status() == 400
     expect log_in("chief").get("/flights").int_at("flights.size") == 0
+  })
+}
+
+const year_0 = time.parse("0000-01-01T00:00:00Z") else panic("that's a time")
+const year_10_000 = year_0 + 24h * 3_652_425
+
+fn has_four_digit_year(moment: Moment) -> Bool { json.encode(moment)[1..].find('-') == 4 }
+
+test "each route takes a time exactly when it could send it back with a year of four digits" {
+  with_crane(() => {
+    (chief, ann) = (log_in("chief"), sign_up("ann"))
+    crane = chief.get("/notices").text_at("notices.0.id")
+    flight = file_flight(ann, "Blood", eastward()).text_at("id")
+    from = each(year_0, year_10_000)
+      + each(-24h * 1_000_000, -10m - 1us, -10m, -1us, 0us, 24h * 1_000_000)
+    until = from + 10m
+    odd = Hazard {
+      ..hazard("Crane", 2, 4),
+      active: [period("08:00:00", "18:00:00"), Period { from, until }],
+    }
+
+    statuses = [
+      post_notice(chief, odd),
+      amend_notice(chief, crane, 1, odd),
+      file_flight(ann, "Serum", [from, until].map(moment => Waypoint {
+        ..eastward()[0],
+        at: moment,
+      })),
+      depart_at(ann, flight, from),
+    ].map(reply => reply.status())
+
+    expect statuses
+      == if [from, until].all(has_four_digit_year) { [201, 200, 201, 200] } else { [400; 4] }
   })
 }
 

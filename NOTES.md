@@ -28,7 +28,8 @@
 - A flight with no conflicts is briefed, with nothing to acknowledge. Being briefed isn't clearance to fly.
 - An amendment that changes nothing makes no new revision. Withdrawing a notice deletes it, and removes its entries from every briefing.
 - An entry that goes away and comes back has to be acknowledged again.
-- A departure may be moved earlier as well as later, but not so that the flight would arrive after the year 9999. To change the path, cancel the flight and file another.
+- Times have to be within the years 0 to 9999 in UTC, even after a delay. Digits beyond a microsecond are dropped, and a leap second is read as the second after it.
+- A departure may be moved earlier as well as later. To change the path, cancel the flight and file another.
 - Notices and flights may be in the past, and stay until they're deleted. An officer's notices outlast their account.
 - There may be 10,000 notices, and 10,000 flights for each operator. A title or a label has at most 200 bytes, and details 4,000.
 - A briefing is sent whole or not at all. One too large for a request's 256 MiB of memory, which takes thousands of the largest notices on one route or a hundred or so with thousands of passages each, gets 507.

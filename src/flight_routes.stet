@@ -9,6 +9,7 @@ import ./access
 import ./briefing
 import ./flight { Flight, Label }
 import ./paging { PageQuery }
+import ./period { is_writable }
 import ./route { Route }
 import ./state { database, State }
 
@@ -26,7 +27,10 @@ fn view(id: Str, flight: Flight) -> FlightView {
   FlightView { id, label: flight.label, waypoints: flight.waypoints }
 }
 
-data NewFlight is Json { label: Label, waypoints: Route }
+type NewRoute = Route
+  where it.all(waypoint => is_writable(waypoint.at)), "must be within the years 0 to 9999"
+
+data NewFlight is Json { label: Label, waypoints: NewRoute }
 
 fn file(caller: SignedIn<Text>, request: Request, new: NewFlight) -> Response {
   database.write(request, caller, (state, tx) => {
@@ -102,8 +106,11 @@ fn reschedule(caller: SignedIn<Text>, request: Request, id: Str, new: NewDepartu
 const flight_has_changed = 412  // This status is never sent.
 
 fn rescheduled(state: State, take flight: Flight, departure: Moment) -> Flight {
-  delayed =
-    error.check_field("departure", route.leaving_at(flight.waypoints, departure), "is too late")
+  delayed = error.check_field(
+    "departure",
+    route.leaving_at(flight.waypoints, departure),
+    "must keep the flight within the years 0 to 9999",
+  )
   notices = state.notices.get_all(flight.acknowledged.keys())
   briefing.reschedule(edit flight, delayed, notices)
   flight

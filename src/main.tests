@@ -564,7 +564,7 @@ test "whatever fails, a confirmed amendment, withdrawal, filing, cancellation or
 test "the earliest and latest times that can be sent are still there after a power loss" {
   with_server(() => {
     (chief, ann) = (log_in("chief"), sign_up("ann"))
-    (first, last) = (`"0000-01-01T00:00:00+23:59"`, `"9999-12-31T23:59:59.999999-23:59"`)
+    (first, last) = (`"0000-01-01T00:00:00Z"`, `"9999-12-31T23:59:59.999999Z"`)
     always = json.encode(hazard("Crane", 2, 4))
       .replace(json.encode(at("08:00:00")), first)
       .replace(json.encode(at("18:00:00")), last)

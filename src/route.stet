@@ -1,7 +1,7 @@
 // A route as timed waypoints. Between two of them, latitude, longitude and height each change at a
 // steady rate. Two in the same place are a hover, or a wait on the ground.
 import json { Json }
-import time
+import ./period { first_writable_time, is_writable, last_writable_time }
 import ./space { Degrees, Height, Latitude, Longitude, Metres, Position, is_short_way }
 
 pub data Waypoint is Json { at: Moment, lat: Latitude, lon: Longitude, height_m: Height }
@@ -24,14 +24,13 @@ pub fn departure(route: Route) -> Moment { route[0].at }
 
 pub fn arrival(route: Route) -> Moment { route[route.size - 1].at }
 
-const last_writable_time = time.parse("9999-12-31T23:59:59.999999Z") else panic("that's a time")
-
-// Moves every waypoint by the same time. Returns none if it would arrive after the year 9999.
+// Moves every waypoint by the same time. Returns none if any would leave the years 0 to 9999.
 pub fn leaving_at(route: Route, new_departure: Moment) -> Route? {
   spec shift = new_departure.micros() - route[0].at.micros()
   claim never panics
   claim (result is none)
-    == (route[route.size - 1].at.micros() + shift > last_writable_time.micros())
+    == (new_departure < first_writable_time
+      or route[route.size - 1].at.micros() + shift > last_writable_time.micros())
   claim if result is some(moved) {
     moved.size == route.size and every i, was in route {
       moved[i].at.micros() == was.at.micros() + shift and Waypoint { ..moved[i], at: was.at } == was
@@ -39,7 +38,7 @@ pub fn leaving_at(route: Route, new_departure: Moment) -> Route? {
   }
 
   delay = new_departure - departure(route)
-  if arrival(route) + delay > last_writable_time { return none }
+  if not is_writable(new_departure) or not is_writable(arrival(route) + delay) { return none }
   route.map(waypoint => Waypoint { ..waypoint, at: waypoint.at + delay })
 }
 

@@ -34,6 +34,11 @@ test "an outline has at most 100 corners" {
   expect (Outline.of(List.filled_by(size, i => point(i * i, i))) is not none) == (size == 100)
 }
 
+test "an outline of 100 corners may end by repeating the first" {
+  open = List.filled_by(100, i => point(i * i, i))
+  expect Outline.of(open + [open[0]]) is not none
+}
+
 // A U, whose notch is from x = 4 to 6 and comes down to y = 2.
 const u_shape: Outline = corners([(2, 0), (8, 0), (8, 4), (6, 4), (6, 2), (4, 2), (4, 4), (2, 4)])
 

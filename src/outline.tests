@@ -199,3 +199,15 @@ test "the drawn outlines do reach 100 corners" {
   grid = Grid { south: -20, west: -20, spacing: 1_000, lines: 40 }
   expect grid.random_outline(edit rng, 100).size == 100
 }
+
+test "repeating the first corner at the end never changes whether an outline is taken" (seed: u64) {
+  var rng = random.new(seed)
+  for size in 1..=103 {
+    var open = List.filled_by(size, i => point(i * i, i))
+
+    // It may now cross itself.
+    if rng.below(2) == 0 { open.swap(rng.below(size), rng.below(size)) }
+    is_taken = Outline.of(open) is not none
+    expect (Outline.of(open + [open[0]]) is not none) == is_taken
+  }
+}

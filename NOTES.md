@@ -18,7 +18,7 @@
 7. Nothing that the service has confirmed is lost in a crash.
 
 ## Other rules
-- An outline is a polygon of 3 to 100 corners, which may be concave but can't touch or cross itself. To cover a circle, draw a polygon around it.
+- An outline is a polygon of 3 to 100 corners, which may be concave but can't touch or cross itself. It may end by repeating its first corner, which isn't counted. To cover a circle, draw a polygon around it.
 - Nothing may lie on a pole or the 180th meridian, or cross that meridian.
 - Heights run from -1,000 to 100,000 m. A position or a height with too many decimal places is refused, and not rounded.
 - Active hours are 1 to 400 periods, in any order, which may overlap. Daily hours are one period for each day.

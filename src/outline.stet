@@ -9,7 +9,7 @@ import ./span {
 
 // The corners in order, either way round. The last is joined to the first, and may repeat it.
 pub type Outline = List<Position>
-  where it.size <= 100 and is_simple(it),
+  where (it.size <= 100 or (it.size == 101 and it[100] == it[0])) and is_simple(it),
     "must have 3 to 100 corners, enclose an area, and not touch itself or cross the 180th meridian"
 
 // An outline with the box around it, which rules out most legs at little cost.

@@ -77,7 +77,7 @@ Proved of the functions that work out a briefing:
   their first one. Those that tie stay in the order in which they were read from the store.
 - The place shown for entering or leaving is where the flight is at that time, to the last decimal.
 - (4) A flight is briefed exactly when each conflict's current revision has been acknowledged, and
-  no other revision can be acknowledged.
+  no other revision can be acknowledged. Acknowledging it again keeps the first time.
 - (5) Amending a notice raises its revision exactly when it changes something. An entry's revision
   changes exactly when its notice's does or a different stretch of the route is in conflict, barring
   a collision in 128 bits of SHA-256.

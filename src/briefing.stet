@@ -142,6 +142,7 @@ pub fn entries(flight: Flight, notices: [(Text, Notice)]) -> List<Entry> {
 pub fn acknowledged_at(flight: Flight, entry: Entry) -> Moment? {
   claim (result is not none)
     == (flight.acknowledged.get(entry.notice_id)?.revision == entry.revision)
+  claim result is none or result == flight.acknowledged.get(entry.notice_id)?.at
 
   given = try flight.acknowledged.get(entry.notice_id)
   if given.revision == entry.revision { given.at } else { none }
@@ -174,8 +175,14 @@ pub fn acknowledge(
 ) {
   claim succeeds == (entry_for(flight.waypoints, notice_id, notice)?.revision == revision)
   claim if succeeds { flight.acknowledged.get(notice_id)?.revision == revision }
+  claim if succeeds {
+    earlier = (old flight).acknowledged.get(notice_id)
+    flight.acknowledged.get(notice_id)?.at
+      == if earlier?.revision == revision { earlier?.at } else { some(now) }
+  }
+
   claim if fails { identical(flight, old flight) }
-  claim flight.waypoints == (old flight).waypoints
+  claim flight.waypoints == (old flight).waypoints and flight.label == (old flight).label
   claim every other: Text {
     other == notice_id or flight.acknowledged.get(other) == (old flight).acknowledged.get(other)
   }
@@ -191,7 +198,7 @@ pub fn acknowledge(
 // gone. Otherwise a second delay could bring the entry back already acknowledged, after the
 // operator had seen it go. `notices` has to have every notice that was acknowledged.
 pub fn reschedule(edit flight: Flight, delayed: Route, notices: [(Text, Notice)]) {
-  claim flight.waypoints == delayed
+  claim flight.waypoints == delayed and flight.label == (old flight).label
 
   // An acknowledgement is kept exactly when it's of the entry as that now is.
   claim every (id, notice) in notices {

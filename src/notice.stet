@@ -30,6 +30,7 @@ pub data Notice { hazard: Frozen<Hazard>, revision: Int, revised_at: Moment }
 pub fn Notice.amended(self, hazard: Hazard, now: Moment) -> Notice {
   claim result.hazard.value == hazard
   claim result.revision == if hazard == @hazard.value { @revision } else { @revision + 1 }
+  claim result.revised_at == if hazard == @hazard.value { @revised_at } else { now }
 
   if hazard == @hazard.value { return self }
   Notice { hazard: Frozen.of(hazard), revision: @revision + 1, revised_at: now }

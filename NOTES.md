@@ -6,6 +6,9 @@
 - **What are heights measured from?** We say mean sea level, in metres, for notices and routes alike. The service knows no terrain, so a crane's height above the ground has to be converted before it's posted.
 - **What path joins two waypoints?** We say a straight line in latitude, longitude and height, at a steady speed, with no safety margin. A great circle strays from that by up to 2 m on a 10 km leg at latitude 45°, and 200 m on a 100 km leg, so long legs need waypoints along them.
 - **Who are the operators and officers?** We say that anyone who can reach the service may join as an operator, and that a chief officer, named in the settings, appoints the safety officers.
+- **Should joining need approval, and should the chief be able to remove an operator?** Today neither is so. Each account can store about 75 MB of flights, so a stranger with five accounts fills a 512 MB server in a minute. Officers can still post notices then, but operators get 507 when they file or acknowledge, and only the stranger can delete those flights. Until this is settled, run the service where only the base's staff can reach it.
+- **May the chief delete their own account?** Today they may. Nobody can then appoint or dismiss an officer until the service is started with a new `CHIEF_NAME`, and anyone may join as an operator under the old name. The alternative is to refuse, but one chief can't dismiss another, so it's the only way to retire one.
+- **Should a briefing come in pages?** We say no, so that nobody takes part of one for the whole. An operator whose briefing is too large to send (see below) has to file a shorter route.
 - **Is a briefing a record of a past flight?** We say no. It always reflects the notices as they stand now, even after the flight has landed, because the service isn't told whether a flight left on time.
 
 ## Rules that must always hold

@@ -10,7 +10,8 @@ where SPEC.md is silent.
     CHIEF_NAME=chief CHIEF_PASSWORD='a long password' tmp/main
 
 It listens on `HOST` and `PORT` (127.0.0.1:8080), and keeps its data in the folder `DATA` (data/).
-The chief officer's account is made the first time that its name is given. In another shell:
+The chief officer's account is made the first time that its name is given, so if it's deleted or its
+password is lost, start with a new name. In another shell:
 
 ```sh
 # Prints one field of a JSON reply.
@@ -87,7 +88,9 @@ Proved of the functions that work out a briefing:
 Proved of every route, including any that's added later:
 - (6) Only an officer changes a notice, and only its operator changes a flight or its
   acknowledgements. A changed notice has a later revision.
-- A stored flight is opened by one function, and only for its operator or an officer.
+- A stored flight is opened by one function, and only if that's given its operator's id or an
+  officer's role.
+- Conflicts are only searched for in a read, except for the one notice that's being acknowledged.
 
 Also proved: looking up a flight by its id, to read or change it, gives an operator the same answer
 or the same refusal whatever flights other operators have.
@@ -106,7 +109,11 @@ Only tested:
 - Refusing an outline that touches or crosses itself, which is compared with a plain model on every
   small outline and on generated ones of up to 100 corners. No proof relies on it.
 - That only the chief appoints and dismisses officers.
-- That requests which race can't leave a changed entry acknowledged, or bring back a canceled flight.
+- That requests which race can't leave a changed entry acknowledged, lose an acknowledgement, or
+  bring back a canceled flight.
+- That every route refuses a time outside the years 0 to 9999.
+- That briefings work with notices in half of memory, and that flights which take seconds to search
+  can still be delayed and listed.
 - (7) That confirmed changes to notices, flights and acknowledgements, and dismissals, survive
   crashes and disk faults.
 - That no route, including the list of flights, tells one operator anything of another's flights.

@@ -12,19 +12,19 @@ import server/private_rows
 import server/saved_state
 import ./access { Role }
 import ./accounts
+import ./briefing
 import ./briefing_routes
 import ./conflict
 import ./flight_routes
 import ./notice_routes
 import ./privacy
 import ./state { database }
-import ./briefing
 
 // A saved flight can only be read through this one function, whose claim says by whom.
 claim never uses private_rows.read_as except [access.read_flight]
 
 // Searching many notices can take seconds, so it's done in a read, which holds up nobody else. An
-// acknowledgement searches just one.
+// acknowledgement searches just one. The `inside` is the whole rule.
 claim before conflict.periods_inside(_, _) inside saved_state.Database.read, briefing.acknowledge {
   true
 }

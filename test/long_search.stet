@@ -8,8 +8,6 @@ import /src/period { Period }
 import /src/route { Waypoint }
 import ./built { Briefing, comb, departure, zigzag }
 
-const notice_count = 600
-
 data Listed is Json { id: Text, briefed: Bool }
 data Page is Json { flights: List<Listed>, next: Text }
 
@@ -17,17 +15,36 @@ fn overhead() -> List<Waypoint> {
   zigzag().map(waypoint => Waypoint { ..waypoint, height_m: 500 })
 }
 
-fn delay_a_flight(api: web.Client) {
+// Returns how many that took, which depends on the machine and on whether the build is optimized.
+fn post_until_searches_are_slow(api: web.Client) -> Int {
+  all_day = Period { from: departure, until: departure + 24h }
+  _ = built.file_flight(api, overhead())
+  var count = 0
+  while count < 10_000 {
+    built.post_notices(api, Hazard { ..comb(), details: "", active: [all_day] }, 250)
+    count += 250
+    started = Clock.monotonic()
+    _ = api.get("/flights")
+    if Clock.monotonic() - started >= 2s { break }
+  }
+
+  count
+}
+
+fn briefing_of(api: web.Client, flight: Str) -> Briefing {
+  reply = api.request("/flights/{flight}/briefing", web.Request { max_body: 256 << 20 })
+  json.decode<Briefing>(reply.full_body())
+}
+
+fn delay_a_flight(api: web.Client, notice_count: Int) {
   // Every leg has to be searched, but only the first is low enough to meet anything.
   var climbing = overhead()
   climbing[0].height_m = 100
   flight = built.file_flight(api, climbing)
-  for entry in api.get_json<Briefing>("/flights/{flight}/briefing").entries {
-    built.acknowledge(api, flight, entry)
-  }
+  for entry in briefing_of(api, flight).entries { built.acknowledge(api, flight, entry) }
 
   built.delay(api, flight, 90s)
-  delayed = api.get_json<Briefing>("/flights/{flight}/briefing")
+  delayed = briefing_of(api, flight)
   if not delayed.briefed or delayed.entries.size != notice_count { panic("something was lost") }
 }
 
@@ -46,9 +63,8 @@ fn list_flights(api: web.Client) {
 fn main() {
   server = built.start()
   api = built.log_in_as_chief()
-  all_day = Period { from: departure, until: departure + 24h }
-  built.post_notices(api, Hazard { ..comb(), details: "", active: [all_day] }, notice_count)
-  delay_a_flight(api)
+  notice_count = post_until_searches_are_slow(api)
+  delay_a_flight(api, notice_count)
   list_flights(api)
   _ = exec.stop(server, :kill, 0s)
 }

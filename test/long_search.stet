@@ -15,19 +15,21 @@ fn overhead() -> List<Waypoint> {
   zigzag().map(waypoint => Waypoint { ..waypoint, height_m: 500 })
 }
 
-// Returns how many that took, which depends on the machine and on whether the build is optimized.
-fn post_until_searches_are_slow(api: web.Client) -> Int {
+// Posts enough notices for a search to take two seconds. Returns how many, which depends on the
+// machine and on whether the build is optimized.
+fn make_searches_slow(api: web.Client) -> Int {
   all_day = Period { from: departure, until: departure + 24h }
+  hazard = Hazard { ..comb(), details: "", active: [all_day] }
+  trial_count = 250
+  built.post_notices(api, hazard, trial_count)
   _ = built.file_flight(api, overhead())
-  var count = 0
-  while count < 10_000 {
-    built.post_notices(api, Hazard { ..comb(), details: "", active: [all_day] }, 250)
-    count += 250
-    started = Clock.monotonic()
-    _ = api.get("/flights")
-    if Clock.monotonic() - started >= 2s { break }
-  }
 
+  started = Clock.monotonic()
+  _ = api.get("/flights")
+  taken = Clock.monotonic() - started
+
+  count = (trial_count * 2_000_000 / taken.micros()).clamp(trial_count, 10_000)
+  built.post_notices(api, hazard, count - trial_count)
   count
 }
 
@@ -63,7 +65,7 @@ fn list_flights(api: web.Client) {
 fn main() {
   server = built.start()
   api = built.log_in_as_chief()
-  notice_count = post_until_searches_are_slow(api)
+  notice_count = make_searches_slow(api)
   delay_a_flight(api, notice_count)
   list_flights(api)
   _ = exec.stop(server, :kill, 0s)

@@ -87,6 +87,17 @@ fn with_crane(scene: fn()) {
 
 // Accounts
 
+test "a stranger can't join" {
+  with_server(() => {
+    for name in ["ann", "chief"] {
+      for invitation in ["", "&invitation=nonsense"] {
+        reply = anonymous().post("/join", "name={name}&password=long+enough{invitation}", :form)
+        expect reply.status() == 403 and reply.text_at("error") == "not_invited"
+      }
+    }
+  })
+}
+
 test "an old session needs the password to delete the account" {
   with_server(() => {
     ann = sign_up("ann")

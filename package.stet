@@ -8,3 +8,6 @@ limits src/main.stet
   may edit ($DATA or data) including $MORE_DATA
   // Either would let a change get round the proofs of `State.rules`.
   nobody may use saved_state.Tx.skip_proof, saved_state.Tx.act_for
+  // Each of these would make an account without using up an invitation.
+  nobody may use members.sign_up_by_name, members.sign_up, members.add_account
+  nobody may use members.sign_up_with_identity, members.sign_up_as_guest

@@ -786,6 +786,24 @@ fn set_up_customer(name: Str) -> Customer {
   }
 }
 
+test "whatever a stranger sends to any route, nothing is stored" (guess: Text) {
+  with_crane(() => {
+    before = scenarios.stored_rows()
+    body = json.object()
+      .put("name", "mallory")
+      .put("password", "mallory password")
+      .put("invitation", guess)
+      .finish()
+    for (method, pattern) in scenarios.served_routes() {
+      for path in scenarios.fill_in_path(pattern, ["mallory"]) {
+        _ = anonymous().call(method, path, if method == "GET" { "" } else { body })
+      }
+    }
+
+    expect scenarios.stored_rows() == before
+  })
+}
+
 test "each route keeps operators apart" {
   set_time_limit(5m)
   access_test.run(with_crane, set_up_customer, [:shared("GET /notices/*")])

@@ -19,7 +19,9 @@ field() { python3 -c "import json, sys; print(json.load(sys.stdin)$1)"; }
 call() { token=$1; route=$2; shift 2; curl -sS "127.0.0.1:8080$route" -H "Authorization: Bearer $token" "$@"; }
 
 CHIEF=$(curl -sS 127.0.0.1:8080/login --json '{"name": "chief", "password": "a long password"}' | field '["token"]')
-ANN=$(curl -sS 127.0.0.1:8080/join --json '{"name": "ann", "password": "another long one"}' | field '["token"]')
+CODE=$(call $CHIEF /invitations -X POST | field '["code"]')
+ANN=$(curl -sS 127.0.0.1:8080/join --json '{"name": "ann", "password": "another long one",
+  "invitation": "'$CODE'"}' | field '["token"]')
 
 CRANE=$(call $CHIEF /notices --json '{
   "title": "Tower crane", "details": "Lit at night",
@@ -44,7 +46,9 @@ call $ANN /flights                     # "briefed":true, since it crosses the sa
 
 | Route | Who | What it does |
 |-|-|-|
-| `POST /join`, `POST /login` | anyone | Takes `name` and `password`, and returns a bearer `token` |
+| `POST /invitations` | the chief | Returns a `code` that admits one operator, and its `expires_at` |
+| `POST /join` | anyone with a code | Takes `name`, `password` and the code as `invitation`, and returns a bearer `token` |
+| `POST /login` | any member | Takes `name` and `password`, and returns a bearer `token` |
 | `POST /logout`, `DELETE /me` | any member | Ends the session, or deletes the account and its flights |
 | `PUT`, `DELETE /officers/:name` | the chief | Appoints or dismisses a safety officer |
 | `POST /notices` | officers | Posts a notice |

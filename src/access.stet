@@ -17,8 +17,10 @@ pub table Role | rank: Int {
 
 pub fn is_officer(rank: Int) -> Bool { rank >= Role.officer.rank }
 
-pub fn check_chief(officer: http.Staff<Text>) {
-  if officer.role < Role.chief.rank { fail error.forbidden("Only the chief officer may do that.") }
+pub fn is_chief(rank: Int) -> Bool { rank >= Role.chief.rank }
+
+pub fn check_chief(rank: Int) {
+  if not is_chief(rank) { fail error.forbidden("Only the chief officer may do that.") }
 }
 
 // An operator sees their own flights, and an officer sees everyone's.

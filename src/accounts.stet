@@ -1,4 +1,4 @@
-// Signing up, logging in, leaving, and appointing safety officers.
+// Logging in, leaving, and appointing safety officers.
 import error
 import server/account
 import server/http { Anyone, NoLimit, Request, Response, SignedIn, Staff }
@@ -14,7 +14,6 @@ pub fn add_routes(edit router: http.Router<Text>) {
 
   // These hash a password, so they get a longer time limit.
   router.with(members.slow, group => {
-    group.write("POST /join", join)
     group.write("POST /login", log_in)
     group.write("DELETE /me", leave)
   })
@@ -22,11 +21,7 @@ pub fn add_routes(edit router: http.Router<Text>) {
   members.on_removed(edit router, database, State.remove_member)
 }
 
-// server/members limits these two itself.
-fn join(_: Anyone<NoLimit>, request: Request) -> Response {
-  members.sign_up_by_name(request, database)
-}
-
+// server/members limits this itself.
 fn log_in(_: Anyone<NoLimit>, request: Request) -> Response {
   members.log_in_by_name(request, database)
 }
@@ -50,7 +45,7 @@ fn dismiss(chief: Staff<Text>, request: Request, name: Str) -> Response {
 }
 
 fn set_role(chief: Staff<Text>, request: Request, name: Str, role: Role) -> Response {
-  access.check_chief(chief)
+  access.check_chief(chief.role)
   database.write(request, chief, (_, tx) => {
     member = error.found(tx.members.by_name(name))
     members.set_role(edit tx, member.id, role.rank, members.as_staff(chief), database)

@@ -16,12 +16,16 @@ import ./briefing
 import ./briefing_routes
 import ./conflict
 import ./flight_routes
+import ./invitation_routes
 import ./notice_routes
 import ./privacy
 import ./state { database }
 
 // A saved flight can only be read through this one function, whose claim says by whom.
 claim never uses private_rows.read_as except [access.read_flight]
+
+// Apart from the settings, one function makes accounts, and its claim says on what terms.
+claim never uses members.sign_up_and_log_in except [invitation_routes.sign_up]
 
 // Searching many notices can take seconds, so it's done in a read, which holds up nobody else. An
 // acknowledgement searches just one. The `inside` is the whole rule.
@@ -31,6 +35,7 @@ claim before conflict.periods_inside(_, _) inside saved_state.Database.read, bri
 
 fn add_routes(edit router: http.Router<Text>) {
   accounts.add_routes(edit router)
+  invitation_routes.add_routes(edit router)
   notice_routes.add_routes(edit router)
   flight_routes.add_routes(edit router)
   briefing_routes.add_routes(edit router)

@@ -5,7 +5,10 @@ import tasks
 import time
 import server/access_test { Customer }
 import server/request_search
-import server/scenarios { Reply, TestClient, anonymous, as_user, day, power_loss, start, wait }
+import server/scenarios {
+  Reply, TestClient, anonymous, as_user, becomes_true, checkpoint, day, move_clock, power_loss,
+  start, wait,
+}
 import server/two_worlds
 import ./base_model { Base, ModelEntry, ModelFlight, ModelNotice, Shape, clock, random_shape }
 import ./notice { Hazard }
@@ -19,14 +22,27 @@ fn with_server(scene: fn()) {
   scenarios.run(main, settings: ["CHIEF_NAME=chief", "CHIEF_PASSWORD=chief password"], scene)
 }
 
-fn sign_up(name: Str) -> TestClient {
-  as_user(name).with_login(anonymous().post("/join", "name={name}&password={name}+password", :form))
+fn invite(chief: TestClient) -> Text { chief.post("/invitations", "").text_at("code") }
+
+fn join(name: Str, code: Str) -> Reply {
+  anonymous().post("/join", "name={name}&password={name}+password&invitation={code}", :form)
 }
 
-fn log_in(name: Str) -> TestClient {
-  as_user(name)
-    .with_login(anonymous().post("/login", "name={name}&password={name}+password", :form))
+fn is_not_invited(reply: Reply) -> Bool {
+  reply.status() == 403 and reply.text_at("error") == "not_invited"
 }
+
+fn sign_up(name: Str) -> TestClient {
+  as_user(name).with_login(join(name, invite(log_in("chief"))))
+}
+
+fn send_login(name: Str) -> Reply {
+  anonymous().post("/login", "name={name}&password={name}+password", :form)
+}
+
+fn log_in(name: Str) -> TestClient { as_user(name).with_login(send_login(name)) }
+
+fn can_log_in(name: Str) -> Bool { send_login(name).status() == 200 }
 
 fn post_notice(officer: TestClient, posted: Hazard) -> Reply {
   officer.post("/notices", json.encode(posted))
@@ -85,18 +101,93 @@ fn with_crane(scene: fn()) {
   })
 }
 
-// Accounts
+// Invitations
 
 test "a stranger can't join" {
   with_server(() => {
     for name in ["ann", "chief"] {
       for invitation in ["", "&invitation=nonsense"] {
         reply = anonymous().post("/join", "name={name}&password=long+enough{invitation}", :form)
-        expect reply.status() == 403 and reply.text_at("error") == "not_invited"
+        expect is_not_invited(reply)
       }
+    }
+
+    for body in ["", `{}`, `{"invitation":null}`, `{"invitation":7}`, `{"invitation":"\u0000"}`] {
+      expect is_not_invited(anonymous().post("/join", body))
     }
   })
 }
+
+test "a code admits one operator, and outlasts restarts and joins that are refused" {
+  with_server(() => {
+    code = invite(log_in("chief"))
+    taken = join("chief", code)
+    expect taken.status() == 409 and taken.text_at("error") == "taken"
+    expect anonymous().post("/join", "name=ann&password=x&invitation={code}", :form).status() == 400
+    expect join("..", code).status() == 400
+
+    start([])
+    joined = join("ann", code)
+    expect joined.status() == 200 and joined.int_at("role") == 0
+    expect as_user("ann").with_login(joined).get("/flights").status() == 200
+
+    start([])
+    expect is_not_invited(join("bo", code)) and is_not_invited(join("ann", code))
+    expect scenarios.count_files_containing(code) == 0
+  })
+}
+
+test "of the joins that race with one code, one is admitted and the rest aren't invited" {
+  set_time_limit(120s)
+  name_count = each(10, 1)
+  with_server(() => {
+    code = invite(log_in("chief"))
+    replies = simulate(only: [], () => tasks.map_index(10, i => join("ann{i % name_count}", code)))
+    expect replies.count(reply => reply.status() == 200) == 1
+    expect replies.count(is_not_invited) == 9
+    expect List.filled_by(name_count, i => "ann{i}").count(can_log_in) == 1
+  })
+}
+
+test "whatever fails, a code is used up exactly when it has admitted someone" {
+  set_time_limit(120s)
+  with_server(() => {
+    (code, names) = (invite(log_in("chief")), ["ann", "bo"])
+    replies = simulate(() => tasks.map_index(2, i => join(names[i], code)))
+    power_loss()
+    start([])
+
+    for i, name in names {
+      if replies[i].end is :status(200) { expect can_log_in(name) }
+    }
+
+    _ = join("cy", code)
+    expect ["ann", "bo", "cy"].count(can_log_in) == 1
+  })
+}
+
+test "a code works for 48 hours, and is then deleted" {
+  with_server(() => {
+    chief = log_in("chief")
+    (early, late) = (chief.post("/invitations", ""), chief.post("/invitations", ""))
+    expect early.status() == 201 and early.is_time_near("expires_at", 48h)
+
+    set_clock(expiry_of(early) - 1s)
+    expect join("ann", early.text_at("code")).status() == 200
+    set_clock(expiry_of(late))
+    expect is_not_invited(join("bo", late.text_at("code")))
+
+    expect becomes_true(1m, () => scenarios.stored_rows("invitations").is_empty())
+  })
+}
+
+fn expiry_of(invitation: Reply) -> Moment {
+  time.parse(invitation.text_at("expires_at")) else panic("that isn't a time")
+}
+
+fn set_clock(to: Moment) { move_clock(to - Moment.from_ms(checkpoint().at)) }
+
+// Accounts
 
 test "an old session needs the password to delete the account" {
   with_server(() => {
@@ -781,7 +872,7 @@ fn set_up_customer(name: Str) -> Customer {
   Customer {
     people: [operator],
     staff: [chief],
-    staff_only: ["POST /notices", "PUT DELETE /notices/:id", "/officers/*"],
+    staff_only: ["POST /notices", "PUT DELETE /notices/:id", "/officers/*", "/invitations"],
     leavers: [(spare, spare.new_request("POST", "/logout", ""))],
   }
 }
@@ -806,7 +897,10 @@ test "whatever a stranger sends to any route, nothing is stored" (guess: Text) {
 
 test "each route keeps operators apart" {
   set_time_limit(5m)
-  access_test.run(with_crane, set_up_customer, [:shared("GET /notices/*")])
+  access_test.run(with_crane, set_up_customer, [
+    :shared("GET /notices/*"),
+    :shared_input("POST /join", "invitation"),  // An unused code admits whoever holds it.
+  ])
 }
 
 // This sends thousands of generated requests, and fails if one breaks a rule in state.stet, causes

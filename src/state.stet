@@ -5,6 +5,7 @@ import server/saved_state { Tx }
 import server/store
 import ./access
 import ./flight { Flight }
+import ./invitation { CodeHash, Invitation, InvitationIndexes }
 import ./notice { Notice }
 
 pub type State {
@@ -13,6 +14,10 @@ pub type State {
 
   // By id. A row's owner is its operator, and only access.stet can look inside one.
   pub flights: store.Table<Text, Private<Flight>, store.InMemory, FlightIndexes> = store.Table(),
+
+  // One is deleted when it's used or has expired.
+  pub invitations: store.Table<CodeHash, Invitation, store.InMemory, InvitationIndexes> =
+    store.Table(),
 }
 
 pub State is store.Tables
@@ -28,7 +33,8 @@ pub const database = saved_state.Database<State>.new()
 // The library calls this as a member who has been removed. An officer's notices stay, since the
 // hazards are still there.
 pub fn State.remove_member(edit self, edit tx: Tx, _member_id: Str) {
-  State { notices: _, flights: _ } = self  // A new table won't compile until it's listed here.
+  // A new table won't compile until it's listed here.
+  State { notices: _, flights: _, invitations: _ } = self
   for id in @flights.all_with_key(it => it.operator, tx.user_id).keys() { @flights.remove(id) }
 }
 
@@ -38,7 +44,8 @@ pub State is saved_state.Stored {
   // This runs after every change. If a rule is broken, nothing is saved. Those that use
   // `keeps_rule` are also proved for every route, including any that's added later.
   fn rules(before: State, after: State, edit tx: Tx) {
-    State { notices, flights } = after  // A new table won't compile until it's listed here.
+    // A new table won't compile until it's listed here.
+    State { notices, flights, invitations } = after
 
     by_officer = notices.all_changes(before.notices, (_, _, _) => access.is_officer(tx.role))
     kept_by_officer = tx.keeps_rule("only an officer changes a notice", by_officer)
@@ -57,6 +64,13 @@ pub State is saved_state.Stored {
       and flights.all_new_values(before.flights, stored => stored.owner, id => id == tx.user_id)
     kept_by_operator = tx.keeps_rule("only its operator changes a flight", by_operator)
     proved require kept_by_operator
+
+    by_chief = invitations.all_changes(before.invitations, (_, _, now) => {
+      now is none or access.is_chief(tx.role)
+    })
+
+    kept_by_chief = tx.keeps_rule("only a chief makes or extends an invitation", by_chief)
+    proved require kept_by_chief
 
     // These have a message, so going over a limit gets 409 and that text.
     tx.guard_rule(

@@ -13,12 +13,13 @@ fn flight_of(operator: Str) -> Private<Flight> {
   Private(operator, Flight { label: "Blood", waypoints: eastward() })
 }
 
-// Returns whether the rules let this member make this edit, starting from one notice and one
-// flight of Ann's.
+// Returns whether the rules let this member make this edit, starting from one notice, one flight
+// of Ann's and one invitation.
 fn is_allowed(user_id: Str, role: Role, make_edit: fn(edit State)) -> Bool {
   var before = State {}
   before.notices.put("crane", crane())
   before.flights.put("blood", flight_of("ann"))
+  before.invitations.put([0; 32], Invitation { expires_at: Moment.epoch() })
   var after = copy before, tx = saved_state.fake_tx(user_id, Moment.epoch(), role.rank)
   make_edit(edit after)
   saved_state.run_rules(before, after, edit tx)
@@ -76,6 +77,12 @@ fn add_flights(edit state: State, count: Int) {
 test "an operator has at most 10,000 flights" {
   expect is_allowed("ann", :operator, state => add_flights(edit state, 9_999))
   expect not is_allowed("ann", :operator, state => add_flights(edit state, 10_000))
+}
+
+test "only a chief makes or extends an invitation" {
+  (role, code) = (each(Role.all), [each(u8(0), u8(1)); 32])
+  later = Invitation { expires_at: Moment.epoch() + 1h }
+  expect is_allowed("ann", role, state => state.invitations.put(code, later)) == (role == :chief)
 }
 
 test "a removed member's flights are deleted, and nobody else's are" {

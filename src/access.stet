@@ -15,6 +15,10 @@ pub table Role | rank: Int {
   chief        | 2
 }
 
+pub fn role_of(rank: Int) -> Role {
+  Role.all.first_where(role => role.rank == rank) else panic("only a role's rank is stored")
+}
+
 pub fn is_officer(rank: Int) -> Bool { rank >= Role.officer.rank }
 
 pub fn is_chief(rank: Int) -> Bool { rank >= Role.chief.rank }

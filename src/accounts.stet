@@ -1,14 +1,17 @@
-// Logging in, leaving, and appointing safety officers.
+// Logging in, leaving, and the chief's list of members and choice of safety officers.
 import error
+import json { Json }
 import server/account
 import server/http { Anyone, NoLimit, Request, Response, SignedIn, Staff }
 import server/members
 import server/verbs { Verbs }
 import ./access { Role }
+import ./paging { PageQuery }
 import ./state { database, State }
 
 pub fn add_routes(edit router: http.Router<Text>) {
   router.write("POST /logout", log_out)
+  router.read("GET /members", list)
   router.write("PUT /officers/:name", appoint)
   router.write("DELETE /officers/:name", dismiss)
 
@@ -34,6 +37,24 @@ fn log_out(caller: SignedIn<Text>, request: Request) -> Response {
 fn leave(caller: SignedIn<Text>, request: Request) -> Response {
   password = account.password_if_sent(request)
   members.delete_account(request, caller, password, database, password_grace: 600s)
+}
+
+data MemberView { name: Text, role: Role, flights: Int }
+
+data MemberPage { members: List<MemberView>, next: Text? }
+MemberPage is Json { writes_null = true }
+
+fn list(chief: Staff<Text>, later: http.Later<PageQuery>) -> MemberPage {
+  access.check_chief(chief.role)
+  query = later.read()
+  (page, state) = (database.members().list(query.from, query.limit), database.state())
+  views = page.items.map(member => MemberView {
+    name: member.name,
+    role: access.role_of(member.role),
+    flights: state.flights.count_by(it => it.operator, member.id),
+  })
+
+  MemberPage { members: views, next: page.next }
 }
 
 fn appoint(chief: Staff<Text>, request: Request, name: Str) -> Response {

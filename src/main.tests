@@ -101,6 +101,18 @@ fn with_crane(scene: fn()) {
   })
 }
 
+// Each member's name, role and number of flights.
+fn listed(page: Reply) -> List<(Text, Text, Int)> {
+  List.filled_by(
+    page.int_at("members.size"),
+    i => (
+      page.text_at("members.{i}.name"),
+      page.text_at("members.{i}.role"),
+      page.int_at("members.{i}.flights"),
+    ),
+  )
+}
+
 // Invitations
 
 test "a stranger can't join" {
@@ -115,6 +127,8 @@ test "a stranger can't join" {
     for body in ["", `{}`, `{"invitation":null}`, `{"invitation":7}`, `{"invitation":"\u0000"}`] {
       expect is_not_invited(anonymous().post("/join", body))
     }
+
+    expect listed(log_in("chief").get("/members")) == [("chief", "chief", 0)]
   })
 }
 
@@ -146,6 +160,7 @@ test "of the joins that race with one code, one is admitted and the rest aren't 
     expect replies.count(reply => reply.status() == 200) == 1
     expect replies.count(is_not_invited) == 9
     expect List.filled_by(name_count, i => "ann{i}").count(can_log_in) == 1
+    expect listed(log_in("chief").get("/members")).size == 2
   })
 }
 
@@ -213,6 +228,46 @@ test "only the chief appoints and dismisses officers, and their notices outlast 
     expect olga.delete("/me").status() == 204
     wait(day)
     expect ann.get("/notices").int_at("notices.size") == 1
+  })
+}
+
+// Ann joins, and then Bo, who is an officer. He posts a crane and files two flights, and she files
+// one through the crane and acknowledges it.
+fn set_up_base() -> (TestClient, TestClient, TestClient) {
+  (chief, ann, bo) = (log_in("chief"), sign_up("ann"), sign_up("bo"))
+  expect chief.put("/officers/bo", "").status() == 204
+  expect post_notice(bo, hazard("Crane", 2, 4)).status() == 201
+  for label in ["Serum", "Plasma"] { expect file_flight(bo, label, eastward()).status() == 201 }
+  acknowledge_all(ann, file_flight(ann, "Blood", eastward()).text_at("id"))
+  (chief, ann, bo)
+}
+
+test "only the chief invites or lists members" {
+  with_server(() => {
+    (chief, ann, bo) = set_up_base()
+    for member in [ann, bo] {
+      expect member.post("/invitations", "").status() == 403
+      expect member.get("/members").status() == 403
+      expect member.get("/members?limit=0").status() == 403
+    }
+
+    expect listed(chief.get("/members"))
+      == [("chief", "chief", 0), ("ann", "operator", 1), ("bo", "officer", 2)]
+  })
+}
+
+test "members are listed oldest first, a page at a time, even if one leaves between pages" {
+  with_server(() => {
+    (chief, zoe, _, _) = (log_in("chief"), sign_up("zoe"), sign_up("bo"), sign_up("ann"))
+    first = chief.get("/members?limit=2")
+    expect listed(first).map(member => member.0) == ["chief", "zoe"]
+    expect chief.get("/members?limit=2&from=nonsense").body == first.body
+    expect chief.get("/members?limit=201").status() == 400
+
+    expect zoe.delete("/me").status() == 204
+    second = chief.get("/members?limit=2&from={first.text_at("next")}")
+    expect listed(second).map(member => member.0) == ["bo", "ann"]
+    expect second.json_at("next") == "null"
   })
 }
 
@@ -872,7 +927,13 @@ fn set_up_customer(name: Str) -> Customer {
   Customer {
     people: [operator],
     staff: [chief],
-    staff_only: ["POST /notices", "PUT DELETE /notices/:id", "/officers/*", "/invitations"],
+    staff_only: [
+      "POST /notices",
+      "PUT DELETE /notices/:id",
+      "/officers/*",
+      "/invitations",
+      "/members/*",
+    ],
     leavers: [(spare, spare.new_request("POST", "/logout", ""))],
   }
 }

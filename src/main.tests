@@ -231,6 +231,16 @@ test "only the chief appoints and dismisses officers, and their notices outlast 
   })
 }
 
+test "the chief can name any member in a path" {
+  name = each("ann@example.com", "Ann Lee", "a%2Fb?c#d", "Élise")
+  with_server(() => {
+    (chief, in_path) = (log_in("chief"), name.percent_encode())
+    expect join(in_path, invite(chief)).text_at("name") == name
+    expect chief.put("/officers/{in_path}", "").status() == 204
+    expect listed(chief.get("/members"))[1] == (name, "officer", 0)
+  })
+}
+
 // Ann joins, and then Bo, who is an officer. He posts a crane and files two flights, and she files
 // one through the crane and acknowledges it.
 fn set_up_base() -> (TestClient, TestClient, TestClient) {

@@ -4,6 +4,7 @@ import json { Json }
 import server/account
 import server/http { Anyone, NoLimit, Request, Response, SignedIn, Staff }
 import server/members
+import server/saved_state { Tx }
 import server/verbs { Verbs }
 import ./access { Role }
 import ./paging { PageQuery }
@@ -68,8 +69,11 @@ fn dismiss(chief: Staff<Text>, request: Request, name: Str) -> Response {
 fn set_role(chief: Staff<Text>, request: Request, name: Str, role: Role) -> Response {
   access.check_chief(chief.role)
   database.write(request, chief, (_, tx) => {
-    member = error.found(tx.members.by_name(name))
+    member = member_named(tx, name)
     members.set_role(edit tx, member.id, role.rank, members.as_staff(chief), database)
     http.empty(204)
   })
 }
+
+// `by_name` would miss any name that looks like an email address, since we never confirm one.
+fn member_named(tx: Tx, name: Str) -> members.Member { error.found(tx.members.any_by_name(name)) }

@@ -51,6 +51,7 @@ call $ANN /flights                     # "briefed":true, since it crosses the sa
 | `POST /login` | any member | Takes `name` and `password`, and returns a bearer `token` |
 | `POST /logout`, `DELETE /me` | any member | Ends the session, or deletes the account and its flights |
 | `GET /members` | the chief | Lists each member's `name`, `role` and number of `flights`, oldest first |
+| `DELETE /members/:name` | the chief | Removes an operator or an officer, and deletes their flights |
 | `PUT`, `DELETE /officers/:name` | the chief | Appoints or dismisses a safety officer |
 | `POST /notices` | officers | Posts a notice |
 | `PUT /notices/:id` | officers | Amends it. Send the whole notice, and the `revision` that you started from |

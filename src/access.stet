@@ -1,12 +1,13 @@
 // Who may do what. Handlers don't test the caller themselves.
 import error
 import server/http
+import server/members
 import server/private_rows { Private }
 import server/saved_state { Tx }
 import server/store
 import ./flight { Flight }
 import ./paging { PageQuery }
-import ./state { State }
+import ./state { database, State }
 
 // Each role may do all that the ones above it may. The number is what's stored with a member.
 pub table Role | rank: Int {
@@ -25,6 +26,14 @@ pub fn is_chief(rank: Int) -> Bool { rank >= Role.chief.rank }
 
 pub fn check_chief(rank: Int) {
   if not is_chief(rank) { fail error.forbidden("Only the chief officer may do that.") }
+}
+
+// Their flights are deleted afterward, by `State.remove_member`.
+pub fn remove_account(edit tx: Tx, id: Str, permission: members.Permission) {
+  proved require id == tx.user_id or tx.role >= Role.chief.rank
+
+  members.remove_account(edit tx, id, permission, database)
+  tx.allow_when_full()
 }
 
 // An operator sees their own flights, and an officer sees everyone's.

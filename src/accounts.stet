@@ -1,4 +1,4 @@
-// Logging in, leaving, and the chief's list of members and choice of safety officers.
+// Logging in and leaving, and the chief's routes for listing, removing and appointing members.
 import error
 import json { Json }
 import server/account
@@ -13,6 +13,7 @@ import ./state { database, State }
 pub fn add_routes(edit router: http.Router<Text>) {
   router.write("POST /logout", log_out)
   router.read("GET /members", list)
+  router.write("DELETE /members/:name", remove)
   router.write("PUT /officers/:name", appoint)
   router.write("DELETE /officers/:name", dismiss)
 
@@ -56,6 +57,15 @@ fn list(chief: Staff<Text>, later: http.Later<PageQuery>) -> MemberPage {
   })
 
   MemberPage { members: views, next: page.next }
+}
+
+// `as_staff` only covers lower roles, so naming a chief gets 403.
+fn remove(chief: Staff<Text>, request: Request, name: Str) -> Response {
+  database.write(request, chief, (_, tx) => {
+    access.check_chief(tx.role)
+    access.remove_account(edit tx, member_named(tx, name).id, members.as_staff(chief))
+    http.empty(204)
+  })
 }
 
 fn appoint(chief: Staff<Text>, request: Request, name: Str) -> Response {

@@ -138,6 +138,11 @@ pub fn Base.amend(edit self, which: Int, shape: Shape) {
   for edit flight in @flights { _ = flight.acknowledged.swap_remove(amended.id) }
 }
 
+// Whoever joins in their place starts with nothing.
+pub fn Base.remove_operator(edit self, operator: Int) {
+  @flights.retain(flight => flight.operator != operator)
+}
+
 pub fn Base.delay(edit self, which: Int, departure: Int) {
   earlier = @flights[which]
   edit flight = @flights[which]

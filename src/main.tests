@@ -238,6 +238,7 @@ test "the chief can name any member in a path" {
     expect join(in_path, invite(chief)).text_at("name") == name
     expect chief.put("/officers/{in_path}", "").status() == 204
     expect listed(chief.get("/members"))[1] == (name, "officer", 0)
+    expect chief.delete("/members/{in_path}").status() == 204
   })
 }
 
@@ -252,13 +253,16 @@ fn set_up_base() -> (TestClient, TestClient, TestClient) {
   (chief, ann, bo)
 }
 
-test "only the chief invites or lists members" {
+test "only the chief invites, lists or removes members" {
   with_server(() => {
     (chief, ann, bo) = set_up_base()
     for member in [ann, bo] {
       expect member.post("/invitations", "").status() == 403
       expect member.get("/members").status() == 403
       expect member.get("/members?limit=0").status() == 403
+      for name in ["ann", "bo", "chief", "nobody"] {
+        expect member.delete("/members/{name}").status() == 403
+      }
     }
 
     expect listed(chief.get("/members"))
@@ -278,6 +282,51 @@ test "members are listed oldest first, a page at a time, even if one leaves betw
     second = chief.get("/members?limit=2&from={first.text_at("next")}")
     expect listed(second).map(member => member.0) == ["bo", "ann"]
     expect second.json_at("next") == "null"
+  })
+}
+
+fn flight_ids(member: TestClient) -> List<Text> {
+  page = member.get("/flights")
+  List.filled_by(page.int_at("flights.size"), i => page.text_at("flights.{i}.id"))
+}
+
+test "a removed member loses their tokens and flights, and nothing else changes" {
+  with_server(() => {
+    (chief, ann, bo) = set_up_base()
+    (spare, hers) = (log_in("bo"), flight_ids(ann))
+    his = flight_ids(chief).filter(id => not hers.has(id))
+    (notices, briefing) = (ann.get("/notices"), briefing_of(ann, hers[0]))
+    expect chief.delete("/members/bo").status() == 204
+    expect [bo, spare].all(client => client.get("/notices").status() == 401)
+    expect not can_log_in("bo")
+    expect becomes_true(1m, () => his.all(id => chief.get("/flights/{id}").status() == 404))
+    expect ann.get("/notices").body == notices.body
+    expect briefing_of(ann, hers[0]).body == briefing.body and open_titles(briefing) == []
+
+    expect chief.delete("/members/bo").status() == 404
+    expect chief.delete("/members/chief").status() == 403
+    expect flight_ids(sign_up("bo")) == [] and bo.get("/flights").status() == 401
+    expect listed(chief.get("/members"))
+      == [("chief", "chief", 0), ("ann", "operator", 1), ("bo", "operator", 0)]
+  })
+}
+
+test "whatever fails, a removal is kept and takes all of that member's flights and no others" {
+  set_time_limit(120s)
+  with_server(() => {
+    (chief, ann, bo) = set_up_base()
+    (hers, filed) = (flight_ids(ann), flight_ids(chief))
+    replies = simulate(() => tasks.map_index(2, i => {
+      if i == 0 { chief.delete("/members/bo") } else { file_flight(bo, "Late", eastward()) }
+    }))
+
+    power_loss()
+    start([])
+    wait(1m)
+    is_removed = bo.get("/flights").status() == 401
+    if replies[0].end is :status(204) { expect is_removed }
+    left = flight_ids(chief)
+    expect if is_removed { left == hers } else { filed.all(id => left.has(id)) }
   })
 }
 
@@ -767,10 +816,13 @@ type Action =
   | acknowledge_one
   | acknowledge_any_seen
   | intrude
+  | replace_operator
   | lose_power
 
 // An entry that some briefing has had, and the revision that the server gave it.
 data Seen { entry: ModelEntry, revision: Text }
+
+const operator_names: List<Text> = ["ann", "bo"]
 
 // The server's members, and the model of what they've done.
 data Run {
@@ -834,6 +886,20 @@ fn Run.act(edit self, edit rng: random.Rng, action: Action) {
       if rng.choice(@seen) is some(seen) { @acknowledge(flight, seen) }
     }
     :intrude => @intrude(flight, notice)
+    :replace_operator => {
+      operator = rng.below(2)
+      name = operator_names[operator]
+      gone = if rng.below(2) == 0 {
+        @chief.delete("/members/{name}")
+      } else {
+        log_in(name).delete("/me")
+      }
+
+      expect gone.status() == 204
+      @operators[operator] = as_user(name).with_login(join(name, invite(@chief)))
+      @model.remove_operator(operator)
+      wait(1m)
+    }
     :lose_power => {
       power_loss()
       start([])
@@ -909,14 +975,17 @@ fn Run.check_list(self, member: TestClient, oldest_first: [ModelFlight]) {
 test "every briefing and list agrees with a plain model after every action" (seed: u64) {
   set_time_limit(120s)
   with_server(() => {
-    var run = Run { operators: [sign_up("ann"), sign_up("bo")], chief: log_in("chief") }
+    var run = Run { operators: operator_names.map(name => sign_up(name)), chief: log_in("chief") }
     var rng = random.new(seed)
     for _ in 0..40 {
       run.act(edit rng, run.random_action(edit rng))
       for flight in copy run.model.flights { run.check_briefing(flight) }
       run.check_list(run.chief, run.model.flights)
+      roster = listed(run.chief.get("/members"))
       for i, operator in run.operators {
-        run.check_list(operator, run.model.flights.filter(flight => flight.operator == i))
+        own = run.model.flights.filter(flight => flight.operator == i)
+        run.check_list(operator, own)
+        expect roster.has((operator_names[i], "operator", own.size))
       }
     }
   })
@@ -931,6 +1000,8 @@ fn set_up_customer(name: Str) -> Customer {
   _ = amend_notice(chief, crane, 1, hazard("Crane", 2, 4))
   _ = chief.put("/officers/{name}", "")
   _ = chief.delete("/officers/{name}")
+  _ = sign_up("{name}2")
+  _ = chief.delete("/members/{name}2")
   flight = file_flight(operator, "{name}'s blood", eastward()).text_at("id")
   acknowledge_all(operator, flight)
   _ = depart_at(operator, flight, at("10:05:00"))

@@ -67,10 +67,22 @@ fn send(api: web.Client, method: Literal, path: Url, body: json.Whole) {
   _ = api.request(path, web.Request { method, body: :json(body) })
 }
 
+data Invited is Json { code: Text }
+
 pub fn log_in_as_chief() -> web.Client {
+  signed_in("/login", `{"name":"chief","password":"a long password"}`)
+}
+
+pub fn join(chief: web.Client, name: Str) -> web.Client {
+  code = chief.post_json<Invited>("/invitations", "\{}").code
+  form = json.object().put("name", name).put("password", "a long password").put("invitation", code)
+  signed_in("/join", form.finish())
+}
+
+fn signed_in(path: Url, body: json.Whole) -> web.Client {
   url = settings.url("URL") else panic("URL isn't set")
   var api = web.Client { site: web.site(url), timeout: 60s }
-  token = api.post_json<Joined>("/login", `{"name":"chief","password":"a long password"}`).token
+  token = api.post_json<Joined>(path, body).token
   api.auth = web.bearer_from_secret(copy token, url)
   api
 }

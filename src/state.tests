@@ -5,6 +5,7 @@ import tasks
 import ./access { Role }
 import ./briefing
 import ./notice { Hazard }
+import ./route { Waypoint }
 import ./samples { eastward, hazard, period, point, posted }
 
 fn crane() -> Notice { posted(hazard("Crane", 2, 4)) }
@@ -90,6 +91,48 @@ test "a removed member's flights are deleted, and nobody else's are" {
   for operator in ["ann", "bo"] { state.flights.put(operator, flight_of(operator)) }
   state.remove_member(edit tx, "ann")
   expect state.flights.all().keys() == ["bo"]
+}
+
+// A flight's size comes from its waypoints, and from its acknowledgements of up to 10,000 notices.
+fn flight_of_size(waypoint_count: Int, acknowledged_count: Int) -> Flight {
+  first = eastward()[0]
+  var sized = Flight {
+    label: "l".repeat(200),
+    waypoints: List.filled_by(waypoint_count, i => Waypoint { ..first, at: first.at + i * 1m }),
+  }
+
+  seen = flight.Acknowledgement { revision: "1-{"0".repeat(32)}", at: first.at }
+  for i in 0..acknowledged_count { sized.acknowledged[i.hex(32)] = seen }
+  sized
+}
+
+// A change needs memory for all that it deletes, and a full store has little to spare.
+// test/full_store.stet measures the real thing.
+test "a removed member's flights go in a few steps of at most 2 MB, whatever their sizes" (
+  seed: u64,
+) {
+  set_time_limit(120s)
+  var rng = random.new(seed), state = State {}, bytes_by_prefix = Map<Text, Int>()
+  state.flights.put("bo's", flight_of("bo"))
+  for (most, acknowledged_count) in [(9_000, 0), (200, 200), (6, 10_000)] {
+    (prefix, waypoint_count) = ("{rng.below(9)}-{most}-", 2 + rng.below(199))
+    bytes_by_prefix[prefix] = 200 + 32 * waypoint_count + 100 * acknowledged_count
+    stored = Private("ann", flight_of_size(waypoint_count, acknowledged_count))
+    for i in 0..rng.below(most) { state.flights.put("{prefix}{i}", stored) }
+  }
+
+  var tx = saved_state.fake_tx("ann", Moment.epoch())
+  for _ in 0..100 {
+    bytes_before = total_bytes(state, bytes_by_prefix)
+    state.remove_member(edit tx, "ann")
+    expect bytes_before - total_bytes(state, bytes_by_prefix) <= 2_000_000
+  }
+
+  expect state.flights.all().keys() == ["bo's"]
+}
+
+fn total_bytes(state: State, bytes_by_prefix: Map<Text, Int>) -> Int {
+  bytes_by_prefix.map((prefix, bytes) => state.flights.count_prefix(prefix) * bytes).sum()
 }
 
 test "reading every notice takes memory for how many there are, however large" (seed: u64) {

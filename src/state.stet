@@ -30,12 +30,29 @@ pub FlightIndexes is store.Indexes<Text, Private<Flight>> {
 
 pub const database = saved_state.Database<State>.new()
 
-// The library calls this as a member who has been removed. An officer's notices stay, since the
-// hazards are still there.
-pub fn State.remove_member(edit self, edit tx: Tx, _member_id: Str) {
+// Deletes a batch of a removed member's flights, and returns whether any are left. The library
+// calls it as that member, until none are. An officer's notices stay, since the hazards are still
+// there.
+pub fn State.remove_member(edit self, edit tx: Tx, _member_id: Str) -> Bool {
+  claim every id: Text {
+    if (old @flights).row(id)?.owner != (old tx).user_id {
+      identical(@flights.row(id), (old @flights).row(id))
+    }
+  }
+
+  claim identical(@notices, old @notices)
+
   // A new table won't compile until it's listed here.
   State { notices: _, flights: _, invitations: _ } = self
-  for id in @flights.all_with_key(it => it.operator, tx.user_id).keys() { @flights.remove(id) }
+
+  // A change holds a copy of each row that it deletes, and one flight can take over a megabyte. So
+  // a batch is limited by size, and has the flights in it only so that they're measured.
+  batch = @flights
+    .all_with_key(it => it.operator, tx.user_id)
+    .page("", 1_000, (id, stored) => (id, stored), max_bytes: 1 << 20)
+  for (id, _) in batch.items { @flights.remove(id) }
+
+  batch.next is not none
 }
 
 pub State is saved_state.Stored {

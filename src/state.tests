@@ -89,7 +89,7 @@ test "only a chief makes or extends an invitation" {
 test "a removed member's flights are deleted, and nobody else's are" {
   var state = State {}, tx = saved_state.fake_tx("ann", Moment.epoch())
   for operator in ["ann", "bo"] { state.flights.put(operator, flight_of(operator)) }
-  state.remove_member(edit tx, "ann")
+  expect not state.remove_member(edit tx, "ann")
   expect state.flights.all().keys() == ["bo"]
 }
 
@@ -124,7 +124,8 @@ test "a removed member's flights go in a few steps of at most 2 MB, whatever the
   var tx = saved_state.fake_tx("ann", Moment.epoch())
   for _ in 0..100 {
     bytes_before = total_bytes(state, bytes_by_prefix)
-    state.remove_member(edit tx, "ann")
+    has_more = state.remove_member(edit tx, "ann")
+    expect has_more == (state.flights.size() > 1)
     expect bytes_before - total_bytes(state, bytes_by_prefix) <= 2_000_000
   }
 

@@ -213,6 +213,19 @@ test "an old session needs the password to delete the account" {
   })
 }
 
+fn is_last_chief(reply: Reply) -> Bool {
+  reply.status() == 409 and reply.text_at("error") == "last_chief"
+}
+
+test "the only chief can't leave" {
+  with_server(() => {
+    (chief, _, _) = set_up_base()
+    before = chief.get("/members")
+    expect is_last_chief(chief.delete("/me"))
+    expect chief.get("/members").body == before.body
+  })
+}
+
 test "only the chief appoints and dismisses officers, and their notices outlast them" {
   with_server(() => {
     (chief, olga, ann) = (log_in("chief"), sign_up("olga"), sign_up("ann"))

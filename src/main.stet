@@ -27,8 +27,8 @@ claim never uses private_rows.read_as except [access.read_flight]
 // Apart from the settings, one function makes accounts, and its claim says on what terms.
 claim never uses members.sign_up_and_log_in except [invitation_routes.sign_up]
 
-// One function removes someone else's account, and it says who may call it.
-claim never uses members.remove_account except [access.remove_account, accounts.leave]
+// One function removes accounts, and it says who may call it and keeps the last chief.
+claim never uses members.remove_account except [access.remove_account]
 
 // Searching many notices can take seconds, so it's done in a read, which holds up nobody else. An
 // acknowledgement searches just one. The `inside` is the whole rule.

@@ -226,6 +226,23 @@ test "the only chief can't leave" {
   })
 }
 
+// The settings add a chief each time that they give a new name.
+fn add_chief(name: Str) {
+  start(["CHIEF_NAME={name}", "CHIEF_PASSWORD={name} password"])
+}
+
+test "of two chiefs who leave at once, one has to stay" {
+  with_server(() => {
+    add_chief("deputy")
+    chiefs = [log_in("chief"), log_in("deputy")]
+    expect chiefs[0].delete("/members/deputy").status() == 403
+    replies = simulate(only: [], () => tasks.map_index(2, i => chiefs[i].delete("/me")))
+    expect replies.count(reply => reply.status() == 204) == 1
+    expect replies.find_where(is_last_chief) is some(stayed)
+      and listed(chiefs[stayed].get("/members")) == [(["chief", "deputy"][stayed], "chief", 0)]
+  })
+}
+
 test "only the chief appoints and dismisses officers, and their notices outlast them" {
   with_server(() => {
     (chief, olga, ann) = (log_in("chief"), sign_up("olga"), sign_up("ann"))
@@ -1047,6 +1064,29 @@ test "whatever a stranger sends to any route, nothing is stored" (guess: Text) {
     }
 
     expect scenarios.stored_rows() == before
+  })
+}
+
+test "whatever the chiefs send to every route at once, a chief remains" (seed: u64) {
+  set_time_limit(120s)
+  with_server(() => {
+    var rng = random.new(seed), calls = List<scenarios.Call>()
+    names = List.filled_by(1 + rng.below(3), i => if i == 0 { "chief" } else { "deputy{i}" })
+    for name in names[1..] { add_chief(name) }
+    for name in names {
+      chief = log_in(name)
+      for (method, pattern) in scenarios.served_routes() {
+        // Logging out would only keep a chief's other requests from being tried.
+        if method == "GET" or pattern == "/logout" { continue }
+        for path in scenarios.fill_in_path(pattern, [names[rng.below(names.size)]]) {
+          calls.push(chief.new_request(method, path, ""))
+        }
+      }
+    }
+
+    rng.shuffle(edit calls)
+    _ = tasks.map_index(calls.size, i => calls[i].send())
+    expect names.any(name => can_log_in(name) and log_in(name).get("/members").status() == 200)
   })
 }
 

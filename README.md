@@ -10,8 +10,8 @@ where SPEC.md is silent.
     CHIEF_NAME=chief CHIEF_PASSWORD='a long password' tmp/main
 
 It listens on `HOST` and `PORT` (127.0.0.1:8080), and keeps its data in the folder `DATA` (data/).
-The chief officer's account is made the first time that its name is given, so if it's deleted or its
-password is lost, start with a new name. In another shell:
+A chief officer's account is made the first time that its name is given, so to replace a chief, or if
+their password is lost, start with a new name. In another shell:
 
 ```sh
 # Prints one field of a JSON reply.
@@ -49,7 +49,7 @@ call $ANN /flights                     # "briefed":true, since it crosses the sa
 | `POST /invitations` | the chief | Returns a `code` that admits one operator, and its `expires_at` |
 | `POST /join` | anyone with a code | Takes `name`, `password` and the code as `invitation`, and returns a bearer `token` |
 | `POST /login` | any member | Takes `name` and `password`, and returns a bearer `token` |
-| `POST /logout`, `DELETE /me` | any member | Ends the session, or deletes the account and its flights |
+| `POST /logout`, `DELETE /me` | any member | Ends the session, or deletes the account and its flights. The only chief gets 409 `last_chief` |
 | `GET /members` | the chief | Lists each member's `name`, `role` and number of `flights`, oldest first |
 | `DELETE /members/:name` | the chief | Removes an operator or an officer, and deletes their flights |
 | `PUT`, `DELETE /officers/:name` | the chief | Appoints or dismisses a safety officer |

@@ -28,11 +28,17 @@ pub fn check_chief(rank: Int) {
   if not is_chief(rank) { fail error.forbidden("Only the chief officer may do that.") }
 }
 
-// Their flights are deleted afterward, by `State.remove_member`.
+// Fails if that would leave no chief, which undoes the change. Their flights are deleted afterward,
+// by `State.remove_member`.
 pub fn remove_account(edit tx: Tx, id: Str, permission: members.Permission) {
   proved require id == tx.user_id or tx.role >= Role.chief.rank
 
+  was_chief = is_chief(error.found(tx.members.get(id)).role)
   members.remove_account(edit tx, id, permission, database)
+  if was_chief and not tx.members.list().items.any(member => is_chief(member.role)) {
+    fail error.conflict("The only chief officer can't leave.", code: "last_chief")
+  }
+
   tx.allow_when_full()
 }
 

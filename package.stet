@@ -11,5 +11,6 @@ limits src/main.stet
   // Each of these would make an account without using up an invitation.
   nobody may use members.sign_up_by_name, members.sign_up, members.add_account
   nobody may use members.sign_up_with_identity, members.sign_up_as_guest
+  nobody may use password_reset.invite, password_reset.invite_by_hand
   // With either, a change could demote or shut out the last chief.
   nobody may use members.allowed_by_app, members.disable

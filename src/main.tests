@@ -1101,6 +1101,7 @@ test "each route keeps operators apart" {
 // This sends thousands of generated requests, and fails if one breaks a rule in state.stet, causes
 // a panic or gets a 500.
 test "no sequence of requests breaks a rule" (seed: request_search.Seed) {
+  set_time_limit(120s)
   request_search.run(with_crane, seed, set_up_customer)
 }
 

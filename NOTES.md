@@ -18,6 +18,8 @@
 ## Other rules
 - An invitation admits one operator, until 48 hours after it was made. Without a good one, a join gets 403 `not_invited` whatever its name and password, and a join that's refused for those doesn't use it up. Accounts from before there were invitations stay.
 - A removed member's tokens stop at once, and whoever later takes their name inherits nothing. A chief can't be removed, but may leave while another remains.
+- Leaving needs the password once a session is ten minutes old. That's checked before whether another chief remains.
+- A full store refuses invitations and joins with 507, but still lets members leave or be removed.
 - The flights of anyone who leaves or is removed are gone within a minute, however full the store is, and even if the service restarts.
 - Heights are metres above mean sea level, for notices and routes alike. The service knows no terrain, so a crane's height above the ground has to be converted before it's posted.
 - A leg is a straight line in latitude, longitude and height, at a steady speed, with no safety margin. A great circle strays from that by up to 2 m on a 10 km leg at latitude 45°, and 200 m on a 100 km leg, so long legs need waypoints along them.

@@ -93,7 +93,13 @@ Proved of the functions that work out a briefing:
 
 Proved of every route, including any that's added later:
 - (6) Only an officer changes a notice, and only its operator changes a flight or its
-  acknowledgements. A changed notice has a later revision.
+  acknowledgements. A changed notice has a later revision. Deleting a removed member's flights
+  counts as that member's change.
+- (8) Only a chief makes an invitation or extends one. Apart from the settings, one function makes
+  accounts, and only in a change that deletes an invitation which hadn't expired. package.stet bans
+  the library's other ways to make one.
+- (9) Only a chief removes someone else's account. Deleting that member's flights changes nobody
+  else's, and no notice.
 - A stored flight is opened by one function, and only if that's given its operator's id or an
   officer's role.
 - Conflicts are only searched for in a read, except for the one notice that's being acknowledged.
@@ -114,7 +120,14 @@ Only tested:
   server is compared with a plain model of two operators' flights, after each of a run of actions.
 - Refusing an outline that touches or crosses itself, which is compared with a plain model on every
   small outline and on generated ones of up to 100 corners. No proof relies on it.
-- That only the chief appoints and dismisses officers.
+- That only the chief lists members, and appoints and dismisses officers.
+- (8) That a join uses the code that was sent, that a code lasts 48 hours, and that it admits just
+  one operator through races, crashes and disk faults. That a stranger can store nothing, and that a
+  join doesn't tell them which names are taken.
+- (9) That a removal takes the member who was named, ends their tokens, and survives crashes.
+- That all of a removed member's flights are deleted, in small steps. A full server of 256 MB has
+  room again within a minute, even if it's killed meanwhile.
+- (10) That chiefs who send every kind of write at once leave one of themselves.
 - That requests which race can't leave a changed entry acknowledged, lose an acknowledgement, or
   bring back a canceled flight.
 - That every route refuses a time outside the years 0 to 9999.
@@ -125,3 +138,5 @@ Only tested:
 - That no route, including the list of flights, tells one operator anything of another's flights.
 
 Checked on every write: the limits on how many notices and flights there are.
+
+Checked on every removal: (10) that a chief remains.

@@ -1,7 +1,7 @@
 # Notes
 
 ## Open questions about the spec
-- **Should an invitation end when the chief who made it leaves?** We say no: it works until it's used or expires. Nothing withdraws one, so if a code goes astray, a chief has to remove whoever joins with it.
+- **Should a chief be told that the member they're removing has a flight in the air?** We say no: the removal goes ahead, and the flight then drops out of `?status=airborne` though the drone may still be up. Its record stays.
 
 ## Rules that must always hold
 1. My briefing has every notice whose space my flight would enter, even if it only touches a boundary.
@@ -14,12 +14,15 @@
 8. Nobody gets an account unless a chief invited them or the settings name them, and one invitation never admits two.
 9. Only a chief can remove someone else, and a removal touches nobody else's flights and no notice.
 10. Once the base has a chief, no request, or race of requests, leaves it without one.
+11. My flight launches only if I've acknowledged the current revision of every conflict at that instant, even if a notice is being posted or amended just then.
+12. Every launch has exactly one record, even through a crash. It says what I was told at launch, never changes, and only a chief can delete it.
+13. Once my flight has launched, its route and times never change.
 
 ## Other rules
-- An invitation admits one operator, until 48 hours after it was made. Without a good one, a join gets 403 `not_invited` whatever its name and password, and a join that's refused for those doesn't use it up. Accounts from before there were invitations stay.
+- An invitation admits one operator, until 48 hours after it was made, even if the chief who made it has left. Without a good one, a join gets 403 `not_invited` whatever its name and password, and a join that's refused for those doesn't use it up. Accounts from before there were invitations stay.
 - A removed member's tokens stop at once, and whoever later takes their name inherits nothing. A chief can't be removed, but may leave while another remains.
-- Leaving needs the password once a session is ten minutes old. That's checked before whether another chief remains.
-- A full store refuses invitations and joins with 507, but still lets members leave or be removed.
+- Leaving needs the password once a session is ten minutes old. That's checked first, then that none of the member's flights is airborne, and then that another chief remains. A chief can remove a member whose flight is airborne.
+- A full store refuses invitations and joins with 507, but still lets members leave or be removed, flights land, and a chief delete a record.
 - The flights of anyone who leaves or is removed are gone within a minute, however full the store is, and even if the service restarts.
 - Heights are metres above mean sea level, for notices and routes alike. The service knows no terrain, so a crane's height above the ground has to be converted before it's posted.
 - A leg is a straight line in latitude, longitude and height, at a steady speed, with no safety margin. A great circle strays from that by up to 2 m on a 10 km leg at latitude 45°, and 200 m on a 100 km leg, so long legs need waypoints along them.
@@ -37,7 +40,12 @@
 - An amendment that changes nothing makes no new revision. Withdrawing a notice deletes it, and removes its entries from every briefing.
 - An entry that goes away and comes back has to be acknowledged again.
 - Times have to be within the years 0 to 9999 in UTC, even after a delay. Digits beyond a microsecond are dropped, and a leap second is read as the second after it.
-- A departure may be moved earlier as well as later. To change the path, cancel the flight and file another.
+- A planned flight's departure may be moved earlier as well as later. To change the path, cancel the flight and file another.
 - Notices and flights may be in the past, and stay until they're deleted. An officer's notices outlast their account.
-- There may be 10,000 notices, and 10,000 flights for each operator. A title or a label has at most 200 bytes, and details 4,000.
+- There may be 10,000 notices, and 10,000 flights for each operator. Records don't count, and a year of 200 a day has to fit a 256 MB server. A title or a label has at most 200 bytes, and details 4,000.
 - A briefing is never paged, so it's sent whole or not at all. One too large for a request's 256 MiB of memory, which takes thousands of the largest notices on one route or a hundred or so with thousands of passages each, gets 507, and its operator has to file a shorter route.
+- A flight is `planned`, then `airborne`, then `landed`, and never goes back. Only its operator lands it, however late it is, and that's also how a scrubbed launch ends.
+- A launch is judged at the instant that it's saved, which is its `launched_at`, in whole milliseconds. So one whose search for conflicts runs past the departure gets `not_due`. That search holds up no other request.
+- An airborne flight can't be delayed or cancelled, but its briefing stays live and can be acknowledged. A landed one can be deleted, but not delayed or acknowledged.
+- A launch that can't be recorded whole gets 507, and the flight stays planned.
+- A record outlasts its notices, its flight and its operator's account. It belongs to that account and not to its name. Deleting it leaves the flight as it is, so the flight can't launch again.

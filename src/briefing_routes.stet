@@ -6,7 +6,7 @@ import server/private_rows { Private }
 import server/verbs { Verbs }
 import ./access
 import ./briefing { Entry }
-import ./flight { Flight }
+import ./flight { Flight, Status }
 import ./notice_routes { NoticeView }
 import ./route { Waypoint }
 import ./state { database }
@@ -30,6 +30,7 @@ EntryView is Json { writes_null = true }
 data BriefingView is Json {
   flight_id: Text,
   label: Text,
+  status: Status,
   departure: Moment,
   briefed: Bool,
   entries: List<EntryView>,
@@ -56,6 +57,7 @@ fn show(caller: SignedIn<Text>, request: Request, id: Str) -> Response {
     current = BriefingView {
       flight_id: id,
       label: flight.label,
+      status: flight.status,
       departure: route.departure(flight.waypoints),
       briefed: briefing.is_briefed(flight, notices),
       entries: briefing.entries(flight, notices).map(entry => view(flight, entry)),

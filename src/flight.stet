@@ -6,8 +6,12 @@ pub type Label = Text where not it.is_blank() and it.size <= 200, "must have 1 t
 // `revision` is that of the briefing's entry, as the operator saw it.
 pub data Acknowledgement { revision: Text, at: Moment }
 
+// A flight goes through these in order, and never back.
+pub type Status = planned | airborne | landed
+
 pub data Flight {
   label: Label,
   waypoints: Route,
   acknowledged: Map<Text, Acknowledgement> = Map(),  // by the notice's id
+  status: Status = :planned,
 }

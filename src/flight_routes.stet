@@ -7,7 +7,7 @@ import server/store
 import server/verbs { Verbs }
 import ./access
 import ./briefing
-import ./flight { Flight, Label }
+import ./flight { Flight, Label, Status }
 import ./paging { PageQuery }
 import ./period { is_writable }
 import ./route { Route }
@@ -21,10 +21,10 @@ pub fn add_routes(edit router: http.Router<Text>) {
   router.write("DELETE /flights/:id", cancel)
 }
 
-data FlightView is Json { id: Text, label: Text, waypoints: Route }
+data FlightView is Json { id: Text, label: Text, status: Status, waypoints: Route }
 
 fn view(id: Str, flight: Flight) -> FlightView {
-  FlightView { id, label: flight.label, waypoints: flight.waypoints }
+  FlightView { id, label: flight.label, status: flight.status, waypoints: flight.waypoints }
 }
 
 type NewRoute = Route
@@ -48,6 +48,7 @@ fn show(caller: SignedIn<Text>, id: Str) -> FlightView {
 data FlightSummary {
   id: Text,
   label: Text,
+  status: Status,
   operator: Text?,  // Their name, or none if they have just left.
   departure: Moment,
   arrival: Moment,
@@ -65,6 +66,7 @@ fn list(caller: SignedIn<Text>, request: Request, query: PageQuery) -> FlightPag
     summaries = found.items.map(filed => FlightSummary {
       id: filed.id,
       label: filed.flight.label,
+      status: filed.flight.status,
       operator: members.get(filed.operator_id)?.name,
       departure: route.departure(filed.flight.waypoints),
       arrival: route.arrival(filed.flight.waypoints),

@@ -459,6 +459,22 @@ test "a flight is seen by its operator and by officers, and only its operator ca
   })
 }
 
+test "a new flight is shown as planned, wherever it's read or listed" {
+  with_server(() => {
+    ann = sign_up("ann")
+    filed = file_flight(ann, "Blood", eastward())
+    id = filed.text_at("id")
+    shown = [
+      filed,
+      ann.get("/flights/{id}"),
+      briefing_of(ann, id),
+      depart_at(ann, id, at("10:05:00")),
+    ]
+    expect shown.all(reply => reply.text_at("status") == "planned")
+    expect ann.get("/flights").text_at("flights.0.status") == "planned"
+  })
+}
+
 test "a route needs two waypoints, in order of time, on one side of the 180th meridian" {
   with_server(() => {
     ann = sign_up("ann")

@@ -1,0 +1,65 @@
+// A search for a route's conflicts that's done ahead of a change to the store. It can take seconds,
+// and notices may be posted or amended meanwhile, so each finding is kept with the notice that it's
+// for. The change then only searches the few notices that differ.
+import ./briefing { Entry, acknowledged_at, entry_for }
+import ./flight { Flight }
+import ./notice { Notice }
+import ./route { Route }
+
+// Other requests wait for a change. If it searched none, a busy officer could put it off for ever.
+const most_searched_in_a_change = 4
+
+data Finding { notice: Notice, entry: Entry? }
+
+// `findings` are by the notice's id.
+pub type Search { waypoints: Route, findings: Map<Text, Finding> }
+  claim every id, finding in @findings {
+    finding.entry == entry_for(@waypoints, id, finding.notice)
+  }
+
+fn Search.finding(self, waypoints: Route, id: Str, notice: Notice) -> read Finding? {
+  finding = try @findings.get(id)
+  if finding.notice == notice and @waypoints == waypoints { finding } else { none }
+}
+
+// Reuses what still holds of an earlier search. It stops at the first entry that's open, since that
+// settles the matter.
+pub fn Search.new(flight: Flight, notices: [(Text, Notice)], earlier: Search?) -> Search {
+  var findings = Map<Text, Finding>()
+  for (id, notice) in notices {
+    entry = match earlier?.finding(flight.waypoints, id, notice) {
+      some(finding) => finding.entry
+      none => entry_for(flight.waypoints, id, notice)
+    }
+
+    is_open = entry is some(conflict) and acknowledged_at(flight, conflict) is none
+    findings[id] = Finding { notice, entry }
+    if is_open { break }
+  }
+
+  Search { waypoints: flight.waypoints, findings }
+}
+
+pub type Verdict = briefed(List<Entry>) | not_briefed | out_of_date
+
+// Says how the flight stands with these notices, whatever has changed since the search.
+pub fn Search.verdict(self, flight: Flight, notices: [(Text, Notice)]) -> Verdict {
+  var found = List<Entry>(), searched = 0
+  for (id, notice) in notices {
+    entry = match @finding(flight.waypoints, id, notice) {
+      some(finding) => finding.entry
+      none => {
+        if searched == most_searched_in_a_change { return :out_of_date }
+        searched += 1
+        entry_for(flight.waypoints, id, notice)
+      }
+    }
+
+    conflict = entry else continue
+    if acknowledged_at(flight, conflict) is none { return :not_briefed }
+    found.push(conflict)
+  }
+
+  found.sort_by(entry => entry.first_met())
+  :briefed(found)
+}

@@ -21,6 +21,10 @@ pub fn add_routes(edit router: http.Router<Text>) {
   router.write("DELETE /flights/:id", cancel)
 }
 
+pub fn wrong_status(status: Status) -> error.Error {
+  error.conflict("That can't be done to a flight that's {status}.", code: "wrong_status")
+}
+
 data FlightView is Json { id: Text, label: Text, status: Status, waypoints: Route }
 
 fn view(id: Str, flight: Flight) -> FlightView {
@@ -92,7 +96,9 @@ fn reschedule(caller: SignedIn<Text>, request: Request, id: Str, new: NewDepartu
     })
 
     response = database.write(request, caller, (state, tx) => {
-      if access.flight_to_change(state, tx, id) != was {
+      current = access.flight_to_change(state, tx, id)
+      if current.status != :planned { fail wrong_status(current.status) }
+      if current != was {
         tx.rollback()
         return http.empty(flight_has_changed)
       }
@@ -120,7 +126,7 @@ fn rescheduled(state: State, take flight: Flight, departure: Moment) -> Flight {
 
 fn cancel(caller: SignedIn<Text>, request: Request, id: Str) -> Response {
   database.write(request, caller, (state, tx) => {
-    _ = access.flight_to_change(state, tx, id)
+    if access.flight_to_change(state, tx, id).status == :airborne { fail wrong_status(:airborne) }
     state.flights.remove(id)
     http.empty(204)
   })

@@ -10,6 +10,7 @@ import server/http
 import server/members
 import server/private_rows
 import server/saved_state
+import server/saved_state_disk
 import ./access { Role }
 import ./accounts
 import ./briefing
@@ -17,8 +18,10 @@ import ./briefing_routes
 import ./conflict
 import ./flight_routes
 import ./invitation_routes
+import ./launch_routes
 import ./notice_routes
 import ./privacy
+import ./search
 import ./state { database }
 
 // A saved flight can only be read through this one function, whose claim says by whom.
@@ -31,8 +34,11 @@ claim never uses members.sign_up_and_log_in except [invitation_routes.sign_up]
 claim never uses members.remove_account except [access.remove_account]
 
 // Searching many notices can take seconds, so it's done in a read, which holds up nobody else. An
-// acknowledgement searches just one. The `inside` is the whole rule.
-claim before conflict.periods_inside(_, _) inside saved_state.Database.read, briefing.acknowledge {
+// acknowledgement searches just one, and a launch a few that changed after its read. The `inside`
+// is the whole rule.
+claim before conflict.periods_inside(_, _) inside saved_state.Database.read,
+    briefing.acknowledge,
+    search.Search.verdict {
   true
 }
 
@@ -42,6 +48,7 @@ fn add_routes(edit router: http.Router<Text>) {
   notice_routes.add_routes(edit router)
   flight_routes.add_routes(edit router)
   briefing_routes.add_routes(edit router)
+  launch_routes.add_routes(edit router)
   router.health("/healthz", () => true)
 }
 
@@ -64,7 +71,7 @@ fn main() {
 
   // Check the settings first, since opening the data may upgrade it, and that can't be undone.
   http_config.validate(host)
-  with saved_state.Store = database.open() {
+  with saved_state.Store = saved_state_disk.open(database) {
     members.add_admin_from_env("CHIEF_NAME", "CHIEF_PASSWORD", database, role: Role.chief.rank)
 
     cores.each(config.core_count(port), _ => {

@@ -9,12 +9,14 @@ import server/scenarios {
   Reply, TestClient, anonymous, as_user, becomes_true, checkpoint, day, move_clock, power_loss,
   start, wait,
 }
+import server/scenarios_disk { disk_store_rows }
 import server/two_worlds
 import ./base_model { Base, ModelEntry, ModelFlight, ModelNotice, Shape, clock, random_shape }
-import ./notice { Hazard }
+import ./notice { Band, Hazard }
 import ./period as periods { Period }
 import ./route { Waypoint }
 import ./samples { at, eastward, hazard, period, waypoint }
+import ./space { Longitude, Position }
 
 with scenarios
 
@@ -192,7 +194,7 @@ test "a code works for 48 hours, and is then deleted" {
     set_clock(expiry_of(late))
     expect is_not_invited(join("bo", late.text_at("code")))
 
-    expect becomes_true(1m, () => scenarios.stored_rows("invitations").is_empty())
+    expect becomes_true(1m, () => disk_store_rows("invitations").is_empty())
   })
 }
 
@@ -690,6 +692,109 @@ test "an entry that one delay removes and another brings back is open" {
   })
 }
 
+// Launches
+
+// The ticket's route: a minute's flight east from longitude 30.06 to 30.07.
+fn clinic_route(departure: Str) -> List<Waypoint> {
+  [
+    Waypoint { at: at(departure), lat: -1.95, lon: 30.06, height_m: 1_600 },
+    Waypoint { at: at(departure) + 1m, lat: -1.95, lon: 30.07, height_m: 1_600 },
+  ]
+}
+
+fn over_clinic_route(title: Str, west: Longitude, east: Longitude, from: Str) -> Hazard {
+  Hazard {
+    title,
+    outline: [
+      Position { lat: -1.951, lon: west },
+      Position { lat: -1.951, lon: east },
+      Position { lat: -1.949, lon: east },
+      Position { lat: -1.949, lon: west },
+    ],
+    heights: Band { floor_m: 1_500, ceiling_m: 1_620 },
+    active: [period(from, "18:00:00")],
+  }
+}
+
+const tower_crane = over_clinic_route("Crane", 30.062, 30.064, "06:00:00")
+const late_kites = over_clinic_route("Kites", 30.066, 30.068, "10:10:00")
+
+// Ann and Bo are operators, and Cy is an officer.
+data Crew { chief: TestClient, ann: TestClient, bo: TestClient, cy: TestClient }
+
+// Starts at 09:40 on the day of the flights.
+fn with_crew(scene: fn(Crew)) {
+  with_server(() => {
+    set_clock(at("09:40:00"))
+    crew = Crew {
+      chief: log_in("chief"),
+      ann: sign_up("ann"),
+      bo: sign_up("bo"),
+      cy: sign_up("cy"),
+    }
+
+    expect crew.chief.put("/officers/cy", "").status() == 204
+    scene(crew)
+  })
+}
+
+// Files the route for 10:00 and acknowledges its briefing. Returns its id.
+fn briefed_flight(operator: TestClient) -> Text {
+  flight = file_flight(operator, "Blood", clinic_route("10:00:00")).text_at("id")
+  acknowledge_all(operator, flight)
+  flight
+}
+
+fn launch(member: TestClient, flight: Str) -> Reply { member.post("/flights/{flight}/launch", "") }
+
+fn status_of(member: TestClient, flight: Str) -> Text {
+  member.get("/flights/{flight}").text_at("status")
+}
+
+// The code of a 409, or else the status.
+fn outcome(reply: Reply) -> Text {
+  if reply.status() == 409 { reply.text_at("error") } else { "{reply.status()}" }
+}
+
+test "its operator launches a flight once, when it's due and briefed" {
+  with_crew((Crew { ann, bo, cy, .. }) => {
+    _ = post_notice(cy, tower_crane)
+    flight = file_flight(ann, "Blood", clinic_route("10:00:00")).text_at("id")
+    set_clock(at("09:44:59"))
+    expect outcome(launch(ann, flight)) == "not_due"
+    set_clock(at("09:45:00"))
+    expect outcome(launch(ann, flight)) == "not_briefed"
+    acknowledge_all(ann, flight)
+    expect [bo, cy].map(member => launch(member, flight).status()) == [404, 403]
+    expect status_of(ann, flight) == "planned" and disk_store_rows("launches").is_empty()
+
+    set_clock(at("09:50:00"))
+    keyed = ann.with_header("idempotency-key", "go")
+    launched = launch(keyed, flight)
+    expect launched.status() == 201
+    expect launched.json_at("launched_at") == json.encode(at("09:50:00"))
+    expect status_of(ann, flight) == "airborne"
+
+    set_clock(at("10:30:00"))
+    repeated = launch(keyed, flight)
+    expect repeated.status() == 201 and repeated.body == launched.body
+    expect outcome(launch(ann, flight)) == "wrong_status"
+    expect disk_store_rows("launches").size == 1
+  })
+}
+
+test "an airborne flight can't be delayed or canceled" {
+  with_crew((Crew { ann, bo, cy, .. }) => {
+    flight = briefed_flight(ann)
+    set_clock(at("09:50:00"))
+    expect launch(ann, flight).status() == 201
+    for (member, refusal) in [(ann, "wrong_status"), (bo, "404"), (cy, "403")] {
+      expect outcome(depart_at(member, flight, at("10:05:00"))) == refusal
+      expect outcome(member.delete("/flights/{flight}")) == refusal
+    }
+  })
+}
+
 // Races and failures
 
 test "an acknowledgement that races an amendment or a delay never covers the new revision" {
@@ -1041,6 +1146,7 @@ test "every briefing and list agrees with a plain model after every action" (see
 
 // Each operator is a customer. The tests below find each route by themselves.
 fn set_up_customer(name: Str) -> Customer {
+  set_clock(at("09:50:00"))
   (operator, spare, chief) = (sign_up(name), log_in(name), log_in("chief"))
   crane = chief.get("/notices").text_at("notices.0.id")
   _ = amend_notice(chief, crane, 1, hazard("Crane", 2, 4))
@@ -1051,6 +1157,9 @@ fn set_up_customer(name: Str) -> Customer {
   flight = file_flight(operator, "{name}'s blood", eastward()).text_at("id")
   acknowledge_all(operator, flight)
   _ = depart_at(operator, flight, at("10:05:00"))
+  flown = file_flight(operator, "{name}'s plasma", eastward()).text_at("id")
+  acknowledge_all(operator, flown)
+  expect launch(operator, flown).status() == 201
   Customer {
     people: [operator],
     staff: [chief],
@@ -1067,7 +1176,7 @@ fn set_up_customer(name: Str) -> Customer {
 
 test "whatever a stranger sends to any route, nothing is stored" (guess: Text) {
   with_crane(() => {
-    before = scenarios.stored_rows()
+    before = disk_store_rows()
     body = json.object()
       .put("name", "mallory")
       .put("password", "mallory password")
@@ -1079,7 +1188,7 @@ test "whatever a stranger sends to any route, nothing is stored" (guess: Text) {
       }
     }
 
-    expect scenarios.stored_rows() == before
+    expect disk_store_rows() == before
   })
 }
 

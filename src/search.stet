@@ -47,7 +47,7 @@ pub fn Search.verdict(self, flight: Flight, notices: [(Text, Notice)]) -> Verdic
   var found = List<Entry>(), searched = 0
   for (id, notice) in notices {
     entry = match @finding(flight.waypoints, id, notice) {
-      some(finding) => finding.entry
+      some(finding) => copy finding.entry
       none => {
         if searched == most_searched_in_a_change { return :out_of_date }
         searched += 1

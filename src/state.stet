@@ -1,11 +1,12 @@
-// The stored data, and the rules that it follows. Rows are kept in memory, and each change is
-// synced to a log on disk before its response is sent.
+// The stored data, and the rules that it follows. Rows are kept in memory, apart from the records
+// of launches, and each change is synced to a log on disk before its response is sent.
 import server/private_rows { Private }
 import server/saved_state { Tx }
 import server/store
 import ./access
 import ./flight { Flight }
 import ./invitation { CodeHash, Invitation, InvitationIndexes }
+import ./launch { Launch, RecordedEntry }
 import ./notice { Notice }
 
 pub type State {
@@ -17,6 +18,14 @@ pub type State {
 
   // One is deleted when it's used or has expired.
   pub invitations: store.Table<CodeHash, Invitation, store.InMemory, InvitationIndexes> =
+    store.Table(),
+
+  // By the flight's id, and owned by its operator. A year of these would outgrow memory.
+  pub launches: store.Table<Text, Private<Launch>, store.OnDisk> = store.Table(),
+
+  // By the flight's id and the entry's place in the briefing. One record's can take many megabytes,
+  // so each is a row.
+  pub launch_entries: store.Table<(Text, Int), Private<RecordedEntry>, store.OnDisk> =
     store.Table(),
 }
 
@@ -32,7 +41,7 @@ pub const database = saved_state.Database<State>.new()
 
 // Deletes a batch of a removed member's flights, and returns whether any are left. The library
 // calls it as that member, until none are. An officer's notices stay, since the hazards are still
-// there.
+// there, and so do the records of launches.
 pub fn State.remove_member(edit self, edit tx: Tx, _member_id: Str) -> Bool {
   claim every id: Text {
     if (old @flights).row(id)?.owner != (old tx).user_id {
@@ -43,7 +52,7 @@ pub fn State.remove_member(edit self, edit tx: Tx, _member_id: Str) -> Bool {
   claim identical(@notices, old @notices)
 
   // A new table won't compile until it's listed here.
-  State { notices: _, flights: _, invitations: _ } = self
+  State { notices: _, flights: _, invitations: _, launches: _, launch_entries: _ } = self
 
   // A change holds a copy of each row that it deletes, and one flight can take over a megabyte. So
   // a batch is limited by size, and has the flights in it only so that they're measured.
@@ -62,7 +71,7 @@ pub State is saved_state.Stored {
   // `keeps_rule` are also proved for every route, including any that's added later.
   fn rules(before: State, after: State, edit tx: Tx) {
     // A new table won't compile until it's listed here.
-    State { notices, flights, invitations } = after
+    State { notices, flights, invitations, launches: _, launch_entries: _ } = after
 
     by_officer = notices.all_changes(before.notices, (_, _, _) => access.is_officer(tx.role))
     kept_by_officer = tx.keeps_rule("only an officer changes a notice", by_officer)

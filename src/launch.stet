@@ -1,0 +1,39 @@
+// When a flight may launch, and the record that's kept of it.
+import ./briefing { Entry }
+import ./flight { Flight }
+import ./notice { Notice }
+import ./route { Route }
+import ./search { Search }
+
+// `operator` is their name, and `order` is an id that sorts after every earlier launch's.
+pub data Launch { label: Text, operator: Text, waypoints: Route, launched_at: Moment, order: Text }
+
+// An entry of the briefing, as it was at launch.
+pub data RecordedEntry { entry: Entry, acknowledged_at: Moment }
+
+const earliest_before_departure = 15m
+
+// `needs_search` isn't final: ask again with a new search.
+pub type Refusal = wrong_status | not_due | not_briefed | needs_search
+
+// Returns the entries to record, or fails if the flight can't launch now.
+pub fn clear(
+  flight: Flight,
+  notices: [(Text, Notice)],
+  search: Search?,
+  now: Moment,
+) -> List<RecordedEntry> {
+  if flight.status != :planned { fail Refusal.wrong_status }
+
+  departure = route.departure(flight.waypoints)
+  if not (departure - earliest_before_departure <= now <= departure) { fail Refusal.not_due }
+
+  match search?.verdict(flight, notices) {
+    none | some(:out_of_date) => fail Refusal.needs_search
+    some(:not_briefed) => fail Refusal.not_briefed
+    some(:briefed(entries)) => entries.map(entry => RecordedEntry {
+      entry,
+      acknowledged_at: briefing.acknowledged_at(flight, entry) else panic("it's briefed"),
+    })
+  }
+}

@@ -1,0 +1,77 @@
+// The routes for launching a flight.
+import error
+import json { Json }
+import server/http { Created, Reply, Request, Response, SignedIn }
+import server/private_rows { Private }
+import server/saved_state { Tx }
+import server/verbs { Verbs }
+import ./access
+import ./flight { Flight }
+import ./flight_routes { wrong_status }
+import ./launch { Launch, RecordedEntry }
+import ./search { Search }
+import ./state { database, State }
+
+pub fn add_routes(edit router: http.Router<Text>) {
+  router.write("POST /flights/:id/launch", launch_flight)
+}
+
+// The write is tried before any search, so a repeat or an early refusal doesn't wait for one.
+fn launch_flight(caller: SignedIn<Text>, request: Request, id: Str) -> Response {
+  var search: Search? = none
+  loop {
+    response = database.write(request, caller, (state, tx) => {
+      try_launch(edit state, edit tx, id, search)
+    })
+
+    if response.status != needs_search { return response }
+    search = database.read(request, state => {
+      Search(access.flight_to_read(state, caller, id), state.notices.all().to_list(), search)
+    })
+  }
+}
+
+const needs_search = 412  // This status is never sent.
+
+data Launched is Json { launched_at: Moment }
+
+fn try_launch(edit state: State, edit tx: Tx, id: Str, search: Search?) -> Response {
+  flight = access.flight_to_change(state, tx, id)
+  entries = launch.clear(flight, state.notices.all().to_list(), search, tx.now) catch refusal {
+    match refusal {
+      :wrong_status => fail wrong_status(flight.status)
+      :not_due =>
+        fail error.conflict("Launch in the 15 minutes up to the departure.", code: "not_due")
+      :not_briefed => fail error.conflict("Acknowledge every entry first.", code: "not_briefed")
+      :needs_search => {
+        tx.rollback()
+        return http.empty(needs_search)
+      }
+    }
+  }
+
+  record(edit state, edit tx, id, flight, entries)
+  state.flights.put(id, Private(tx.user_id, Flight { ..flight, status: :airborne }))
+  Created(Launched { launched_at: tx.now }).respond()
+}
+
+fn record(
+  edit state: State,
+  edit tx: Tx,
+  id: Str,
+  flight: Flight,
+  take entries: List<RecordedEntry>,
+) {
+  launched = Launch {
+    label: flight.label,
+    operator: error.found(tx.members.get(tx.user_id)).name,
+    waypoints: flight.waypoints,
+    launched_at: tx.now,
+    order: tx.new_id(),
+  }
+
+  state.launches.insert(id, Private(tx.user_id, launched))
+  for position, entry in take entries {
+    state.launch_entries.insert((id, position), Private(tx.user_id, entry))
+  }
+}

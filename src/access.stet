@@ -6,6 +6,7 @@ import server/private_rows { Private }
 import server/saved_state { Tx }
 import server/store
 import ./flight { Flight }
+import ./launch { Launch, RecordedEntry }
 import ./paging { PageQuery }
 import ./state { database, State }
 
@@ -42,8 +43,8 @@ pub fn remove_account(edit tx: Tx, id: Str, permission: members.Permission) {
   tx.allow_when_full()
 }
 
-// An operator sees their own flights, and an officer sees everyone's.
-fn read_flight(stored: Private<Flight>, member_id: Str, rank: Int) -> Flight? {
+// An operator sees their own flights and records, and an officer sees everyone's.
+fn read_row<Row: Copy + Owned>(stored: Private<Row>, member_id: Str, rank: Int) -> Row? {
   claim (result is not none) == (stored.owner == member_id or rank >= Role.officer.rank)
 
   stored.read(private_rows.read_as(if is_officer(rank) { stored.owner } else { member_id }))
@@ -51,13 +52,13 @@ fn read_flight(stored: Private<Flight>, member_id: Str, rank: Int) -> Flight? {
 
 // A flight that the caller may not see gets 404, as if it didn't exist.
 pub fn flight_to_read(state: State, caller: http.SignedIn<Text>, id: Str) -> Flight {
-  error.found(read_flight(error.found(state.flights.get(id)), caller.id, caller.role))
+  error.found(read_row(error.found(state.flights.get(id)), caller.id, caller.role))
 }
 
 // Not even an officer may change a flight for its operator.
 pub fn flight_to_change(state: State, tx: Tx, id: Str) -> Flight {
   stored = error.found(state.flights.get(id))
-  flight = error.found(read_flight(stored, tx.user_id, tx.role))
+  flight = error.found(read_row(stored, tx.user_id, tx.role))
   if stored.owner != tx.user_id {
     fail error.forbidden("Only the flight's operator may do that.")
   }
@@ -83,6 +84,27 @@ pub fn page_of_flights(
 }
 
 fn filed_flight(caller: http.SignedIn<Text>, id: Str, stored: Private<Flight>) -> FiledFlight? {
-  flight = try read_flight(stored, caller.id, caller.role)
+  flight = try read_row(stored, caller.id, caller.role)
   FiledFlight { id, operator_id: stored.owner, flight }
+}
+
+// A record that the caller may not see gets 404, as a flight does.
+pub fn launch_to_read(state: State, caller: http.SignedIn<Text>, id: Str) -> Launch {
+  error.found(read_row(error.found(state.launches.get(id)), caller.id, caller.role))
+}
+
+// A record's entries, in order. A page is kept small, since its JSON may be ten times the size.
+pub fn page_of_recorded_entries(
+  state: State,
+  caller: http.SignedIn<Text>,
+  id: Str,
+  from: Str,
+) -> store.Page<RecordedEntry> {
+  entries = state.launch_entries.all().under(id)
+  entries.page(
+    from,
+    200,
+    (_, stored) => read_row(stored, caller.id, caller.role),
+    max_bytes: 1 << 18,
+  )
 }

@@ -6,9 +6,9 @@ import server/private_rows { Private }
 import server/verbs { Verbs }
 import ./access
 import ./briefing { Entry }
-import ./flight { Flight, Status }
+import ./flight { Status }
 import ./notice_routes { NoticeView }
-import ./route { Waypoint }
+import ./route { Route, Waypoint }
 import ./state { database }
 
 pub fn add_routes(edit router: http.Router<Text>) {
@@ -16,9 +16,9 @@ pub fn add_routes(edit router: http.Router<Text>) {
   router.write("POST /flights/:id/acknowledgements", acknowledge)
 }
 
-data Passage { enter: Waypoint, leave: Waypoint }
+pub data Passage { enter: Waypoint, leave: Waypoint }
 
-data EntryView {
+pub data EntryView {
   revision: Text,
   acknowledged_at: Moment?,
   notice: NoticeView,
@@ -36,14 +36,14 @@ data BriefingView is Json {
   entries: List<EntryView>,
 }
 
-fn view(flight: Flight, entry: Entry) -> EntryView {
+pub fn view(waypoints: Route, entry: Entry, acknowledged_at: Moment?) -> EntryView {
   EntryView {
     revision: entry.revision,
-    acknowledged_at: briefing.acknowledged_at(flight, entry),
+    acknowledged_at,
     notice: notice_routes.view(entry.notice_id, entry.notice),
     passages: entry.passages.map(inside => Passage {
-      enter: route.point_at(flight.waypoints, inside.from),
-      leave: route.point_at(flight.waypoints, inside.until),
+      enter: route.point_at(waypoints, inside.from),
+      leave: route.point_at(waypoints, inside.until),
     }),
   }
 }
@@ -60,7 +60,9 @@ fn show(caller: SignedIn<Text>, request: Request, id: Str) -> Response {
       status: flight.status,
       departure: route.departure(flight.waypoints),
       briefed: briefing.is_briefed(flight, notices),
-      entries: briefing.entries(flight, notices).map(entry => view(flight, entry)),
+      entries: briefing.entries(flight, notices).map(entry => {
+        view(flight.waypoints, entry, briefing.acknowledged_at(flight, entry))
+      }),
     }
 
     http.json_of(200, current)

@@ -21,11 +21,12 @@ import ./invitation_routes
 import ./launch_routes
 import ./notice_routes
 import ./privacy
+import ./record_routes
 import ./search
 import ./state { database }
 
-// A saved flight can only be read through this one function, whose claim says by whom.
-claim never uses private_rows.read_as except [access.read_flight]
+// A saved flight or record can only be read through this one function, whose claim says by whom.
+claim never uses private_rows.read_as except [access.read_row]
 
 // Apart from the settings, one function makes accounts, and its claim says on what terms.
 claim never uses members.sign_up_and_log_in except [invitation_routes.sign_up]
@@ -49,6 +50,7 @@ fn add_routes(edit router: http.Router<Text>) {
   flight_routes.add_routes(edit router)
   briefing_routes.add_routes(edit router)
   launch_routes.add_routes(edit router)
+  record_routes.add_routes(edit router)
   router.health("/healthz", () => true)
 }
 

@@ -747,6 +747,13 @@ fn briefed_flight(operator: TestClient) -> Text {
 
 fn launch(member: TestClient, flight: Str) -> Reply { member.post("/flights/{flight}/launch", "") }
 
+fn record_of(member: TestClient, flight: Str) -> Reply { member.get("/launches/{flight}") }
+
+fn is_passed(record: Reply, entry: Int, enter: Str, leave: Str) -> Bool {
+  record.json_at("entries.{entry}.passages.0.enter.at") == json.encode(at(enter))
+    and record.json_at("entries.{entry}.passages.0.leave.at") == json.encode(at(leave))
+}
+
 fn status_of(member: TestClient, flight: Str) -> Text {
   member.get("/flights/{flight}").text_at("status")
 }
@@ -780,6 +787,56 @@ test "its operator launches a flight once, when it's due and briefed" {
     expect repeated.status() == 201 and repeated.body == launched.body
     expect outcome(launch(ann, flight)) == "wrong_status"
     expect disk_store_rows("launches").size == 1
+
+    record = record_of(ann, flight)
+    expect record.header("content-type") == "application/json"
+    expect ["flight_id", "label", "operator"].map(field => record.text_at(field))
+      == [flight, "Blood", "ann"]
+    expect record.json_at("departure") == json.encode(at("10:00:00"))
+    expect record.json_at("launched_at") == launched.json_at("launched_at")
+    expect record.json_at("waypoints") == json.encode(clinic_route("10:00:00"))
+    expect record.json_at("entries") == briefing_of(ann, flight).json_at("entries")
+    expect titles(record) == ["Crane"] and record.int_at("entries.0.notice.revision") == 1
+    expect is_passed(record, 0, "10:00:12", "10:00:24")
+    expect record_of(cy, flight).body == record.body and record_of(bo, flight).status() == 404
+  })
+}
+
+test "a flight launches up to its departure, and a late one has to move it and be briefed again" {
+  with_crew((Crew { ann, cy, .. }) => {
+    for posted in [late_kites, tower_crane] { _ = post_notice(cy, posted) }
+    (first, second) = (briefed_flight(ann), briefed_flight(ann))
+    first_acknowledged = briefing_of(ann, second).json_at("entries.0.acknowledged_at")
+    set_clock(at("10:00:00"))
+    expect launch(ann, first).status() == 201
+    set_clock(at("10:00:01"))
+    expect outcome(launch(ann, second)) == "not_due"
+
+    expect depart_at(ann, second, at("10:20:00")).status() == 200
+    set_clock(at("10:06:00"))
+    expect outcome(launch(ann, second)) == "not_briefed"
+    expect record_of(ann, second).status() == 404
+    acknowledge_all(ann, second)
+    expect launch(ann, second).status() == 201
+
+    record = record_of(ann, second)
+    expect titles(record) == ["Crane", "Kites"]
+    expect is_passed(record, 0, "10:20:12", "10:20:24")
+      and is_passed(record, 1, "10:20:36", "10:20:48")
+    expect record.json_at("entries.0.acknowledged_at") == first_acknowledged
+  })
+}
+
+test "a record has all of the briefing's entries, however many there are" {
+  count = each(0, 200, 201)
+  with_crew((Crew { ann, cy, .. }) => {
+    for _ in 0..count { _ = post_notice(cy, tower_crane) }
+    flight = briefed_flight(ann)
+    set_clock(at("09:50:00"))
+    expect launch(ann, flight).status() == 201
+    record = record_of(ann, flight)
+    expect record.int_at("entries.size") == count
+    expect record.json_at("entries") == briefing_of(ann, flight).json_at("entries")
   })
 }
 

@@ -29,10 +29,14 @@ pub fn check_chief(rank: Int) {
   if not is_chief(rank) { fail error.forbidden("Only the chief officer may do that.") }
 }
 
-// Fails if that would leave no chief, which undoes the change. Their flights are deleted afterward,
-// by `State.remove_member`.
-pub fn remove_account(edit tx: Tx, id: Str, permission: members.Permission) {
+// Fails if they're leaving with a flight in the air, or if that would leave no chief, which undoes
+// the change. Their flights are deleted afterward, by `State.remove_member`.
+pub fn remove_account(state: State, edit tx: Tx, id: Str, permission: members.Permission) {
   proved require id == tx.user_id or tx.role >= Role.chief.rank
+
+  if id == tx.user_id and has_flight_airborne(state, tx) {
+    fail error.conflict("Land your flights before you leave.", code: "flight_airborne")
+  }
 
   was_chief = is_chief(error.found(tx.members.get(id)).role)
   members.remove_account(edit tx, id, permission, database)
@@ -43,8 +47,18 @@ pub fn remove_account(edit tx: Tx, id: Str, permission: members.Permission) {
   tx.allow_when_full()
 }
 
+fn has_flight_airborne(state: State, tx: Tx) -> Bool {
+  for row in state.flights.all_with_key(it => it.operator, tx.user_id) {
+    if row.read(stored => read_row(stored, tx.user_id, tx.role)?.status) == :airborne {
+      return true
+    }
+  }
+
+  false
+}
+
 // An operator sees their own flights and records, and an officer sees everyone's.
-fn read_row<Row: Copy + Owned>(stored: Private<Row>, member_id: Str, rank: Int) -> Row? {
+fn read_row<Row: Copy + Owned>(stored: Private<Row>, member_id: Str, rank: Int) -> read Row? {
   claim (result is not none) == (stored.owner == member_id or rank >= Role.officer.rank)
 
   stored.read(private_rows.read_as(if is_officer(rank) { stored.owner } else { member_id }))

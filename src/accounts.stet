@@ -41,8 +41,8 @@ fn log_out(caller: SignedIn<Text>, request: Request) -> Response {
 fn leave(caller: SignedIn<Text>, request: Request) -> Response {
   password = account.password_if_sent(request)
   members.confirm_caller(request, caller, password, database, grace: 600s)
-  database.write(request, caller, (_, tx) => {
-    access.remove_account(edit tx, tx.user_id, members.as_self())
+  database.write(request, caller, (state, tx) => {
+    access.remove_account(state, edit tx, tx.user_id, members.as_self())
     http.empty(204)
   })
 }
@@ -67,9 +67,9 @@ fn list(chief: Staff<Text>, later: http.Later<PageQuery>) -> MemberPage {
 
 // `as_staff` only covers lower roles, so naming a chief gets 403.
 fn remove(chief: Staff<Text>, request: Request, name: Str) -> Response {
-  database.write(request, chief, (_, tx) => {
+  database.write(request, chief, (state, tx) => {
     access.check_chief(tx.role)
-    access.remove_account(edit tx, member_named(tx, name).id, members.as_staff(chief))
+    access.remove_account(state, edit tx, member_named(tx, name).id, members.as_staff(chief))
     http.empty(204)
   })
 }

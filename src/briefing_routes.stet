@@ -7,6 +7,7 @@ import server/verbs { Verbs }
 import ./access
 import ./briefing { Entry }
 import ./flight { Status }
+import ./flight_routes { wrong_status }
 import ./notice_routes { NoticeView }
 import ./route { Route, Waypoint }
 import ./state { database }
@@ -76,6 +77,7 @@ data EntrySeen is Json { notice_id: Text, revision: Text }
 fn acknowledge(caller: SignedIn<Text>, request: Request, id: Str, seen: EntrySeen) -> Response {
   database.write(request, caller, (state, tx) => {
     var flight = access.flight_to_change(state, tx, id)
+    if flight.status == :landed { fail wrong_status(:landed) }
     notice = error.found(state.notices.get(seen.notice_id))
     briefing.acknowledge(edit flight, seen.notice_id, notice, seen.revision, tx.now) catch refusal {
       fail match refusal {

@@ -8,6 +8,7 @@ import server/verbs { Verbs }
 import ./access
 import ./briefing
 import ./flight { Flight, Label, Status }
+import ./notice { Notice }
 import ./paging { PageQuery }
 import ./period { is_writable }
 import ./route { Route }
@@ -56,7 +57,7 @@ data FlightSummary {
   operator: Text?,  // Their name, or none if they have just left.
   departure: Moment,
   arrival: Moment,
-  briefed: Bool,
+  briefed: Bool??,  // It's null once the flight has landed, and never left out.
 }
 
 data FlightPage { flights: List<FlightSummary>, next: Text? }
@@ -74,13 +75,17 @@ fn list(caller: SignedIn<Text>, request: Request, query: PageQuery) -> FlightPag
       operator: members.get(filed.operator_id)?.name,
       departure: route.departure(filed.flight.waypoints),
       arrival: route.arrival(filed.flight.waypoints),
-      briefed: briefing.is_briefed(filed.flight, notices),
+      briefed: some(listed_as_briefed(filed.flight, notices)),
     })
 
     store.Page { items: summaries, next: found.next }
   }))
 
   FlightPage { flights: page.items, next: page.next }
+}
+
+fn listed_as_briefed(flight: Flight, notices: [(Text, Notice)]) -> Bool? {
+  if flight.status == :landed { none } else { briefing.is_briefed(flight, notices) }
 }
 
 data NewDeparture is Json { departure: Moment }

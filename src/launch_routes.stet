@@ -1,4 +1,4 @@
-// The routes for launching a flight.
+// The routes for launching and landing a flight.
 import error
 import json { Json }
 import server/http { Created, Reply, Request, Response, SignedIn }
@@ -14,6 +14,7 @@ import ./state { database, State }
 
 pub fn add_routes(edit router: http.Router<Text>) {
   router.write("POST /flights/:id/launch", launch_flight)
+  router.write("POST /flights/:id/landing", land)
 }
 
 // The write is tried before any search, so a repeat or an early refusal doesn't wait for one.
@@ -74,4 +75,14 @@ fn record(
   for position, entry in take entries {
     state.launch_entries.insert((id, position), Private(tx.user_id, entry))
   }
+}
+
+fn land(caller: SignedIn<Text>, request: Request, id: Str) -> Response {
+  database.write(request, caller, (state, tx) => {
+    flight = access.flight_to_change(state, tx, id)
+    if flight.status != :airborne { fail wrong_status(flight.status) }
+    state.flights.put(id, Private(tx.user_id, Flight { ..flight, status: :landed }))
+    tx.allow_when_full()
+    http.empty(204)
+  })
 }

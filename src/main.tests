@@ -747,6 +747,20 @@ fn briefed_flight(operator: TestClient) -> Text {
 
 fn launch(member: TestClient, flight: Str) -> Reply { member.post("/flights/{flight}/launch", "") }
 
+fn land(member: TestClient, flight: Str) -> Reply { member.post("/flights/{flight}/landing", "") }
+
+// Moves the clock to 09:50, and launches the route. Returns its id.
+fn airborne_flight(operator: TestClient) -> Text {
+  flight = briefed_flight(operator)
+  set_clock(at("09:50:00"))
+  expect launch(operator, flight).status() == 201
+  flight
+}
+
+fn leave(member: TestClient, name: Str) -> Reply {
+  member.call("DELETE", "/me", json.object().put("password", "{name} password").finish())
+}
+
 fn record_of(member: TestClient, flight: Str) -> Reply { member.get("/launches/{flight}") }
 
 fn is_passed(record: Reply, entry: Int, enter: Str, leave: Str) -> Bool {
@@ -771,6 +785,7 @@ test "its operator launches a flight once, when it's due and briefed" {
     expect outcome(launch(ann, flight)) == "not_due"
     set_clock(at("09:45:00"))
     expect outcome(launch(ann, flight)) == "not_briefed"
+    expect outcome(land(ann, flight)) == "wrong_status"
     acknowledge_all(ann, flight)
     expect [bo, cy].map(member => launch(member, flight).status()) == [404, 403]
     expect status_of(ann, flight) == "planned" and disk_store_rows("launches").is_empty()
@@ -831,9 +846,7 @@ test "a record has all of the briefing's entries, however many there are" {
   count = each(0, 200, 201)
   with_crew((Crew { ann, cy, .. }) => {
     for _ in 0..count { _ = post_notice(cy, tower_crane) }
-    flight = briefed_flight(ann)
-    set_clock(at("09:50:00"))
-    expect launch(ann, flight).status() == 201
+    flight = airborne_flight(ann)
     record = record_of(ann, flight)
     expect record.int_at("entries.size") == count
     expect record.json_at("entries") == briefing_of(ann, flight).json_at("entries")
@@ -842,13 +855,65 @@ test "a record has all of the briefing's entries, however many there are" {
 
 test "an airborne flight can't be delayed or canceled" {
   with_crew((Crew { ann, bo, cy, .. }) => {
-    flight = briefed_flight(ann)
-    set_clock(at("09:50:00"))
-    expect launch(ann, flight).status() == 201
+    flight = airborne_flight(ann)
     for (member, refusal) in [(ann, "wrong_status"), (bo, "404"), (cy, "403")] {
       expect outcome(depart_at(member, flight, at("10:05:00"))) == refusal
       expect outcome(member.delete("/flights/{flight}")) == refusal
     }
+  })
+}
+
+test "an operator can't leave until their flight has landed" {
+  with_crew((Crew { ann, bo, .. }) => {
+    flight = airborne_flight(ann)
+    _ = briefed_flight(ann)
+    expect outcome(leave(ann, "ann")) == "flight_airborne"
+    expect leave(bo, "bo").status() == 204
+    expect land(ann, flight).status() == 204 and leave(ann, "ann").status() == 204
+  })
+}
+
+test "a record stays as it was while the flight is briefed again, lands and is deleted" {
+  with_crew((Crew { ann, bo, cy, .. }) => {
+    crane = post_notice(cy, tower_crane).text_at("id")
+    flight = airborne_flight(ann)
+    record = record_of(ann, flight)
+
+    _ = amend_notice(cy, crane, 1, Hazard { ..tower_crane, title: "Taller crane" })
+    expect open_titles(briefing_of(ann, flight)) == ["Taller crane"]
+    acknowledge_all(ann, flight)
+    expect open_titles(briefing_of(ann, flight)) == []
+    expect record_of(ann, flight).body == record.body
+
+    set_clock(at("11:00:00"))
+    wait(1m)
+    expect status_of(ann, flight) == "airborne"
+    expect [bo, cy].map(member => land(member, flight).status()) == [404, 403]
+    keyed = ann.with_header("idempotency-key", "down")
+    for _ in 0..2 { expect land(keyed, flight).status() == 204 }
+
+    _ = amend_notice(cy, crane, 2, tower_crane)
+    briefing = briefing_of(ann, flight)
+    expect open_titles(briefing) == ["Crane"]
+    for refused in [
+      land(ann, flight),
+      launch(ann, flight),
+      depart_at(ann, flight, at("12:00:00")),
+      acknowledge(ann, briefing, 0),
+    ] {
+      expect outcome(refused) == "wrong_status"
+    }
+
+    page = ann.get("/flights")
+    expect page.text_at("flights.0.status") == "landed"
+      and page.json_at("flights.0.briefed") == "null"
+
+    expect cy.delete("/notices/{crane}").status() == 204
+    expect ann.delete("/flights/{flight}").status() == 204
+    scenarios.kill()
+    start([])
+    expect [ann, cy].all(member => record_of(member, flight).body == record.body)
+    expect record_of(bo, flight).status() == 404
   })
 }
 
@@ -1201,9 +1266,12 @@ test "every briefing and list agrees with a plain model after every action" (see
 
 // Every route
 
+// A flight that leaves then is due as a scene begins. The request search can't launch one if the
+// set-up moves the clock.
+const soon = at("09:10:00") - 24h
+
 // Each operator is a customer. The tests below find each route by themselves.
 fn set_up_customer(name: Str) -> Customer {
-  set_clock(at("09:50:00"))
   (operator, spare, chief) = (sign_up(name), log_in(name), log_in("chief"))
   crane = chief.get("/notices").text_at("notices.0.id")
   _ = amend_notice(chief, crane, 1, hazard("Crane", 2, 4))
@@ -1214,9 +1282,9 @@ fn set_up_customer(name: Str) -> Customer {
   flight = file_flight(operator, "{name}'s blood", eastward()).text_at("id")
   acknowledge_all(operator, flight)
   _ = depart_at(operator, flight, at("10:05:00"))
-  flown = file_flight(operator, "{name}'s plasma", eastward()).text_at("id")
-  acknowledge_all(operator, flown)
-  expect launch(operator, flown).status() == 201
+  due = route.leaving_at(eastward(), soon) else panic("that's within the years")
+  flown = file_flight(operator, "{name}'s plasma", due).text_at("id")
+  expect launch(operator, flown).status() == 201 and land(operator, flown).status() == 204
   Customer {
     people: [operator],
     staff: [chief],

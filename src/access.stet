@@ -107,6 +107,25 @@ pub fn launch_to_read(state: State, caller: http.SignedIn<Text>, id: Str) -> Lau
   error.found(read_row(error.found(state.launches.get(id)), caller.id, caller.role))
 }
 
+// The launches that the caller may see, latest first, each with its flight's id.
+pub fn page_of_launches(
+  state: State,
+  caller: http.SignedIn<Text>,
+  query: PageQuery,
+) -> store.Page<(Text, Launch)> {
+  if is_officer(caller.role) {
+    all = state.launches.all_by(it => it.order)
+    all.reversed().page(query.from, query.limit, (id, stored) => seen_launch(caller, id, stored))
+  } else {
+    own = state.launches.all_by(it => it.operator_and_order).under(caller.id)
+    own.reversed().page(query.from, query.limit, (id, stored) => seen_launch(caller, id, stored))
+  }
+}
+
+fn seen_launch(caller: http.SignedIn<Text>, id: Text, stored: Private<Launch>) -> (Text, Launch)? {
+  (id, try read_row(stored, caller.id, caller.role))
+}
+
 // A record's entries, in order. A page is kept small, since its JSON may be ten times the size.
 pub fn page_of_recorded_entries(
   state: State,

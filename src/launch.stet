@@ -1,4 +1,6 @@
 // When a flight may launch, and the record that's kept of it.
+import server/private_rows { Private }
+import server/store
 import ./briefing { Entry }
 import ./flight { Flight }
 import ./notice { Notice }
@@ -7,6 +9,16 @@ import ./search { Search }
 
 // `operator` is their name, and `order` is an id that sorts after every earlier launch's.
 pub data Launch { label: Text, operator: Text, waypoints: Route, launched_at: Moment, order: Text }
+
+pub data LaunchIndexes { order: store.Index<Text>, operator_and_order: store.Index<(Text, Text)> }
+
+pub LaunchIndexes is store.Indexes<Text, Private<Launch>> {
+  fn add_keys(edit self, _flight_id: Text, stored: Private<Launch>) {
+    order = stored.read_for_index(@order).order
+    @order.add(order)
+    @operator_and_order.add((stored.owner, order))
+  }
+}
 
 // An entry of the briefing, as it was at launch.
 pub data RecordedEntry { entry: Entry, acknowledged_at: Moment }

@@ -763,6 +763,18 @@ fn leave(member: TestClient, name: Str) -> Reply {
 
 fn record_of(member: TestClient, flight: Str) -> Reply { member.get("/launches/{flight}") }
 
+// Follows `next` to the end of the list of flights or launches, and returns the flights' ids.
+fn all_ids(member: TestClient, list: Str, query: Str) -> List<Text> {
+  field = if list == "flights" { "id" } else { "flight_id" }
+  var ids = List<Text>(), from = ""
+  loop {
+    page = member.get("/{list}?{query}&from={from}")
+    for i in 0..page.int_at("{list}.size") { ids.push(page.text_at("{list}.{i}.{field}")) }
+    if page.json_at("next") == "null" { return ids }
+    from = page.text_at("next")
+  }
+}
+
 fn is_passed(record: Reply, entry: Int, enter: Str, leave: Str) -> Bool {
   record.json_at("entries.{entry}.passages.0.enter.at") == json.encode(at(enter))
     and record.json_at("entries.{entry}.passages.0.leave.at") == json.encode(at(leave))
@@ -839,6 +851,7 @@ test "a flight launches up to its departure, and a late one has to move it and b
     expect is_passed(record, 0, "10:20:12", "10:20:24")
       and is_passed(record, 1, "10:20:36", "10:20:48")
     expect record.json_at("entries.0.acknowledged_at") == first_acknowledged
+    expect all_ids(ann, "launches", "") == [second, first]
   })
 }
 
@@ -913,7 +926,67 @@ test "a record stays as it was while the flight is briefed again, lands and is d
     scenarios.kill()
     start([])
     expect [ann, cy].all(member => record_of(member, flight).body == record.body)
-    expect record_of(bo, flight).status() == 404
+    expect record_of(bo, flight).status() == 404 and all_ids(bo, "launches", "") == []
+  })
+}
+
+test "launches are listed latest first, a page at a time, even if the clock goes back" {
+  with_crew((Crew { ann, bo, cy, .. }) => {
+    operators = [ann, bo, ann, ann]
+    flights = operators.map(operator => briefed_flight(operator))
+    for (which, clock) in [(2, "09:50:00"), (0, "09:50:00"), (1, "09:55:00"), (3, "09:46:00")] {
+      set_clock(at(clock))
+      expect launch(operators[which], flights[which]).status() == 201
+    }
+
+    for query in ["", "limit=1", "limit=3"] {
+      expect all_ids(cy, "launches", query) == [flights[3], flights[1], flights[0], flights[2]]
+      expect all_ids(ann, "launches", query) == [flights[3], flights[0], flights[2]]
+    }
+
+    expect cy.get("/launches?limit=3").int_at("launches.size") == 3
+    expect cy.get("/launches?limit=201").status() == 400
+    summary = json.object()
+      .put("flight_id", flights[1])
+      .put("label", "Blood")
+      .put("operator", "bo")
+      .put("departure", at("10:00:00"))
+      .put("launched_at", at("09:55:00"))
+    expect bo.get("/launches").json_at("launches") == "[{summary.finish()}]"
+  })
+}
+
+test "a record outlasts its operator's account, and isn't inherited with their name" {
+  with_crew((Crew { chief, ann, cy, .. }) => {
+    flight = airborne_flight(ann)
+    record = record_of(ann, flight)
+    expect chief.delete("/members/ann").status() == 204
+    expect becomes_true(1m, () => cy.get("/flights/{flight}").status() == 404)
+    expect record_of(cy, flight).body == record.body and record.text_at("operator") == "ann"
+
+    new_ann = sign_up("ann")
+    expect record_of(new_ann, flight).status() == 404 and all_ids(new_ann, "launches", "") == []
+    expect [cy, chief, chief].map(member => member.delete("/launches/{flight}").status())
+      == [403, 204, 404]
+  })
+}
+
+test "only a chief deletes a record, which leaves its flight and other records as they are" {
+  with_crew((Crew { chief, ann, bo, cy }) => {
+    _ = post_notice(cy, tower_crane)
+    (flight, other) = (airborne_flight(ann), airborne_flight(ann))
+    (briefing, kept) = (briefing_of(ann, flight), record_of(ann, other))
+    for member in [ann, bo, cy] {
+      for id in [flight, "unknown"] { expect member.delete("/launches/{id}").status() == 403 }
+    }
+
+    keyed = chief.with_header("idempotency-key", "gone")
+    for _ in 0..2 { expect keyed.delete("/launches/{flight}").status() == 204 }
+    expect record_of(ann, flight).status() == 404 and all_ids(cy, "launches", "") == [other]
+    expect becomes_true(1m, () => disk_store_rows("launch_entries").size == 1)
+    expect briefing_of(ann, flight).body == briefing.body
+      and record_of(ann, other).body == kept.body
+    expect outcome(launch(ann, flight)) == "wrong_status"
   })
 }
 
@@ -1292,6 +1365,7 @@ fn set_up_customer(name: Str) -> Customer {
       "POST /notices",
       "PUT DELETE /notices/:id",
       "/officers/*",
+      "DELETE /launches/:id",
       "/invitations",
       "/members/*",
     ],

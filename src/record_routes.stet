@@ -1,16 +1,22 @@
 // The routes for the records of launches.
+import error
 import format
 import json { Json }
-import server/http { Request, SignedIn }
+import server/http { Request, Response, SignedIn, Staff }
 import server/store
 import server/verbs { Verbs }
 import ./access
 import ./briefing_routes
 import ./launch { Launch }
+import ./paging { PageQuery }
 import ./route { Route }
 import ./state { database }
 
-pub fn add_routes(edit router: http.Router<Text>) { router.stream("GET /launches/:id", show) }
+pub fn add_routes(edit router: http.Router<Text>) {
+  router.read("GET /launches", list)
+  router.stream("GET /launches/:id", show)
+  router.write("DELETE /launches/:id", delete)
+}
 
 data LaunchSummary is Json {
   flight_id: Text,
@@ -28,6 +34,16 @@ fn summary(flight_id: Str, launch: Launch) -> LaunchSummary {
     departure: route.departure(launch.waypoints),
     launched_at: launch.launched_at,
   }
+}
+
+data LaunchPage { launches: List<LaunchSummary>, next: Text? }
+LaunchPage is Json { writes_null = true }
+
+fn list(caller: SignedIn<Text>, request: Request, query: PageQuery) -> LaunchPage {
+  database.read(request, state => {
+    page = access.page_of_launches(state, caller, query)
+    LaunchPage { launches: page.items.map(((id, launch)) => summary(id, launch)), next: page.next }
+  })
 }
 
 // A record, apart from its entries.
@@ -66,5 +82,16 @@ fn entries_as_json(
     })
 
     store.Page { items: texts, next: page.next }
+  })
+}
+
+fn delete(chief: Staff<Text>, request: Request, id: Str) -> Response {
+  database.write(request, chief, (state, tx) => {
+    access.check_chief(tx.role)
+    if not state.launches.has(id) { fail error.not_found() }
+    state.launches.remove(id)
+    _ = state.launch_entries.remove_range(:under(id))
+    tx.allow_when_full()
+    http.empty(204)
   })
 }

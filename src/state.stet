@@ -6,7 +6,7 @@ import server/store
 import ./access
 import ./flight { Flight }
 import ./invitation { CodeHash, Invitation, InvitationIndexes }
-import ./launch { Launch, RecordedEntry }
+import ./launch { Launch, LaunchIndexes, RecordedEntry }
 import ./notice { Notice }
 
 pub type State {
@@ -21,7 +21,7 @@ pub type State {
     store.Table(),
 
   // By the flight's id, and owned by its operator. A year of these would outgrow memory.
-  pub launches: store.Table<Text, Private<Launch>, store.OnDisk> = store.Table(),
+  pub launches: store.Table<Text, Private<Launch>, store.OnDisk, LaunchIndexes> = store.Table(),
 
   // By the flight's id and the entry's place in the briefing. One record's can take many megabytes,
   // so each is a row.

@@ -82,23 +82,30 @@ pub fn flight_to_change(state: State, tx: Tx, id: Str) -> Flight {
 
 pub data FiledFlight { id: Text, operator_id: Text, flight: Flight }
 
-// The flights that the caller may see, newest first.
+// The flights that the caller may see and that are wanted, newest first.
 pub fn page_of_flights(
   state: State,
   caller: http.SignedIn<Text>,
   query: PageQuery,
+  is_wanted: fn(Flight) -> Bool,
 ) -> store.Page<FiledFlight> {
   if is_officer(caller.role) {
-    all = state.flights.all()
-    all.reversed().page(query.from, query.limit, (id, stored) => filed_flight(caller, id, stored))
+    all = state.flights.all().reversed()
+    all.page(query.from, query.limit, (id, stored) => filed_flight(caller, id, stored, is_wanted))
   } else {
-    own = state.flights.all_with_key(it => it.operator, caller.id)
-    own.reversed().page(query.from, query.limit, (id, stored) => filed_flight(caller, id, stored))
+    own = state.flights.all_with_key(it => it.operator, caller.id).reversed()
+    own.page(query.from, query.limit, (id, stored) => filed_flight(caller, id, stored, is_wanted))
   }
 }
 
-fn filed_flight(caller: http.SignedIn<Text>, id: Str, stored: Private<Flight>) -> FiledFlight? {
+fn filed_flight(
+  caller: http.SignedIn<Text>,
+  id: Str,
+  stored: Private<Flight>,
+  is_wanted: fn(Flight) -> Bool,
+) -> FiledFlight? {
   flight = try read_row(stored, caller.id, caller.role)
+  if not is_wanted(flight) { return none }
   FiledFlight { id, operator_id: stored.owner, flight }
 }
 

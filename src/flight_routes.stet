@@ -63,10 +63,27 @@ data FlightSummary {
 data FlightPage { flights: List<FlightSummary>, next: Text? }
 FlightPage is Json { writes_null = true }
 
-fn list(caller: SignedIn<Text>, request: Request, query: PageQuery) -> FlightPage {
+// A Bool in a query would also take 1 and 0.
+type TrueOrFalse = Text where it == "true" or it == "false", "has to be true or false"
+
+data Filter { status: Status?, briefed: TrueOrFalse? }
+Filter is http.Query { null_is_none = false }
+
+// The part of the filter that needs no search for conflicts.
+fn Filter.allows_status(self, status: Status) -> Bool {
+  (@status is none or @status == status) and (@briefed is none or status != :landed)
+}
+
+fn Filter.allows_briefed(self, briefed: Bool??) -> Bool {
+  wanted = @briefed else return true
+  briefed == some(some(wanted == "true"))
+}
+
+fn list(caller: SignedIn<Text>, request: Request, query: PageQuery, filter: Filter) -> FlightPage {
   members = database.members()
   page = paging.fill(query, one => database.read(request, state => {
-    found = access.page_of_flights(state, caller, one)
+    found =
+      access.page_of_flights(state, caller, one, flight => filter.allows_status(flight.status))
     notices = state.notices.all().to_list()
     summaries = found.items.map(filed => FlightSummary {
       id: filed.id,
@@ -78,7 +95,8 @@ fn list(caller: SignedIn<Text>, request: Request, query: PageQuery) -> FlightPag
       briefed: some(listed_as_briefed(filed.flight, notices)),
     })
 
-    store.Page { items: summaries, next: found.next }
+    matches = summaries.filter(summary => filter.allows_briefed(summary.briefed))
+    store.Page { items: matches, next: found.next }
   }))
 
   FlightPage { flights: page.items, next: page.next }

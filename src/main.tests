@@ -990,6 +990,37 @@ test "only a chief deletes a record, which leaves its flight and other records a
   })
 }
 
+test "flights are found by their status, by whether they're briefed, or by both" {
+  with_crew((Crew { ann, bo, cy, .. }) => {
+    crane = post_notice(cy, tower_crane).text_at("id")
+    (landed, anns) = (airborne_flight(ann), airborne_flight(ann))
+    expect land(ann, landed).status() == 204
+    bos = file_flight(bo, "Serum", clinic_route("12:00:00")).text_at("id")
+    expect all_ids(cy, "flights", "briefed=true") == [anns]
+
+    _ = amend_notice(cy, crane, 1, Hazard { ..tower_crane, title: "Taller crane" })
+    for limit in [1, 50] {
+      expect all_ids(cy, "flights", "limit={limit}&status=airborne&briefed=false") == [anns]
+      expect all_ids(cy, "flights", "limit={limit}&briefed=false") == [bos, anns]
+      expect all_ids(cy, "flights", "limit={limit}&briefed=true") == []
+      expect all_ids(cy, "flights", "limit={limit}&status=landed") == [landed]
+      expect all_ids(cy, "flights", "limit={limit}&status=landed&briefed=false") == []
+      expect all_ids(bo, "flights", "limit={limit}&status=airborne") == []
+    }
+  })
+}
+
+test "a filter with any other value is refused" {
+  with_server(() => {
+    chief = log_in("chief")
+    for field in ["status", "briefed"] {
+      for value in ["flown", "Planned", "", "null", "1", "0", "yes", "on", "TRUE"] {
+        expect chief.get("/flights?{field}={value}").status() == 400
+      }
+    }
+  })
+}
+
 // Races and failures
 
 test "an acknowledgement that races an amendment or a delay never covers the new revision" {

@@ -23,6 +23,15 @@ pub LaunchIndexes is store.Indexes<Text, Private<Launch>> {
 // An entry of the briefing, as it was at launch.
 pub data RecordedEntry { entry: Entry, acknowledged_at: Moment }
 
+// Marks a deleted record whose entries aren't all gone yet.
+pub data Leftovers { due: Moment }
+
+pub data LeftoversIndexes { due: store.Due }
+
+pub LeftoversIndexes is store.Indexes<Text, Leftovers> {
+  fn add_keys(edit self, _flight_id: Text, leftovers: Leftovers) { @due.add(leftovers.due) }
+}
+
 const earliest_before_departure = 15m
 
 // `needs_search` isn't final: ask again with a new search.

@@ -990,6 +990,21 @@ test "only a chief deletes a record, which leaves its flight and other records a
   })
 }
 
+test "all of a large record's entries are deleted, even if the service restarts" {
+  with_crew((Crew { chief, ann, cy, .. }) => {
+    wordy = Hazard { ..tower_crane, details: "d".repeat(4_000) }
+    for _ in 0..600 { _ = post_notice(cy, wordy) }
+    flight = airborne_flight(ann)
+    expect chief.delete("/launches/{flight}").status() == 204
+    power_loss()
+    expect not disk_store_rows("leftovers").is_empty()
+    start([])
+    expect record_of(ann, flight).status() == 404
+    wait(1m)
+    expect ["launch_entries", "leftovers"].all(name => disk_store_rows(name).is_empty())
+  })
+}
+
 test "flights are found by their status, by whether they're briefed, or by both" {
   with_crew((Crew { ann, bo, cy, .. }) => {
     crane = post_notice(cy, tower_crane).text_at("id")

@@ -3,6 +3,7 @@ import error
 import format
 import json { Json }
 import server/http { Request, Response, SignedIn, Staff }
+import server/jobs
 import server/store
 import server/verbs { Verbs }
 import ./access
@@ -10,12 +11,16 @@ import ./briefing_routes
 import ./launch { Launch }
 import ./paging { PageQuery }
 import ./route { Route }
-import ./state { database }
+import ./state { database, State }
 
 pub fn add_routes(edit router: http.Router<Text>) {
   router.read("GET /launches", list)
   router.stream("GET /launches/:id", show)
   router.write("DELETE /launches/:id", delete)
+
+  router.background(() => {
+    jobs.when_due(database, state => state.leftovers.times(it => it.due), State.remove_entries)
+  })
 }
 
 data LaunchSummary is Json {
@@ -90,8 +95,7 @@ fn delete(chief: Staff<Text>, request: Request, id: Str) -> Response {
     access.check_chief(tx.role)
     if not state.launches.has(id) { fail error.not_found() }
     state.launches.remove(id)
-    _ = state.launch_entries.remove_range(:under(id))
-    tx.allow_when_full()
+    state.remove_entries(edit tx, id)
     http.empty(204)
   })
 }

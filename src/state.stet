@@ -6,7 +6,7 @@ import server/store
 import ./access
 import ./flight { Flight }
 import ./invitation { CodeHash, Invitation, InvitationIndexes }
-import ./launch { Launch, LaunchIndexes, RecordedEntry }
+import ./launch { Launch, LaunchIndexes, Leftovers, LeftoversIndexes, RecordedEntry }
 import ./notice { Notice }
 
 pub type State {
@@ -27,6 +27,9 @@ pub type State {
   // so each is a row.
   pub launch_entries: store.Table<(Text, Int), Private<RecordedEntry>, store.OnDisk> =
     store.Table(),
+
+  // By the flight's id.
+  pub leftovers: store.Table<Text, Leftovers, store.InMemory, LeftoversIndexes> = store.Table(),
 }
 
 pub State is store.Tables
@@ -52,7 +55,8 @@ pub fn State.remove_member(edit self, edit tx: Tx, _member_id: Str) -> Bool {
   claim identical(@notices, old @notices)
 
   // A new table won't compile until it's listed here.
-  State { notices: _, flights: _, invitations: _, launches: _, launch_entries: _ } = self
+  State { notices: _, flights: _, invitations: _, launches: _, launch_entries: _, leftovers: _ } =
+    self
 
   // A change holds a copy of each row that it deletes, and one flight can take over a megabyte. So
   // a batch is limited by size, and has the flights in it only so that they're measured.
@@ -64,6 +68,26 @@ pub fn State.remove_member(edit self, edit tx: Tx, _member_id: Str) -> Bool {
   batch.next is not none
 }
 
+// Deletes a batch of a deleted record's entries, and marks any that are left for the next call. A
+// full store hasn't the memory to delete a large record's in one change.
+pub fn State.remove_entries(edit self, edit tx: Tx, flight_id: Text) {
+  if @launches.has(flight_id) { panic("the record hasn't been deleted") }
+
+  batch = @launch_entries.all()
+    .under(flight_id)
+    .page("", 1_000, (key, stored) => (key, stored), max_bytes: 1 << 20)
+  for ((_, position), _) in batch.items { @launch_entries.remove((flight_id, position)) }
+
+  if batch.next is none {
+    @leftovers.remove(flight_id)
+  } else {
+    // `jobs.when_due` only saves a step that changes the time.
+    @leftovers.put(flight_id, Leftovers { due: (@leftovers.get(flight_id)?.due else tx.now) + 1ms })
+  }
+
+  tx.allow_when_full()
+}
+
 pub State is saved_state.Stored {
   keeps_members = true
 
@@ -71,7 +95,7 @@ pub State is saved_state.Stored {
   // `keeps_rule` are also proved for every route, including any that's added later.
   fn rules(before: State, after: State, edit tx: Tx) {
     // A new table won't compile until it's listed here.
-    State { notices, flights, invitations, launches: _, launch_entries: _ } = after
+    State { notices, flights, invitations, launches: _, launch_entries: _, leftovers: _ } = after
 
     by_officer = notices.all_changes(before.notices, (_, _, _) => access.is_officer(tx.role))
     kept_by_officer = tx.keeps_rule("only an officer changes a notice", by_officer)

@@ -14,6 +14,12 @@ fn flight_of(operator: Str) -> Private<Flight> {
   Private(operator, Flight { label: "Blood", waypoints: eastward() })
 }
 
+fn recorded_crane(passage_count: Int) -> RecordedEntry {
+  passages = List.filled(passage_count, period("10:02:00", "10:04:00"))
+  entry = briefing.Entry { notice_id: "crane", notice: crane(), passages, revision: "1-0" }
+  RecordedEntry { entry, acknowledged_at: Moment.epoch() }
+}
+
 // Returns whether the rules let this member make this edit, starting from one notice, one flight
 // of Ann's and one invitation.
 fn is_allowed(user_id: Str, role: Role, make_edit: fn(edit State)) -> Bool {
@@ -134,6 +140,28 @@ test "a removed member's flights go in a few steps of at most 2 MB, whatever the
 
 fn total_bytes(state: State, bytes_by_prefix: Map<Text, Int>) -> Int {
   bytes_by_prefix.map((prefix, bytes) => state.flights.count_prefix(prefix) * bytes).sum()
+}
+
+test "a deleted record's entries go in steps of about a megabyte, and no other record's do" {
+  var state = State {}, tx = saved_state.fake_tx("", Moment.epoch())
+  large = recorded_crane(passage_count: 10_000)
+  for id in ["blood", "bloody"] {
+    for position in 0..30 {
+      state.launch_entries.put((id, position), Private("ann", large))
+    }
+  }
+
+  var times = List<Moment>()
+  loop {
+    count_before = state.launch_entries.size()
+    state.remove_entries(edit tx, "blood")
+    expect 1 <= count_before - state.launch_entries.size() <= 8
+    due = state.leftovers.get("blood")?.due else break
+    expect not times.has(due)
+    times.push(due)
+  }
+
+  expect state.launch_entries.size() == 30 and state.launch_entries.count_under("bloody") == 30
 }
 
 test "reading every notice takes memory for how many there are, however large" (seed: u64) {

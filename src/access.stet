@@ -133,18 +133,19 @@ fn seen_launch(caller: http.SignedIn<Text>, id: Text, stored: Private<Launch>) -
   (id, try read_row(stored, caller.id, caller.role))
 }
 
-// A record's entries, in order. A page is kept small, since its JSON may be ten times the size.
-pub fn page_of_recorded_entries(
+// A page of a record's entries, in order. It's kept small, so that a full server can read it.
+pub fn recorded_entries(
   state: State,
   caller: http.SignedIn<Text>,
   id: Str,
   from: Str,
 ) -> store.Page<RecordedEntry> {
+  _ = launch_to_read(state, caller, id)  // A deleted record may still have some.
   entries = state.launch_entries.all().under(id)
   entries.page(
     from,
     200,
     (_, stored) => read_row(stored, caller.id, caller.role),
-    max_bytes: 1 << 18,
+    max_bytes: 1 << 17,
   )
 }

@@ -17,6 +17,14 @@ pub fn add_routes(edit router: http.Router<Text>) {
   router.write("POST /flights/:id/landing", land)
 }
 
+// The library gives 413 or 422 to a change that takes too much memory, disk or time. It may stop
+// the request to do so, which no handler can catch.
+pub fn is_too_large_to_record(request: Request, failure: error.Error) -> Bool {
+  request.route() == "/flights/:id/launch"
+    and failure.status is 413 | 422
+    and http.refusal_of(failure) is none
+}
+
 // The write is tried before any search, so a repeat or an early refusal doesn't wait for one.
 fn launch_flight(caller: SignedIn<Text>, request: Request, id: Str) -> Response {
   var search: Search? = none

@@ -2,6 +2,7 @@
 // NOTES.md lists the rules that must always hold, and README.md says what checks each one.
 
 import cores
+import error
 import settings
 import system
 import server/auth
@@ -58,6 +59,21 @@ fn sign_in(request: http.SignInRequest) -> auth.SignIn<Text> {
   members.identify_caller(request, database.members())
 }
 
+fn error_response(request: http.Request, failure: error.Error) -> http.Response {
+  if launch_routes.is_too_large_to_record(request, failure) {
+    too_large = error.new(507, code: "record_too_large")
+    return http.coded_errors(
+      request,
+      error.with_client_message(
+        too_large,
+        "The briefing is too large to record. File a shorter route.",
+      ),
+    )
+  }
+
+  http.coded_errors(request, failure)
+}
+
 // HOSTS lists the names that the server answers to, and DATA is the folder for its data. CHIEF_NAME
 // and CHIEF_PASSWORD make the chief officer's account.
 fn main() {
@@ -82,7 +98,7 @@ fn main() {
         port,
         http_config,
         sign_in,
-        http.coded_errors,
+        error_response,
         add_routes,
         store: database.upkeep(),
       )

@@ -1005,6 +1005,22 @@ test "all of a large record's entries are deleted, even if the service restarts"
   })
 }
 
+test "on a full disk a launch gets 507 and stays planned, and works once there's room" {
+  with_crew((Crew { ann, cy, .. }) => {
+    _ = post_notice(cy, tower_crane)
+    flight = briefed_flight(ann)
+    set_clock(at("09:50:00"))
+    scenarios.set_disk_fault(:full)
+    expect launch(ann, flight).status() == 507
+    expect status_of(ann, flight) == "planned" and record_of(ann, flight).status() == 404
+
+    scenarios.set_disk_fault(:ok)
+    expect ann.post("/flights/{flight}/launch", " ".repeat(200_000)).status() == 413
+    expect becomes_true(1m, () => launch(ann, flight).status() == 201)
+    expect titles(record_of(ann, flight)) == ["Crane"]
+  })
+}
+
 test "flights are found by their status, by whether they're briefed, or by both" {
   with_crew((Crew { ann, bo, cy, .. }) => {
     crane = post_notice(cy, tower_crane).text_at("id")

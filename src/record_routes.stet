@@ -4,7 +4,6 @@ import format
 import json { Json }
 import server/http { Request, Response, SignedIn, Staff }
 import server/jobs
-import server/store
 import server/verbs { Verbs }
 import ./access
 import ./briefing_routes
@@ -54,39 +53,26 @@ fn list(caller: SignedIn<Text>, request: Request, query: PageQuery) -> LaunchPag
 // A record, apart from its entries.
 data RecordHead is Json { summary: format.Flat<LaunchSummary>, waypoints: Route }
 
-// The entries are sent a few at a time, so whatever could be stored can be read, even on a server
-// that has since filled up. If the record is deleted meanwhile, the response breaks off.
+// The entries are sent one at a time, since a record's JSON may not fit in memory. If the record is
+// deleted meanwhile, the response breaks off.
 fn show(caller: SignedIn<Text>, edit out: http.Stream, request: Request, id: Str) {
   launch = database.read(request, state => access.launch_to_read(state, caller, id))
   head = RecordHead { summary: format.Flat(summary(id, launch)), waypoints: launch.waypoints }
   out.send_with(http.empty(200).header("content-type", "application/json"), to => {
     to.add(json.encode(head).trim_suffix("}") + `,"entries":[`)
-    var from = ""
+    var from = "", separator = ""
     loop {
-      page = entries_as_json(caller, request, id, from)
-      to.add(page.items.join(","))
+      page = database.read(request, state => access.recorded_entries(state, caller, id, from))
+      for recorded in page.items {
+        view = briefing_routes.view(launch.waypoints, recorded.entry, recorded.acknowledged_at)
+        to.add(replace(edit separator, ","))
+        to.add(json.encode(view))
+      }
+
       from = page.next else break
-      to.add(",")
     }
 
     to.add("]}")
-  })
-}
-
-fn entries_as_json(
-  caller: SignedIn<Text>,
-  request: Request,
-  id: Str,
-  from: Str,
-) -> store.Page<Text> {
-  database.read(request, state => {
-    waypoints = access.launch_to_read(state, caller, id).waypoints
-    page = access.page_of_recorded_entries(state, caller, id, from)
-    texts = page.items.map(recorded => {
-      json.encode(briefing_routes.view(waypoints, recorded.entry, recorded.acknowledged_at))
-    })
-
-    store.Page { items: texts, next: page.next }
   })
 }
 

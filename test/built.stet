@@ -6,7 +6,7 @@ import settings
 import time
 import web
 import /src/notice { Band, Hazard }
-import /src/period { Period }
+import /src/period { Period, first_writable_time, last_writable_time }
 import /src/route { Waypoint }
 import /src/space { Degrees, Position }
 
@@ -106,4 +106,16 @@ pub fn acknowledge(api: web.Client, flight: Str, entry: Entry) {
 pub fn delay(api: web.Client, flight: Str, by: Duration) {
   moved = json.object().put("departure", departure + by)
   send(api, "PUT", "/flights/{flight}/departure", moved.finish())
+}
+
+// Launches go by the real clock, so their notices are active at any time.
+pub const always = Period { from: first_writable_time, until: last_writable_time }
+
+// Moves the departure to ten minutes from now.
+pub fn make_due(api: web.Client, flight: Str) { delay(api, flight, Clock.now() + 10m - departure) }
+
+// Sends a request that has no body, and panics unless it gets this status.
+pub fn check_status(api: web.Client, method: Literal, path: Url, expected: Int) {
+  status = api.send(path, web.Request { method }).status() else panic("there was no answer")
+  if status != expected { panic("{method} got {status}, and not {expected}") }
 }

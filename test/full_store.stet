@@ -32,7 +32,7 @@ fn file_many(operator: web.Client) -> List<Text> {
   shares.flat_map(ids => ids)
 }
 
-fn fill(chief: web.Client, name: Str) {
+pub fn fill(chief: web.Client, name: Str) {
   for i in 0..3 {
     if file_many(built.join(chief, "{name}{i}")).size < flight_limit { return }
   }

@@ -2,13 +2,14 @@
 // run, and so many of them that no one request could search them all.
 import exec
 import json { Json }
+import tasks
 import web
 import /src/notice { Hazard }
-import /src/period { Period }
 import /src/route { Waypoint }
-import ./built { Briefing, comb, departure, zigzag }
+import ./built { Briefing, Saved, comb, zigzag }
 
 data Listed is Json { id: Text, briefed: Bool }
+data Progress is Json { status: Text }
 data Page is Json { flights: List<Listed>, next: Text }
 
 fn overhead() -> List<Waypoint> {
@@ -18,8 +19,7 @@ fn overhead() -> List<Waypoint> {
 // Posts enough notices for a search to take two seconds. Returns how many, which depends on the
 // machine and on whether the build is optimized.
 fn make_searches_slow(api: web.Client) -> Int {
-  all_day = Period { from: departure, until: departure + 24h }
-  hazard = Hazard { ..comb(), details: "", active: [all_day] }
+  hazard = Hazard { ..comb(), details: "", active: [built.always] }
   trial_count = 250
   built.post_notices(api, hazard, trial_count)
   _ = built.file_flight(api, overhead())
@@ -50,6 +50,31 @@ fn delay_a_flight(api: web.Client, notice_count: Int) {
   if not delayed.briefed or delayed.entries.size != notice_count { panic("something was lost") }
 }
 
+// Meanwhile the chief keeps amending a notice. That's never kept waiting, and doesn't put the
+// launch off.
+fn launch_a_flight(api: web.Client) {
+  flight = built.file_flight(api, overhead())
+  built.make_due(api, flight)
+  id = api.post_json<Saved>("/notices", json.encode(comb())).id
+  tasks.each_index(2, i => {
+    if i == 0 {
+      return built.check_status(api, "POST", "/flights/{flight}/launch", 201)
+    }
+
+    var revision = 1
+    while api.get_json<Progress>("/flights/{flight}").status == "planned" {
+      started = Clock.monotonic()
+      amended = json.encode(Hazard { ..comb(), details: "{revision}" })
+      body = json.parse("\{\"revision\":{revision},{amended[1..]}").root().json()
+      _ = api.request("/notices/{id}", web.Request { method: "PUT", body: :json(body) })
+      if Clock.monotonic() - started > 1s { panic("the launch held up an amendment") }
+      revision += 1
+    }
+
+    if revision < 5 { panic("the launch held up the chief") }
+  })
+}
+
 fn list_flights(api: web.Client) {
   var filed = List<Listed>()
   for _ in 0..500 {
@@ -67,6 +92,7 @@ fn main() {
   api = built.log_in_as_chief()
   notice_count = make_searches_slow(api)
   delay_a_flight(api, notice_count)
+  launch_a_flight(api)
   list_flights(api)
   _ = exec.stop(server, :kill, 0s)
 }

@@ -18,7 +18,7 @@ pub data Briefing is Json { briefed: Bool, entries: List<Entry> }
 pub const departure = time.parse("2027-03-02T10:00:00Z") else panic("that's a time")
 
 // Thousandths of a degree.
-fn point(x: Int, y: Int) -> Position {
+pub fn point(x: Int, y: Int) -> Position {
   Position { lat: Degrees.units(y * 10_000), lon: Degrees.units(x * 10_000) }
 }
 

@@ -74,6 +74,7 @@ pub data ModelFlight {
   places: List<Place>,  // at each tick
   turns: List<Int>,     // the ticks that are waypoints
   acknowledged: Set<Text> = Set(),
+  status: Text = "planned",
 }
 
 // It has up to four legs, which may turn, climb, descend, hover or double back.
@@ -120,8 +121,15 @@ pub fn ModelFlight.entry(self, posted: ModelNotice) -> ModelEntry? {
   ModelEntry { notice_id: posted.id, notice_revision: posted.revision, ticks }
 }
 
-// Both lists are oldest first.
-pub data Base { notices: List<ModelNotice> = [], flights: List<ModelFlight> = [] }
+// `body` is the record as it was first read, and `operator` is none once they've left.
+pub data ModelRecord { flight_id: Text, operator: Int?, body: Text }
+
+// The lists are oldest first.
+pub data Base {
+  notices: List<ModelNotice> = [],
+  flights: List<ModelFlight> = [],
+  records: List<ModelRecord> = [],
+}
 
 pub fn Base.entries(self, flight: ModelFlight) -> List<ModelEntry> {
   @notices.filter_map(posted => flight.entry(posted)).sorted_by(entry => entry.ticks[0])
@@ -129,6 +137,21 @@ pub fn Base.entries(self, flight: ModelFlight) -> List<ModelEntry> {
 
 pub fn Base.is_briefed(self, flight: ModelFlight) -> Bool {
   @entries(flight).all(entry => flight.acknowledged.has(entry.notice_id))
+}
+
+// The JSON of `briefed` in a list of flights.
+pub fn Base.listed_as_briefed(self, flight: ModelFlight) -> Text {
+  if flight.status == "landed" { "null" } else { "{@is_briefed(flight)}" }
+}
+
+// Returns the error's code, or "201" if there's none.
+pub fn Base.launch(edit self, which: Int, now: Moment) -> Text {
+  flight = @flights[which]
+  if flight.status != "planned" { return "wrong_status" }
+  if now < clock(flight.departure - 15) or now > clock(flight.departure) { return "not_due" }
+  if not @is_briefed(flight) { return "not_briefed" }
+  @flights[which].status = "airborne"
+  "201"
 }
 
 pub fn Base.amend(edit self, which: Int, shape: Shape) {
@@ -141,6 +164,9 @@ pub fn Base.amend(edit self, which: Int, shape: Shape) {
 // Whoever joins in their place starts with nothing.
 pub fn Base.remove_operator(edit self, operator: Int) {
   @flights.retain(flight => flight.operator != operator)
+  for edit record in @records {
+    if record.operator == operator { record.operator = none }
+  }
 }
 
 pub fn Base.delay(edit self, which: Int, departure: Int) {
@@ -156,6 +182,7 @@ pub fn Base.delay(edit self, which: Int, departure: Int) {
 
 // Acknowledges an entry that was once shown, and returns the error's code, or "" if there's none.
 pub fn Base.acknowledge(edit self, which: Int, seen: ModelEntry) -> Text {
+  if @flights[which].status == "landed" { return "wrong_status" }
   posted = @notices.first_where(it => it.id == seen.notice_id) else return "not_found"
   current = @flights[which].entry(posted) else return "no_conflict"
   if current != seen { return "stale_revision" }

@@ -11,7 +11,9 @@ import server/scenarios {
 }
 import server/scenarios_disk { disk_store_rows }
 import server/two_worlds
-import ./base_model { Base, ModelEntry, ModelFlight, ModelNotice, Shape, clock, random_shape }
+import ./base_model {
+  Base, ModelEntry, ModelFlight, ModelNotice, ModelRecord, Shape, clock, random_shape,
+}
 import ./notice { Band, Hazard }
 import ./period as periods { Period }
 import ./route { Waypoint }
@@ -1223,6 +1225,9 @@ type Action =
   | acknowledge_each
   | acknowledge_one
   | acknowledge_any_seen
+  | launch
+  | land
+  | delete_record
   | intrude
   | replace_operator
   | lose_power
@@ -1244,13 +1249,15 @@ fn Run.random_action(self, edit rng: random.Rng) -> Action {
   if @model.notices.size < 3 { return :post }
   if @model.flights.size < 2 { return :file }
 
-  // Delays and acknowledgements come up more often, since the rules turn on them.
+  // Delays, acknowledgements and launches come up more often, since the rules turn on them.
   likely: List<Action> = [
     :delay,
     :delay,
     :acknowledge_each,
     :acknowledge_any_seen,
     :acknowledge_any_seen,
+    :launch,
+    :launch,
   ]
   actions = Action.all + likely
   actions[rng.below(actions.size)]
@@ -1279,28 +1286,46 @@ fn Run.act(edit self, edit rng: random.Rng, action: Action) {
       @model.flights.push(ModelFlight { ..filed, id })
     }
     :cancel => {
-      canceled = @model.flights.remove(flight)
-      expect @operators[canceled.operator].delete("/flights/{canceled.id}").status() == 204
+      ModelFlight { id, operator, status, .. } = @model.flights[flight]
+      expect outcome(@operators[operator].delete("/flights/{id}"))
+        == if status == "airborne" { "wrong_status" } else { "204" }
+      if status != "airborne" { _ = @model.flights.remove(flight) }
     }
     :delay => {
-      ModelFlight { id, operator, .. } = @model.flights[flight]
+      ModelFlight { id, operator, status, .. } = @model.flights[flight]
       departure = rng.below(12) - 2
-      expect depart_at(@operators[operator], id, clock(departure)).status() == 200
-      @model.delay(flight, departure)
+      expect outcome(depart_at(@operators[operator], id, clock(departure)))
+        == if status == "planned" { "200" } else { "wrong_status" }
+      if status == "planned" { @model.delay(flight, departure) }
     }
     :acknowledge_each => for seen in @current(flight) { @acknowledge(flight, seen) }
     :acknowledge_one => if rng.choice(@current(flight)) is some(seen) { @acknowledge(flight, seen) }
     :acknowledge_any_seen => for _ in 0..3 {
       if rng.choice(@seen) is some(seen) { @acknowledge(flight, seen) }
     }
+    :launch => @launch(flight, early: [-1s, 1s, 7m, 7m, 15m, 15m + 1s][rng.below(6)])
+    :land => {
+      ModelFlight { id, operator, status, .. } = @model.flights[flight]
+      expect outcome(land(@operators[operator], id))
+        == if status == "airborne" { "204" } else { "wrong_status" }
+      if status == "airborne" { @model.flights[flight].status = "landed" }
+    }
+    :delete_record => {
+      id = @model.flights[flight].id
+      has_record = @model.records.any(record => record.flight_id == id)
+      expect @chief.delete("/launches/{id}").status() == if has_record { 204 } else { 404 }
+      @model.records.retain(record => record.flight_id != id)
+    }
     :intrude => @intrude(flight, notice)
     :replace_operator => {
       operator = rng.below(2)
       name = operator_names[operator]
-      gone = if rng.below(2) == 0 {
-        @chief.delete("/members/{name}")
-      } else {
-        log_in(name).delete("/me")
+      is_removed = rng.below(2) == 0
+      gone = if is_removed { @chief.delete("/members/{name}") } else { log_in(name).delete("/me") }
+      is_flying = @model.flights.any(it => it.operator == operator and it.status == "airborne")
+      if is_flying and not is_removed {
+        expect outcome(gone) == "flight_airborne"
+        return
       }
 
       expect gone.status() == 204
@@ -1312,6 +1337,24 @@ fn Run.act(edit self, edit rng: random.Rng, action: Action) {
       power_loss()
       start([])
     }
+  }
+}
+
+fn Run.launch(edit self, flight: Int, early: Duration) {
+  ModelFlight { id, operator, departure, .. } = copy @model.flights[flight]
+  told = briefing_of(@operators[operator], id)
+
+  // The store's time stands still if the clock goes back less than a minute, so go well back first.
+  for now in [clock(-60), clock(departure) - early] {
+    set_clock(now)
+    launched = launch(@operators[operator], id)
+    expect outcome(launched) == @model.launch(flight, now)
+    if launched.status() != 201 { continue }
+
+    record = record_of(@chief, id)
+    expect record.json_at("entries") == told.json_at("entries")
+    expect record.json_at("waypoints") == json.encode(@model.flights[flight].waypoints())
+    @model.records.push(ModelRecord { flight_id: id, operator, body: record.body })
   }
 }
 
@@ -1338,11 +1381,13 @@ fn Run.intrude(self, flight: Int, notice: Int) {
     for seen in @current(flight) { expect send_seen(member, id, seen).status() == status }
     expect depart_at(member, id, clock(60)).status() == status
     expect member.delete("/flights/{id}").status() == status
+    expect launch(member, id).status() == status and land(member, id).status() == status
   }
 
   (member, posted) = (@operators[operator], @model.notices[notice])
   expect amend_notice(member, posted.id, posted.revision, hazard("Crane", 2, 4)).status() == 403
   expect member.delete("/notices/{posted.id}").status() == 403
+  expect member.delete("/launches/{id}").status() == 403
 }
 
 fn Run.check_briefing(edit self, flight: ModelFlight) {
@@ -1376,7 +1421,32 @@ fn Run.check_list(self, member: TestClient, oldest_first: [ModelFlight]) {
   expect page.int_at("flights.size") == oldest_first.size
   for i, flight in oldest_first.reversed() {
     expect page.text_at("flights.{i}.id") == flight.id
-    expect page.json_at("flights.{i}.briefed") == "{@model.is_briefed(flight)}"
+    expect page.text_at("flights.{i}.status") == flight.status
+    expect page.json_at("flights.{i}.briefed") == @model.listed_as_briefed(flight)
+  }
+}
+
+fn Run.check_filter(self, edit rng: random.Rng, member: TestClient, oldest_first: [ModelFlight]) {
+  var query = "limit={1 + rng.below(3)}", matches = oldest_first.reversed()
+  if rng.below(2) == 0 {
+    status = ["planned", "airborne", "landed"][rng.below(3)]
+    query += "&status={status}"
+    matches.retain(flight => flight.status == status)
+  }
+
+  if rng.below(2) == 0 {
+    briefed = ["true", "false"][rng.below(2)]
+    query += "&briefed={briefed}"
+    matches.retain(flight => @model.listed_as_briefed(flight) == briefed)
+  }
+
+  expect all_ids(member, "flights", query) == matches.map(flight => flight.id)
+}
+
+fn check_records(member: TestClient, oldest_first: [ModelRecord]) {
+  expect all_ids(member, "launches", "") == oldest_first.reversed().map(record => record.flight_id)
+  for record in oldest_first {
+    expect record_of(member, record.flight_id).body == record.body
   }
 }
 
@@ -1385,14 +1455,18 @@ test "every briefing and list agrees with a plain model after every action" (see
   with_server(() => {
     var run = Run { operators: operator_names.map(name => sign_up(name)), chief: log_in("chief") }
     var rng = random.new(seed)
-    for _ in 0..40 {
+    for _ in 0..50 {
       run.act(edit rng, run.random_action(edit rng))
       for flight in copy run.model.flights { run.check_briefing(flight) }
       run.check_list(run.chief, run.model.flights)
+      run.check_filter(edit rng, run.chief, run.model.flights)
+      check_records(run.chief, run.model.records)
       roster = listed(run.chief.get("/members"))
       for i, operator in run.operators {
         own = run.model.flights.filter(flight => flight.operator == i)
         run.check_list(operator, own)
+        run.check_filter(edit rng, operator, own)
+        check_records(operator, run.model.records.filter(record => record.operator == i))
         expect roster.has((operator_names[i], "operator", own.size))
       }
     }

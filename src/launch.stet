@@ -41,7 +41,7 @@ pub type Refusal = wrong_status | not_due | not_briefed | needs_search
 pub fn clear(
   flight: Flight,
   notices: [(Text, Notice)],
-  search: Search?,
+  searched: Search?,
   now: Moment,
 ) -> List<RecordedEntry> {
   if flight.status != :planned { fail Refusal.wrong_status }
@@ -49,10 +49,10 @@ pub fn clear(
   departure = route.departure(flight.waypoints)
   if not (departure - earliest_before_departure <= now <= departure) { fail Refusal.not_due }
 
-  match search?.verdict(flight, notices) {
-    none | some(:out_of_date) => fail Refusal.needs_search
-    some(:not_briefed) => fail Refusal.not_briefed
-    some(:briefed(entries)) => entries.map(entry => RecordedEntry {
+  match search.verdict(searched, flight, notices) {
+    :out_of_date => fail Refusal.needs_search
+    :not_briefed => fail Refusal.not_briefed
+    :briefed(entries) => entries.map(entry => RecordedEntry {
       entry,
       acknowledged_at: briefing.acknowledged_at(flight, entry) else panic("it's briefed"),
     })

@@ -25,7 +25,8 @@ pub fn is_too_large_to_record(request: Request, failure: error.Error) -> Bool {
     and http.refusal_of(failure) is none
 }
 
-// The write is tried before any search, so a repeat or an early refusal doesn't wait for one.
+// The write is tried before any search, so a repeat or an early refusal doesn't wait for one, and
+// nor does a base with few notices.
 fn launch_flight(caller: SignedIn<Text>, request: Request, id: Str) -> Response {
   var search: Search? = none
   loop {

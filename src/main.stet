@@ -36,11 +36,11 @@ claim never uses members.sign_up_and_log_in except [invitation_routes.sign_up]
 claim never uses members.remove_account except [access.remove_account]
 
 // Searching many notices can take seconds, so it's done in a read, which holds up nobody else. An
-// acknowledgement searches just one, and a launch a few that changed after its read. The `inside`
+// acknowledgement searches just one, and a launch a few that its read hasn't. The `inside`
 // is the whole rule.
 claim before conflict.periods_inside(_, _) inside saved_state.Database.read,
     briefing.acknowledge,
-    search.Search.verdict {
+    search.verdict {
   true
 }
 

@@ -7,7 +7,7 @@ import ./notice { Notice }
 import ./route { Route }
 
 // Other requests wait for a change. If it searched none, a busy officer could put it off for ever.
-const most_searched_in_a_change = 4
+const most_searched_in_a_change = 8
 
 data Finding { notice: Notice, entry: Entry? }
 
@@ -42,11 +42,11 @@ pub fn Search.new(flight: Flight, notices: [(Text, Notice)], earlier: Search?) -
 
 pub type Verdict = briefed(List<Entry>) | not_briefed | out_of_date
 
-// Says how the flight stands with these notices, whatever has changed since the search.
-pub fn Search.verdict(self, flight: Flight, notices: [(Text, Notice)]) -> Verdict {
+// Says how the flight stands with these notices, whatever has changed since any search.
+pub fn verdict(search: Search?, flight: Flight, notices: [(Text, Notice)]) -> Verdict {
   var found = List<Entry>(), searched = 0
   for (id, notice) in notices {
-    entry = match @finding(flight.waypoints, id, notice) {
+    entry = match search?.finding(flight.waypoints, id, notice) {
       some(finding) => copy finding.entry
       none => {
         if searched == most_searched_in_a_change { return :out_of_date }

@@ -36,16 +36,16 @@ test "whatever changes after a search, a verdict is the briefing's, and a new se
     flight.waypoints = model.waypoints()
     acknowledge_some(edit rng, edit flight, notices)
     expected = verdict_of_briefing(flight, notices)
-    expect [expected, :out_of_date].has(search.verdict(flight, notices))
+    expect [expected, :out_of_date].has(verdict(search, flight, notices))
     search = Search(flight, notices, search)
-    expect search.verdict(flight, notices) == expected
+    expect verdict(search, flight, notices) == expected
   }
 }
 
 test "a verdict takes in a few new notices, and leaves more than that to another search" {
   flight = Flight { label: "Blood", waypoints: eastward() }
-  far_away = List.filled_by(15, i => ("{i}", posted(hazard("Far away", 11, 12))))
+  far_away = List.filled_by(19, i => ("{i}", posted(hazard("Far away", 11, 12))))
   search = Search(flight, far_away[..10], none)
-  expect search.verdict(flight, far_away[..14]) == :briefed([])
-  expect search.verdict(flight, far_away) == :out_of_date
+  expect verdict(search, flight, far_away[..18]) == :briefed([])
+  expect verdict(search, flight, far_away) == :out_of_date
 }

@@ -200,8 +200,10 @@ test "a code works for 48 hours, and is then deleted" {
   })
 }
 
-fn expiry_of(invitation: Reply) -> Moment {
-  time.parse(invitation.text_at("expires_at")) else panic("that isn't a time")
+fn expiry_of(invitation: Reply) -> Moment { time_at(invitation, "expires_at") }
+
+fn time_at(reply: Reply, field: Str) -> Moment {
+  time.parse(reply.text_at(field)) else panic("that isn't a time")
 }
 
 fn set_clock(to: Moment) { move_clock(to - Moment.from_ms(checkpoint().at)) }
@@ -1114,6 +1116,126 @@ test "an acknowledgement or a delay that races a cancellation never brings the f
 
     expect statuses[0] is 204 | 404 and statuses[1] is 200 | 404 and statuses[2] == 204
     expect ann.get("/flights").int_at("flights.size") == 0
+  })
+}
+
+// With many, a launch searches them in a read, and other requests can come before its change.
+fn with_few_or_many_notices(scene: fn(Crew)) {
+  count = each(0, 9)
+  with_crew(crew => {
+    for _ in 0..count { _ = post_notice(crew.cy, hazard("Far away", 11, 12)) }
+    scene(crew)
+  })
+}
+
+test "a launch that races a change to the notices is recorded as they were, or is refused" {
+  set_time_limit(120s)
+  is_amendment = each(true, false)
+  with_few_or_many_notices((Crew { ann, cy, .. }) => {
+    crane = post_notice(cy, tower_crane).text_at("id")
+    flight = briefed_flight(ann)
+    told = briefing_of(ann, flight)
+    set_clock(at("09:50:00"))
+    taller = Hazard { ..tower_crane, title: "Taller crane" }
+    replies = simulate(only: [], () => tasks.map_index(2, i => {
+      if i == 0 { return launch(ann, flight) }
+      if is_amendment { amend_notice(cy, crane, 1, taller) } else { post_notice(cy, taller) }
+    }))
+
+    expect open_titles(briefing_of(ann, flight)) == ["Taller crane"]
+    if replies[0].status() == 201 {
+      expect record_of(ann, flight).json_at("entries") == told.json_at("entries")
+      expect status_of(ann, flight) == "airborne"
+      expect time_at(replies[0], "launched_at") <= time_at(replies[1], "revised_at")
+    } else {
+      expect outcome(replies[0]) == "not_briefed"
+      expect status_of(ann, flight) == "planned" and record_of(ann, flight).status() == 404
+    }
+  })
+}
+
+test "of two launches and a delay at once, one launch is made, at the times in its record" {
+  set_time_limit(120s)
+  with_few_or_many_notices((Crew { ann, cy, .. }) => {
+    _ = post_notice(cy, tower_crane)
+    flight = briefed_flight(ann)
+    set_clock(at("09:50:00"))
+    outcomes = simulate(only: [], () => tasks.map_index(3, i => {
+      outcome(if i < 2 { launch(ann, flight) } else { depart_at(ann, flight, at("10:02:00")) })
+    }))
+
+    expect outcomes[..2].sorted() == ["201", "wrong_status"]
+    expect ["200", "wrong_status"].has(outcomes[2])
+    flown = json.encode(clinic_route(if outcomes[2] == "200" { "10:02:00" } else { "10:00:00" }))
+    record = record_of(ann, flight)
+    expect record.json_at("waypoints") == flown
+    expect ann.get("/flights/{flight}").json_at("waypoints") == flown
+    expect record.json_at("entries") == briefing_of(ann, flight).json_at("entries")
+  })
+}
+
+test "of a launch and a cancellation or its operator's leaving, at once, just one is done" {
+  set_time_limit(120s)
+  is_leaving = each(true, false)
+  with_few_or_many_notices((Crew { ann, cy, .. }) => {
+    flight = briefed_flight(ann)
+    set_clock(at("09:45:00"))
+    outcomes = simulate(only: [], () => tasks.map_index(2, i => {
+      if i == 0 { return outcome(launch(ann, flight)) }
+      outcome(if is_leaving { ann.delete("/me") } else { ann.delete("/flights/{flight}") })
+    }))
+
+    if record_of(cy, flight).status() == 200 {
+      expect outcomes == ["201", if is_leaving { "flight_airborne" } else { "wrong_status" }]
+    } else {
+      // An operator who has left has no token, and soon has no flight.
+      expect outcomes[1] == "204"
+        and (outcomes[0] == "404" or (is_leaving and outcomes[0] == "401"))
+    }
+  })
+}
+
+test "whatever fails, a flight is planned with no record or airborne with a whole one" {
+  set_time_limit(120s)
+  with_few_or_many_notices((Crew { ann, cy, .. }) => {
+    for _ in 0..2 { _ = post_notice(cy, tower_crane) }
+    flight = briefed_flight(ann)
+    set_clock(at("09:45:00"))
+    keyed = ann.with_header("idempotency-key", "go")
+    launched = simulate(() => launch(keyed, flight))
+    power_loss()
+    start([])
+
+    has_record = record_of(ann, flight).status() == 200
+    expect status_of(ann, flight) == if has_record { "airborne" } else { "planned" }
+    if launched.end is :status(201) { expect has_record }
+
+    set_clock(at("09:55:00"))
+    retried = launch(keyed, flight)
+    record = record_of(ann, flight)
+    expect retried.json_at("launched_at") == record.json_at("launched_at")
+    expect record.json_at("entries") == briefing_of(ann, flight).json_at("entries")
+    expect all_ids(ann, "launches", "") == [flight]
+  })
+}
+
+test "whatever fails, a confirmed landing or deletion of a record is kept" {
+  set_time_limit(120s)
+  with_crew((Crew { chief, ann, cy, .. }) => {
+    _ = post_notice(cy, tower_crane)
+    flight = airborne_flight(ann)
+    record = record_of(ann, flight)
+    replies = simulate(() => tasks.map_index(2, i => {
+      if i == 0 { land(ann, flight) } else { chief.delete("/launches/{flight}") }
+    }))
+
+    power_loss()
+    start([])
+    if replies[0].end is :status(204) { expect status_of(ann, flight) == "landed" }
+    saved = record_of(ann, flight)
+    if saved.status() != 404 {
+      expect saved.body == record.body and replies[1].end is not :status(204)
+    }
   })
 }
 

@@ -64,6 +64,11 @@ fn read_row<Row: Copy + Owned>(stored: Private<Row>, member_id: Str, rank: Int) 
   stored.read(private_rows.read_as(if is_officer(rank) { stored.owner } else { member_id }))
 }
 
+// For `State.rules`, which has to look inside the rows that a change writes.
+pub fn row_in_change<Row: Copy + Owned>(stored: Private<Row>?, tx: Tx) -> Row? {
+  read_row(try stored, tx.user_id, tx.role)
+}
+
 // A flight that the caller may not see gets 404, as if it didn't exist.
 pub fn flight_to_read(state: State, caller: http.SignedIn<Text>, id: Str) -> Flight {
   error.found(read_row(error.found(state.flights.get(id)), caller.id, caller.role))

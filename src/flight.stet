@@ -15,3 +15,13 @@ pub data Flight {
   acknowledged: Map<Text, Acknowledgement> = Map(),  // by the notice's id
   status: Status = :planned,
 }
+
+// Whether one change may turn this flight into that one.
+pub fn Flight.may_become(self, later: Flight) -> Bool {
+  match (@status, later.status) {
+    (:planned, :planned) => true
+    (:planned | :airborne, :airborne) | (:airborne | :landed, :landed) =>
+      later.waypoints == @waypoints
+    _ => false
+  }
+}

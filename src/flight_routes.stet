@@ -126,7 +126,7 @@ fn reschedule(caller: SignedIn<Text>, request: Request, id: Str, new: NewDepartu
         return http.empty(flight_has_changed)
       }
 
-      state.flights.put(id, Private(tx.user_id, moved))
+      state.flights.put(id, Private(tx.user_id, Flight { ..moved, status: current.status }))
       http.json_of(200, view(id, moved))
     })
 

@@ -88,6 +88,17 @@ pub fn State.remove_entries(edit self, edit tx: Tx, flight_id: Text) {
   tx.allow_when_full()
 }
 
+// Returns the flight if this change launches it.
+fn launched_in(before: State, after: State, tx: Tx, id: Str) -> Flight? {
+  earlier = try access.row_in_change(before.flights.get(id), tx)
+  later = try access.row_in_change(after.flights.get(id), tx)
+  if earlier.status == :planned and later.status == :airborne { later } else { none }
+}
+
+fn adds_record(before: State, after: State, id: Str) -> Bool {
+  after.launches.has(id) and not before.launches.has(id)
+}
+
 pub State is saved_state.Stored {
   keeps_members = true
 
@@ -95,7 +106,7 @@ pub State is saved_state.Stored {
   // `keeps_rule` are also proved for every route, including any that's added later.
   fn rules(before: State, after: State, edit tx: Tx) {
     // A new table won't compile until it's listed here.
-    State { notices, flights, invitations, launches: _, launch_entries: _, leftovers: _ } = after
+    State { notices, flights, invitations, launches, launch_entries, leftovers: _ } = after
 
     by_officer = notices.all_changes(before.notices, (_, _, _) => access.is_officer(tx.role))
     kept_by_officer = tx.keeps_rule("only an officer changes a notice", by_officer)
@@ -114,6 +125,47 @@ pub State is saved_state.Stored {
       and flights.all_new_values(before.flights, stored => stored.owner, id => id == tx.user_id)
     kept_by_operator = tx.keeps_rule("only its operator changes a flight", by_operator)
     proved require kept_by_operator
+
+    goes_forward = flights.all_changes(before.flights, (_, was, now) => {
+      later = access.row_in_change(now, tx) else return true
+      earlier = access.row_in_change(was, tx) else return later.status == :planned
+      earlier.may_become(later)
+    })
+
+    kept_forward = tx.keeps_rule(
+      "a flight only goes forward, and keeps the route it launched with",
+      goes_forward,
+    )
+    proved require kept_forward
+
+    is_recorded = flights.all_changes(before.flights, (id, _, _) => {
+      launched_in(before, after, tx, id) is none or adds_record(before, after, id)
+    })
+
+    kept_recorded = tx.keeps_rule("a launch adds a record", is_recorded)
+    proved require kept_recorded
+
+    is_faithful = launches.all_changes(before.launches, (id, was, now) => {
+      stored = now else return access.is_chief(tx.role)
+      flight = launched_in(before, after, tx, id) else return false
+      record = access.row_in_change(now, tx) else return false
+      was is none
+        and stored.owner == tx.user_id
+        and record.waypoints == flight.waypoints
+        and record.launched_at == tx.now
+    })
+
+    kept_faithful =
+      tx.keeps_rule("a record is of a launch, and only a chief deletes it", is_faithful)
+    proved require kept_faithful
+
+    are_fixed = launch_entries.all_changes(before.launch_entries, (key, _, now) => {
+      if now is none { not launches.has(key.0) } else { adds_record(before, after, key.0) }
+    })
+
+    kept_fixed =
+      tx.keeps_rule("a record's entries are added with it, and stay while it does", are_fixed)
+    proved require kept_fixed
 
     by_chief = invitations.all_changes(before.invitations, (_, _, now) => {
       now is none or access.is_chief(tx.role)

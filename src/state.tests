@@ -4,8 +4,9 @@ import random
 import tasks
 import ./access { Role }
 import ./briefing
+import ./flight { Status }
 import ./notice { Hazard }
-import ./route { Waypoint }
+import ./route { Route, Waypoint }
 import ./samples { eastward, hazard, period, point, posted }
 
 fn crane() -> Notice { posted(hazard("Crane", 2, 4)) }
@@ -14,18 +15,38 @@ fn flight_of(operator: Str) -> Private<Flight> {
   Private(operator, Flight { label: "Blood", waypoints: eastward() })
 }
 
+fn flight_with(operator: Str, status: Status, waypoints: Route = eastward()) -> Private<Flight> {
+  Private(operator, Flight { label: "Blood", waypoints, status })
+}
+
+const launched = Launch {
+  label: "Blood",
+  operator: "ann",
+  waypoints: eastward(),
+  launched_at: Moment.epoch(),
+  order: "1",
+}
+
+fn add_record(edit state: State, id: Str) {
+  state.launches.put(id, Private("ann", launched))
+  state.launch_entries.put((id, 0), Private("ann", recorded_crane(passage_count: 1)))
+}
+
 fn recorded_crane(passage_count: Int) -> RecordedEntry {
   passages = List.filled(passage_count, period("10:02:00", "10:04:00"))
   entry = briefing.Entry { notice_id: "crane", notice: crane(), passages, revision: "1-0" }
   RecordedEntry { entry, acknowledged_at: Moment.epoch() }
 }
 
-// Returns whether the rules let this member make this edit, starting from one notice, one flight
-// of Ann's and one invitation.
+// Returns whether the rules let this member make this edit, starting from one notice, a flight of
+// Ann's with each status, the airborne one's record and one invitation.
 fn is_allowed(user_id: Str, role: Role, make_edit: fn(edit State)) -> Bool {
   var before = State {}
   before.notices.put("crane", crane())
   before.flights.put("blood", flight_of("ann"))
+  before.flights.put("serum", flight_with("ann", :airborne))
+  before.flights.put("plasma", flight_with("ann", :landed))
+  add_record(edit before, "serum")
   before.invitations.put([0; 32], Invitation { expires_at: Moment.epoch() })
   var after = copy before, tx = saved_state.fake_tx(user_id, Moment.epoch(), role.rank)
   make_edit(edit after)
@@ -82,8 +103,63 @@ fn add_flights(edit state: State, count: Int) {
 }
 
 test "an operator has at most 10,000 flights" {
-  expect is_allowed("ann", :operator, state => add_flights(edit state, 9_999))
-  expect not is_allowed("ann", :operator, state => add_flights(edit state, 10_000))
+  expect is_allowed("ann", :operator, state => add_flights(edit state, 9_997))
+  expect not is_allowed("ann", :operator, state => add_flights(edit state, 9_998))
+}
+
+fn there_and_back() -> Route { eastward() + [samples.waypoint("10:20:00", 0, 0, 100)] }
+
+test "a flight only goes forward, and keeps the route that it launched with" {
+  id = each("new", "blood", "serum", "plasma")
+  (status, is_moved) = (each(Status.all), each(false, true))
+  changed = flight_with("ann", status, if is_moved { there_and_back() } else { eastward() })
+  allowed = is_allowed("ann", :operator, state => {
+    state.flights.put(id, changed)
+    if id == "blood" and status == :airborne { add_record(edit state, id) }
+  })
+
+  expect allowed == match (id, status) {
+    ("new" | "blood", :planned) => true
+    ("blood" | "serum", :airborne) | ("serum" | "plasma", :landed) => not is_moved
+    _ => false
+  }
+}
+
+test "a launch and its record are only saved together, and have to agree" {
+  airborne = flight_with("ann", :airborne)
+  expect not is_allowed("ann", :operator, state => state.flights.put("blood", airborne))
+  id = each("new", "blood", "plasma")
+  expect not is_allowed("ann", :chief, state => add_record(edit state, id))
+
+  for wrong in [
+    Private("bo", launched),
+    Private("ann", Launch { ..launched, waypoints: there_and_back() }),
+    Private("ann", Launch { ..launched, launched_at: Moment.epoch() + 1ms }),
+  ] {
+    expect not is_allowed("ann", :chief, state => {
+      state.flights.put("blood", airborne)
+      state.launches.put("blood", wrong)
+    })
+  }
+}
+
+test "a record never changes, and only a chief deletes it" {
+  role = each(Role.all)
+  relabeled = Private("ann", Launch { ..launched, label: "Water" })
+  expect not is_allowed("ann", role, state => state.launches.put("serum", relabeled))
+
+  other = Private("ann", recorded_crane(passage_count: 2))
+  expect not is_allowed(
+    "ann",
+    role,
+    state => state.launch_entries.put(("serum", each(0, 1)), other),
+  )
+  expect not is_allowed("ann", role, state => state.launch_entries.remove(("serum", 0)))
+
+  expect is_allowed("ann", role, state => {
+    state.launches.remove("serum")
+    state.launch_entries.remove(("serum", 0))
+  }) == (role == :chief)
 }
 
 test "only a chief makes or extends an invitation" {

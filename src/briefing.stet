@@ -114,6 +114,11 @@ pub fn entries(flight: Flight, notices: [(Text, Notice)]) -> List<Entry> {
 
   claim every i in 1..result.size { result[i - 1].passages[0].from <= result[i].passages[0].from }
 
+  // This lets a launch show that it records the same list.
+  claim any unsorted: List<Entry> {
+    unsorted == conflicts(flight.waypoints, notices) and result == in_order_met(unsorted)
+  }
+
   // No notice is listed twice.
   claim if notices.all_distinct(given => given.0) { result.all_distinct(entry => entry.notice_id) }
 
@@ -130,11 +135,21 @@ pub fn entries(flight: Flight, notices: [(Text, Notice)]) -> List<Entry> {
     }
   }
 
-  var found = notices.filter_map(((id, notice)) => entry_for(flight.waypoints, id, notice))
+  found = notices.filter_map(((id, notice)) => entry_for(flight.waypoints, id, notice))
   spec unsorted = found
+  prove found == conflicts(flight.waypoints, notices)
   prove is_in_given_order(found, notices)
+  listed = in_order_met(found)
+  proof sorting_keeps_given_order(listed, unsorted, notices)
+  listed
+}
+
+pub spec fn conflicts(waypoints: Route, notices: [(Text, Notice)]) -> [Entry] {
+  notices.filter_map(((id, notice)) => entry_for(waypoints, id, notice))
+}
+
+pub fn in_order_met(take found: List<Entry>) -> List<Entry> {
   found.sort_by(entry => entry.first_met())
-  proof sorting_keeps_given_order(found, unsorted, notices)
   found
 }
 
@@ -148,6 +163,18 @@ pub fn acknowledged_at(flight: Flight, entry: Entry) -> Moment? {
   if given.revision == entry.revision { given.at } else { none }
 }
 
+// The notice is no conflict, or its entry's current revision has been acknowledged.
+pub spec fn is_settled(flight: Flight, id: Str, notice: Notice) -> Bool {
+  if id.size > Size.max_items() { return false }  // Only a proof's text can be that long.
+  revision = entry_for(flight.waypoints, id, notice)?.revision
+  revision is none or flight.acknowledged.get(id)?.revision == revision
+}
+
+// What `is_briefed` works out, for claims about code that doesn't call it.
+pub spec fn are_settled(flight: Flight, notices: [(Text, Notice)]) -> Bool {
+  every (id, notice) in notices { is_settled(flight, id, notice) }
+}
+
 pub fn is_briefed(flight: Flight, notices: [(Text, Notice)]) -> Bool {
   // The current revision of every conflict has been acknowledged.
   claim result == every (id, notice) in notices {
@@ -156,6 +183,8 @@ pub fn is_briefed(flight: Flight, notices: [(Text, Notice)]) -> Bool {
       or flight.acknowledged.get(id)?.revision
         == revision_of(id, notice.revision, passages, flight.waypoints[0].at)
   }
+
+  claim result == are_settled(flight, notices)
 
   notices.all(((id, notice)) => {
     entry = entry_for(flight.waypoints, id, notice) else return true

@@ -44,6 +44,29 @@ pub fn clear(
   searched: Search?,
   now: Moment,
 ) -> List<RecordedEntry> {
+  spec ahead = flight.waypoints[0].at.micros() - now.micros()
+  spec is_due = 0 <= ahead <= 15 * 60 * 1_000_000
+  spec is_briefed = briefing.are_settled(flight, notices)
+  claim if succeeds { flight.status == :planned and is_due and is_briefed }
+
+  // The refusal is the first that applies.
+  claim (fails Refusal.wrong_status) == (flight.status != :planned)
+  claim (fails Refusal.not_due) == (flight.status == :planned and not is_due)
+  claim if fails Refusal.not_briefed { not is_briefed }
+
+  // What's recorded is the briefing.
+  claim if succeeds {
+    if briefing.entries(flight, notices) returns shown {
+      result.map(recorded => recorded.entry) == shown
+    }
+  }
+
+  claim if succeeds {
+    every recorded in result {
+      briefing.acknowledged_at(flight, recorded.entry) == recorded.acknowledged_at
+    }
+  }
+
   if flight.status != :planned { fail Refusal.wrong_status }
 
   departure = route.departure(flight.waypoints)

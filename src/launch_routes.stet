@@ -6,6 +6,7 @@ import server/private_rows { Private }
 import server/saved_state { Tx }
 import server/verbs { Verbs }
 import ./access
+import ./briefing
 import ./flight { Flight }
 import ./flight_routes { wrong_status }
 import ./launch { Launch, RecordedEntry }
@@ -72,6 +73,9 @@ fn record(
   flight: Flight,
   take entries: List<RecordedEntry>,
 ) {
+  // The flight is briefed on the notices as they are in this very change.
+  proved require briefing.are_settled(flight, state.notices.entries())
+
   launched = Launch {
     label: flight.label,
     operator: error.found(tx.members.get(tx.user_id)).name,

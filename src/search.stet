@@ -1,7 +1,7 @@
 // A search for a route's conflicts that's done ahead of a change to the store. It can take seconds,
 // and notices may be posted or amended meanwhile, so each finding is kept with the notice that it's
 // for. The change then only searches the few notices that differ.
-import ./briefing { Entry, acknowledged_at, entry_for }
+import ./briefing { Entry, acknowledged_at, entry_for, is_settled }
 import ./flight { Flight }
 import ./notice { Notice }
 import ./route { Route }
@@ -44,8 +44,21 @@ pub type Verdict = briefed(List<Entry>) | not_briefed | out_of_date
 
 // Says how the flight stands with these notices, whatever has changed since any search.
 pub fn verdict(search: Search?, flight: Flight, notices: [(Text, Notice)]) -> Verdict {
+  spec is_briefed = briefing.are_settled(flight, notices)
+  claim if result is :not_briefed { not is_briefed }
+  claim if result is :briefed(_) { is_briefed }
+  claim if result is :briefed(listed) {
+    if briefing.entries(flight, notices) returns shown { listed == shown }
+  }
+
+  claim entry_for.calls.size <= most_searched_in_a_change
+
   var found = List<Entry>(), searched = 0
-  for (id, notice) in notices {
+  for done, (id, notice) in notices {
+    invariant entry_for.calls.size == searched and searched <= most_searched_in_a_change
+    invariant every i in 0..done { is_settled(flight, notices[i].0, notices[i].1) }
+    invariant found == briefing.conflicts(flight.waypoints, notices[..done])
+
     entry = match search?.finding(flight.waypoints, id, notice) {
       some(finding) => copy finding.entry
       none => {
@@ -60,6 +73,5 @@ pub fn verdict(search: Search?, flight: Flight, notices: [(Text, Notice)]) -> Ve
     found.push(conflict)
   }
 
-  found.sort_by(entry => entry.first_met())
-  :briefed(found)
+  :briefed(briefing.in_order_met(found))
 }

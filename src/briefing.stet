@@ -137,10 +137,10 @@ pub fn entries(flight: Flight, notices: [(Text, Notice)]) -> List<Entry> {
 
   found = notices.filter_map(((id, notice)) => entry_for(flight.waypoints, id, notice))
   spec unsorted = found
-  prove found == conflicts(flight.waypoints, notices)
   prove is_in_given_order(found, notices)
   listed = in_order_met(found)
   proof sorting_keeps_given_order(listed, unsorted, notices)
+  prove unsorted == conflicts(flight.waypoints, notices)
   listed
 }
 

@@ -16,10 +16,12 @@ import ./state { database, State }
 
 pub fn add_routes(edit router: http.Router<Text>) {
   router.write("POST /flights", file)
-  router.read("GET /flights", list)
   router.read("GET /flights/:id", show)
   router.write("PUT /flights/:id/departure", reschedule)
   router.write("DELETE /flights/:id", cancel)
+
+  // With a time limit of its own, a page may take its two seconds even when memory is short.
+  router.with(http.Options { time_limit: 30s }, group => group.read("GET /flights", list))
 }
 
 pub fn wrong_status(status: Status) -> error.Error {

@@ -50,6 +50,10 @@ fn use_a_full_store() {
   check_status(chief, "POST", "/flights/{flight}/launch", 201)
 
   full_store.fill(chief, "filler")
+
+  // Each of the thousands that don't match is quick to search, but all of them take seconds.
+  check_status(chief, "GET", "/flights?briefed=true", 200)
+
   record = chief.request("/launches/{flight}", web.Request { max_body: 512 << 20 }).full_body()
   passage_count = (record.utf8() else panic("it's JSON")).count(`"enter"`)
   if passage_count != 130 * 199 * 49 { panic("a passage is missing") }

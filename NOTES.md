@@ -45,7 +45,7 @@
 - There may be 10,000 notices, and 10,000 flights for each operator. Records don't count, and a year of 200 a day has to fit a 256 MB server. A title or a label has at most 200 bytes, and details 4,000.
 - A briefing is never paged, so it's sent whole or not at all. One too large for a request's 256 MiB of memory, which takes thousands of the largest notices on one route or a hundred or so with thousands of passages each, gets 507, and its operator has to file a shorter route.
 - A flight is `planned`, then `airborne`, then `landed`, and never goes back. Only its operator lands it, however late it is, and that's also how a scrubbed launch ends.
-- A launch is judged at the instant that it's saved, which is its `launched_at`, in whole milliseconds. So one whose search for conflicts runs past the departure gets `not_due`. That search holds up no other request.
+- A launch is judged at the instant that it's saved, which is its `launched_at`, in whole milliseconds. So one whose search for conflicts runs past the departure gets `not_due`. That search holds up no other request, though saving a record of tens of megabytes makes other writes wait for a few tenths of a second.
 - An airborne flight can't be delayed or cancelled, but its briefing stays live and can be acknowledged. A landed one can be deleted, but not delayed or acknowledged.
-- A launch that can't be recorded whole gets 507, and the flight stays planned.
-- A record outlasts its notices, its flight and its operator's account. It belongs to that account and not to its name. Deleting it leaves the flight as it is, so the flight can't launch again.
+- A launch that can't be recorded whole gets 507, and the flight stays planned. That happens if the disk is full, or the record would take over 64 MiB or more memory to save than there is. Records are on disk, so a store whose memory is full of flights may still launch one.
+- A record outlasts its notices, its flight and its operator's account. It belongs to that account and not to its name. Deleting it leaves the flight as it is, so the flight can't launch again. A record is gone at once, and a read of it that's under way breaks off.

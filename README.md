@@ -1,8 +1,8 @@
 # Airspace notices
 
 An HTTP service that tests posted hazards against delivery drone routes in position, height and
-time, and gives each operator a briefing to acknowledge. NOTES.md has the choices that were made
-where SPEC.md is silent.
+time, and gives each operator a briefing to acknowledge. A flight launches only when it's briefed,
+and each launch leaves a record. NOTES.md has the choices that were made where SPEC.md is silent.
 
 ## Running it
 
@@ -17,6 +17,9 @@ their password is lost, start with a new name. In another shell:
 # Prints one field of a JSON reply.
 field() { python3 -c "import json, sys; print(json.load(sys.stdin)$1)"; }
 call() { token=$1; route=$2; shift 2; curl -sS "127.0.0.1:8080$route" -H "Authorization: Bearer $token" "$@"; }
+# Prints the time, that many minutes after START.
+START=$(date +%s)
+at() { python3 -c "import time; print(time.strftime('%Y-%m-%dT%H:%M:%SZ', time.gmtime($START + 60 * $1)))"; }
 
 CHIEF=$(curl -sS 127.0.0.1:8080/login --json '{"name": "chief", "password": "a long password"}' | field '["token"]')
 CODE=$(call $CHIEF /invitations -X POST | field '["code"]')
@@ -28,18 +31,26 @@ CRANE=$(call $CHIEF /notices --json '{
   "outline": [{"lat": -1.951, "lon": 30.062}, {"lat": -1.951, "lon": 30.064},
               {"lat": -1.949, "lon": 30.064}, {"lat": -1.949, "lon": 30.062}],
   "heights": {"floor_m": 1500, "ceiling_m": 1620},
-  "active": [{"from": "2027-03-02T06:00:00Z", "until": "2027-03-02T18:00:00Z"}]}' | field '["id"]')
+  "active": [{"from": "'$(at 0)'", "until": "'$(at 600)'"}]}' | field '["id"]')
 
 FLIGHT=$(call $ANN /flights --json '{"label": "Blood to the clinic", "waypoints": [
-  {"at": "2027-03-02T10:00:00Z", "lat": -1.95, "lon": 30.06, "height_m": 1600},
-  {"at": "2027-03-02T10:01:00Z", "lat": -1.95, "lon": 30.07, "height_m": 1600}]}' | field '["id"]')
+  {"at": "'$(at 5)'", "lat": -1.95, "lon": 30.06, "height_m": 1600},
+  {"at": "'$(at 6)'", "lat": -1.95, "lon": 30.07, "height_m": 1600}]}' | field '["id"]')
 
-call $ANN /flights/$FLIGHT/briefing    # enters at 10:00:12, leaves at 10:00:24, "briefed":false
+call $ANN /flights/$FLIGHT/briefing    # inside from 12 to 24 s after it leaves, "briefed":false
 REVISION=$(call $ANN /flights/$FLIGHT/briefing | field '["entries"][0]["revision"]')
 call $ANN /flights/$FLIGHT/acknowledgements --json "{\"notice_id\": \"$CRANE\", \"revision\": \"$REVISION\"}"
 
-call $ANN /flights/$FLIGHT/departure -X PUT --json '{"departure": "2027-03-02T10:30:00Z"}'
+call $ANN /flights/$FLIGHT/departure -X PUT --json '{"departure": "'$(at 10)'"}'
 call $ANN /flights                     # "briefed":true, since it crosses the same stretch
+
+call $ANN /flights/$FLIGHT/launch -X POST    # gives "launched_at"
+call $CHIEF '/flights?status=airborne'
+call $ANN /flights/$FLIGHT/landing -X POST
+
+call $CHIEF /notices/$CRANE -X DELETE
+call $ANN /flights/$FLIGHT -X DELETE
+call $CHIEF /launches/$FLIGHT          # still has the route, the crane and when she acknowledged it
 ```
 
 ## Routes
@@ -49,7 +60,7 @@ call $ANN /flights                     # "briefed":true, since it crosses the sa
 | `POST /invitations` | the chief | Returns a `code` that admits one operator, and its `expires_at` |
 | `POST /join` | anyone with a code | Takes `name`, `password` and the code as `invitation`, and returns a bearer `token` |
 | `POST /login` | any member | Takes `name` and `password`, and returns a bearer `token` |
-| `POST /logout`, `DELETE /me` | any member | Ends the session, or deletes the account and its flights. The only chief gets 409 `last_chief` |
+| `POST /logout`, `DELETE /me` | any member | Ends the session, or deletes the account and its flights. A member with a flight in the air gets 409 `flight_airborne`, and the only chief 409 `last_chief` |
 | `GET /members` | the chief | Lists each member's `name`, `role` and number of `flights`, oldest first |
 | `DELETE /members/:name` | the chief | Removes an operator or an officer, and deletes their flights |
 | `PUT`, `DELETE /officers/:name` | the chief | Appoints or dismisses a safety officer |
@@ -58,19 +69,29 @@ call $ANN /flights                     # "briefed":true, since it crosses the sa
 | `DELETE /notices/:id` | officers | Withdraws it |
 | `GET /notices`, `GET /notices/:id` | any member | Reads notices, oldest first |
 | `POST /flights` | any member | Files a flight, as its operator |
-| `GET /flights`, `GET /flights/:id` | its operator, officers | Reads flights. The list is newest first, and says which are `briefed` |
+| `GET /flights`, `GET /flights/:id` | its operator, officers | Reads flights, each with its `status`: `planned`, `airborne` or `landed`. The list is newest first, and says which are `briefed`, which is null once they've landed. It takes `status` and `briefed` as filters |
 | `GET /flights/:id/briefing` | its operator, officers | Gives `briefed`, and an entry for each conflict with its `notice`, `revision`, `acknowledged_at` and `passages`, each of which has an `enter` and a `leave` |
 | `POST /flights/:id/acknowledgements` | its operator | Acknowledges an entry, by `notice_id` and the entry's `revision` |
-| `PUT /flights/:id/departure` | its operator | Moves the whole flight to a new `departure` |
-| `DELETE /flights/:id` | its operator | Cancels it |
+| `PUT /flights/:id/departure` | its operator | Moves the whole of a planned flight to a new `departure` |
+| `DELETE /flights/:id` | its operator | Cancels a planned flight, or deletes a landed one |
+| `POST /flights/:id/launch` | its operator | Launches it and gives `launched_at`. Otherwise it's 409 `wrong_status`, `not_due` (outside the 15 minutes up to its departure) or `not_briefed`, whichever applies first |
+| `POST /flights/:id/landing` | its operator | Lands an airborne flight |
+| `GET /launches` | its operator, officers | Lists each launch's `flight_id`, `label`, `operator`, `departure` and `launched_at`, latest first |
+| `GET /launches/:id` | its operator, officers | Gives the record of that flight's launch, which also has its `waypoints` and its briefing's `entries` |
+| `DELETE /launches/:id` | the chief | Deletes a record |
 | `GET /healthz` | anyone | Says whether the service is up |
 
 Positions are degrees with at most seven decimal places, heights are metres above mean sea level
 with at most two, and times are RFC 3339. Lists take `limit`, and `from`, which is the `next` of the
-page before. A page that's large or slow to work out ends early, so read on until `next` is null.
+page before. A page that's large or slow to work out ends early, and may be empty, so read on
+until `next` is null.
 
 An error has an `error` code and a `message`, and naming an old revision gets 409 `stale_revision`.
-A write to a notice or a flight can be retried safely under an `idempotency-key` header.
+What a flight's status rules out gets 409 `wrong_status`. A write to a notice, a flight or a record
+can be retried safely under an `idempotency-key` header.
+
+Records are kept on disk, where a year's take about 400 MB, and the store holds up to 350 MB more in
+reserve. Releases from before there were launches can't open this one's data, so back it up first.
 
 ## What's proved, tested and checked
 
@@ -91,6 +112,15 @@ Proved of the functions that work out a briefing:
 - (5) A delay moves every waypoint by the same time, and changes nothing else about the route. It
   keeps just those acknowledgements whose entry has the same revision afterward.
 
+Proved of the functions that launch a flight:
+- (11) They clear only a planned flight that's due and has the current revision of every conflict
+  acknowledged, however out of date their earlier search is. A record is only added by them for a
+  flight that's briefed on the notices in that same change.
+- `wrong_status` and `not_due` are given exactly when they're the first refusal that applies, and
+  `not_briefed` only when it's true. That a briefed flight's search ever ends is only tested.
+- (12) The entries that they give to be recorded are the briefing's, in its order, each with the time
+  that it was acknowledged. Storing those and sending them back is only tested.
+
 Proved of every route, including any that's added later:
 - (6) Only an officer changes a notice, and only its operator changes a flight or its
   acknowledgements. A changed notice has a later revision. Deleting a removed member's flights
@@ -100,9 +130,15 @@ Proved of every route, including any that's added later:
   the library's other ways to make one.
 - (9) Only a chief removes someone else's account. Deleting that member's flights changes nobody
   else's, and no notice.
-- A stored flight is opened by one function, and only if that's given its operator's id or an
-  officer's role.
-- Conflicts are only searched for in a read, except for the one notice that's being acknowledged.
+- (13) A flight starts as planned, and its status only moves forward, one step at a time. From the
+  change that launches it, its waypoints stay as they are.
+- (12) A change that launches a flight adds a record under its id, with its operator as the owner, its
+  waypoints and the time of the change. No other change adds one, none edits one, and only a chief's
+  deletes one. A record's entries are added with it, and don't change while it's there.
+- A stored flight or record is opened by one function, and only if that's given its operator's id or
+  an officer's role. The store's indexes also read each launch's place in the order.
+- Conflicts are only searched for in a read, except for the one notice that's being acknowledged, and
+  at most eight for each try at a launch.
 
 Also proved: looking up a flight by its id, to read or change it, gives an operator the same answer
 or the same refusal whatever flights other operators have.
@@ -117,7 +153,7 @@ Where the proofs stop:
 Only tested:
 - That the routes give the proved functions the right flight, all the notices, oldest first, and the
   right caller, that they accept valid requests, and that they send what was worked out. The whole
-  server is compared with a plain model of two operators' flights, after each of a run of actions.
+  server is compared with a plain model of two operators' flights and records, after each of a run of actions.
 - Refusing an outline that touches or crosses itself, which is compared with a plain model on every
   small outline and on generated ones of up to 100 corners. No proof relies on it.
 - That only the chief lists members, and appoints and dismisses officers.
@@ -135,7 +171,18 @@ Only tested:
   can still be delayed and listed.
 - (7) That confirmed changes to notices, flights and acknowledgements, and dismissals, survive
   crashes and disk faults.
-- That no route, including the list of flights, tells one operator anything of another's flights.
+- That no route, including the lists, tells one operator anything of another's flights or records.
+- (11, 12, 13) That launches which race amendments, delays, cancellations or each other, or meet crashes
+  and disk faults, leave a planned flight with no record or an airborne one with a whole record.
+- That an airborne flight can't be canceled, nor its operator leave, and that a landed one can't be
+  acknowledged. The filters on flights, and the order of launches.
+- That a launch which takes seconds doesn't hold up an officer, and isn't put off by one.
+- That a launch too large to record gets 507, and that on a full store a flight lands, and a record
+  of a million passages is read and deleted.
+- That 10,001 records fit a 256 MB server and survive a restart. A whole year's takes about a minute,
+  so it's run by hand, after `stet build`:
+
+      PROGRAM=tmp/main DATA=$(mktemp -d) PORT=8099 URL=http://127.0.0.1:8099 stet run slow/year_of_records.stet
 
 Checked on every write: the limits on how many notices and flights there are.
 

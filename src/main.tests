@@ -9,7 +9,6 @@ import server/scenarios {
   Reply, TestClient, anonymous, as_user, becomes_true, checkpoint, day, move_clock, power_loss,
   start, wait,
 }
-import server/scenarios_disk { disk_store_rows }
 import server/two_worlds
 import ./base_model {
   Base, ModelEntry, ModelFlight, ModelNotice, ModelRecord, Shape, clock, random_shape,
@@ -196,7 +195,10 @@ test "a code works for 48 hours, and is then deleted" {
     set_clock(expiry_of(late))
     expect is_not_invited(join("bo", late.text_at("code")))
 
-    expect becomes_true(1m, () => disk_store_rows("invitations").is_empty())
+    // If it were still stored, it would work again once the clock went back.
+    wait(1m)
+    set_clock(expiry_of(late) - 1h)
+    expect is_not_invited(join("bo", late.text_at("code")))
   })
 }
 
@@ -804,7 +806,7 @@ test "its operator launches a flight once, when it's due and briefed" {
     expect outcome(land(ann, flight)) == "wrong_status"
     acknowledge_all(ann, flight)
     expect [bo, cy].map(member => launch(member, flight).status()) == [404, 403]
-    expect status_of(ann, flight) == "planned" and disk_store_rows("launches").is_empty()
+    expect status_of(ann, flight) == "planned" and all_ids(cy, "launches", "") == []
 
     set_clock(at("09:50:00"))
     keyed = ann.with_header("idempotency-key", "go")
@@ -817,7 +819,7 @@ test "its operator launches a flight once, when it's due and briefed" {
     repeated = launch(keyed, flight)
     expect repeated.status() == 201 and repeated.body == launched.body
     expect outcome(launch(ann, flight)) == "wrong_status"
-    expect disk_store_rows("launches").size == 1
+    expect all_ids(cy, "launches", "") == [flight]
 
     record = record_of(ann, flight)
     expect record.header("content-type") == "application/json"
@@ -987,7 +989,6 @@ test "only a chief deletes a record, which leaves its flight and other records a
     keyed = chief.with_header("idempotency-key", "gone")
     for _ in 0..2 { expect keyed.delete("/launches/{flight}").status() == 204 }
     expect record_of(ann, flight).status() == 404 and all_ids(cy, "launches", "") == [other]
-    expect becomes_true(1m, () => disk_store_rows("launch_entries").size == 1)
     expect briefing_of(ann, flight).body == briefing.body
       and record_of(ann, other).body == kept.body
     expect outcome(launch(ann, flight)) == "wrong_status"
@@ -996,16 +997,20 @@ test "only a chief deletes a record, which leaves its flight and other records a
 
 test "all of a large record's entries are deleted, even if the service restarts" {
   with_crew((Crew { chief, ann, cy, .. }) => {
-    wordy = Hazard { ..tower_crane, details: "d".repeat(4_000) }
-    for _ in 0..600 { _ = post_notice(cy, wordy) }
+    wordy = Hazard { ..tower_crane, details: "Lit at night. ".repeat(280) }
+    notices = List.filled_by(600, _ => post_notice(cy, wordy).text_at("id"))
     flight = airborne_flight(ann)
+    for id in notices { expect cy.delete("/notices/{id}").status() == 204 }
+
+    // The store erases what's deleted within a day, so then only the record has those words.
+    wait(2 * day)
+    expect scenarios.count_files_containing("Lit at night") > 0
     expect chief.delete("/launches/{flight}").status() == 204
     power_loss()
-    expect not disk_store_rows("leftovers").is_empty()
     start([])
     expect record_of(ann, flight).status() == 404
-    wait(1m)
-    expect ["launch_entries", "leftovers"].all(name => disk_store_rows(name).is_empty())
+    wait(2 * day)
+    expect scenarios.count_files_containing("Lit at night") == 0
   })
 }
 
@@ -1631,9 +1636,13 @@ fn set_up_customer(name: Str) -> Customer {
   }
 }
 
+fn stored_files() -> Map<Text, List<u8>> {
+  scenarios.main_host().edit_disk(disk => copy disk.files)
+}
+
 test "whatever a stranger sends to any route, nothing is stored" (guess: Text) {
   with_crane(() => {
-    before = disk_store_rows()
+    before = stored_files()
     body = json.object()
       .put("name", "mallory")
       .put("password", "mallory password")
@@ -1645,7 +1654,7 @@ test "whatever a stranger sends to any route, nothing is stored" (guess: Text) {
       }
     }
 
-    expect disk_store_rows() == before
+    expect stored_files() == before
   })
 }
 

@@ -62,7 +62,7 @@ call $CHIEF /launches/$FLIGHT          # still has the route, the crane and when
 | `POST /login` | any member | Takes `name` and `password`, and returns a bearer `token` |
 | `POST /logout`, `DELETE /me` | any member | Ends the session, or deletes the account and its flights. A member with a flight in the air gets 409 `flight_airborne`, and the only chief 409 `last_chief` |
 | `GET /members` | the chief | Lists each member's `name`, `role` and number of `flights`, oldest first |
-| `DELETE /members/:name` | the chief | Removes an operator or an officer, and deletes their flights |
+| `DELETE /members/:name` | the chief | Removes an operator or an officer, and deletes their flights. Look at `GET /flights?status=airborne` first: there's no warning if one of theirs is in the air, and it drops off that list |
 | `PUT`, `DELETE /officers/:name` | the chief | Appoints or dismisses a safety officer |
 | `POST /notices` | officers | Posts a notice |
 | `PUT /notices/:id` | officers | Amends it. Send the whole notice, and the `revision` that you started from |

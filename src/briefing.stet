@@ -17,19 +17,44 @@ pub data Entry { notice_id: Text, notice: Notice, passages: List<Period>, revisi
 pub fn Entry.first_met(self) -> Moment { @passages[0].from }
 
 // Returns none if the notice doesn't conflict with the flight.
-pub fn entry_for(waypoints: Route, notice_id: Str, notice: Notice) -> Entry? {
+pub fn entry_for(waypoints: Route, first_route: Route?, notice_id: Str, notice: Notice) -> Entry? {
   spec inside = periods_inside(waypoints, notice.hazard.value)
   claim result?.revision
     == if inside.is_empty() {
       none
     } else {
-      some(revision_of(notice_id, notice.revision, inside, waypoints[0].at))
+      some(revision_on(waypoints, first_route, notice_id, notice.revision, inside))
     }
 
   passages = periods_inside(waypoints, notice.hazard.value)
   if passages.is_empty() { return none }
-  revision = revision_of(notice_id, notice.revision, passages, route.departure(waypoints))
+  revision = revision_on(waypoints, first_route, notice_id, notice.revision, passages)
   Entry { notice_id, notice, passages, revision }
+}
+
+// A new route can meet a notice at the same times as before, but in other places. So the revision
+// names the places too, unless the first route was in those same places at those times. That way an
+// entry keeps its revision for as long as it stays as it was, and stored acknowledgements hold.
+fn revision_on(
+  waypoints: Route,
+  first_route: Route?,
+  notice_id: Str,
+  notice_revision: Int,
+  passages: [Period],
+) -> Text {
+  departure = route.departure(waypoints)
+  first = first_route else return revision_of(notice_id, notice_revision, passages, departure)
+  places = places_on(waypoints, passages, departure)
+  new_places = if places == places_on(first, passages, departure) { none } else { some(places) }
+  revision_of(notice_id, notice_revision, passages, departure, new_places)
+}
+
+// Where this route would be as each passage begins and ends, if it left at `departure`.
+fn places_on(waypoints: Route, passages: [Period], departure: Moment) -> List<Int> {
+  passages.flat_map(passage => {
+    route.coordinates_after(waypoints, passage.from - departure)
+      + route.coordinates_after(waypoints, passage.until - departure)
+  })
 }
 
 // Names what the operator is told: which revision of which notice, and which stretches of the
@@ -40,11 +65,12 @@ fn revision_of(
   notice_revision: Int,
   passages: [Period],
   departure: Moment,
+  new_places: List<Int>? = none,
 ) -> Text {
   claim result
     == signed_decimal(notice_revision)
       + "-"
-      + fingerprint(description(notice_id, passages, departure))
+      + fingerprint(description(notice_id, passages, departure) + addendum(new_places))
 
   var described: Text = notice_id
   for done, passage in passages {
@@ -53,12 +79,22 @@ fn revision_of(
     described.add(" {(passage.from - departure).micros()} {(passage.until - departure).micros()}")
   }
 
+  if new_places is some(numbers) {
+    described.add(";")
+    for number in numbers { described.add(" {number}") }
+  }
+
   "{notice_revision}-{codec.hex(sha256.sha256(described)[..16])}"
 }
 
 // The id, and then each number of the stretches after a space.
 spec fn description(notice_id: Str, passages: [Period], departure: Moment) -> [u8] {
   notice_id.bytes + spaced(stretches(passages, departure))
+}
+
+spec fn addendum(new_places: [Int]?) -> [u8] {
+  numbers = new_places else return []
+  [';'] + spaced(numbers)
 }
 
 spec fn spaced(numbers: [Int]) -> [u8] { numbers.flat_map(n => [' '] + signed_decimal(n)) }
@@ -104,11 +140,9 @@ pub fn entries(flight: Flight, notices: [(Text, Notice)]) -> List<Entry> {
   claim every entry in result {
     notices.has((entry.notice_id, entry.notice))
       and entry.passages == periods_inside(flight.waypoints, entry.notice.hazard.value)
-      and entry.revision == revision_of(
-        entry.notice_id,
-        entry.notice.revision,
+      and entry.revision == revision_on(
+        flight.waypoints, flight.first_route, entry.notice_id, entry.notice.revision,
         entry.passages,
-        flight.waypoints[0].at,
       )
   }
 
@@ -116,7 +150,8 @@ pub fn entries(flight: Flight, notices: [(Text, Notice)]) -> List<Entry> {
 
   // This lets a launch show that it records the same list.
   claim any unsorted: List<Entry> {
-    unsorted == conflicts(flight.waypoints, notices) and result == in_order_met(unsorted)
+    unsorted == conflicts(flight.waypoints, flight.first_route, notices)
+      and result == in_order_met(unsorted)
   }
 
   // No notice is listed twice.
@@ -135,17 +170,19 @@ pub fn entries(flight: Flight, notices: [(Text, Notice)]) -> List<Entry> {
     }
   }
 
-  found = notices.filter_map(((id, notice)) => entry_for(flight.waypoints, id, notice))
+  found = notices.filter_map(
+    ((id, notice)) => entry_for(flight.waypoints, flight.first_route, id, notice)
+  )
   spec unsorted = found
   prove is_in_given_order(found, notices)
   listed = in_order_met(found)
   proof sorting_keeps_given_order(listed, unsorted, notices)
-  prove unsorted == conflicts(flight.waypoints, notices)
+  prove unsorted == conflicts(flight.waypoints, flight.first_route, notices)
   listed
 }
 
-pub spec fn conflicts(waypoints: Route, notices: [(Text, Notice)]) -> [Entry] {
-  notices.filter_map(((id, notice)) => entry_for(waypoints, id, notice))
+pub spec fn conflicts(waypoints: Route, first_route: Route?, notices: [(Text, Notice)]) -> [Entry] {
+  notices.filter_map(((id, notice)) => entry_for(waypoints, first_route, id, notice))
 }
 
 pub fn in_order_met(take found: List<Entry>) -> List<Entry> {
@@ -166,7 +203,7 @@ pub fn acknowledged_at(flight: Flight, entry: Entry) -> Moment? {
 // The notice is no conflict, or its entry's current revision has been acknowledged.
 pub spec fn is_settled(flight: Flight, id: Str, notice: Notice) -> Bool {
   if id.size > Size.max_items() { return false }  // Only a proof's text can be that long.
-  revision = entry_for(flight.waypoints, id, notice)?.revision
+  revision = entry_for(flight.waypoints, flight.first_route, id, notice)?.revision
   revision is none or flight.acknowledged.get(id)?.revision == revision
 }
 
@@ -181,13 +218,13 @@ pub fn is_briefed(flight: Flight, notices: [(Text, Notice)]) -> Bool {
     passages = periods_inside(flight.waypoints, notice.hazard.value)
     passages.is_empty()
       or flight.acknowledged.get(id)?.revision
-        == revision_of(id, notice.revision, passages, flight.waypoints[0].at)
+        == revision_on(flight.waypoints, flight.first_route, id, notice.revision, passages)
   }
 
   claim result == are_settled(flight, notices)
 
   notices.all(((id, notice)) => {
-    entry = entry_for(flight.waypoints, id, notice) else return true
+    entry = entry_for(flight.waypoints, flight.first_route, id, notice) else return true
     acknowledged_at(flight, entry) is not none
   })
 }
@@ -202,7 +239,8 @@ pub fn acknowledge(
   revision: Str,
   now: Moment,
 ) {
-  claim succeeds == (entry_for(flight.waypoints, notice_id, notice)?.revision == revision)
+  claim succeeds
+    == (entry_for(flight.waypoints, flight.first_route, notice_id, notice)?.revision == revision)
   claim if succeeds { flight.acknowledged.get(notice_id)?.revision == revision }
   claim if succeeds {
     earlier = (old flight).acknowledged.get(notice_id)
@@ -212,43 +250,55 @@ pub fn acknowledge(
 
   claim if fails { identical(flight, old flight) }
   claim flight.waypoints == (old flight).waypoints and flight.label == (old flight).label
+  claim flight.first_route == (old flight).first_route
   claim every other: Text {
     other == notice_id or flight.acknowledged.get(other) == (old flight).acknowledged.get(other)
   }
 
-  entry = entry_for(flight.waypoints, notice_id, notice) else fail Refusal.no_conflict
+  entry =
+    entry_for(flight.waypoints, flight.first_route, notice_id, notice) else fail Refusal.no_conflict
   if entry.revision != revision { fail Refusal.stale_revision }
   if acknowledged_at(flight, entry) is none {
     flight.acknowledged[notice_id] = Acknowledgement { revision, at: now }
   }
 }
 
-// Gives the flight its delayed route, and forgets each acknowledgement whose entry has changed or
-// gone. Otherwise a second delay could bring the entry back already acknowledged, after the
+// Gives the flight its moved route, and forgets each acknowledgement whose entry has changed or
+// gone. Otherwise a second move could bring the entry back already acknowledged, after the
 // operator had seen it go. `notices` has to have every notice that was acknowledged.
-pub fn reschedule(edit flight: Flight, delayed: Route, notices: [(Text, Notice)]) {
-  claim flight.waypoints == delayed and flight.label == (old flight).label
+pub fn reschedule(edit flight: Flight, moved: Route, notices: [(Text, Notice)]) {
+  claim flight.waypoints == moved and flight.label == (old flight).label
+  claim flight.first_route == (old flight).first_route
 
   // An acknowledgement is kept exactly when it's of the entry as that now is.
   claim every (id, notice) in notices {
     if (old flight).acknowledged.get(id) is some(given)
-        and entry_for(delayed, id, notice)?.revision == given.revision {
+        and entry_for(moved, flight.first_route, id, notice)?.revision == given.revision {
       flight.acknowledged.get(id) == given
     }
   }
 
   claim every id, given in flight.acknowledged {
     (old flight).acknowledged.get(id) == given and any (notice_id, notice) in notices {
-      notice_id == id and entry_for(delayed, id, notice)?.revision == given.revision
+      notice_id == id
+        and entry_for(moved, flight.first_route, id, notice)?.revision == given.revision
     }
   }
 
   var kept = Map<Text, Acknowledgement>()
   for (id, notice) in notices {
     given = flight.acknowledged.get(id) else continue
-    if entry_for(delayed, id, notice)?.revision == given.revision { kept[id] = given }
+    if entry_for(moved, flight.first_route, id, notice)?.revision == given.revision {
+      kept[id] = given
+    }
   }
 
-  flight.waypoints = delayed
+  flight.waypoints = moved
   flight.acknowledged = kept
+}
+
+// Gives the flight any other route. `notices` has to have every notice that was acknowledged.
+pub fn reroute(edit flight: Flight, waypoints: Route, notices: [(Text, Notice)]) {
+  if flight.first_route is none { flight.first_route = flight.waypoints }
+  reschedule(edit flight, waypoints, notices)
 }

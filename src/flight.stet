@@ -14,6 +14,10 @@ pub data Flight {
   waypoints: Route,
   acknowledged: Map<Text, Acknowledgement> = Map(),  // by the notice's id
   status: Status = :planned,
+
+  // The route as it was before its first change, or none if it has only ever been delayed. The
+  // revisions of the briefing's entries are measured against it, so it stays once it's set.
+  first_route: Route? = none,
 }
 
 // Whether one change may turn this flight into that one.

@@ -60,6 +60,14 @@ pub fn point_at(route: Route, at: Moment) -> Waypoint {
   }
 }
 
+// The latitude, longitude and height that `point_at` gives this long after the departure, in their
+// smallest units. There are none if the flight isn't under way then.
+pub fn coordinates_after(route: Route, elapsed: Duration) -> List<Int> {
+  if not (0s <= elapsed <= arrival(route) - departure(route)) { return [] }
+  point = point_at(route, departure(route) + elapsed)
+  [point.lat.units, point.lon.units, point.height_m.units]
+}
+
 spec fn is_on_leg(from: Waypoint, to: Waypoint, point: Waypoint) -> Bool {
   (elapsed, length) = (point.at.micros() - from.at.micros(), to.at.micros() - from.at.micros())
   0 <= elapsed <= length

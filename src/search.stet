@@ -12,14 +12,15 @@ const most_searched_in_a_change = 8
 data Finding { notice: Notice, entry: Entry? }
 
 // `findings` are by the notice's id.
-pub type Search { waypoints: Route, findings: Map<Text, Finding> }
+pub type Search { waypoints: Route, first_route: Route?, findings: Map<Text, Finding> }
   claim every id, finding in @findings {
-    finding.entry == entry_for(@waypoints, id, finding.notice)
+    finding.entry == entry_for(@waypoints, @first_route, id, finding.notice)
   }
 
-fn Search.finding(self, waypoints: Route, id: Str, notice: Notice) -> read Finding? {
+fn Search.finding(self, flight: Flight, id: Str, notice: Notice) -> read Finding? {
   finding = try @findings.get(id)
-  if finding.notice == notice and @waypoints == waypoints { finding } else { none }
+  is_same_route = @waypoints == flight.waypoints and @first_route == flight.first_route
+  if finding.notice == notice and is_same_route { finding } else { none }
 }
 
 // Reuses what still holds of an earlier search. It stops at the first entry that's open, since that
@@ -27,9 +28,9 @@ fn Search.finding(self, waypoints: Route, id: Str, notice: Notice) -> read Findi
 pub fn Search.new(flight: Flight, notices: [(Text, Notice)], earlier: Search?) -> Search {
   var findings = Map<Text, Finding>()
   for (id, notice) in notices {
-    entry = match earlier?.finding(flight.waypoints, id, notice) {
+    entry = match earlier?.finding(flight, id, notice) {
       some(finding) => finding.entry
-      none => entry_for(flight.waypoints, id, notice)
+      none => entry_for(flight.waypoints, flight.first_route, id, notice)
     }
 
     is_open = entry is some(conflict) and acknowledged_at(flight, conflict) is none
@@ -37,7 +38,7 @@ pub fn Search.new(flight: Flight, notices: [(Text, Notice)], earlier: Search?) -
     if is_open { break }
   }
 
-  Search { waypoints: flight.waypoints, findings }
+  Search { waypoints: flight.waypoints, first_route: flight.first_route, findings }
 }
 
 pub type Verdict = briefed(List<Entry>) | not_briefed | out_of_date
@@ -57,14 +58,14 @@ pub fn verdict(search: Search?, flight: Flight, notices: [(Text, Notice)]) -> Ve
   for done, (id, notice) in notices {
     invariant entry_for.calls.size == searched and searched <= most_searched_in_a_change
     invariant every i in 0..done { is_settled(flight, notices[i].0, notices[i].1) }
-    invariant found == briefing.conflicts(flight.waypoints, notices[..done])
+    invariant found == briefing.conflicts(flight.waypoints, flight.first_route, notices[..done])
 
-    entry = match search?.finding(flight.waypoints, id, notice) {
+    entry = match search?.finding(flight, id, notice) {
       some(finding) => copy finding.entry
       none => {
         if searched == most_searched_in_a_change { return :out_of_date }
         searched += 1
-        entry_for(flight.waypoints, id, notice)
+        entry_for(flight.waypoints, flight.first_route, id, notice)
       }
     }
 

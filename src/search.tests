@@ -25,11 +25,15 @@ test "whatever changes after a search, a verdict is the briefing's, and a new se
   for round in 0..10 {
     for i in 0..rng.below(8) {
       (shape, which) = (random_shape(edit rng), rng.below(max(notices.size, 1)))
-      match if notices.is_empty() { 0 } else { rng.below(4) } {
+      match if notices.is_empty() { 0 } else { rng.below(5) } {
         0 => notices.push(("{round}-{i}", posted(shape.hazard())))
         1 => notices[which].1 = notices[which].1.amended(shape.hazard(), clock(0))
         2 => _ = notices.remove(which)
-        _ => model.departure = rng.below(6)
+        3 => model.departure = rng.below(6)
+        _ => {
+          model = random_flight(edit rng, operator: 0)
+          briefing.reroute(edit flight, model.waypoints(), notices)
+        }
       }
     }
 

@@ -19,7 +19,8 @@ fn post_and_acknowledge(api: web.Client, flight: Str, count: Int) {
   notice = Notice { hazard: Frozen.of(hazard), revision: 1, revised_at: Moment.epoch() }
   for _ in 0..count {
     saved = api.post_json<Saved>("/notices", json.encode(hazard))
-    entry = briefing.entry_for(waypoints, saved.id, notice) else panic("it conflicts")
+    entry =
+      briefing.entry_for(waypoints, first_route: none, saved.id, notice) else panic("it conflicts")
     built.acknowledge(api, flight, Entry { revision: entry.revision, notice: saved, passages: [] })
   }
 }

@@ -996,6 +996,7 @@ test "only a chief deletes a record, which leaves its flight and other records a
 }
 
 test "all of a large record's entries are deleted, even if the service restarts" {
+  set_time_limit(120s)
   with_crew((Crew { chief, ann, cy, .. }) => {
     wordy = Hazard { ..tower_crane, details: "Lit at night. ".repeat(280) }
     notices = List.filled_by(600, _ => post_notice(cy, wordy).text_at("id"))

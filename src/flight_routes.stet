@@ -1,8 +1,9 @@
-// The routes for filing, reading, delaying and canceling flights.
+// The routes for filing, reading, delaying, rerouting and canceling flights.
 import error
 import json { Json }
 import server/http { Created, Reply, Request, Response, SignedIn }
 import server/private_rows { Private }
+import server/saved_state { Tx }
 import server/store
 import server/verbs { Verbs }
 import ./access
@@ -18,6 +19,7 @@ pub fn add_routes(edit router: http.Router<Text>) {
   router.write("POST /flights", file)
   router.read("GET /flights/:id", show)
   router.write("PUT /flights/:id/departure", reschedule)
+  router.write("PUT /flights/:id/waypoints", reroute)
   router.write("DELETE /flights/:id", cancel)
 
   // With a time limit of its own, a page may take its two seconds even when memory is short.
@@ -147,6 +149,51 @@ fn rescheduled(state: State, take flight: Flight, departure: Moment) -> Flight {
   notices = state.notices.get_all(flight.acknowledged.keys())
   briefing.reschedule(edit flight, delayed, notices)
   flight
+}
+
+data NewWaypoints is Json { waypoints: NewRoute }
+
+// A flight as it was read, and as it is with its new route.
+data Rerouting { was: Flight, moved: Flight }
+
+// The write is tried before any search, so a repeat or a refusal doesn't wait for one, and a repeat
+// doesn't need the flight to be there still. As with a delay, it searches again if the operator
+// changes the flight meanwhile.
+fn reroute(caller: SignedIn<Text>, request: Request, id: Str, new: NewWaypoints) -> Response {
+  var searched: Rerouting? = none
+  loop {
+    response = database.write(request, caller, (state, tx) => {
+      try_reroute(edit state, edit tx, id, new.waypoints, searched)
+    })
+
+    if response.status != flight_has_changed { return response }
+    searched = database.read(request, state => {
+      was = access.flight_to_read(state, caller, id)
+      var moved = was
+      briefing.reroute(edit moved, new.waypoints, state.notices.get_all(was.acknowledged.keys()))
+      Rerouting { was, moved }
+    })
+  }
+}
+
+fn try_reroute(
+  edit state: State,
+  edit tx: Tx,
+  id: Str,
+  waypoints: Route,
+  searched: Rerouting?,
+) -> Response {
+  current = access.flight_to_change(state, tx, id)
+  if current.waypoints == waypoints { return http.json_of(200, view(id, current)) }
+  if current.status != :planned { fail wrong_status(current.status) }
+
+  if searched is some(Rerouting { was, moved }) and was == current {
+    state.flights.put(id, Private(tx.user_id, Flight { ..moved, status: current.status }))
+    return http.json_of(200, view(id, moved))
+  }
+
+  tx.rollback()
+  http.empty(flight_has_changed)
 }
 
 fn cancel(caller: SignedIn<Text>, request: Request, id: Str) -> Response {

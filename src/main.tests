@@ -17,7 +17,7 @@ import ./notice { Band, Hazard }
 import ./period as periods { Period }
 import ./route { Waypoint }
 import ./samples { at, eastward, hazard, period, waypoint }
-import ./space { Longitude, Position }
+import ./space { Latitude, Longitude, Position }
 
 with scenarios
 
@@ -61,6 +61,10 @@ fn file_flight(operator: TestClient, label: Str, waypoints: List<Waypoint>) -> R
 
 fn depart_at(operator: TestClient, flight: Str, departure: Moment) -> Reply {
   operator.put("/flights/{flight}/departure", json.object().put("departure", departure).finish())
+}
+
+fn send_route(operator: TestClient, flight: Str, waypoints: List<Waypoint>) -> Reply {
+  operator.put("/flights/{flight}/waypoints", json.object().put("waypoints", waypoints).finish())
 }
 
 fn briefing_of(member: TestClient, flight: Str) -> Reply {
@@ -527,18 +531,17 @@ test "each route takes a time exactly when it could send it back with a year of 
       active: [period("08:00:00", "18:00:00"), Period { from, until }],
     }
 
+    hover = [from, until].map(moment => Waypoint { ..eastward()[0], at: moment })
     statuses = [
       post_notice(chief, odd),
       amend_notice(chief, crane, 1, odd),
-      file_flight(ann, "Serum", [from, until].map(moment => Waypoint {
-        ..eastward()[0],
-        at: moment,
-      })),
+      file_flight(ann, "Serum", hover),
       depart_at(ann, flight, from),
+      send_route(ann, flight, hover),
     ].map(reply => reply.status())
 
     expect statuses
-      == if [from, until].all(has_four_digit_year) { [201, 200, 201, 200] } else { [400; 4] }
+      == if [from, until].all(has_four_digit_year) { [201, 200, 201, 200, 200] } else { [400; 5] }
   })
 }
 
@@ -728,10 +731,10 @@ const late_kites = over_clinic_route("Kites", 30.066, 30.068, "10:10:00")
 // Ann and Bo are operators, and Cy is an officer.
 data Crew { chief: TestClient, ann: TestClient, bo: TestClient, cy: TestClient }
 
-// Starts at 09:40 on the day of the flights.
-fn with_crew(scene: fn(Crew)) {
+// Starts on the day of the flights.
+fn with_crew(scene: fn(Crew), from: Str = "09:40:00") {
   with_server(() => {
-    set_clock(at("09:40:00"))
+    set_clock(at(from))
     crew = Crew {
       chief: log_in("chief"),
       ann: sign_up("ann"),
@@ -1059,6 +1062,199 @@ test "a filter with any other value is refused" {
         expect chief.get("/flights?{field}={value}").status() == 400
       }
     }
+  })
+}
+
+// New routes
+
+fn over(clock: Str, lon: Longitude, lat: Latitude = -1.95) -> Waypoint {
+  Waypoint { at: at(clock), lat, lon, height_m: 1_600 }
+}
+
+const past_the_mast = clinic_route("10:00:00") + [over("10:02:00", 30.08)]
+
+const turning_south: List<Waypoint> = [
+  over("10:00:00", 30.06),
+  over("10:00:30", 30.065),
+  over("10:01:30", 30.065, lat: -1.96),
+]
+
+const lower_down = clinic_route("10:00:00").map(filed => Waypoint { ..filed, height_m: 1_550 })
+
+// Starts at 09:00, with Ann's flight to the clinic briefed on a crane and kites. A mast lies
+// beyond.
+fn with_flight_to_reroute(scene: fn(Crew, Text)) {
+  with_crew(crew => {
+    for posted in [
+      tower_crane,
+      over_clinic_route("Kites", 30.066, 30.068, "06:00:00"),
+      over_clinic_route("Mast", 30.072, 30.074, "06:00:00"),
+    ] {
+      expect post_notice(crew.cy, posted).status() == 201
+    }
+
+    flight = briefed_flight(crew.ann)
+    wait(1s)  // so that an acknowledgement that's made afresh has another time
+    scene(crew, flight)
+  }, from: "09:00:00")
+}
+
+// The flight and its briefing, as they're sent.
+fn as_read(member: TestClient, flight: Str) -> (Text, Text) {
+  (member.get("/flights/{flight}").body, briefing_of(member, flight).body)
+}
+
+test "a longer route keeps the entries that it had and opens the new one, and is what's launched" {
+  with_flight_to_reroute((Crew { ann, .. }, flight) => {
+    earlier = briefing_of(ann, flight)
+    reply = send_route(ann, flight, past_the_mast)
+    expect reply.status() == 200 and reply.body == ann.get("/flights/{flight}").body
+    expect reply.text_at("id") == flight and reply.text_at("label") == "Blood"
+    expect reply.json_at("waypoints") == json.encode(past_the_mast)
+
+    later = briefing_of(ann, flight)
+    expect titles(later) == ["Crane", "Kites", "Mast"] and open_titles(later) == ["Mast"]
+    for i in 0..2 {
+      expect later.json_at("entries.{i}") == earlier.json_at("entries.{i}")
+    }
+
+    expect is_passed(later, 2, "10:01:12", "10:01:24")
+    page = ann.get("/flights")
+    expect page.json_at("flights.0.arrival") == json.encode(at("10:02:00"))
+    expect page.json_at("flights.0.briefed") == "false"
+
+    scenarios.kill()
+    start([])
+    expect as_read(ann, flight) == (reply.body, later.body)
+    expect ann.get("/flights").body == page.body
+
+    expect acknowledge(ann, later, 2).status() == 204
+    set_clock(at("09:50:00"))
+    expect launch(ann, flight).status() == 201
+    record = record_of(ann, flight)
+    expect record.json_at("waypoints") == json.encode(past_the_mast)
+    expect titles(record) == ["Crane", "Kites", "Mast"]
+  })
+}
+
+test "an entry that one route avoids and another brings back is open" {
+  with_flight_to_reroute((Crew { ann, .. }, flight) => {
+    crane = briefing_of(ann, flight).json_at("entries.0")
+    expect send_route(ann, flight, turning_south).status() == 200
+    south = briefing_of(ann, flight)
+    expect south.json_at("entries") == "[{crane}]" and open_titles(south) == []
+
+    expect send_route(ann, flight, clinic_route("10:00:00")).status() == 200
+    back = briefing_of(ann, flight)
+    expect back.json_at("entries.0") == crane and open_titles(back) == ["Kites"]
+  })
+}
+
+test "the same route changes nothing, and one that only moves the clock reopens nothing" {
+  with_flight_to_reroute((Crew { ann, .. }, flight) => {
+    earlier = as_read(ann, flight)
+    same = send_route(ann, flight, clinic_route("10:00:00"))
+    expect same.status() == 200 and same.body == earlier.0 and as_read(ann, flight) == earlier
+
+    for (departure, enter, leave) in [
+      ("10:20:00", "10:20:12", "10:20:24"),
+      ("09:30:00", "09:30:12", "09:30:24"),
+    ] {
+      expect send_route(ann, flight, clinic_route(departure)).status() == 200
+      moved = briefing_of(ann, flight)
+      expect moved.json_at("departure") == json.encode(at(departure))
+      expect is_passed(moved, 0, enter, leave) and open_titles(moved) == []
+    }
+  })
+}
+
+test "an entry that's met later after the departure is open" {
+  with_flight_to_reroute((Crew { ann, .. }, flight) => {
+    hovering = [over("10:00:00", 30.06), over("10:01:00", 30.06), over("10:02:00", 30.07)]
+    expect send_route(ann, flight, hovering).status() == 200
+    later = briefing_of(ann, flight)
+    expect open_titles(later) == ["Crane", "Kites"]
+    expect is_passed(later, 0, "10:01:12", "10:01:24")
+      and is_passed(later, 1, "10:01:36", "10:01:48")
+    acknowledge_all(ann, flight)
+    expect open_titles(briefing_of(ann, flight)) == []
+  })
+}
+
+test "an entry that's met at the same times in another place is open, and has to be read again" {
+  with_flight_to_reroute((Crew { ann, .. }, flight) => {
+    earlier = briefing_of(ann, flight)
+    expect send_route(ann, flight, lower_down).status() == 200
+    expect outcome(acknowledge(ann, earlier, 0)) == "stale_revision"
+    later = briefing_of(ann, flight)
+    expect is_passed(later, 0, "10:00:12", "10:00:24") and open_titles(later) == ["Crane", "Kites"]
+
+    acknowledge_all(ann, flight)
+    expect depart_at(ann, flight, at("09:10:00")).status() == 200
+    expect launch(ann, flight).status() == 201
+  })
+}
+
+test "a bad route is refused as it is when filed, and no refusal changes anything" {
+  with_flight_to_reroute((Crew { ann, bo, cy, .. }, flight) => {
+    (earlier, first) = (as_read(ann, flight), over("10:00:00", 30.06))
+    too_long = List.filled_by(201, i => Waypoint { ..first, at: first.at + i * 1s })
+    var pairs = [[first], too_long, [first, over("10:00:00", 30.07)]].map(
+      bad => (send_route(ann, flight, bad), file_flight(ann, "Serum", bad))
+    )
+    pairs.push(
+      (ann.put("/flights/{flight}/waypoints", "\{}"), ann.post("/flights", `{"label":"Serum"}`))
+    )
+
+    for (sent, filed) in pairs {
+      expect sent.status() == 400 and filed.status() == 400
+      for field in ["error", "field", "message"] {
+        expect sent.text_at(field) == filed.text_at(field)
+      }
+    }
+
+    for good in [past_the_mast, clinic_route("10:00:00")] {
+      expect [bo, cy].map(member => send_route(member, flight, good).status()) == [404, 403]
+      expect send_route(ann, "unknown", good).status() == 404
+    }
+
+    scenarios.set_disk_fault(:full)
+    expect send_route(ann, flight, turning_south).status() == 507
+    expect as_read(ann, flight) == earlier
+  })
+}
+
+test "a launched flight takes no route but its own" {
+  with_flight_to_reroute((Crew { ann, .. }, flight) => {
+    set_clock(at("09:50:00"))
+    expect launch(ann, flight).status() == 201
+    if each(true, false) { expect land(ann, flight).status() == 204 }
+    earlier = as_read(ann, flight)
+    for other in [turning_south, clinic_route("10:05:00")] {
+      expect outcome(send_route(ann, flight, other)) == "wrong_status"
+    }
+
+    same = send_route(ann, flight, clinic_route("10:00:00"))
+    expect same.status() == 200 and same.body == earlier.0 and as_read(ann, flight) == earlier
+  })
+}
+
+test "a repeat of a new route gets the first reply, whatever has become of the flight" {
+  with_flight_to_reroute((Crew { ann, .. }, flight) => {
+    second = briefed_flight(ann)
+    (other, keyed) = (as_read(ann, second), ann.with_header("idempotency-key", "longer"))
+    first = send_route(keyed, flight, past_the_mast)
+    expect first.status() == 200 and send_route(ann, flight, turning_south).status() == 200
+    repeated = send_route(keyed, flight, past_the_mast)
+    expect repeated.status() == 200 and repeated.body == first.body
+    expect ann.get("/flights/{flight}").json_at("waypoints") == json.encode(turning_south)
+    expect flight_ids(ann) == [second, flight] and as_read(ann, second) == other
+
+    set_clock(at("09:50:00"))
+    expect launch(ann, flight).status() == 201
+    expect send_route(keyed, flight, past_the_mast).body == first.body
+    expect land(ann, flight).status() == 204 and ann.delete("/flights/{flight}").status() == 204
+    expect send_route(keyed, flight, past_the_mast).body == first.body
   })
 }
 
@@ -1618,6 +1814,7 @@ fn set_up_customer(name: Str) -> Customer {
   _ = chief.delete("/members/{name}2")
   flight = file_flight(operator, "{name}'s blood", eastward()).text_at("id")
   acknowledge_all(operator, flight)
+  _ = send_route(operator, flight, eastward() + [waypoint("10:20:00", 10, 10, 100)])
   _ = depart_at(operator, flight, at("10:05:00"))
   due = route.leaving_at(eastward(), soon) else panic("that's within the years")
   flown = file_flight(operator, "{name}'s plasma", due).text_at("id")

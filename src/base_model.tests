@@ -58,7 +58,18 @@ pub data Place { x: Int, y: Int, storey: Int }
 pub data ModelNotice { id: Text, shape: Shape, revision: Int }
 
 // What an entry tells the operator. A tick is half a minute, and they count from the departure.
-pub data ModelEntry { notice_id: Text, notice_revision: Int, ticks: List<Int> }
+// `new_ends` is only for telling which entries share a revision, even on different flights. It has
+// where each passage begins and ends, unless the flight as it was filed was there at those ticks.
+pub data ModelEntry {
+  notice_id: Text,
+  notice_revision: Int,
+  ticks: List<Int>,
+  new_ends: List<Place?> = [],
+}
+
+fn ModelEntry.ends(self, places: [Place]) -> List<Place?> {
+  @passages().flat_map(((first, last)) => [places.get(first), places.get(last)])
+}
 
 // The first and last tick of each run.
 pub fn ModelEntry.passages(self) -> List<(Int, Int)> {
@@ -73,25 +84,60 @@ pub data ModelFlight {
   departure: Int,       // in minutes after 10:00
   places: List<Place>,  // at each tick
   turns: List<Int>,     // the ticks that are waypoints
+  filed: List<Place> = [],
   acknowledged: Set<Text> = Set(),
   status: Text = "planned",
 }
 
 // It has up to four legs, which may turn, climb, descend, hover or double back.
 pub fn random_flight(edit rng: random.Rng, operator: Int) -> ModelFlight {
-  var here = Place { x: 2 * rng.below(3) - 2, y: 2 * rng.below(3) - 2, storey: 0 }
-  var places: List<Place> = [here], turns: List<Int> = [0]
-  for _ in 0..=rng.below(4) {
-    (east, north, up) = (rng.below(3) - 1, rng.below(3) - 1, rng.below(3) - 1)
-    for _ in 0..2 * (1 + rng.below(3)) {
-      here = Place { x: here.x + east, y: here.y + north, storey: here.storey + up }
-      places.push(here)
-    }
+  start = Place { x: 2 * rng.below(3) - 2, y: 2 * rng.below(3) - 2, storey: 0 }
+  var flight = ModelFlight { operator, departure: rng.below(6), places: [start], turns: [0] }
+  for _ in 0..=rng.below(4) { flight.add_leg(edit rng) }
+  flight.filed = flight.places
+  flight
+}
 
-    turns.push(places.size - 1)
+fn ModelFlight.add_leg(edit self, edit rng: random.Rng) {
+  (east, north, up) = (rng.below(3) - 1, rng.below(3) - 1, rng.below(3) - 1)
+  for _ in 0..2 * (1 + rng.below(3)) {
+    here = @places[@places.size - 1]
+    @places.push(Place { x: here.x + east, y: here.y + north, storey: here.storey + up })
   }
 
-  ModelFlight { operator, departure: rng.below(6), places, turns }
+  @turns.push(@places.size - 1)
+}
+
+// The same flight on a route that's like its own, so that some entries stay as they were.
+pub fn ModelFlight.varied(self, edit rng: random.Rng) -> ModelFlight {
+  var flight = self
+  if rng.below(3) == 0 { flight.departure = rng.below(6) }
+  match rng.below(6) {
+    // It turns off, or flies on.
+    0 | 1 => {
+      last = 2 * rng.below(@places.size / 2 + 1)
+      flight.places.truncate(last + 1)
+      flight.turns = @turns.filter(tick => tick < last) + [last]
+      flight.add_leg(edit rng)
+    }
+    // It's a storey higher or lower, or a square to one side.
+    2 | 3 => {
+      (north, up) = [(2, 0), (-2, 0), (0, 2), (0, -2)][rng.below(4)]
+      flight.places = @places.map(it => Place { ..it, y: it.y + north, storey: it.storey + up })
+    }
+    // It waits for a minute first.
+    4 => {
+      flight.places = [@places[0], @places[0]] + @places
+      flight.turns = [0] + @turns.map(tick => tick + 2)
+    }
+    // It follows the same path, with perhaps one more waypoint along it.
+    _ => {
+      flight.turns.push_unique(rng.below(@places.size))
+      flight.turns.sort()
+    }
+  }
+
+  flight
 }
 
 pub fn ModelFlight.waypoint(self, tick: Int) -> Waypoint {
@@ -118,7 +164,15 @@ pub fn ModelFlight.entry(self, posted: ModelNotice) -> ModelEntry? {
   }
 
   if ticks.is_empty() { return none }
-  ModelEntry { notice_id: posted.id, notice_revision: posted.revision, ticks }
+  var entry = ModelEntry { notice_id: posted.id, notice_revision: posted.revision, ticks }
+  if entry.ends(@places) != entry.ends(@filed) { entry.new_ends = entry.ends(@places) }
+  entry
+}
+
+// How long after the departure, and where, each passage begins and ends.
+fn ModelFlight.shown(self, posted: ModelNotice) -> (List<(Int, Int)>, List<Place?>)? {
+  entry = try @entry(posted)
+  (entry.passages(), entry.ends(@places))
 }
 
 // `body` is the record as it was first read, and `operator` is none once they've left.
@@ -178,6 +232,16 @@ pub fn Base.delay(edit self, which: Int, departure: Int) {
       _ = flight.acknowledged.swap_remove(posted.id)
     }
   }
+}
+
+pub fn Base.reroute(edit self, which: Int, take moved: ModelFlight) {
+  for posted in @notices {
+    if moved.shown(posted) != @flights[which].shown(posted) {
+      _ = moved.acknowledged.swap_remove(posted.id)
+    }
+  }
+
+  @flights[which] = moved
 }
 
 // Acknowledges an entry that was once shown, and returns the error's code, or "" if there's none.

@@ -1546,6 +1546,7 @@ type Action =
   | file
   | cancel
   | delay
+  | reroute
   | acknowledge_each
   | acknowledge_one
   | acknowledge_any_seen
@@ -1573,10 +1574,13 @@ fn Run.random_action(self, edit rng: random.Rng) -> Action {
   if @model.notices.size < 3 { return :post }
   if @model.flights.size < 2 { return :file }
 
-  // Delays, acknowledgements and launches come up more often, since the rules turn on them.
+  // These come up more often, since the rules turn on them.
   likely: List<Action> = [
     :delay,
     :delay,
+    :reroute,
+    :reroute,
+    :acknowledge_each,
     :acknowledge_each,
     :acknowledge_any_seen,
     :acknowledge_any_seen,
@@ -1621,6 +1625,14 @@ fn Run.act(edit self, edit rng: random.Rng, action: Action) {
       expect outcome(depart_at(@operators[operator], id, clock(departure)))
         == if status == "planned" { "200" } else { "wrong_status" }
       if status == "planned" { @model.delay(flight, departure) }
+    }
+    :reroute => {
+      earlier = copy @model.flights[flight]
+      moved = earlier.varied(edit rng)
+      is_allowed = earlier.status == "planned" or moved.waypoints() == earlier.waypoints()
+      expect outcome(send_route(@operators[earlier.operator], earlier.id, moved.waypoints()))
+        == if is_allowed { "200" } else { "wrong_status" }
+      if is_allowed { @model.reroute(flight, moved) }
     }
     :acknowledge_each => for seen in @current(flight) { @acknowledge(flight, seen) }
     :acknowledge_one => if rng.choice(@current(flight)) is some(seen) { @acknowledge(flight, seen) }
@@ -1704,6 +1716,7 @@ fn Run.intrude(self, flight: Int, notice: Int) {
   for (member, status) in [(@operators[1 - operator], 404), (@chief, 403)] {
     for seen in @current(flight) { expect send_seen(member, id, seen).status() == status }
     expect depart_at(member, id, clock(60)).status() == status
+    expect send_route(member, id, eastward()).status() == status
     expect member.delete("/flights/{id}").status() == status
     expect launch(member, id).status() == status and land(member, id).status() == status
   }

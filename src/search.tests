@@ -31,7 +31,7 @@ test "whatever changes after a search, a verdict is the briefing's, and a new se
         2 => _ = notices.remove(which)
         3 => model.departure = rng.below(6)
         _ => {
-          model = random_flight(edit rng, operator: 0)
+          model = model.varied(edit rng)
           briefing.reroute(edit flight, model.waypoints(), notices)
         }
       }

@@ -15,7 +15,7 @@ import ./base_model {
 }
 import ./notice { Band, Hazard }
 import ./period as periods { Period }
-import ./route { Waypoint }
+import ./route { Route, Waypoint }
 import ./samples { at, eastward, hazard, period, waypoint }
 import ./space { Latitude, Longitude, Position }
 
@@ -1318,6 +1318,99 @@ test "an acknowledgement or a delay that races a cancellation never brings the f
 
     expect statuses[0] is 204 | 404 and statuses[1] is 200 | 404 and statuses[2] == 204
     expect ann.get("/flights").int_at("flights.size") == 0
+  })
+}
+
+test "a new route that races acknowledgements keeps just those of the entries that it left alone" {
+  set_time_limit(120s)
+  with_flight_to_reroute((Crew { ann, .. }, _) => {
+    flight = file_flight(ann, "Serum", past_the_mast).text_at("id")
+    seen = briefing_of(ann, flight)
+    descending =
+      clinic_route("10:00:00") + [Waypoint { ..over("10:02:00", 30.08), height_m: 1_550 }]
+    outcomes = simulate(only: [], () => tasks.map_index(4, i => {
+      outcome(
+        if i == 0 { send_route(ann, flight, descending) } else { acknowledge(ann, seen, i - 1) }
+      )
+    }))
+
+    expect outcomes[..3] == ["200", "204", "204"] and ["204", "stale_revision"].has(outcomes[3])
+    expect open_titles(briefing_of(ann, flight)) == ["Mast"]
+  })
+}
+
+test "two new routes, a delay and an amendment at once end as they would one after another" {
+  set_time_limit(120s)
+  with_flight_to_reroute((Crew { ann, cy, .. }, flight) => {
+    crane = briefing_of(ann, flight).text_at("entries.0.notice.id")
+    statuses = simulate(only: [], () => tasks.map_index(4, i => match i {
+      0 => send_route(ann, flight, past_the_mast).status()
+      1 => send_route(ann, flight, turning_south).status()
+      2 => depart_at(ann, flight, at("10:20:00")).status()
+      _ => amend_notice(cy, crane, 1, Hazard { ..tower_crane, details: "Taller" }).status()
+    }))
+
+    expect statuses == [200; 4]
+    briefing = briefing_of(ann, flight)
+    is_south = titles(briefing) == ["Crane"]
+    last: Route = if is_south { turning_south } else { past_the_mast }
+    expect ["10:00:00", "10:20:00"].any(departure => {
+      ann.get("/flights/{flight}").json_at("waypoints")
+        == json.encode(route.leaving_at(last, at(departure)))
+    })
+
+    // The kites went away with the turn to the south, so they're open even if they came back.
+    expect open_titles(briefing) == if is_south { ["Crane"] } else { ["Crane", "Kites", "Mast"] }
+  })
+}
+
+test "a new route that races a cancellation never brings the flight back" {
+  with_flight_to_reroute((Crew { ann, .. }, flight) => {
+    statuses = simulate(only: [], () => tasks.map_index(2, i => {
+      if i == 0 { return send_route(ann, flight, past_the_mast).status() }
+      ann.delete("/flights/{flight}").status()
+    }))
+
+    expect statuses[0] is 200 | 404 and statuses[1] == 204 and flight_ids(ann) == []
+  })
+}
+
+test "of a launch and a new route that reopens an entry, at once, just one is done" {
+  set_time_limit(120s)
+  with_few_or_many_notices((Crew { ann, cy, .. }) => {
+    _ = post_notice(cy, tower_crane)
+    flight = briefed_flight(ann)
+    earlier = briefing_of(ann, flight)
+    set_clock(at("09:50:00"))
+    outcomes = simulate(only: [], () => tasks.map_index(2, i => {
+      outcome(if i == 0 { launch(ann, flight) } else { send_route(ann, flight, lower_down) })
+    }))
+
+    if status_of(ann, flight) == "airborne" {
+      expect outcomes == ["201", "wrong_status"]
+      for shown in [record_of(ann, flight), briefing_of(ann, flight)] {
+        expect shown.json_at("entries") == earlier.json_at("entries")
+      }
+    } else {
+      expect outcomes == ["not_briefed", "200"] and record_of(ann, flight).status() == 404
+    }
+  })
+}
+
+test "whatever fails, a new route is saved with its acknowledgements, or nothing changes" {
+  set_time_limit(120s)
+  with_flight_to_reroute((Crew { ann, .. }, flight) => {
+    (earlier, keyed) = (as_read(ann, flight), ann.with_header("idempotency-key", "south"))
+    sent = simulate(() => send_route(keyed, flight, turning_south))
+    power_loss()
+    start([])
+
+    saved = as_read(ann, flight)
+    retried = send_route(keyed, flight, turning_south)
+    expect retried.status() == 200 and retried.json_at("waypoints") == json.encode(turning_south)
+    expect saved == as_read(ann, flight) or (saved == earlier and sent.end is not :status(200))
+    expect send_route(ann, flight, clinic_route("10:00:00")).status() == 200
+    expect open_titles(briefing_of(ann, flight)) == ["Kites"]
   })
 }
 

@@ -108,6 +108,11 @@ pub fn delay(api: web.Client, flight: Str, by: Duration) {
   send(api, "PUT", "/flights/{flight}/departure", moved.finish())
 }
 
+pub fn reroute(api: web.Client, flight: Str, waypoints: List<Waypoint>) {
+  moved = json.object().put("waypoints", waypoints)
+  send(api, "PUT", "/flights/{flight}/waypoints", moved.finish())
+}
+
 // Launches go by the real clock, so their notices are active at any time.
 pub const always = Period { from: first_writable_time, until: last_writable_time }
 

@@ -4,12 +4,12 @@ import exec
 import json { Json }
 import tasks
 import web
-import /src/notice { Hazard }
+import /src/notice { Band, Hazard }
 import /src/route { Waypoint }
 import ./built { Briefing, Saved, comb, zigzag }
 
 data Listed is Json { id: Text, briefed: Bool }
-data Progress is Json { status: Text }
+data Progress is Json { status: Text, waypoints: List<Waypoint> }
 data Page is Json { flights: List<Listed>, next: Text }
 
 fn overhead() -> List<Waypoint> {
@@ -38,7 +38,7 @@ fn briefing_of(api: web.Client, flight: Str) -> Briefing {
   json.decode<Briefing>(reply.full_body())
 }
 
-fn delay_a_flight(api: web.Client, notice_count: Int) {
+fn delay_and_reroute_a_flight(api: web.Client, notice_count: Int) {
   // Every leg has to be searched, but only the first is low enough to meet anything.
   var climbing = overhead()
   climbing[0].height_m = 100
@@ -48,30 +48,56 @@ fn delay_a_flight(api: web.Client, notice_count: Int) {
   built.delay(api, flight, 90s)
   delayed = briefing_of(api, flight)
   if not delayed.briefed or delayed.entries.size != notice_count { panic("something was lost") }
+
+  climbing[199].height_m = 600
+  while_amending(
+    api,
+    flight,
+    shown => shown.waypoints == climbing,
+    () => { built.reroute(api, flight, climbing) },
+  )
+
+  rerouted = briefing_of(api, flight)
+  if not rerouted.briefed or rerouted.entries.size != notice_count { panic("something was lost") }
 }
 
-// Meanwhile the chief keeps amending a notice. That's never kept waiting, and doesn't put the
-// launch off.
 fn launch_a_flight(api: web.Client) {
   flight = built.file_flight(api, overhead())
   built.make_due(api, flight)
-  id = api.post_json<Saved>("/notices", json.encode(comb())).id
+  while_amending(
+    api,
+    flight,
+    shown => shown.status != "planned",
+    () => {
+      built.check_status(api, "POST", "/flights/{flight}/launch", 201)
+    },
+  )
+}
+
+// Makes a slow change to the flight, while the chief keeps amending a notice that it doesn't meet.
+// The chief is never kept waiting, and doesn't put the change off.
+fn while_amending<E>(
+  api: web.Client,
+  flight: Str,
+  is_done: fn(Progress) -> Bool,
+  change: fn() fails E,
+) {
+  high_up = Hazard { ..comb(), heights: Band { floor_m: 1_000, ceiling_m: 1_100 } }
+  id = api.post_json<Saved>("/notices", json.encode(high_up)).id
   tasks.each_index(2, i => {
-    if i == 0 {
-      return built.check_status(api, "POST", "/flights/{flight}/launch", 201)
-    }
+    if i == 0 { return change() }
 
     var revision = 1
-    while api.get_json<Progress>("/flights/{flight}").status == "planned" {
+    while not is_done(api.get_json<Progress>("/flights/{flight}")) {
       started = Clock.monotonic()
-      amended = json.encode(Hazard { ..comb(), details: "{revision}" })
+      amended = json.encode(Hazard { ..high_up, details: "{revision}" })
       body = json.parse("\{\"revision\":{revision},{amended[1..]}").root().json()
       _ = api.request("/notices/{id}", web.Request { method: "PUT", body: :json(body) })
-      if Clock.monotonic() - started > 1s { panic("the launch held up an amendment") }
+      if Clock.monotonic() - started > 1s { panic("the change held up an amendment") }
       revision += 1
     }
 
-    if revision < 5 { panic("the launch held up the chief") }
+    if revision < 5 { panic("the change held up the chief") }
   })
 }
 
@@ -91,7 +117,7 @@ fn main() {
   server = built.start()
   api = built.log_in_as_chief()
   notice_count = make_searches_slow(api)
-  delay_a_flight(api, notice_count)
+  delay_and_reroute_a_flight(api, notice_count)
   launch_a_flight(api)
   list_flights(api)
   _ = exec.stop(server, :kill, 0s)

@@ -2,6 +2,7 @@
 // files. Tests of behavior, races and failures are in src/main.tests.
 import exec
 import unix
+import /src/route { Waypoint }
 import ./built { Briefing, comb, zigzag }
 
 const notice_count = 5
@@ -26,6 +27,17 @@ fn main() {
   server = built.start()
   delayed = api.get_json<Briefing>("/flights/{flight}/briefing")
   if not delayed.briefed or delayed.entries.size != notice_count { panic("something was lost") }
+
+  // Each passage is now lower down, so it has to be acknowledged again, but only once.
+  lower = zigzag().map(waypoint => Waypoint { ..waypoint, height_m: 50 })
+  built.reroute(api, flight, lower)
+  reopened = api.get_json<Briefing>("/flights/{flight}/briefing")
+  if reopened.briefed { panic("nothing was reopened") }
+  for entry in reopened.entries { built.acknowledge(api, flight, entry) }
+
+  built.reroute(api, flight, lower.map(waypoint => Waypoint { ..waypoint, at: waypoint.at + 90s }))
+  moved = api.get_json<Briefing>("/flights/{flight}/briefing")
+  if not moved.briefed or moved.entries.size != notice_count { panic("something was lost") }
 
   // On Windows, :term is a kill.
   stopped = exec.stop(server, :term, 10s)

@@ -42,19 +42,35 @@ fn revision_on(
   notice_revision: Int,
   passages: [Period],
 ) -> Text {
+  spec times = stretches(passages, waypoints[0].at)
+  claim result
+    == signed_decimal(notice_revision)
+      + "-"
+      + fingerprint(
+        description(notice_id, passages, waypoints[0].at)
+          + addendum(changed_places(waypoints, first_route, times))
+      )
+
   departure = route.departure(waypoints)
   first = first_route else return revision_of(notice_id, notice_revision, passages, departure)
-  places = places_on(waypoints, passages, departure)
-  new_places = if places == places_on(first, passages, departure) { none } else { some(places) }
+  here = places_on(waypoints, passages, departure)
+  new_places = if here == places_on(first, passages, departure) { none } else { some(here) }
   revision_of(notice_id, notice_revision, passages, departure, new_places)
 }
 
 // Where this route would be as each passage begins and ends, if it left at `departure`.
 fn places_on(waypoints: Route, passages: [Period], departure: Moment) -> List<Int> {
-  passages.flat_map(passage => {
-    route.coordinates_after(waypoints, passage.from - departure)
-      + route.coordinates_after(waypoints, passage.until - departure)
-  })
+  claim result == places(waypoints, stretches(passages, departure))
+
+  var found = List<Int>()
+  for done, passage in passages {
+    invariant found == places(waypoints, stretches(passages[..done], departure))
+
+    found.extend(route.coordinates_after(waypoints, passage.from - departure))
+    found.extend(route.coordinates_after(waypoints, passage.until - departure))
+  }
+
+  found
 }
 
 // Names what the operator is told: which revision of which notice, and which stretches of the
@@ -81,7 +97,12 @@ fn revision_of(
 
   if new_places is some(numbers) {
     described.add(";")
-    for number in numbers { described.add(" {number}") }
+    for done, number in numbers {
+      invariant described
+        == description(notice_id, passages, departure) + [';'] + spaced(numbers[..done])
+
+      described.add(" {number}")
+    }
   }
 
   "{notice_revision}-{codec.hex(sha256.sha256(described)[..16])}"
@@ -109,26 +130,72 @@ spec fn stretches(passages: [Period], departure: Moment) -> [Int] {
 
 spec fn fingerprint(text: [u8]) -> [u8] { codec.hex_of(sha256.sha256_of(text)[..16]) }
 
-// An entry's revision stays the same exactly when its notice's revision and its stretches do,
-// unless two different texts have the same first 128 bits of SHA-256.
-pub proof fn revision_follows_the_entry(id: Str, was: Told, now: Told) {
-  spec is_same_revision = revision_of(id, was.notice_revision, was.passages, was.departure)
-    == revision_of(id, now.notice_revision, now.passages, now.departure)
-  spec is_same_stretches =
-    stretches(was.passages, was.departure) == stretches(now.passages, now.departure)
-  spec a = description(id, was.passages, was.departure)
-  spec b = description(id, now.passages, now.departure)
-  claim if was.notice_revision == now.notice_revision and is_same_stretches { is_same_revision }
-  claim if is_same_revision { was.notice_revision == now.notice_revision }
-  claim if is_same_revision {
-    is_same_stretches or (a != b and fingerprint(a) == fingerprint(b))
-  }
+// Where the route is, each of these times after its departure.
+spec fn places(waypoints: Route, times: [Int]) -> [Int] {
+  times.flat_map(time => route.coordinates(waypoints, time))
+}
 
-  spaced_reads_back(stretches(was.passages, was.departure), stretches(now.passages, now.departure))
+spec fn changed_places(waypoints: Route, first_route: Route?, times: [Int]) -> [Int]? {
+  first = first_route else return none
+  if places(waypoints, times) == places(first, times) {
+    none
+  } else {
+    some(places(waypoints, times))
+  }
 }
 
 // What an entry tells the operator.
-pub data Told { notice_revision: Int, passages: List<Period>, departure: Moment }
+pub data Told { notice_revision: Int, passages: List<Period>, waypoints: Route }
+
+spec fn Entry.told(self, waypoints: Route) -> Told {
+  Told { notice_revision: @notice.revision, passages: @passages, waypoints }
+}
+
+spec fn Told.stretches(self) -> [Int] { stretches(@passages, @waypoints[0].at) }
+
+// Each passage begins and ends as long after the departure as the other's, and in the same places.
+spec fn Told.has_passages_of(self, other: Told) -> Bool {
+  @stretches() == other.stretches()
+    and places(@waypoints, @stretches()) == places(other.waypoints, other.stretches())
+}
+
+spec fn Told.new_places(self, first_route: Route?) -> [Int]? {
+  changed_places(@waypoints, first_route, @stretches())
+}
+
+spec fn Told.text(self, id: Str, first_route: Route?) -> [u8] {
+  description(id, @passages, @waypoints[0].at) + addendum(@new_places(first_route))
+}
+
+// An entry's revision stays the same exactly when its notice's revision and its passages do, unless
+// two different texts have the same first 128 bits of SHA-256. Until a flight's route is changed,
+// the times of its passages settle their places.
+pub proof fn revision_follows_the_entry(id: Str, first_route: Route?, was: Told, now: Told) {
+  spec is_same_revision = revision_on(
+    was.waypoints, first_route, id, was.notice_revision, was.passages,
+  ) == revision_on(now.waypoints, first_route, id, now.notice_revision, now.passages)
+  spec is_same_passages = if first_route is none {
+    was.stretches() == now.stretches()
+  } else {
+    was.has_passages_of(now)
+  }
+
+  spec a = was.text(id, first_route)
+  spec b = now.text(id, first_route)
+  claim if was.notice_revision == now.notice_revision and is_same_passages { is_same_revision }
+  claim if is_same_revision { was.notice_revision == now.notice_revision }
+  claim if is_same_revision {
+    is_same_passages or (a != b and fingerprint(a) == fingerprint(b))
+  }
+
+  text_reads_back(
+    id,
+    was.stretches(),
+    was.new_places(first_route),
+    now.stretches(),
+    now.new_places(first_route),
+  )
+}
 
 // `notices` are oldest first, as the store lists them.
 pub fn entries(flight: Flight, notices: [(Text, Notice)]) -> List<Entry> {
@@ -299,6 +366,33 @@ pub fn reschedule(edit flight: Flight, moved: Route, notices: [(Text, Notice)]) 
 
 // Gives the flight any other route. `notices` has to have every notice that was acknowledged.
 pub fn reroute(edit flight: Flight, waypoints: Route, notices: [(Text, Notice)]) {
+  claim flight.waypoints == waypoints and flight.label == (old flight).label
+  claim flight.first_route == some((old flight).first_route else (old flight).waypoints)
+
+  // The operator never has to acknowledge again an entry that's left as it was.
+  claim every (id, notice) in notices {
+    if entry_for((old flight).waypoints, (old flight).first_route, id, notice) is some(was)
+        and entry_for(waypoints, flight.first_route, id, notice) is some(now)
+        and was.told((old flight).waypoints).has_passages_of(now.told(waypoints))
+        and acknowledged_at(old flight, was) is some(first_time) {
+      acknowledged_at(flight, now) == first_time
+    }
+  }
+
+  // Setting `first_route` changes no revision by itself, so the old and the new can be compared.
+  claim every (id, notice) in notices {
+    entry_for((old flight).waypoints, flight.first_route, id, notice)?.revision
+      == entry_for((old flight).waypoints, (old flight).first_route, id, notice)?.revision
+  }
+
+  // Each acknowledgement that's kept is of the entry as that now is.
+  claim every id, given in flight.acknowledged {
+    (old flight).acknowledged.get(id) == given and any (notice_id, notice) in notices {
+      notice_id == id
+        and entry_for(waypoints, flight.first_route, id, notice)?.revision == given.revision
+    }
+  }
+
   if flight.first_route is none { flight.first_route = flight.waypoints }
   reschedule(edit flight, waypoints, notices)
 }

@@ -49,7 +49,7 @@ pub fn point_at(route: Route, at: Moment) -> Waypoint {
   claim result.at == at
   claim any i in 1..route.size { is_on_leg(route[i - 1], route[i], result) }
 
-  next = max(route.partition_point(waypoint => waypoint.at < at), 1)
+  next = next_waypoint(route, at)
   (from, to) = (route[next - 1], route[next])
   (elapsed, length) = (at - from.at, to.at - from.at)
   Waypoint {
@@ -60,12 +60,47 @@ pub fn point_at(route: Route, at: Moment) -> Waypoint {
   }
 }
 
+// The end of the leg that's being flown, which is the earlier leg if two meet then.
+fn next_waypoint(route: Route, at: Moment) -> Int {
+  require at <= arrival(route)
+  claim 1 <= result < route.size
+  claim every i in 1..route.size { (i < result) == (route[i].at < at) }
+
+  max(route.partition_point(waypoint => waypoint.at < at), 1)
+}
+
 // The latitude, longitude and height that `point_at` gives this long after the departure, in their
 // smallest units. There are none if the flight isn't under way then.
 pub fn coordinates_after(route: Route, elapsed: Duration) -> List<Int> {
+  claim result == coordinates(route, elapsed.micros())
+
   if not (0s <= elapsed <= arrival(route) - departure(route)) { return [] }
   point = point_at(route, departure(route) + elapsed)
   [point.lat.units, point.lon.units, point.height_m.units]
+}
+
+// The same, with the time after the departure in microseconds.
+pub spec fn coordinates(route: Route, elapsed: Int) -> [Int] {
+  if elapsed < 0 or elapsed > route[route.size - 1].at.micros() - route[0].at.micros() { return [] }
+  point = point_at(route, route[0].at + elapsed * 1us)
+  [point.lat.units, point.lon.units, point.height_m.units]
+}
+
+// So a delay changes an entry's places only if it changes its times.
+pub proof fn delay_keeps_places(route: Route, new_departure: Moment, elapsed: Int) {
+  claim if leaving_at(route, new_departure) is some(moved) {
+    coordinates(moved, elapsed) == coordinates(route, elapsed)
+  }
+
+  if leaving_at(route, new_departure) is some(moved)
+      and 0 <= elapsed <= route[route.size - 1].at.micros() - route[0].at.micros() {
+    (at, later) = (route[0].at + elapsed * 1us, moved[0].at + elapsed * 1us)
+    next = next_waypoint(route, at)
+    prove next_waypoint(moved, later) == next
+    prove later - moved[next - 1].at == at - route[next - 1].at
+    prove moved[next].at - moved[next - 1].at == route[next].at - route[next - 1].at
+    prove Waypoint { ..point_at(moved, later), at } == point_at(route, at)
+  }
 }
 
 spec fn is_on_leg(from: Waypoint, to: Waypoint, point: Waypoint) -> Bool {

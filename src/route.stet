@@ -92,14 +92,11 @@ pub proof fn delay_keeps_places(route: Route, new_departure: Moment, elapsed: In
     coordinates(moved, elapsed) == coordinates(route, elapsed)
   }
 
+  // Both are then on the same leg.
   if leaving_at(route, new_departure) is some(moved)
       and 0 <= elapsed <= route[route.size - 1].at.micros() - route[0].at.micros() {
-    (at, later) = (route[0].at + elapsed * 1us, moved[0].at + elapsed * 1us)
-    next = next_waypoint(route, at)
-    prove next_waypoint(moved, later) == next
-    prove later - moved[next - 1].at == at - route[next - 1].at
-    prove moved[next].at - moved[next - 1].at == route[next].at - route[next - 1].at
-    prove Waypoint { ..point_at(moved, later), at } == point_at(route, at)
+    prove next_waypoint(moved, moved[0].at + elapsed * 1us)
+      == next_waypoint(route, route[0].at + elapsed * 1us)
   }
 }
 

@@ -46,10 +46,7 @@ proof fn has_no_semicolon(numbers: [Int]) {
   claim every byte in spaced(numbers) { byte != ';' }
   decreases numbers.size
 
-  if numbers.size > 0 {
-    first_number_ends(numbers)
-    has_no_semicolon(numbers[1..])
-  }
+  if numbers.size > 0 { has_no_semicolon(numbers[1..]) }
 }
 
 proof fn spaced_reads_back(a: [Int], b: [Int]) {

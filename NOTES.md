@@ -30,6 +30,7 @@
 - A leg is a straight line in latitude, longitude and height, at a steady speed, with no safety margin. A great circle strays from that by up to 2 m on a 10 km leg at latitude 45°, and 200 m on a 100 km leg, so long legs need waypoints along them.
 - A delay that only moves an entry's clock times doesn't reopen it. One that puts a different stretch of the route in conflict does.
 - A new route changes an entry if any passage begins or ends at another time after the departure, or at another position or height, to the last decimal that's shown. The entry then has another revision, and the old one gets `stale_revision`. An entry that it leaves as it was keeps its revision.
+- A new route is searched against the notices that were acknowledged. If that takes over 30 s, as it does for thousands of them with thousands of passages each, the change gets 503.
 - Any amendment that changes a notice reopens its entries, even if it only rewords it or moves a far corner.
 - A briefing shows the notices as they stand now, even after the flight has landed.
 - An outline is a polygon of 3 to 100 corners, which may be concave but can't touch or cross itself. It may end by repeating its first corner, which isn't counted. To cover a circle, draw a polygon around it.

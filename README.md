@@ -44,6 +44,12 @@ call $ANN /flights/$FLIGHT/acknowledgements --json "{\"notice_id\": \"$CRANE\", 
 call $ANN /flights/$FLIGHT/departure -X PUT --json '{"departure": "'$(at 10)'"}'
 call $ANN /flights                     # "briefed":true, since it crosses the same stretch
 
+call $ANN /flights/$FLIGHT/waypoints -X PUT --json '{"waypoints": [
+  {"at": "'$(at 10)'", "lat": -1.95, "lon": 30.06, "height_m": 1600},
+  {"at": "'$(at 11)'", "lat": -1.95, "lon": 30.07, "height_m": 1600},
+  {"at": "'$(at 12)'", "lat": -1.96, "lon": 30.07, "height_m": 1600}]}'
+call $ANN /flights                     # still briefed, since it passes the crane just as before
+
 call $ANN /flights/$FLIGHT/launch -X POST    # gives "launched_at"
 call $CHIEF '/flights?status=airborne'
 call $ANN /flights/$FLIGHT/landing -X POST
@@ -73,6 +79,7 @@ call $CHIEF /launches/$FLIGHT          # still has the route, the crane and when
 | `GET /flights/:id/briefing` | its operator, officers | Gives `briefed`, and an entry for each conflict with its `notice`, `revision`, `acknowledged_at` and `passages`, each of which has an `enter` and a `leave` |
 | `POST /flights/:id/acknowledgements` | its operator | Acknowledges an entry, by `notice_id` and the entry's `revision` |
 | `PUT /flights/:id/departure` | its operator | Moves the whole of a planned flight to a new `departure` |
+| `PUT /flights/:id/waypoints` | its operator | Gives a planned flight a whole new route, as `waypoints`, and returns the flight. An entry stays acknowledged if each of its passages begins and ends in the same place, and as long after the departure, as before. The rest are open |
 | `DELETE /flights/:id` | its operator | Cancels a planned flight, or deletes a landed one |
 | `POST /flights/:id/launch` | its operator | Launches it and gives `launched_at`. Otherwise it's 409 `wrong_status`, `not_due` (outside the 15 minutes up to its departure) or `not_briefed`, whichever applies first |
 | `POST /flights/:id/landing` | its operator | Lands an airborne flight |
@@ -91,7 +98,7 @@ What a flight's status rules out gets 409 `wrong_status`. A write to a notice, a
 can be retried safely under an `idempotency-key` header.
 
 Records are kept on disk, where a year's take about 400 MB, and the store holds up to 350 MB more in
-reserve. Releases from before there were launches can't open this one's data, so back it up first.
+reserve. Releases from before routes could be changed can't open this one's data, so back it up first.
 
 ## What's proved, tested and checked
 
@@ -107,10 +114,12 @@ Proved of the functions that work out a briefing:
 - (4) A flight is briefed exactly when each conflict's current revision has been acknowledged, and
   no other revision can be acknowledged. Acknowledging it again keeps the first time.
 - (5) Amending a notice raises its revision exactly when it changes something. An entry's revision
-  changes exactly when its notice's does or a different stretch of the route is in conflict, barring
-  a collision in 128 bits of SHA-256.
+  changes exactly when its notice's does, or a passage begins or ends in another place or at another
+  time after the departure, barring a collision in 128 bits of SHA-256.
 - (5) A delay moves every waypoint by the same time, and changes nothing else about the route. It
   keeps just those acknowledgements whose entry has the same revision afterward.
+- (5) A new route keeps the acknowledgement, with its first time, of each entry whose passages it
+  leaves as they were. It keeps none whose entry has gone or has another revision.
 
 Proved of the functions that launch a flight:
 - (11) They clear only a planned flight that's due and has the current revision of every conflict
@@ -164,16 +173,19 @@ Only tested:
 - That all of a removed member's flights are deleted, in small steps. A full server of 256 MB has
   room again within a minute, even if it's killed meanwhile.
 - (10) That chiefs who send every kind of write at once leave one of themselves.
+- (14) That a new route is refused as a filed one is, that a refusal changes nothing, and nor does the
+  route that a flight already has. That a repeat under a key gets the first reply.
 - That requests which race can't leave a changed entry acknowledged, lose an acknowledgement, or
   bring back a canceled flight.
 - That every route refuses a time outside the years 0 to 9999.
 - That briefings work with notices in half of memory, and that flights which take seconds to search
-  can still be delayed and listed.
+  can still be delayed, rerouted and listed. That such a change of route doesn't hold up an officer.
 - (7) That confirmed changes to notices, flights and acknowledgements, and dismissals, survive
   crashes and disk faults.
 - That no route, including the lists, tells one operator anything of another's flights or records.
-- (11, 12, 13) That launches which race amendments, delays, cancellations or each other, or meet crashes
-  and disk faults, leave a planned flight with no record or an airborne one with a whole record.
+- (11, 12, 13) That launches which race amendments, delays, new routes, cancellations or each other, or
+  meet crashes and disk faults, leave a planned flight with no record or an airborne one with a
+  whole record.
 - That an airborne flight can't be canceled, nor its operator leave, and that a landed one can't be
   acknowledged. The filters on flights, and the order of launches.
 - That a launch which takes seconds doesn't hold up an officer, and isn't put off by one.

@@ -105,64 +105,68 @@ reserve. Releases from before routes could be changed can't open this one's data
 The numbers are those of the rules in NOTES.md.
 
 Proved of the functions that work out a briefing:
-- (1, 2) Every instant at which a flight is inside a notice's outline, heights and hours, boundaries
-  included, lies within one of that notice's passages. A passage has nothing but such instants,
-  rounded outward to whole microseconds. No route or notice makes that search panic.
-- (1, 2, 3) A briefing's entries are just the notices that have a passage, each once, in order of
-  their first one. Those that tie stay in the order in which they were read from the store.
+- (1, 2) A notice's passages cover every instant at which the flight is inside its outline, heights
+  and hours, boundaries included. They cover nothing else, apart from rounding outward to whole
+  microseconds. No route or notice makes that search panic.
+- (1, 2, 3) A briefing lists just the notices that have a passage, each once, in the order that
+  they're first met. Those that tie stay in the order in which they were read from the store.
 - The place shown for entering or leaving is where the flight is at that time, to the last decimal.
 - (4) A flight is briefed exactly when each conflict's current revision has been acknowledged, and
   no other revision can be acknowledged. Acknowledging it again keeps the first time.
-- (5) Amending a notice raises its revision exactly when it changes something. An entry's revision
-  changes exactly when its notice's does, or a passage begins or ends in another place or at another
-  time after the departure, barring a collision in 128 bits of SHA-256.
-- (5) A delay moves every waypoint by the same time, and changes nothing else about the route. It
-  keeps just those acknowledgements whose entry has the same revision afterward.
-- (5) A new route keeps the acknowledgement, with its first time, of each entry whose passages it
-  leaves as they were. It keeps none whose entry has gone or has another revision.
+- (5) Amending a notice raises its revision exactly when it changes something.
+- (5) An entry's revision changes exactly when the entry does. That's when its notice is revised, or
+  a passage begins or ends in another place or at another time after the departure.
+- (5) A delay moves every waypoint by the same time, and changes nothing else about the route.
+- (5) After a delay or a new route, an entry that hasn't changed stays acknowledged, with its first
+  time. The acknowledgement of one that has changed or gone is dropped.
 
 Proved of the functions that launch a flight:
-- (11) They clear only a planned flight that's due and has the current revision of every conflict
-  acknowledged, however out of date their earlier search is. A record is only added by them for a
-  flight that's briefed on the notices in that same change.
+- (11) A flight is cleared to launch only if it's planned, due and briefed. It has to be briefed on
+  the notices as they are when its record is saved, even if they changed during its search.
 - `wrong_status` and `not_due` are given exactly when they're the first refusal that applies, and
-  `not_briefed` only when it's true. That a briefed flight's search ever ends is only tested.
-- (12) The entries that they give to be recorded are the briefing's, in its order, each with the time
-  that it was acknowledged. Storing those and sending them back is only tested.
+  `not_briefed` only when it's true. That a briefed flight does get launched is only tested.
+- (12) The entries to be recorded are the briefing's, in its order, each with the time that it was
+  acknowledged. Storing those and sending them back is only tested.
 
-Proved of every route, including any that's added later:
-- (6) Only an officer changes a notice, and only its operator changes a flight or its
-  acknowledgements. A changed notice has a later revision. Deleting a removed member's flights
-  counts as that member's change.
-- (8) Only a chief makes an invitation or extends one. Apart from the settings, one function makes
-  accounts, and only in a change that deletes an invitation which hadn't expired. package.stet bans
-  the library's other ways to make one.
-- (9) Only a chief removes someone else's account. Deleting that member's flights changes nobody
-  else's, and no notice.
-- (13) A flight starts as planned, and its status only moves forward, one step at a time. From the
-  change that launches it, its waypoints stay as they are.
-- (12) A change that launches a flight adds a record under its id, with its operator as the owner, its
-  waypoints and the time of the change. No other change adds one, none edits one, and only a chief's
-  deletes one. A record's entries are added with it, and don't change while it's there.
-- A stored flight or record is opened by one function, and only if that's given its operator's id or
-  an officer's role. The store's indexes also read each launch's place in the order.
-- Conflicts are only searched for in a read, except for the one notice that's being acknowledged, and
-  at most eight for each try at a launch.
+Proved of every HTTP route, including any that's added later:
+- (6) Only an officer changes a notice, and a changed notice has a later revision.
+- (6, 9) Only its operator changes a flight or its acknowledgements, except that a removed member's
+  flights are deleted. That changes nobody else's flights, and no notice.
+- (8) Only a chief makes an invitation or extends one. Nobody gets an account without using up an
+  invitation that hasn't expired, unless the settings name them.
+- (9) Only a chief removes someone else's account.
+- (13) A flight starts as planned, and its status only moves forward, one step at a time. Once it has
+  launched, its waypoints never change.
+- (12) Each launch adds one record, which belongs to its operator and has its waypoints and its time.
+  Nothing else adds one. A record and its entries never change, and only a chief deletes them.
+- A flight or a record can only be read as its operator or as an officer. The store itself reads
+  each launch's place in the list.
+- A search for conflicts holds up other writes only to acknowledge an entry, which searches one
+  notice, or to clear a launch, which searches at most eight on each try.
 
 Also proved: looking up a flight by its id, to read or change it, gives an operator the same answer
 or the same refusal whatever flights other operators have.
 
 Where the proofs stop:
+- They're about the flight as it's filed, in straight lines and on time.
+- (5) They compare only where and when each passage begins and ends. So a new route that differs in
+  between stays acknowledged, however much it differs.
+- (5) They compare places as they're shown, rounded to about a centimetre. A place exactly halfway
+  may be rounded either way, so adding a waypoint that's on the same path can reopen an entry.
+- (5) An entry's revision is 128 bits of a SHA-256 hash, so two could match by a very remote chance.
 - "Inside an outline" means on an edge, or with an odd number of edges due east (src/plane.stet).
   An instant is any fraction of a leg whose terms are at most 1.3e19, which has room for every
   point at which a flight can meet a boundary.
 - They take the server library's word for who is calling, their role, and what the store holds.
-- They don't cover a request that runs out of memory or time.
+  package.stet bans the library's other ways to make an account.
+- They don't cover a request that runs out of memory or time, as a slow briefing does on a nearly
+  full server (REVIEWS.md).
 
 Only tested:
-- That the routes give the proved functions the right flight, all the notices, oldest first, and the
-  right caller, that they accept valid requests, and that they send what was worked out. The whole
-  server is compared with a plain model of two operators' flights and records, after each of a run of actions.
+- That the HTTP routes give the proved functions the right flight, caller and time, and all the
+  notices, oldest first. That they accept valid requests, and save and send what was worked out. The
+  whole server is compared with a plain model of two operators' flights and records, after each of
+  a run of actions.
 - Refusing an outline that touches or crosses itself, which is compared with a plain model on every
   small outline and on generated ones of up to 100 corners. No proof relies on it.
 - That only the chief lists members, and appoints and dismisses officers.
@@ -174,7 +178,8 @@ Only tested:
   room again within a minute, even if it's killed meanwhile.
 - (10) That chiefs who send every kind of write at once leave one of themselves.
 - (14) That a new route is refused as a filed one is, that a refusal changes nothing, and nor does the
-  route that a flight already has. That a repeat under a key gets the first reply.
+  route that a flight already has. That a repeat under a key gets the first reply, though once memory
+  is half full a long reply isn't kept, and its repeat gets 409 `already_done`.
 - That requests which race can't leave a changed entry acknowledged, lose an acknowledgement, or
   bring back a canceled flight.
 - That every route refuses a time outside the years 0 to 9999.

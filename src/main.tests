@@ -255,6 +255,86 @@ test "of two chiefs who leave at once, one has to stay" {
   })
 }
 
+test "a later chief removes an earlier one, whose notices, invitations and appointments stay" {
+  with_crew((Crew { chief, cy, .. }) => {
+    crane = post_notice(chief, tower_crane)
+    (code, flight) = (invite(chief), file_flight(chief, "Blood", eastward()).text_at("id"))
+    add_chief("second")
+    second = log_in("second")
+    for refused in [
+      chief.delete("/members/second"),
+      second.delete("/members/second"),
+      second.delete("/officers/chief"),
+      second.put("/officers/chief", ""),
+    ] {
+      expect refused.status() == 403 and refused.text_at("error") == "outranked"
+    }
+
+    expect second.delete("/members/chief").status() == 204
+    expect chief.get("/notices").status() == 401 and not can_log_in("chief")
+    expect becomes_true(1m, () => second.get("/flights/{flight}").status() == 404)
+    expect cy.get("/notices/{crane.text_at("id")}").body == crane.body
+    expect join("dee", code).status() == 200
+
+    add_chief("chief")
+    expect not can_log_in("chief")
+    expect listed(second.get("/members")).map(member => (member.0, member.1)) == [
+      ("ann", "operator"),
+      ("bo", "operator"),
+      ("cy", "officer"),
+      ("second", "chief"),
+      ("dee", "operator"),
+    ]
+  })
+}
+
+test "of a chief's removing the other one and leaving, at once, just one is done" {
+  with_server(() => {
+    add_chief("second")
+    second = log_in("second")
+    outcomes = simulate(only: [], () => tasks.map_index(2, i => {
+      outcome(second.delete(["/members/chief", "/me"][i]))
+    }))
+
+    expect outcomes == ["204", "last_chief"] or outcomes == ["401", "204"]
+    left = if outcomes[0] == "204" { "second" } else { "chief" }
+    expect listed(log_in(left).get("/members")) == [(left, "chief", 0)]
+  })
+}
+
+// Earlier releases gave every chief the same rank.
+fn add_chief_as_before(_program: Str) -> u8 {
+  {
+    with saved_state.Store = saved_state_disk.open(database) {
+      members.add_admin_from_env("OLD_NAME", "OLD_PASSWORD", database, role: 2)
+      database.close()
+    }
+  } catch _ {
+    return 1
+  }
+
+  0
+}
+
+test "a third chief can remove two that an earlier release saved" {
+  settings = [
+    "CHIEF_NAME=chief",
+    "CHIEF_PASSWORD=chief password",
+    "OLD_NAME=second",
+    "OLD_PASSWORD=second password",
+  ]
+  scenarios.run(main, settings: settings, other_programs: add_chief_as_before, () => {
+    scenarios.kill()
+    expect scenarios.run_command("", program: "earlier").exit_code == 0
+    add_chief("third")
+    third = log_in("third")
+    for name in ["chief", "second"] {
+      expect log_in(name).delete("/members/third").status() == 403
+      expect third.delete("/members/{name}").status() == 204
+    }
+  })
+}
+
 test "only the chief appoints and dismisses officers, and their notices outlast them" {
   with_server(() => {
     (chief, olga, ann) = (log_in("chief"), sign_up("olga"), sign_up("ann"))

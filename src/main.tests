@@ -2065,6 +2065,42 @@ test "whatever the chiefs send to every route at once, a chief remains" (seed: u
   })
 }
 
+test "as chiefs come and go, each can remove just those made before them, and demote none" (
+  seed: u64,
+) {
+  set_time_limit(120s)
+  with_server(() => {
+    var rng = random.new(seed), oldest_first: List<Text> = ["chief"]
+    for step in 0..16 {
+      (by, named) = (rng.below(oldest_first.size), rng.below(oldest_first.size))
+      (chief, name) = (log_in(oldest_first[by]), copy oldest_first[named])
+      match rng.below(7) {
+        0 | 1 | 2 => {
+          add_chief("deputy{step}")
+          oldest_first.push("deputy{step}")
+        }
+        3 | 4 => {
+          expect chief.delete("/members/{name}").status() == if named < by { 204 } else { 403 }
+          if named < by { _ = oldest_first.remove(named) }
+          expect can_log_in(name) == (named >= by)
+        }
+        5 => {
+          expect outcome(chief.delete("/me"))
+            == if oldest_first.size > 1 { "204" } else { "last_chief" }
+          if oldest_first.size > 1 { _ = oldest_first.remove(by) }
+        }
+        _ => for method in ["PUT", "DELETE"] {
+          expect chief.call(method, "/officers/{name}", "").status() == 403
+        }
+      }
+
+      roster = listed(log_in(oldest_first[0]).get("/members"))
+      expect roster.map(it => it.0) == oldest_first and roster.all(it => it.1 == "chief")
+      expect send_login(oldest_first[oldest_first.size - 1]).int_at("role") == 2
+    }
+  })
+}
+
 test "each route keeps operators apart" {
   set_time_limit(5m)
   access_test.run(with_crane, set_up_customer, [

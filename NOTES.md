@@ -13,7 +13,7 @@
 6. Only I can change my flight or acknowledge its briefing, and only a safety officer can change a notice. The one exception is that a chief can remove me, which deletes my flights.
 7. Nothing that the service has confirmed is lost in a crash.
 8. Nobody gets an account unless a chief invited them or the settings name them, and one invitation never admits two.
-9. Only a chief can remove someone else, and a removal touches nobody else's flights and no notice.
+9. Only a chief can remove someone else, and only a later chief can remove a chief. A removal touches nobody else's flights and no notice.
 10. Once the base has a chief, no request, or race of requests, leaves it without one.
 11. My flight launches only if I've acknowledged the current revision of every conflict at that instant, even if a notice is being posted or amended just then.
 12. Every launch has exactly one record, even through a crash. It says what I was told at launch, never changes, and only a chief can delete it.
@@ -22,7 +22,7 @@
 
 ## Other rules
 - An invitation admits one operator, until 48 hours after it was made, even if the chief who made it has left. Without a good one, a join gets 403 `not_invited` whatever its name and password, and a join that's refused for those doesn't use it up. Accounts from before there were invitations stay.
-- A removed member's tokens stop at once, and whoever later takes their name inherits nothing. A chief can't be removed, but may leave while another remains.
+- A removed member's tokens stop at once, and whoever later takes their name inherits nothing. A chief can't be dismissed or made an officer, but may leave while another remains. Chiefs whom an earlier release made are equals, so it takes a newer one to remove them.
 - Leaving needs the password once a session is ten minutes old. That's checked first, then that none of the member's flights is airborne, and then that another chief remains. A chief can remove a member whose flight is airborne, with no warning.
 - A full store refuses invitations and joins with 507, but still lets members leave or be removed, flights land, and a chief delete a record.
 - The flights of anyone who leaves or is removed are gone within a minute, however full the store is, and even if the service restarts.

@@ -10,8 +10,7 @@ and each launch leaves a record. NOTES.md has the choices that were made where S
     CHIEF_NAME=chief CHIEF_PASSWORD='a long password' tmp/main
 
 It listens on `HOST` and `PORT` (127.0.0.1:8080), and keeps its data in the folder `DATA` (data/).
-A chief officer's account is made the first time that its name is given, so to replace a chief, or if
-their password is lost, start with a new name. In another shell:
+A chief officer's account is made the first time that its name is given. In another shell:
 
 ```sh
 # Prints one field of a JSON reply.
@@ -59,6 +58,18 @@ call $ANN /flights/$FLIGHT -X DELETE
 call $CHIEF /launches/$FLIGHT          # still has the route, the crane and when she acknowledged it
 ```
 
+## Replacing a chief
+
+Do this if a chief has left, or their password is lost or stolen.
+
+1. Restart with a new `CHIEF_PASSWORD`, and a `CHIEF_NAME` that no member has and that hasn't been
+   given before. Any other name makes no account.
+2. Log in as the new chief, and send `DELETE /members/:name` with the old one's name. Until then the
+   old chief keeps every power, but can't remove the new one. Afterward their tokens and password
+   stop working, and giving their name as `CHIEF_NAME` doesn't bring them back.
+3. Their notices, appointments and invitations stay, so look through `GET /notices` and
+   `GET /members`. Look at the members again after 48 hours, when their invitations have run out.
+
 ## Routes
 
 | Route | Who | What it does |
@@ -68,8 +79,8 @@ call $CHIEF /launches/$FLIGHT          # still has the route, the crane and when
 | `POST /login` | any member | Takes `name` and `password`, and returns a bearer `token` |
 | `POST /logout`, `DELETE /me` | any member | Ends the session, or deletes the account and its flights. A member with a flight in the air gets 409 `flight_airborne`, and the only chief 409 `last_chief` |
 | `GET /members` | the chief | Lists each member's `name`, `role` and number of `flights`, oldest first |
-| `DELETE /members/:name` | the chief | Removes an operator or an officer, and deletes their flights. Look at `GET /flights?status=airborne` first: there's no warning if one of theirs is in the air, and it drops off that list |
-| `PUT`, `DELETE /officers/:name` | the chief | Appoints or dismisses a safety officer |
+| `DELETE /members/:name` | the chief | Removes an operator, an officer or a chief who was made before the caller, and deletes their flights. Naming oneself or a later chief gets 403. Look at `GET /flights?status=airborne` first: there's no warning if one of theirs is in the air, and it drops off that list |
+| `PUT`, `DELETE /officers/:name` | the chief | Appoints or dismisses a safety officer. Naming a chief gets 403 |
 | `POST /notices` | officers | Posts a notice |
 | `PUT /notices/:id` | officers | Amends it. Send the whole notice, and the `revision` that you started from |
 | `DELETE /notices/:id` | officers | Withdraws it |
@@ -174,6 +185,7 @@ Only tested:
   one operator through races, crashes and disk faults. That a stranger can store nothing, and that a
   join doesn't tell them which names are taken.
 - (9) That a removal takes the member who was named, ends their tokens, and survives crashes.
+- (9) That a chief can remove just the chiefs who were made before them, and can dismiss none.
 - That all of a removed member's flights are deleted, in small steps. A full server of 256 MB has
   room again within a minute, even if it's killed meanwhile.
 - (10) That chiefs who send every kind of write at once leave one of themselves.

@@ -10,7 +10,8 @@ import ./launch { Launch, RecordedEntry }
 import ./paging { PageQuery }
 import ./state { database, State }
 
-// Each role may do all that the ones above it may. The number is what's stored with a member.
+// Each role may do all that the ones above it may. The number is what's stored with a member,
+// except that a chief's may be higher.
 pub table Role | rank: Int {
   operator     | 0
   officer      | 1
@@ -18,7 +19,16 @@ pub table Role | rank: Int {
 }
 
 pub fn role_of(rank: Int) -> Role {
-  Role.all.first_where(role => role.rank == rank) else panic("only a role's rank is stored")
+  Role.all.last_where(role => role.rank <= rank) else panic("no rank is negative")
+}
+
+// The library only lets staff remove members of a lower rank. So a new chief outranks everyone.
+pub fn rank_for_new_chief(everyone: [members.Member]) -> Int {
+  claim result >= Role.chief.rank and every member in everyone { member.role < result }
+
+  var rank = Role.chief.rank
+  for member in everyone { rank = max(rank, member.role + 1) }
+  rank
 }
 
 pub fn is_officer(rank: Int) -> Bool { rank >= Role.officer.rank }
@@ -45,6 +55,12 @@ pub fn remove_account(state: State, edit tx: Tx, id: Str, permission: members.Pe
   }
 
   tx.allow_when_full()
+}
+
+// A chief's role never changes, even for a later chief who outranks them.
+pub fn set_role(edit tx: Tx, member: members.Member, role: Role, chief: http.Staff<Text>) {
+  if is_chief(member.role) { fail error.forbidden(code: "outranked") }
+  members.set_role(edit tx, member.id, role.rank, members.as_staff(chief), database)
 }
 
 fn has_flight_airborne(state: State, tx: Tx) -> Bool {

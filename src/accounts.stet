@@ -28,9 +28,11 @@ pub fn add_routes(edit router: http.Router<Text>) {
   })
 }
 
-// server/members limits this itself.
+// server/members limits this itself. Every chief is sent the same `role`, whatever their rank.
 fn log_in(_: Anyone<NoLimit>, request: Request) -> Response {
-  members.log_in_by_name(request, database)
+  members.log_in(request, members.login_in(request, "name"), database, (_, member) => {
+    members.Member { ..member, role: access.role_of(member.role).rank }.to_response()
+  })
 }
 
 fn log_out(caller: SignedIn<Text>, request: Request) -> Response {
@@ -65,7 +67,7 @@ fn list(chief: Staff<Text>, later: http.Later<PageQuery>) -> MemberPage {
   MemberPage { members: views, next: page.next }
 }
 
-// `as_staff` only covers lower roles, so naming a chief gets 403.
+// `as_staff` only covers lower ranks, so naming oneself or a later chief gets 403.
 fn remove(chief: Staff<Text>, request: Request, name: Str) -> Response {
   database.write(request, chief, (state, tx) => {
     access.check_chief(tx.role)
@@ -85,8 +87,7 @@ fn dismiss(chief: Staff<Text>, request: Request, name: Str) -> Response {
 fn set_role(chief: Staff<Text>, request: Request, name: Str, role: Role) -> Response {
   access.check_chief(chief.role)
   database.write(request, chief, (_, tx) => {
-    member = member_named(tx, name)
-    members.set_role(edit tx, member.id, role.rank, members.as_staff(chief), database)
+    access.set_role(edit tx, member_named(tx, name), role, chief)
     http.empty(204)
   })
 }

@@ -35,6 +35,9 @@ claim never uses members.sign_up_and_log_in except [invitation_routes.sign_up]
 // One function removes accounts, and it says who may call it and keeps the last chief.
 claim never uses members.remove_account except [access.remove_account]
 
+// One function changes roles, and it leaves every chief's as it is.
+claim never uses members.set_role except [access.set_role]
+
 // Searching many notices can take seconds, so it's done in a read, which holds up nobody else. An
 // acknowledgement searches just one, and a launch a few that its read hasn't. The `inside`
 // is the whole rule.
@@ -90,7 +93,8 @@ fn main() {
   // Check the settings first, since opening the data may upgrade it, and that can't be undone.
   http_config.validate(host)
   with saved_state.Store = saved_state_disk.open(database) {
-    members.add_admin_from_env("CHIEF_NAME", "CHIEF_PASSWORD", database, role: Role.chief.rank)
+    rank = access.rank_for_new_chief(database.members().list().items)
+    members.add_admin_from_env("CHIEF_NAME", "CHIEF_PASSWORD", database, role: rank)
 
     cores.each(config.core_count(port), _ => {
       http.serve(

@@ -306,7 +306,7 @@ test "of a chief's removing the other one and leaving, at once, just one is done
 fn add_chief_as_before(_program: Str) -> u8 {
   {
     with saved_state.Store = saved_state_disk.open(database) {
-      members.add_admin_from_env("OLD_NAME", "OLD_PASSWORD", database, role: 2)
+      members.add_admin_from_env("CHIEF_NAME", "CHIEF_PASSWORD", database, role: 2)
       database.close()
     }
   } catch _ {
@@ -317,15 +317,11 @@ fn add_chief_as_before(_program: Str) -> u8 {
 }
 
 test "a third chief can remove two that an earlier release saved" {
-  settings = [
-    "CHIEF_NAME=chief",
-    "CHIEF_PASSWORD=chief password",
-    "OLD_NAME=second",
-    "OLD_PASSWORD=second password",
-  ]
+  settings = ["CHIEF_NAME=chief", "CHIEF_PASSWORD=chief password"]
   scenarios.run(main, settings: settings, other_programs: add_chief_as_before, () => {
     scenarios.kill()
-    expect scenarios.run_command("", program: "earlier").exit_code == 0
+    naming = "CHIEF_NAME=second CHIEF_PASSWORD='second password'"
+    expect scenarios.run_command(naming, program: "earlier").exit_code == 0
     add_chief("third")
     third = log_in("third")
     for name in ["chief", "second"] {

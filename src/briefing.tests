@@ -1,4 +1,7 @@
-import ./samples { at, eastward, hazard, period, posted, waypoint }
+import random
+import ./notice { Hazard }
+import ./samples { at, eastward, hazard, period, point, posted, waypoint }
+import ./space { Degrees, Metres }
 
 const there_and_back = [period("10:02:00", "10:04:00"), period("10:16:00", "10:18:00")]
 
@@ -94,4 +97,110 @@ test "passages that come after the first route would have ended are still told a
   expect is_briefed(flight, crane())
   reroute(edit flight, [waypoint("10:00:00", 0, 0, 50), waypoint("10:10:00", 10, 0, 50)], crane())
   expect not is_briefed(flight, crane())
+}
+
+// A plain model of the allowance, written from the ticket's words
+
+// `ends` has each `enter` and `leave` as microseconds after the departure, and then latitude,
+// longitude and height in their last decimal place.
+data Reading { notice_revision: Int, ends: List<[Int; 4]> }
+
+fn readings(flight: Flight, notices: [(Text, Notice)]) -> Map<Text, Reading> {
+  Map.of(entries(flight, notices), entry => {
+    ends = entry.passages.flat_map(passage => [passage.from, passage.until]).map(moment => {
+      shown = route.point_at(flight.waypoints, moment)
+      elapsed = moment - flight.waypoints[0].at
+      [elapsed.micros(), shown.lat.units, shown.lon.units, shown.height_m.units]
+    })
+
+    (entry.notice_id, Reading { notice_revision: entry.notice.revision, ends })
+  })
+}
+
+fn Reading.counts_as(self, acknowledged: Reading) -> Bool {
+  if @notice_revision != acknowledged.notice_revision { return false }
+  if @ends.size != acknowledged.ends.size { return false }
+  for i, end in @ends {
+    for j, most in [100_000, 100, 100, 10] {
+      if (end[j] - acknowledged.ends[i][j]).abs() > most { return false }
+    }
+  }
+
+  true
+}
+
+// Moves one thing about one waypoint, by anything from its last digit to past the allowance.
+fn nudged(edit rng: random.Rng, take waypoints: List<route.Waypoint>) -> Route {
+  which = rng.below(waypoints.size)
+  edit moved = waypoints[which]
+  (tenths, more) = (rng.below(25) - 12, rng.below(3) - 1)
+  match rng.below(4) {
+    0 => moved.at = moved.at + tenths * 10ms + more * 1us
+    1 => moved.lat = Degrees.units(moved.lat.units + tenths * 10 + more)
+    2 => moved.lon = Degrees.units(moved.lon.units + tenths * 10 + more)
+    _ => moved.height_m = Metres.units(moved.height_m.units + tenths)
+  }
+
+  waypoints
+}
+
+// The route crosses a meridian, a slanting edge and the edges of some hours.
+fn varied_notices() -> List<(Text, Notice)> {
+  diamond = [point(4, 0), point(5, -1), point(6, 0), point(5, 1)]
+  [
+    ("crane", posted(hazard("Crane", 2, 4))),
+    ("mast", posted(Hazard { ..hazard("Mast", 4, 6), outline: diamond })),
+    ("kites", posted(Hazard { ..hazard("Kites", 6, 9), active: [period("10:07:00", "10:08:00")] })),
+  ]
+}
+
+test "an entry is acknowledged until a new route takes it out of the allowance, or anything else changes it" (
+  seed: u64,
+) {
+  var rng = random.new(seed), notices = varied_notices()
+  var flight = Flight { label: "Blood", waypoints: in_three_legs }
+  var acknowledged = Map<Text, (Reading, Moment)>()
+  for step in 0..60 {
+    before = readings(flight, notices)
+    var is_new_route = false
+    match rng.below(12) {
+      0 | 1 | 2 => for entry in entries(flight, notices) {
+        if rng.below(3) == 0 { continue }
+        (id, now) = (entry.notice_id, at("09:00:00") + step * 1s)
+        acknowledge(edit flight, id, entry.notice, entry.revision, now)
+        _ = acknowledged.get_or_insert(id, (before.get(id) else panic("it's an entry"), now))
+      }
+      3 => {
+        which = rng.below(notices.size)
+        edit notice = notices[which].1
+        notice = notice.amended(Hazard { ..notice.hazard.value, details: "{step}" }, at("09:00:00"))
+      }
+      4 => {
+        departure = flight.waypoints[0].at + [1us, -1us, 50ms, 2s][rng.below(4)]
+        delayed = route.leaving_at(flight.waypoints, departure) else panic("it's within the years")
+        reschedule(edit flight, delayed, notices)
+      }
+      kind => {
+        // It may come back through the mast, or stop doing so.
+        waypoints: Route = match (kind, flight.waypoints.size) {
+          (5, 4) => flight.waypoints + [waypoint("10:15:00", 5, 0, 100)]
+          (5, _) => copy flight.waypoints[..4]
+          _ => nudged(edit rng, flight.waypoints)
+        }
+
+        reroute(edit flight, waypoints, notices)
+        is_new_route = true
+      }
+    }
+
+    after = readings(flight, notices)
+    acknowledged.retain((id, (reading, _)) => {
+      now = after.get(id) else return false
+      if is_new_route { now.counts_as(reading) } else { before.get(id) == now }
+    })
+
+    for entry in entries(flight, notices) {
+      expect acknowledged_at(flight, entry) == acknowledged.get(entry.notice_id).map(it => it.1)
+    }
+  }
 }

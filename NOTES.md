@@ -1,15 +1,14 @@
 # Notes
 
 ## Open questions about the spec
-- **Should a new route reopen an entry if it only differs between entering and leaving the notice's space?** We say no: an entry is what the briefing shows, which is the notice and where and when each passage begins and ends.
-- **What should a launched flight answer to the route that it already has?** We say 200, since that changes nothing. Any other route gets 409 `wrong_status`, by rule 13.
+- **If I acknowledge an entry again after a new route has moved it within the allowance, is the allowance then measured from there?** We say no: it already counts as acknowledged, so doing that again changes nothing, just as it keeps the first `acknowledged_at`.
 
 ## Rules that must always hold
 1. My briefing has every notice whose space my flight would enter, even if it only touches a boundary.
 2. A notice is in my briefing only if I'd be inside its outline, its heights and its hours at the same moment.
 3. My briefing lists the notices in the order that I'd meet them.
-4. My flight is marked briefed only when I have acknowledged the current revision of every conflict.
-5. A delay, a new route or an amendment reopens the entries that it changed, and no others. So changing my route never makes me acknowledge again an entry that it left as it was.
+4. My flight is marked briefed only when I have acknowledged the current revision of every conflict. An entry that a new route kept within the allowance counts as the one that I acknowledged.
+5. A delay or an amendment reopens the entries that it changed, and no others. A new route never reopens an entry that's within the allowance of what I acknowledged, and always reopens one that's outside it.
 6. Only I can change my flight or acknowledge its briefing, and only a safety officer can change a notice. The one exception is that a chief can remove me, which deletes my flights.
 7. Nothing that the service has confirmed is lost in a crash.
 8. Nobody gets an account unless a chief invited them or the settings name them, and one invitation never admits two.
@@ -29,8 +28,9 @@
 - Heights are metres above mean sea level, for notices and routes alike. The service knows no terrain, so a crane's height above the ground has to be converted before it's posted.
 - A leg is a straight line in latitude, longitude and height, at a steady speed, with no safety margin. A great circle strays from that by up to 2 m on a 10 km leg at latitude 45°, and 200 m on a 100 km leg, so long legs need waypoints along them.
 - A delay that only moves an entry's clock times doesn't reopen it. One that puts a different stretch of the route in conflict does.
-- A new route changes an entry if any passage begins or ends at another time after the departure, or at another position or height, to the last decimal that's shown. The entry then has another revision, and the old one gets `stale_revision`. An entry that it leaves as it was keeps its revision.
-- A new route is searched against the notices that were acknowledged. If that takes over 30 s, as it does for thousands of them with thousands of passages each, the change gets 503.
+- A new route changes an entry if any passage begins or ends at another time after the departure, or at another position or height, to the last decimal that's shown. The entry then has another revision, and the old one gets `stale_revision`. That's so even if it stays acknowledged. An entry that it leaves as it was keeps its revision, and what it does between entering and leaving reopens nothing.
+- A new route gets the allowance even if it only moves the clock. A delay is compared with the entry as it was just before, so one that changes nothing keeps an entry that's within the allowance.
+- A new route is searched against the notices that were acknowledged, and so is the earlier route for each entry that changes. If that takes over 30 s, as it does for thousands of them with thousands of passages each, the change gets 503.
 - Any amendment that changes a notice reopens its entries, even if it only rewords it or moves a far corner.
 - A briefing shows the notices as they stand now, even after the flight has landed.
 - An outline is a polygon of 3 to 100 corners, which may be concave but can't touch or cross itself. It may end by repeating its first corner, which isn't counted. To cover a circle, draw a polygon around it.
@@ -50,6 +50,7 @@
 - A briefing is never paged, so it's sent whole or not at all. One too large for a request's 256 MiB of memory, which takes thousands of the largest notices on one route or a hundred or so with thousands of passages each, gets 507, and its operator has to shorten the route.
 - A flight is `planned`, then `airborne`, then `landed`, and never goes back. Only its operator lands it, however late it is, and that's also how a scrubbed launch ends.
 - A launch is judged at the instant that it's saved, which is its `launched_at`, in whole milliseconds. So one whose search for conflicts runs past the departure gets `not_due`. That search holds up no other request, though saving a record of tens of megabytes makes other writes wait for a few tenths of a second.
+- A launched flight gives 200 to the route that it already has, and 409 `wrong_status` to any other.
 - An airborne flight can't be delayed, rerouted or cancelled, but its briefing stays live and can be acknowledged. A landed one can be deleted, but not delayed, rerouted or acknowledged.
 - A launch that can't be recorded whole gets 507, and the flight stays planned. That happens if the disk is full, or the record would take over 64 MiB or more memory to save than there is. Records are on disk, so a store whose memory is full of flights may still launch one.
 - A record outlasts its notices, its flight and its operator's account. It belongs to that account and not to its name. Deleting it leaves the flight as it is, so the flight can't launch again. A record is gone at once, and a read of it that's under way breaks off.

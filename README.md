@@ -90,7 +90,7 @@ Do this if a chief has left, or their password is lost or stolen.
 | `GET /flights/:id/briefing` | its operator, officers | Gives `briefed`, and an entry for each conflict with its `notice`, `revision`, `acknowledged_at` and `passages`, each of which has an `enter` and a `leave` |
 | `POST /flights/:id/acknowledgements` | its operator | Acknowledges an entry, by `notice_id` and the entry's `revision` |
 | `PUT /flights/:id/departure` | its operator | Moves the whole of a planned flight to a new `departure` |
-| `PUT /flights/:id/waypoints` | its operator | Gives a planned flight a whole new route, as `waypoints`, and returns the flight. An entry stays acknowledged if each of its passages begins and ends in the same place, and as long after the departure, as before. The rest are open |
+| `PUT /flights/:id/waypoints` | its operator | Gives a planned flight a whole new route, as `waypoints`, and returns the flight. An entry stays acknowledged if it's within the allowance (below). The rest are open |
 | `DELETE /flights/:id` | its operator | Cancels a planned flight, or deletes a landed one |
 | `POST /flights/:id/launch` | its operator | Launches it and gives `launched_at`. Otherwise it's 409 `wrong_status`, `not_due` (outside the 15 minutes up to its departure) or `not_briefed`, whichever applies first |
 | `POST /flights/:id/landing` | its operator | Lands an airborne flight |
@@ -108,8 +108,23 @@ An error has an `error` code and a `message`, and naming an old revision gets 40
 What a flight's status rules out gets 409 `wrong_status`. A write to a notice, a flight or a record
 can be retried safely under an `idempotency-key` header.
 
+**A launched drone has to wait on the ground until its departure.** A flight may launch up to 15
+minutes early, but it's briefed only on its filed times. If it takes off sooner, it can meet a hazard
+that isn't in its briefing.
+
+**The allowance.** After a new route, an entry stays acknowledged, with its first `acknowledged_at`,
+if it has as many passages as when it was acknowledged, and each `enter` and `leave`, as shown,
+differs from then by no more than:
+- 0.1 s, in its time after the departure,
+- 0.00001°, in latitude and in longitude, and
+- 0.1 m, in height.
+
+That's always measured from what was acknowledged, so small changes can't add up. Briefings and
+records show the new route's exact passages, and the entry's `revision` may change. An entry that has
+reopened stays open until it's acknowledged. Delays and amendments get no allowance.
+
 Records are kept on disk, where a year's take about 400 MB, and the store holds up to 350 MB more in
-reserve. Releases from before routes could be changed can't open this one's data, so back it up first.
+reserve. Releases from before the allowance may not open this one's data, so back it up first.
 
 ## What's proved, tested and checked
 

@@ -4,8 +4,9 @@ part proofs/briefing
 
 import codec
 import sha256
+import ./allowance
 import ./conflict { periods_inside }
-import ./flight { Acknowledgement, Flight }
+import ./flight { Acknowledgement, Flight, Original }
 import ./notice { Notice }
 import ./period { Period }
 import ./route { Route }
@@ -364,7 +365,8 @@ pub fn reschedule(edit flight: Flight, moved: Route, notices: [(Text, Notice)]) 
   flight.acknowledged = kept
 }
 
-// Gives the flight any other route. `notices` has to have every notice that was acknowledged.
+// Gives the flight any other route, and keeps each acknowledgement whose entry is still within the
+// allowance. `notices` has to have every notice that was acknowledged.
 pub fn reroute(edit flight: Flight, waypoints: Route, notices: [(Text, Notice)]) {
   claim flight.waypoints == waypoints and flight.label == (old flight).label
   claim flight.first_route == some((old flight).first_route else (old flight).waypoints)
@@ -394,5 +396,36 @@ pub fn reroute(edit flight: Flight, waypoints: Route, notices: [(Text, Notice)])
   }
 
   if flight.first_route is none { flight.first_route = flight.waypoints }
-  reschedule(edit flight, waypoints, notices)
+  route_number = flight.unused_route_number()
+  var kept = Map<Text, Acknowledgement>()
+  for (id, notice) in notices {
+    kept[id] = carried_over(flight, waypoints, id, notice, route_number) else continue
+  }
+
+  flight.earlier_routes[route_number] = flight.waypoints
+  flight.waypoints = waypoints
+  flight.acknowledged = kept
+  flight.forget_unused_routes()
+}
+
+// What the notice's acknowledgement becomes on a new route, or none if its entry is then open or
+// gone. `route_number` is what the flight's present route will be kept under.
+fn carried_over(
+  flight: Flight,
+  waypoints: Route,
+  id: Str,
+  notice: Notice,
+  route_number: Int,
+) -> Acknowledgement? {
+  given = try flight.acknowledged.get(id)
+  now = try entry_for(waypoints, flight.first_route, id, notice)
+  if now.revision == given.revision { return given }
+
+  seen_on = flight.route_seen(given)
+  seen = try entry_for(seen_on, flight.first_route, id, notice)
+  if seen.revision != given.revision_seen() { return none }  // The notice has been amended.
+  if not allowance.covers(seen_on, seen.passages, waypoints, now.passages) { return none }
+
+  original = given.original else Original { revision: given.revision, route_number }
+  Acknowledgement { revision: now.revision, at: given.at, original }
 }

@@ -48,16 +48,22 @@ const in_three_legs: Route = [
   waypoint("10:10:00", 10, 0, 100),
 ]
 
-test "a new route that enters or leaves a centimetre away, at the same times, reopens the entry" {
+test "a new route that enters or leaves elsewhere makes a revision, which is open if it's far" {
   var flight = acknowledged_flight(), moved = in_three_legs
   edit end = moved[each(1, 2)]
-  if each(true, false) { end.lat = 0.0000001 } else { end.height_m = 100.01 }
+  is_far = each(false, true)
+  if each(true, false) {
+    end.lat = if is_far { 0.0000101 } else { 0.0000001 }
+  } else {
+    end.height_m = if is_far { 100.11 } else { 100.01 }
+  }
+
   earlier = entries(flight, crane())[0]
   reroute(edit flight, moved, crane())
 
   later = entries(flight, crane())[0]
   expect later.passages == earlier.passages and later.revision != earlier.revision
-  expect not is_briefed(flight, crane())
+  expect is_briefed(flight, crane()) == not is_far
 }
 
 test "a new route that enters and leaves as before keeps the entry, whatever else it does" {
@@ -97,6 +103,21 @@ test "passages that come after the first route would have ended are still told a
   expect is_briefed(flight, crane())
   reroute(edit flight, [waypoint("10:00:00", 0, 0, 50), waypoint("10:10:00", 10, 0, 50)], crane())
   expect not is_briefed(flight, crane())
+}
+
+test "a flight keeps an earlier route once, and only while an acknowledgement needs it" {
+  var flight = Flight { label: "Blood", waypoints: eastward() }
+  for entry in entries(flight, varied_notices()) {
+    acknowledge(edit flight, entry.notice_id, entry.notice, entry.revision, at("09:00:00"))
+  }
+
+  reroute(edit flight, in_three_legs, varied_notices())
+  expect flight.earlier_routes.is_empty()
+  for centimetres in 1..=11 {
+    height_m = Metres.units(10_000 + centimetres)
+    reroute(edit flight, eastward().map(it => route.Waypoint { ..it, height_m }), varied_notices())
+    expect flight.earlier_routes.size == if centimetres <= 10 { 1 } else { 0 }
+  }
 }
 
 // A plain model of the allowance, written from the ticket's words

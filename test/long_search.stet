@@ -49,6 +49,8 @@ fn delay_and_reroute_a_flight(api: web.Client, notice_count: Int) {
   delayed = briefing_of(api, flight)
   if not delayed.briefed or delayed.entries.size != notice_count { panic("something was lost") }
 
+  // Each entry moves within the allowance, so both routes have to be searched.
+  climbing[0].lat = 0.0000001
   climbing[199].height_m = 600
   while_amending(
     api,

@@ -39,6 +39,10 @@ fn main() {
   moved = api.get_json<Briefing>("/flights/{flight}/briefing")
   if not moved.briefed or moved.entries.size != notice_count { panic("something was lost") }
 
+  // Every one of those passages is then at the edge of the allowance.
+  built.reroute(api, flight, lower.map(waypoint => Waypoint { ..waypoint, height_m: 50.1 }))
+  if not api.get_json<Briefing>("/flights/{flight}/briefing").briefed { panic("it was reopened") }
+
   // On Windows, :term is a kill.
   stopped = exec.stop(server, :term, 10s)
   if stopped is not :exited(0) and Process.system() is not :windows {

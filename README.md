@@ -144,7 +144,10 @@ Proved of the functions that work out a briefing:
   a passage begins or ends in another place or at another time after the departure.
 - (5) A delay moves every waypoint by the same time, and changes nothing else about the route.
 - (5) After a delay or a new route, an entry that hasn't changed stays acknowledged, with its first
-  time. The acknowledgement of one that has changed or gone is dropped.
+  time. After a delay, the acknowledgement of one that has changed or gone is dropped.
+- (5) An entry that a new route changes stays acknowledged, with its first time, exactly when it's
+  within the allowance of the revision that was seen. No delay, new route or repeated acknowledgement
+  changes which revision that is. The comparison with the allowance's numbers is only tested.
 
 Proved of the functions that launch a flight:
 - (11) A flight is cleared to launch only if it's planned, due and briefed. It has to be briefed on
@@ -177,8 +180,7 @@ Where the proofs stop:
 - They're about the flight as it's filed, in straight lines and on time.
 - (5) They compare only where and when each passage begins and ends. So a new route that differs in
   between stays acknowledged, however much it differs.
-- (5) They compare places as they're shown, rounded to about a centimetre. A place exactly halfway
-  may be rounded either way, so adding a waypoint that's on the same path can reopen an entry.
+- (5) They compare places as they're shown, rounded to about a centimetre.
 - (5) An entry's revision is 128 bits of a SHA-256 hash, so two could match by a very remote chance.
 - "Inside an outline" means on an edge, or with an odd number of edges due east (src/plane.stet).
   An instant is any fraction of a leg whose terms are at most 1.3e19, which has room for every
@@ -204,6 +206,8 @@ Only tested:
 - That all of a removed member's flights are deleted, in small steps. A full server of 256 MB has
   room again within a minute, even if it's killed meanwhile.
 - (10) That chiefs who send every kind of write at once leave one of themselves.
+- (5) The allowance's numbers, and that it holds over a whole run of new routes, delays, amendments
+  and acknowledgements, which is compared with a plain model.
 - (14) That a new route is refused as a filed one is, that a refusal changes nothing, and nor does the
   route that a flight already has. That a repeat under a key gets the first reply, though once memory
   is half full a long reply isn't kept, and its repeat gets 409 `already_done`.

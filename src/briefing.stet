@@ -299,7 +299,7 @@ pub fn is_briefed(flight: Flight, notices: [(Text, Notice)]) -> Bool {
 
 pub type Refusal = no_conflict | stale_revision
 
-// Doing this again keeps the first time.
+// Doing this again changes nothing, so it keeps the first time, and what was seen then.
 pub fn acknowledge(
   edit flight: Flight,
   notice_id: Str,
@@ -312,13 +312,18 @@ pub fn acknowledge(
   claim if succeeds { flight.acknowledged.get(notice_id)?.revision == revision }
   claim if succeeds {
     earlier = (old flight).acknowledged.get(notice_id)
-    flight.acknowledged.get(notice_id)?.at
-      == if earlier?.revision == revision { earlier?.at } else { some(now) }
+    flight.acknowledged.get(notice_id)
+      == if earlier?.revision == revision {
+        earlier
+      } else {
+        some(Acknowledgement { revision, at: now })
+      }
   }
 
   claim if fails { identical(flight, old flight) }
   claim flight.waypoints == (old flight).waypoints and flight.label == (old flight).label
   claim flight.first_route == (old flight).first_route
+  claim flight.earlier_routes == (old flight).earlier_routes
   claim every other: Text {
     other == notice_id or flight.acknowledged.get(other) == (old flight).acknowledged.get(other)
   }
@@ -337,6 +342,7 @@ pub fn acknowledge(
 pub fn reschedule(edit flight: Flight, moved: Route, notices: [(Text, Notice)]) {
   claim flight.waypoints == moved and flight.label == (old flight).label
   claim flight.first_route == (old flight).first_route
+  claim flight.earlier_routes == (old flight).earlier_routes
 
   // An acknowledgement is kept exactly when it's of the entry as that now is.
   claim every (id, notice) in notices {
@@ -371,13 +377,28 @@ pub fn reroute(edit flight: Flight, waypoints: Route, notices: [(Text, Notice)])
   claim flight.waypoints == waypoints and flight.label == (old flight).label
   claim flight.first_route == some((old flight).first_route else (old flight).waypoints)
 
+  spec is_each_once = notices.all_distinct(given => given.0)
+
   // The operator never has to acknowledge again an entry that's left as it was.
-  claim every (id, notice) in notices {
-    if entry_for((old flight).waypoints, (old flight).first_route, id, notice) is some(was)
-        and entry_for(waypoints, flight.first_route, id, notice) is some(now)
-        and was.told((old flight).waypoints).has_passages_of(now.told(waypoints))
-        and acknowledged_at(old flight, was) is some(first_time) {
-      acknowledged_at(flight, now) == first_time
+  claim if is_each_once {
+    every (id, notice) in notices {
+      if entry_for((old flight).waypoints, (old flight).first_route, id, notice) is some(was)
+          and entry_for(waypoints, flight.first_route, id, notice) is some(now)
+          and was.told((old flight).waypoints).has_passages_of(now.told(waypoints))
+          and acknowledged_at(old flight, was) is some(first_time) {
+        acknowledged_at(flight, now) == first_time
+      }
+    }
+  }
+
+  // Nor one that's within the allowance of what they saw.
+  claim if is_each_once {
+    every (id, notice) in notices {
+      if (old flight).acknowledged.get(id) is some(given)
+          and entry_for(waypoints, flight.first_route, id, notice) is some(now)
+          and is_near_what_was_seen(old flight, flight.first_route, given, now, waypoints) {
+        acknowledged_at(flight, now) == given.at
+      }
     }
   }
 
@@ -387,18 +408,53 @@ pub fn reroute(edit flight: Flight, waypoints: Route, notices: [(Text, Notice)])
       == entry_for((old flight).waypoints, (old flight).first_route, id, notice)?.revision
   }
 
-  // Each acknowledgement that's kept is of the entry as that now is.
-  claim every id, given in flight.acknowledged {
-    (old flight).acknowledged.get(id) == given and any (notice_id, notice) in notices {
-      notice_id == id
-        and entry_for(waypoints, flight.first_route, id, notice)?.revision == given.revision
+  // Each acknowledgement that's kept is of the entry as that now is, which is either unchanged or
+  // within the allowance. What was seen stays the same, so small changes can't add up.
+  claim every id, kept in flight.acknowledged {
+    (old flight).acknowledged.get(id) is some(given)
+      and kept.at == given.at
+      and kept.revision_seen() == given.revision_seen()
+      and any (notice_id, notice) in notices {
+        notice_id == id
+          and entry_for(waypoints, flight.first_route, id, notice) is some(now)
+          and now.revision == kept.revision
+          and (kept == given
+            or is_near_what_was_seen(old flight, flight.first_route, given, now, waypoints))
+      }
+  }
+
+  // And the route that it was seen on is still there to measure the next change from.
+  claim every id, kept in flight.acknowledged {
+    if kept.original is some(original) and (old flight).acknowledged.get(id) is some(given) {
+      stored = flight.earlier_routes.get(original.route_number)
+      match given.original {
+        none => stored == (old flight).waypoints
+        some(earlier) => {
+          was_stored = (old flight).earlier_routes.get(earlier.route_number)
+          was_stored is none or stored == was_stored
+        }
+      }
     }
   }
 
   if flight.first_route is none { flight.first_route = flight.waypoints }
   route_number = flight.unused_route_number()
   var kept = Map<Text, Acknowledgement>()
-  for (id, notice) in notices {
+  for done, (id, notice) in notices {
+    invariant if is_each_once {
+      every (done_id, searched) in notices[..done] {
+        if carried_over(flight, waypoints, done_id, searched, route_number) is some(carried) {
+          kept.get(done_id) == carried
+        }
+      }
+    }
+
+    invariant every kept_id, carried in kept {
+      flight.acknowledged.get(kept_id) is some(given)
+        and (carried.original == given.original
+          or (given.original is none and carried.original?.route_number == route_number))
+    }
+
     kept[id] = carried_over(flight, waypoints, id, notice, route_number) else continue
   }
 
@@ -406,6 +462,21 @@ pub fn reroute(edit flight: Flight, waypoints: Route, notices: [(Text, Notice)])
   flight.waypoints = waypoints
   flight.acknowledged = kept
   flight.forget_unused_routes()
+}
+
+// The route that's kept for this acknowledgement gives the very revision that the operator saw, and
+// the entry on the new route is within the allowance of that one.
+spec fn is_near_what_was_seen(
+  flight: Flight,
+  first_route: Route?,
+  given: Acknowledgement,
+  now: Entry,
+  waypoints: Route,
+) -> Bool {
+  seen_on = flight.route_seen(given)
+  entry_for(seen_on, first_route, now.notice_id, now.notice) is some(seen)
+    and seen.revision == given.revision_seen()
+    and allowance.covers(seen_on, seen.passages, waypoints, now.passages)
 }
 
 // What the notice's acknowledgement becomes on a new route, or none if its entry is then open or

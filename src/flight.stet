@@ -43,6 +43,12 @@ pub fn Flight.unused_route_number(self) -> Int {
 }
 
 pub fn Flight.forget_unused_routes(edit self) {
+  claim every _, given in @acknowledged {
+    if given.original is some(Original { route_number, .. }) {
+      @earlier_routes.get(route_number) == (old @earlier_routes).get(route_number)
+    }
+  }
+
   used = Set.of(@acknowledged.filter_map((_, given) => given.original?.route_number))
   @earlier_routes.retain((number, _) => used.has(number))
 }

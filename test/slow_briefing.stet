@@ -1,0 +1,51 @@
+// Gives the built server a briefing that takes longer to work out than a request is usually allowed
+// when memory is short, and then fills it with flights.
+import exec
+import math { tau }
+import web
+import /src/notice { Band, Hazard }
+import /src/route { Waypoint }
+import /src/space { Degrees, Metres, Position }
+import ./built { zigzag }
+import ./full_store
+
+const settings: List<exec.EnvVar> = [exec.EnvVar { name: "STET_MEMORY", value: "256M" }]
+
+fn degrees(value: F64) -> Degrees {
+  Degrees.units((value * 1e7).round().to_int() else panic("it's small"))
+}
+
+// The whole zigzag is inside its outline.
+fn circle(ceiling: Int) -> Hazard {
+  Hazard {
+    title: "Circle",
+    outline: List.filled_by(100, i => {
+      angle = F64(i) * tau / 100.0
+      Position { lat: degrees(0.08 * angle.sin()), lon: degrees(0.05 + 0.08 * angle.cos()) }
+    }),
+    heights: Band { floor_m: 0, ceiling_m: Metres(ceiling) },
+    active: [built.always],
+  }
+}
+
+fn read_briefing(operator: web.Client, flight: Str) -> List<u8> {
+  copy operator.request("/flights/{flight}/briefing", web.Request {}).full_body()
+}
+
+fn main() {
+  var server = built.start(settings)
+  chief = built.log_in_as_chief()
+  ann = built.join(chief, "ann")
+  built.post_notices(chief, circle(120), 3_000)
+  built.post_notices(chief, circle(600), 1)
+  flight = built.file_flight(ann, zigzag().map(waypoint => Waypoint { ..waypoint, height_m: 500 }))
+  before = read_briefing(ann, flight)
+
+  full_store.fill(chief, "filler")
+  if read_briefing(ann, flight) != before { panic("the briefing has changed") }
+
+  _ = exec.stop(server, :kill, 0s)
+  server = built.start(settings)
+  if read_briefing(ann, flight) != before { panic("the briefing has changed") }
+  _ = exec.stop(server, :kill, 0s)
+}

@@ -1,12 +1,12 @@
 // Gives the built server a briefing that takes longer to work out than a request is usually allowed
-// when memory is short, and then fills it with flights.
+// when memory is short, and then fills it with flights. Every read has to answer as it did before.
 import exec
 import math { tau }
 import web
 import /src/notice { Band, Hazard }
 import /src/route { Waypoint }
 import /src/space { Degrees, Metres, Position }
-import ./built { zigzag }
+import ./built { Briefing, zigzag }
 import ./full_store
 
 const settings: List<exec.EnvVar> = [exec.EnvVar { name: "STET_MEMORY", value: "256M" }]
@@ -28,8 +28,17 @@ fn circle(ceiling: Int) -> Hazard {
   }
 }
 
-fn read_briefing(operator: web.Client, flight: Str) -> List<u8> {
-  copy operator.request("/flights/{flight}/briefing", web.Request {}).full_body()
+// All that the operator can read, whether or not it takes a search today.
+fn read_everything(operator: web.Client, flight: Str) -> List<List<u8>> {
+  paths: List<Url> = [
+    "/flights/{flight}/briefing",
+    "/flights/{flight}",
+    "/flights",
+    "/flights?briefed=false",
+    "/notices",
+    "/launches",
+  ]
+  paths.map(path => copy operator.request(path, web.Request {}).full_body())
 }
 
 fn main() {
@@ -39,13 +48,19 @@ fn main() {
   built.post_notices(chief, circle(120), 3_000)
   built.post_notices(chief, circle(600), 1)
   flight = built.file_flight(ann, zigzag().map(waypoint => Waypoint { ..waypoint, height_m: 500 }))
-  before = read_briefing(ann, flight)
+  built.make_due(ann, flight)
+  before = read_everything(ann, flight)
 
   full_store.fill(chief, "filler")
-  if read_briefing(ann, flight) != before { panic("the briefing has changed") }
+  if read_everything(ann, flight) != before { panic("an answer has changed") }
 
   _ = exec.stop(server, :kill, 0s)
   server = built.start(settings)
-  if read_briefing(ann, flight) != before { panic("the briefing has changed") }
+  if read_everything(ann, flight) != before { panic("an answer has changed") }
+
+  // A launch makes the same search.
+  [entry] = ann.get_json<Briefing>("/flights/{flight}/briefing").entries else panic("it has one")
+  built.acknowledge(ann, flight, entry)
+  built.check_status(ann, "POST", "/flights/{flight}/launch", 201)
   _ = exec.stop(server, :kill, 0s)
 }

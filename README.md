@@ -187,8 +187,7 @@ Where the proofs stop:
   point at which a flight can meet a boundary.
 - They take the server library's word for who is calling, their role, and what the store holds.
   package.stet bans the library's other ways to make an account.
-- They don't cover a request that runs out of memory or time, as a slow briefing does on a nearly
-  full server (REVIEWS.md).
+- They don't cover a request that runs out of memory or time.
 
 Only tested:
 - That the HTTP routes give the proved functions the right flight, caller and time, and all the
@@ -227,6 +226,7 @@ Only tested:
 - That a launch which takes seconds doesn't hold up an officer, and isn't put off by one.
 - That a launch too large to record gets 507, and that on a full store a flight lands, and a record
   of a million passages is read and deleted.
+- That a briefing which takes most of a second reads the same on a full server, and its flight launches.
 - That 10,001 records fit a 256 MB server and survive a restart. A whole year's takes about a minute,
   so it's run by hand, after `stet build`:
 

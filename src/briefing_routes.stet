@@ -13,8 +13,12 @@ import ./route { Route, Waypoint }
 import ./state { database }
 
 pub fn add_routes(edit router: http.Router<Text>) {
-  router.read("GET /flights/:id/briefing", show)
   router.write("POST /flights/:id/acknowledgements", acknowledge)
+
+  // With a time limit of its own, a search may take seconds even when memory is short.
+  router.with(http.Options { time_limit: 30s }, group => {
+    group.read("GET /flights/:id/briefing", show)
+  })
 }
 
 pub data Passage { enter: Waypoint, leave: Waypoint }

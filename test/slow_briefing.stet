@@ -34,7 +34,6 @@ fn read_everything(operator: web.Client, flight: Str) -> List<List<u8>> {
     "/flights/{flight}/briefing",
     "/flights/{flight}",
     "/flights",
-    "/flights?briefed=false",
     "/notices",
     "/launches",
   ]

@@ -69,9 +69,11 @@ fn send(api: web.Client, method: Literal, path: Url, body: json.Whole) {
 
 data Invited is Json { code: Text }
 
-pub fn log_in_as_chief() -> web.Client {
-  signed_in("/login", `{"name":"chief","password":"a long password"}`)
+pub fn log_in(name: Str) -> web.Client {
+  signed_in("/login", json.object().put("name", name).put("password", "a long password").finish())
 }
+
+pub fn log_in_as_chief() -> web.Client { log_in("chief") }
 
 pub fn join(chief: web.Client, name: Str) -> web.Client {
   code = chief.post_json<Invited>("/invitations", "\{}").code

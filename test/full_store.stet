@@ -10,7 +10,7 @@ const settings: List<exec.EnvVar> = [exec.EnvVar { name: "STET_MEMORY", value: "
 const flight_limit = 10_000
 const connection_count = 8
 
-const largest_flight =
+pub const largest_flight =
   json.object().put("label", "l".repeat(200)).put("waypoints", zigzag()).finish()
 
 // Returns the flight's id, or none if the server is full.

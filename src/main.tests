@@ -1,6 +1,7 @@
 // These tests run the real server on a simulated network, disk and clock.
 import json
 import random
+import runtime
 import tasks
 import time
 import server/access_test { Customer }
@@ -1436,6 +1437,40 @@ test "the allowance doesn't close an entry that an amendment has reopened" {
     crane = briefing_of(ann, flight).text_at("entries.0.notice.id")
     _ = amend_notice(cy, crane, 1, Hazard { ..tower_crane, details: "Lit at night" })
     expect not is_briefed_on(ann, flight, at_height(1_600.01))
+  })
+}
+
+// A full server
+
+test "when memory is short, nobody adds to flights or notices, but they can still be put right" {
+  with_flight_to_reroute((Crew { chief, cy, .. }, _) => {
+    officer = if each(true, false) { chief } else { cy }
+    crane = officer.get("/notices").text_at("notices.0.id")
+    flight = file_flight(officer, "Serum", eastward()).text_at("id")
+    expect send_route(officer, flight, lower_down).status() == 200
+    keyed = officer.with_header("idempotency-key", "first")
+    (filed, posted) = (file_flight(keyed, "Plasma", eastward()), officer.get("/notices"))
+
+    runtime.simulate_memory_shortage(true)
+    earlier = as_read(officer, flight)
+    for refused in [
+      file_flight(officer, "Water", eastward()),
+      send_route(officer, flight, past_the_mast),
+      post_notice(officer, late_kites),
+      amend_notice(officer, crane, 1, Hazard { ..tower_crane, details: "Taller. ".repeat(99) }),
+    ] {
+      expect refused.status() == 507 and refused.text_at("error") == "memory"
+    }
+
+    expect as_read(officer, flight) == earlier and officer.get("/notices").body == posted.body
+    expect file_flight(keyed, "Plasma", eastward()).body == filed.body
+    for allowed in [
+      send_route(officer, flight, clinic_route("10:00:00")),
+      depart_at(officer, flight, at("10:05:00")),
+      amend_notice(officer, crane, 1, Hazard { ..tower_crane, title: "Tower" }),
+    ] {
+      expect allowed.status() == 200
+    }
   })
 }
 

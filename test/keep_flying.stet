@@ -1,4 +1,5 @@
-// Fills the built server, and then has Ann log in, acknowledge new hazards, launch and land.
+// Fills the built server in every way that members can, and then has Ann log in, acknowledge new
+// hazards, launch and land.
 import exec
 import json
 import tasks
@@ -6,7 +7,7 @@ import web
 import /src/notice { Band, Hazard }
 import /src/route { Waypoint }
 import /src/space { Position }
-import ./built { Briefing, check_status, comb }
+import ./built { Briefing, Saved, check_status, comb, zigzag }
 import ./full_store
 
 const settings: List<exec.EnvVar> = [exec.EnvVar { name: "STET_MEMORY", value: "256M" }]
@@ -43,21 +44,83 @@ fn briefed_flight(operator: web.Client) -> Text {
   flight
 }
 
-// Sends the request until it gets 507.
-fn post_until_full(member: web.Client, path: Url, body: json.Whole) {
-  request = web.Request { method: "POST", body: :json(body) }
-  loop {
-    sent = member.send(path, request)
-    if sent.status() == some(507) { return }
-    _ = sent.require_success(request)
+// Returns false if the server is full.
+fn try_to_send(member: web.Client, method: Literal, path: Url, body: json.Whole) -> Bool {
+  request = web.Request { method, body: :json(body) }
+  sent = member.send(path, request)
+  if sent.status() == some(507) { return false }
+  _ = sent.require_success(request)
+  true
+}
+
+// Each way in which a member can add to what's stored, and carry on until they get 507.
+type Filling = new_routes | large_flights | small_flights | amendments | large_notices
+
+// What an officer has filed and posted, to make larger later.
+data Spares { flights: List<Text>, notices: List<Text> }
+
+const far_away = Hazard {
+  ..comb(),
+  outline: copy comb().outline[..3],
+  details: "",
+  active: [built.always],
+}
+
+fn fill(officer: web.Client, way: Filling, spares: Spares) {
+  match way {
+    :large_flights => while try_to_send(officer, "POST", "/flights", full_store.largest_flight) {}
+    :small_flights => {
+      body = json.object().put("label", "Blood").put("waypoints", zigzag()[..2]).finish()
+      while try_to_send(officer, "POST", "/flights", body) {}
+    }
+    :new_routes => {
+      body = json.object().put("waypoints", zigzag()).finish()
+      if spares.flights.all(id => try_to_send(officer, "PUT", "/flights/{id}/waypoints", body)) {
+        panic("new routes never filled the server")
+      }
+    }
+    :large_notices => while try_to_send(officer, "POST", "/notices", json.encode(comb())) {}
+    :amendments => {
+      body = json.parse("\{\"revision\":1,{json.encode(comb())[1..]}").root().json()
+      if spares.notices.all(id => try_to_send(officer, "PUT", "/notices/{id}", body)) {
+        panic("amendments never filled the server")
+      }
+    }
   }
+}
+
+// Records are on disk, but the store keeps those that are read in memory. These fill its cache.
+fn make_records(chief: web.Client) -> List<Text> {
+  wordy = Hazard {
+    ..across_the_route(30_062),
+    details: "d".repeat(4_000),
+    active: List.filled(400, built.always),
+  }
+
+  notices = List.filled_by(40, _ => chief.post_json<Saved>("/notices", json.encode(wordy)).id)
+  flights = List.filled_by(80, _ => briefed_flight(chief))
+  for id in flights { check_status(chief, "POST", "/flights/{id}/launch", 201) }
+  for id in notices { check_status(chief, "DELETE", "/notices/{id}", 204) }
+  flights
+}
+
+fn restart(take server: exec.Child) -> exec.Child {
+  _ = exec.stop(server, :kill, 0s)
+  built.start(settings)
 }
 
 fn main() {
   var server = built.start(settings)
   chief = built.log_in_as_chief()
+  records = make_records(chief)
+  server = restart(server)
+
   (ann, cy) = (built.join(chief, "ann"), built.join(chief, "cy"))
   check_status(chief, "PUT", "/officers/cy", 204)
+  spares = Spares {
+    flights: List.filled_by(3_000, _ => built.file_flight(cy, copy zigzag()[..2])),
+    notices: List.filled_by(1_500, _ => cy.post_json<Saved>("/notices", json.encode(far_away)).id),
+  }
 
   // A member has at most 20 sessions, so 200 new ones take ten members.
   for i in 0..10 { _ = built.join(chief, "pilot{i}") }
@@ -69,20 +132,21 @@ fn main() {
   check_status(ann, "POST", "/logout", 204)
 
   full_store.fill(chief, "filler")
+  for id in records { _ = chief.get("/launches/{id}") }
   built.post_notices(cy, across_the_route(30_066), 2)
-  post_until_full(cy, "/flights", full_store.largest_flight)
-  _ = built.log_in("ann")
 
-  _ = tasks.sleep(5s)
-  post_until_full(cy, "/notices", json.encode(comb()))
+  for way in Filling.all {
+    if way == :large_notices { _ = tasks.sleep(5s) }  // The store may free a little meanwhile.
+    fill(cy, way, spares)
+    _ = built.log_in("ann")
+  }
+
   for i in 0..200 { _ = built.log_in("pilot{i % 10}") }
-
   ann_again = built.log_in("ann")
   for flight in planned + [copy airborne] { acknowledge_all(ann_again, flight) }
   check_status(ann_again, "POST", "/flights/{planned[0]}/launch", 201)
 
-  _ = exec.stop(server, :kill, 0s)
-  server = built.start(settings)
+  server = restart(server)
   check_status(built.log_in("ann"), "POST", "/flights/{airborne}/landing", 204)
   _ = exec.stop(server, :kill, 0s)
 }

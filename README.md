@@ -126,6 +126,25 @@ reopened stays open until it's acknowledged. Delays and amendments get no allowa
 Records are kept on disk, where a year's take about 400 MB, and the store holds up to 350 MB more in
 reserve. Releases from before the allowance may not open this one's data, so back it up first.
 
+## When the server is full
+
+`STET_MEMORY`, as in `STET_MEMORY=256M`, limits the server's memory. Without it, the limit is the
+container's or the machine's.
+
+| Once flights and notices together take | These get 507 `memory`, from anyone | At 256 MB, that's about |
+|-|-|-|
+| 45% of the limit | Filing a flight, or a new route that makes it larger | 15,000 flights of 200 waypoints |
+| 47% | Posting a notice, or an amendment that makes it larger | 500 more notices of 100 corners and 400 periods |
+
+So an officer can still post a notice when operators have filled the server. The rest is kept for the
+store's cache of records, and for logins, briefings, acknowledgements and launches. From 256 MB up,
+it has room for at least 200 logins and 1,000 acknowledgements. It isn't endless, so make room by
+deleting landed flights and withdrawing old notices.
+
+An earlier release could store more than that. Such data still opens, and takes no new flights until
+it's below 45%. If notices take over 2% of the limit, it may take no new ones either. If officers had
+filled it too, operators still can't log in. So raise `STET_MEMORY` when you upgrade a full server.
+
 ## What's proved, tested and checked
 
 The numbers are those of the rules in NOTES.md.
@@ -169,7 +188,7 @@ Proved of every HTTP route, including any that's added later:
 - (12) Each launch adds one record, which belongs to its operator and has its waypoints and its time.
   Nothing else adds one. A record and its entries never change, and only a chief deletes them.
 - A flight or a record can only be read as its operator or as an officer. The store itself reads
-  each launch's place in the list.
+  each flight's size, and each launch's place in the list.
 - A search for conflicts holds up other writes only to acknowledge an entry, which searches one
   notice, or to clear a launch, which searches at most eight on each try.
 
@@ -226,12 +245,17 @@ Only tested:
 - That a launch which takes seconds doesn't hold up an officer, and isn't put off by one.
 - That a launch too large to record gets 507, and that on a full store a flight lands, and a record
   of a million passages is read and deleted.
-- That a briefing which takes most of a second reads the same on a full server, and its flight launches.
+- (15) That a briefing which takes most of a second reads the same on a full server. That once a
+  256 MB server is full of flights, new routes, notices, amendments and cached records, it still
+  takes 200 logins and 1,000 acknowledgements, and a flight launches and lands.
 - That 10,001 records fit a 256 MB server and survive a restart. A whole year's takes about a minute,
   so it's run by hand, after `stet build`:
 
       PROGRAM=tmp/main DATA=$(mktemp -d) PORT=8099 URL=http://127.0.0.1:8099 stet run slow/year_of_records.stet
 
 Checked on every write: the limits on how many notices and flights there are.
+
+Checked on every filing, new route, posting and amendment: the share of memory that those take, which
+is an estimate.
 
 Checked on every removal: (10) that a chief remains.

@@ -92,6 +92,7 @@ fn acknowledge(caller: SignedIn<Text>, request: Request, id: Str, seen: EntrySee
     }
 
     state.flights.put(id, Private(tx.user_id, flight))
+    tx.allow_when_full()  // This is what room.stet keeps memory free for.
     http.empty(204)
   })
 }

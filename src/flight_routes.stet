@@ -12,6 +12,7 @@ import ./flight { Flight, Label, Status }
 import ./notice { Notice }
 import ./paging { PageQuery }
 import ./period { is_writable }
+import ./room
 import ./route { Route }
 import ./state { database, State }
 
@@ -42,7 +43,7 @@ type NewRoute = Route
 data NewFlight is Json { label: Label, waypoints: NewRoute }
 
 fn file(caller: SignedIn<Text>, request: Request, new: NewFlight) -> Response {
-  database.write(request, caller, (state, tx) => {
+  room.write(request, caller, (state, tx) => {
     id = tx.new_id()
     flight = Flight { label: new.label, waypoints: new.waypoints }
     state.flights.insert(id, Private(tx.user_id, flight))
@@ -162,7 +163,7 @@ data Rerouting { was: Flight, moved: Flight }
 fn reroute(caller: SignedIn<Text>, request: Request, id: Str, new: NewWaypoints) -> Response {
   var searched: Rerouting? = none
   loop {
-    response = database.write(request, caller, (state, tx) => {
+    response = room.write(request, caller, (state, tx) => {
       try_reroute(edit state, edit tx, id, new.waypoints, searched)
     })
 

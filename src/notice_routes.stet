@@ -7,6 +7,7 @@ import server/verbs { Verbs }
 import ./notice { Hazard, Notice }
 import ./paging { PageQuery }
 import ./period { is_writable }
+import ./room
 import ./state { database }
 
 pub fn add_routes(edit router: http.Router<Text>) {
@@ -42,7 +43,7 @@ fn check_years(hazard: Hazard) {
 
 fn post(officer: Staff<Text>, request: Request, hazard: Hazard) -> Response {
   check_years(hazard)
-  database.write(request, officer, (state, tx) => {
+  room.write(request, officer, (state, tx) => {
     id = tx.new_id()
     notice = Notice { hazard: Frozen.of(hazard), revision: 1, revised_at: tx.now }
     state.notices.insert(id, notice)
@@ -70,7 +71,7 @@ data Amendment is Json { revision: Int, hazard: format.Flat<Hazard> }
 
 fn amend(officer: Staff<Text>, request: Request, id: Str, amendment: Amendment) -> Response {
   check_years(amendment.hazard.value)
-  database.write(request, officer, (state, tx) => {
+  room.write(request, officer, (state, tx) => {
     current = error.found(state.notices.get(id))
     if amendment.revision != current.revision {
       fail error.conflict("That isn't the notice's current revision.", code: "stale_revision")

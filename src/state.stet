@@ -8,10 +8,11 @@ import ./flight { Flight }
 import ./invitation { CodeHash, Invitation, InvitationIndexes }
 import ./launch { Launch, LaunchIndexes, Leftovers, LeftoversIndexes, RecordedEntry }
 import ./notice { Notice }
+import ./room
 
 pub type State {
   // By id. Every member may read them.
-  pub notices: store.Table<Text, Notice> = store.Table(),
+  pub notices: store.Table<Text, Notice, store.InMemory, NoticeIndexes> = store.Table(),
 
   // By id. A row's owner is its operator, and only access.stet can look inside one.
   pub flights: store.Table<Text, Private<Flight>, store.InMemory, FlightIndexes> = store.Table(),
@@ -34,10 +35,23 @@ pub type State {
 
 pub State is store.Tables
 
-pub data FlightIndexes { operator: store.Index<Text> }
+// `size` adds up the memory that a table's rows take.
+pub data NoticeIndexes { size: store.Index<Int> }
+
+pub NoticeIndexes is store.Indexes<Text, Notice> {
+  fn add_keys(edit self, _id: Text, notice: Notice) {
+    @size.add_amount(room.all_rows, room.size_of(notice))
+  }
+}
+
+pub data FlightIndexes { operator: store.Index<Text>, size: store.Index<Int> }
 
 pub FlightIndexes is store.Indexes<Text, Private<Flight>> {
-  fn add_keys(edit self, _id: Text, stored: Private<Flight>) { @operator.add(stored.owner) }
+  fn add_keys(edit self, _id: Text, stored: Private<Flight>) {
+    @operator.add(stored.owner)
+    size = room.size_of(stored.read_for_index(@size))
+    @size.add_amount(room.all_rows, size)
+  }
 }
 
 pub const database = saved_state.Database<State>.new()

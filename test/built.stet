@@ -63,6 +63,16 @@ pub fn start(more_settings: List<exec.EnvVar> = []) -> exec.Child {
   server
 }
 
+pub fn start_with_memory(limit: Setting) -> exec.Child {
+  start([exec.EnvVar { name: "STET_MEMORY", value: limit }])
+}
+
+// Kills the server, and starts it again with this much memory.
+pub fn restart(take server: exec.Child, memory_limit: Setting) -> exec.Child {
+  _ = exec.stop(server, :kill, 0s)
+  start_with_memory(memory_limit)
+}
+
 fn send(api: web.Client, method: Literal, path: Url, body: json.Whole) {
   _ = api.request(path, web.Request { method, body: :json(body) })
 }

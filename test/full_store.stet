@@ -6,7 +6,6 @@ import tasks
 import web
 import ./built { Saved, zigzag }
 
-const settings: List<exec.EnvVar> = [exec.EnvVar { name: "STET_MEMORY", value: "256M" }]
 const flight_limit = 10_000
 const connection_count = 8
 
@@ -40,6 +39,14 @@ pub fn fill(chief: web.Client, name: Str) {
   panic("the server never filled up")
 }
 
+// Leaves a server of 256 MB with three quarters of it in use, as an earlier release could. Flights
+// are now refused well before that, so they're filed while it has more.
+pub fn overfill(take server: exec.Child, chief: web.Client, name: Str) -> exec.Child {
+  larger = built.restart(server, "396M")
+  fill(chief, name)
+  built.restart(larger, "256M")
+}
+
 fn is_gone(chief: web.Client, flight: Str) -> Bool {
   chief.send("/flights/{flight}", web.Request {}).status() == some(404)
 }
@@ -54,19 +61,18 @@ fn wait_for_room(chief: web.Client, ann: web.Client, removed: [Text]) {
 }
 
 fn main() {
-  var server = built.start(settings)
+  var server = built.start_with_memory("396M")
   chief = built.log_in_as_chief()
   (ann, bo, cy) = (built.join(chief, "ann"), built.join(chief, "bo"), built.join(chief, "cy"))
   (bos_flights, cys_flights) = (file_many(bo), file_many(cy))
 
-  fill(chief, "first")
+  server = overfill(server, chief, "first")
   _ = bo.request("/me", web.Request { method: "DELETE" })
   wait_for_room(chief, ann, bos_flights)
 
-  fill(chief, "second")
+  server = overfill(server, chief, "second")
   _ = chief.request("/members/cy", web.Request { method: "DELETE" })
-  _ = exec.stop(server, :kill, 0s)
-  server = built.start(settings)
+  server = built.restart(server, "256M")
   wait_for_room(chief, ann, cys_flights)
 
   _ = exec.stop(server, :kill, 0s)

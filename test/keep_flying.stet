@@ -10,8 +10,6 @@ import /src/space { Position }
 import ./built { Briefing, Saved, check_status, comb, zigzag }
 import ./full_store
 
-const settings: List<exec.EnvVar> = [exec.EnvVar { name: "STET_MEMORY", value: "256M" }]
-
 // A box across the route to the clinic, from this many thousandths of a degree east.
 fn across_the_route(west: Int) -> Hazard {
   corners = [(west, -1_951), (west + 2, -1_951), (west + 2, -1_949), (west, -1_949)]
@@ -104,16 +102,11 @@ fn make_records(chief: web.Client) -> List<Text> {
   flights
 }
 
-fn restart(take server: exec.Child) -> exec.Child {
-  _ = exec.stop(server, :kill, 0s)
-  built.start(settings)
-}
-
 fn main() {
-  var server = built.start(settings)
+  var server = built.start_with_memory("256M")
   chief = built.log_in_as_chief()
   records = make_records(chief)
-  server = restart(server)
+  server = built.restart(server, "256M")
 
   (ann, cy) = (built.join(chief, "ann"), built.join(chief, "cy"))
   check_status(chief, "PUT", "/officers/cy", 204)
@@ -146,7 +139,7 @@ fn main() {
   for flight in planned + [copy airborne] { acknowledge_all(ann_again, flight) }
   check_status(ann_again, "POST", "/flights/{planned[0]}/launch", 201)
 
-  server = restart(server)
+  server = built.restart(server, "256M")
   check_status(built.log_in("ann"), "POST", "/flights/{airborne}/landing", 204)
   _ = exec.stop(server, :kill, 0s)
 }

@@ -44,13 +44,13 @@ fn refuse_a_launch() {
 }
 
 fn use_a_full_store() {
-  server = built.start([exec.EnvVar { name: "STET_MEMORY", value: "256M" }])
+  var server = built.start_with_memory("256M")
   chief = built.log_in_as_chief()
   flight = due_flight(chief)
   post_and_acknowledge(chief, flight, 130)
   check_status(chief, "POST", "/flights/{flight}/launch", 201)
 
-  full_store.fill(chief, "filler")
+  server = full_store.overfill(server, chief, "filler")
 
   // Each of the thousands that don't match is quick to search, but all of them take seconds.
   check_status(chief, "GET", "/flights?briefed=true", 200)

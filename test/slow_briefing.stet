@@ -9,8 +9,6 @@ import /src/space { Degrees, Metres, Position }
 import ./built { Briefing, zigzag }
 import ./full_store
 
-const settings: List<exec.EnvVar> = [exec.EnvVar { name: "STET_MEMORY", value: "256M" }]
-
 fn degrees(value: F64) -> Degrees {
   Degrees.units((value * 1e7).round().to_int() else panic("it's small"))
 }
@@ -41,7 +39,7 @@ fn read_everything(operator: web.Client, flight: Str) -> List<List<u8>> {
 }
 
 fn main() {
-  var server = built.start(settings)
+  var server = built.start_with_memory("256M")
   chief = built.log_in_as_chief()
   ann = built.join(chief, "ann")
   built.post_notices(chief, circle(120), 3_000)
@@ -53,8 +51,7 @@ fn main() {
   full_store.fill(chief, "filler")
   if read_everything(ann, flight) != before { panic("an answer has changed") }
 
-  _ = exec.stop(server, :kill, 0s)
-  server = built.start(settings)
+  server = full_store.overfill(server, chief, "extra")
   if read_everything(ann, flight) != before { panic("an answer has changed") }
 
   // A launch makes the same search.

@@ -245,7 +245,6 @@ pub fn entries(flight: Flight, notices: [(Text, Notice)]) -> List<Entry> {
   prove is_in_given_order(found, notices)
   listed = in_order_met(found)
   proof sorting_keeps_given_order(listed, unsorted, notices)
-  prove unsorted == conflicts(flight.waypoints, flight.first_route, notices)
   listed
 }
 

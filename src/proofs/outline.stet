@@ -226,7 +226,7 @@ proof fn both_ends_on_line(
 
   // The point is on the edge unless both ends are ahead of it, or both behind.
   corner_on_line(edge.from, origin, step, start, at)
-  corner_on_line(edge.to, origin, step, end, at)
+  corner_on_line(edge.to, origin, step, end, at)  // The same holds for the other end.
   prove a.cross(b) == 0
 }
 

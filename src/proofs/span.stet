@@ -16,8 +16,12 @@ proof fn pairs_cover(ends: [Fraction], spans: [Span], at: Fraction) {
     pairs_cover(rest, spans[..spans.size - 1], at)
     prove count_beyond(ends, at)
       == count_beyond(rest, at) + Int(not at_most(from, at)) + Int(not at_most(until, at))
+
+    // The last span covers the point, or an earlier one does.
     prove covers(spans, at)
       == (covers(spans[..spans.size - 1], at) or spans[spans.size - 1].has(at))
+
+    // The ends are in order.
     prove if at_most(until, at) { at_most(from, at) }
     prove if at_most(at, from) { at_most(at, until) }
     prove if at_most(from, at) {

@@ -124,7 +124,7 @@ records show the new route's exact passages, and the entry's `revision` may chan
 reopened stays open until it's acknowledged. Delays and amendments get no allowance.
 
 Records are kept on disk, where a year's take about 400 MB, and the store holds up to 350 MB more in
-reserve. Releases from before the allowance may not open this one's data, so back it up first.
+reserve. Earlier releases can't open this one's data, so back it up first.
 
 ## When the server is full
 
@@ -156,8 +156,8 @@ Proved of the functions that work out a briefing:
 - (1, 2, 3) A briefing lists just the notices that have a passage, each once, in the order that
   they're first met. Those that tie stay in the order in which they were read from the store.
 - The place shown for entering or leaving is where the flight is at that time, to the last decimal.
-- (4) A flight is briefed exactly when each conflict's current revision has been acknowledged, and
-  no other revision can be acknowledged. Acknowledging it again keeps the first time.
+- (4) A flight is briefed exactly when each conflict's current revision has been acknowledged, or kept
+  by the allowance, and no other revision can be acknowledged. Acknowledging it again changes nothing.
 - (5) Amending a notice raises its revision exactly when it changes something.
 - (5) An entry's revision changes exactly when the entry does. That's when its notice is revised, or
   a passage begins or ends in another place or at another time after the departure.
@@ -200,6 +200,7 @@ Where the proofs stop:
 - (5) They compare only where and when each passage begins and ends. So a new route that differs in
   between stays acknowledged, however much it differs.
 - (5) They compare places as they're shown, rounded to about a centimetre.
+- (5) Those about the allowance suppose that comparing two entries doesn't panic.
 - (5) An entry's revision is 128 bits of a SHA-256 hash, so two could match by a very remote chance.
 - "Inside an outline" means on an edge, or with an odd number of edges due east (src/plane.stet).
   An instant is any fraction of a leg whose terms are at most 1.3e19, which has room for every

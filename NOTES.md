@@ -25,7 +25,7 @@
 - A removed member's tokens stop at once, and whoever later takes their name inherits nothing. A chief can't be dismissed or made an officer, but may leave while another remains. Chiefs whom an earlier release made are equals, so it takes a newer one to remove them.
 - Leaving needs the password once a session is ten minutes old. That's checked first, then that none of the member's flights is airborne, and then that another chief remains. A chief can remove a member whose flight is airborne, with no warning.
 - An acknowledgement may use the reserve that the store keeps for when its memory or its disk is full, as a landing does.
-- A server that's full of flights or notices refuses only what adds to them, so a delay, or a new route or an amendment that takes no more memory, still works. A flight's first new route always takes more. A repeat under a key still gets its first reply.
+- A server that's full of flights or notices refuses only what adds to them, so a delay, or a new route or an amendment that takes no more memory, still works. A flight keeps the route that it was filed with, so even a shorter new one can take more. A repeat under a key still gets its first reply.
 - However full the store is, it lets members leave or be removed, flights land, and a chief delete a record. Invitations and joins are refused only if the disk is full, or memory is fuller than flights and notices can now make it.
 - The flights of anyone who leaves or is removed are gone within a minute, however full the store is, and even if the service restarts.
 - Heights are metres above mean sea level, for notices and routes alike. The service knows no terrain, so a crane's height above the ground has to be converted before it's posted.

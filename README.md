@@ -124,7 +124,7 @@ records show the new route's exact passages, and the entry's `revision` may chan
 reopened stays open until it's acknowledged. Delays and amendments get no allowance.
 
 Records are kept on disk, where a year's take about 400 MB, and the store holds up to 350 MB more in
-reserve. Earlier releases can't open this one's data, so back it up first.
+reserve. Earlier releases may refuse this one's data, so back it up first.
 
 ## When the server is full
 

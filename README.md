@@ -145,6 +145,29 @@ An earlier release could store more than that. Such data still opens, and takes 
 it's below 45%. If notices take over 2% of the limit, it may take no new ones either. If officers had
 filled it too, operators still can't log in. So raise `STET_MEMORY` when you upgrade a full server.
 
+## Limits that may surprise you
+
+- **A repeat under an `idempotency-key` doesn't always get the first reply.** It usually does, even
+  once the flight has launched or been deleted, and the write is never done twice. There are three
+  exceptions:
+  - Once memory is half full, a reply of over 2,000 bytes isn't kept, and its repeat gets 409
+    `already_done`.
+  - A repeated delay gets 404 once its flight has been deleted.
+  - A repeated join gets 403 `not_invited`. The first one made the account, so log in.
+- **An amendment replaces the whole notice.** One that leaves out `details` erases them. One that
+  includes `id` gets 400, so a notice can't be sent back just as it was read. Send only `revision`,
+  `title`, `details`, `outline`, `heights` and `active`.
+- **A full server can refuse even a shorter new route,** with 507 `memory`. A flight keeps the route
+  that it was filed with as well as the new one, so it can take more memory than before. Cancelling
+  another flight makes room.
+- **A briefing is sent whole or not at all, and a small server refuses a large one sooner.** One that
+  needs more than a request's 256 MiB of memory gets 507, and its operator has to shorten the route.
+  That takes thousands of the largest notices on one route, or a hundred or so with thousands of
+  passages each. At 256 MB, sixty notices with thousands of passages each got 507.
+- **At 100 MB, a full server can refuse even the chief's login.** Give it at least 256 MB.
+- **Two members' names can look the same,** as "ann" does with a Latin "a" and a Cyrillic "а". So copy
+  a name from `GET /members` before you appoint or remove someone.
+
 ## What's proved, tested and checked
 
 The numbers are those of the rules in NOTES.md.

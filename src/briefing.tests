@@ -120,7 +120,7 @@ test "a flight keeps an earlier route once, and only while an acknowledgement ne
   }
 }
 
-// A plain model of the allowance, written from the ticket's words
+// A plain model of the allowance, written from README.md's words
 
 // `ends` has each `enter` and `leave` as microseconds after the departure, and then latitude,
 // longitude and height in their last decimal place.

@@ -60,7 +60,7 @@ fn file_flight(operator: TestClient, label: Str, waypoints: List<Waypoint>) -> R
   operator.post("/flights", json.object().put("label", label).put("waypoints", waypoints).finish())
 }
 
-fn depart_at(operator: TestClient, flight: Str, departure: Moment) -> Reply {
+fn delay(operator: TestClient, flight: Str, departure: Moment) -> Reply {
   operator.put("/flights/{flight}/departure", json.object().put("departure", departure).finish())
 }
 
@@ -86,18 +86,22 @@ fn open_titles(briefing: Reply) -> List<Text> {
   open
 }
 
+fn acknowledge(member: TestClient, flight: Str, notice: Str, revision: Str) -> Reply {
+  seen = json.object().put("notice_id", notice).put("revision", revision)
+  member.post("/flights/{flight}/acknowledgements", seen.finish())
+}
+
 // Acknowledges an entry as it was in this briefing.
-fn acknowledge(member: TestClient, briefing: Reply, entry: Int) -> Reply {
-  seen = json.object()
-    .put("notice_id", briefing.text_at("entries.{entry}.notice.id"))
-    .put("revision", briefing.text_at("entries.{entry}.revision"))
-  member.post("/flights/{briefing.text_at("flight_id")}/acknowledgements", seen.finish())
+fn acknowledge_entry(member: TestClient, briefing: Reply, entry: Int) -> Reply {
+  notice = briefing.text_at("entries.{entry}.notice.id")
+  revision = briefing.text_at("entries.{entry}.revision")
+  acknowledge(member, briefing.text_at("flight_id"), notice, revision)
 }
 
 fn acknowledge_all(operator: TestClient, flight: Str) {
   briefing = briefing_of(operator, flight)
   for i in 0..briefing.int_at("entries.size") {
-    expect acknowledge(operator, briefing, i).status() == 204
+    expect acknowledge_entry(operator, briefing, i).status() == 204
   }
 }
 
@@ -226,15 +230,11 @@ test "an old session needs the password to delete the account" {
   })
 }
 
-fn is_last_chief(reply: Reply) -> Bool {
-  reply.status() == 409 and reply.text_at("error") == "last_chief"
-}
-
 test "the only chief can't leave" {
   with_server(() => {
     (chief, _, _) = set_up_base()
     before = chief.get("/members")
-    expect is_last_chief(chief.delete("/me"))
+    expect outcome(chief.delete("/me")) == "last_chief"
     expect chief.get("/members").body == before.body
   })
 }
@@ -251,7 +251,7 @@ test "of two chiefs who leave at once, one has to stay" {
     expect chiefs[0].delete("/members/deputy").status() == 403
     replies = simulate(only: [], () => tasks.map_index(2, i => chiefs[i].delete("/me")))
     expect replies.count(reply => reply.status() == 204) == 1
-    expect replies.find_where(is_last_chief) is some(stayed)
+    expect replies.find_where(reply => outcome(reply) == "last_chief") is some(stayed)
       and listed(chiefs[stayed].get("/members")) == [(["chief", "deputy"][stayed], "chief", 0)]
   })
 }
@@ -404,11 +404,6 @@ test "members are listed oldest first, a page at a time, even if one leaves betw
   })
 }
 
-fn flight_ids(member: TestClient) -> List<Text> {
-  page = member.get("/flights")
-  List.filled_by(page.int_at("flights.size"), i => page.text_at("flights.{i}.id"))
-}
-
 test "a removed member loses their tokens and flights, and nothing else changes" {
   with_server(() => {
     (chief, ann, bo) = set_up_base()
@@ -553,12 +548,7 @@ test "a new flight is shown as planned, wherever it's read or listed" {
     ann = sign_up("ann")
     filed = file_flight(ann, "Blood", eastward())
     id = filed.text_at("id")
-    shown = [
-      filed,
-      ann.get("/flights/{id}"),
-      briefing_of(ann, id),
-      depart_at(ann, id, at("10:05:00")),
-    ]
+    shown = [filed, ann.get("/flights/{id}"), briefing_of(ann, id), delay(ann, id, at("10:05:00"))]
     expect shown.all(reply => reply.text_at("status") == "planned")
     expect ann.get("/flights").text_at("flights.0.status") == "planned"
   })
@@ -613,7 +603,7 @@ test "each route takes a time exactly when it could send it back with a year of 
       post_notice(chief, odd),
       amend_notice(chief, crane, 1, odd),
       file_flight(ann, "Serum", hover),
-      depart_at(ann, flight, from),
+      delay(ann, flight, from),
       send_route(ann, flight, hover),
     ].map(reply => reply.status())
 
@@ -657,15 +647,15 @@ test "a flight is briefed once its own operator has acknowledged every conflict"
     _ = post_notice(chief, hazard("Kites", 6, 8))
     flight = file_flight(ann, "Blood", eastward()).text_at("id")
     briefing = briefing_of(ann, flight)
-    expect acknowledge(chief, briefing, 0).status() == 403
-    expect acknowledge(sign_up("bo"), briefing, 0).status() == 404
+    expect acknowledge_entry(chief, briefing, 0).status() == 403
+    expect acknowledge_entry(sign_up("bo"), briefing, 0).status() == 404
     expect open_titles(briefing_of(ann, flight)) == ["Crane", "Kites"]
 
-    expect acknowledge(ann, briefing, 1).status() == 204
+    expect acknowledge_entry(ann, briefing, 1).status() == 204
     expect open_titles(briefing_of(ann, flight)) == ["Crane"]
     expect chief.get("/flights").json_at("flights.0.briefed") == "false"
 
-    expect acknowledge(ann, briefing, 0).status() == 204
+    expect acknowledge_entry(ann, briefing, 0).status() == 204
     done = briefing_of(ann, flight)
     expect open_titles(done) == []
     expect chief.get("/flights").json_at("flights.0.briefed") == "true"
@@ -692,11 +682,11 @@ test "a new or amended notice opens its own entry, and no other" {
     expect open_titles(briefing_of(ann, flight)) == []
 
     _ = amend_notice(chief, kites, 1, Hazard { ..hazard("Kites", 6, 8), details: "Steel lines" })
-    expect acknowledge(ann, earlier, 1).text_at("error") == "stale_revision"
+    expect acknowledge_entry(ann, earlier, 1).text_at("error") == "stale_revision"
     expect open_titles(briefing_of(ann, flight)) == ["Kites"]
 
     _ = amend_notice(chief, kites, 2, hazard("Kites", 16, 18))
-    expect acknowledge(ann, earlier, 1).text_at("error") == "no_conflict"
+    expect acknowledge_entry(ann, earlier, 1).text_at("error") == "no_conflict"
     expect open_titles(briefing_of(ann, flight)) == []
 
     // It's back as it first was, but the operator may have seen it go.
@@ -705,7 +695,7 @@ test "a new or amended notice opens its own entry, and no other" {
     expect open_titles(briefing_of(ann, flight)) == ["Mast", "Kites"]
 
     _ = chief.delete("/notices/{kites}")
-    expect acknowledge(ann, earlier, 1).status() == 404
+    expect acknowledge_entry(ann, earlier, 1).status() == 404
     expect open_titles(briefing_of(ann, flight)) == ["Mast"]
   })
 }
@@ -719,8 +709,8 @@ test "more notices than fit on a page all count, and are listed oldest first if 
     briefing = briefing_of(ann, flight)
     expect titles(briefing) == posted
 
-    for i in 0..200 { expect acknowledge(ann, briefing, i).status() == 204 }
-    expect depart_at(ann, flight, at("10:05:00")).status() == 200
+    for i in 0..200 { expect acknowledge_entry(ann, briefing, i).status() == 204 }
+    expect delay(ann, flight, at("10:05:00")).status() == 200
     expect open_titles(briefing_of(ann, flight)) == ["Crane 200"]
     for member in [ann, chief] {
       expect member.get("/flights").json_at("flights.0.briefed") == "false"
@@ -745,22 +735,22 @@ test "a delay reopens only the entries whose stretch of the route changed" {
     flight = file_flight(ann, "Blood", eastward()).text_at("id")
     acknowledge_all(ann, flight)
     on_time = briefing_of(ann, flight)
-    expect depart_at(chief, flight, at("10:22:00")).status() == 403
+    expect delay(chief, flight, at("10:22:00")).status() == 403
 
     // It leaves the kites just as they come down, so only the clock has moved.
-    expect depart_at(ann, flight, at("10:22:00")).status() == 200
+    expect delay(ann, flight, at("10:22:00")).status() == 200
     delayed = briefing_of(ann, flight)
     expect titles(delayed) == ["Crane", "Kites"] and open_titles(delayed) == []
     expect delayed.json_at("entries.0.passages.0.enter")
       == json.encode(waypoint("10:24:00", 2, 0, 100))
 
     // Now they come down while it's half way across.
-    _ = depart_at(ann, flight, at("10:23:00"))
-    expect acknowledge(ann, on_time, 1).text_at("error") == "stale_revision"
-    expect acknowledge(ann, on_time, 0).status() == 204
+    _ = delay(ann, flight, at("10:23:00"))
+    expect acknowledge_entry(ann, on_time, 1).text_at("error") == "stale_revision"
+    expect acknowledge_entry(ann, on_time, 0).status() == 204
     expect open_titles(briefing_of(ann, flight)) == ["Kites"]
 
-    _ = depart_at(ann, flight, at("11:00:00"))
+    _ = delay(ann, flight, at("11:00:00"))
     expect titles(briefing_of(ann, flight)) == ["Closed", "Crane"]
     expect open_titles(briefing_of(ann, flight)) == ["Closed"]
   })
@@ -772,15 +762,15 @@ test "an entry that one delay removes and another brings back is open" {
     _ = post_notice(log_in("chief"), morning_kites)
     flight = file_flight(ann, "Blood", eastward()).text_at("id")
     acknowledge_all(ann, flight)
-    _ = depart_at(ann, flight, at("12:00:00"))
-    _ = depart_at(ann, flight, at("10:00:00"))
+    _ = delay(ann, flight, at("12:00:00"))
+    _ = delay(ann, flight, at("10:00:00"))
     expect open_titles(briefing_of(ann, flight)) == ["Kites"]
   })
 }
 
 // Launches
 
-// The ticket's route: a minute's flight east from longitude 30.06 to 30.07.
+// A minute's flight east from longitude 30.06 to 30.07, at 1,600 m.
 fn clinic_route(departure: Str) -> List<Waypoint> {
   [
     Waypoint { at: at(departure), lat: -1.95, lon: 30.06, height_m: 1_600 },
@@ -849,9 +839,17 @@ fn leave(member: TestClient, name: Str) -> Reply {
 
 fn record_of(member: TestClient, flight: Str) -> Reply { member.get("/launches/{flight}") }
 
-// Follows `next` to the end of the list of flights or launches, and returns the flights' ids.
-fn all_ids(member: TestClient, list: Str, query: Str) -> List<Text> {
-  field = if list == "flights" { "id" } else { "flight_id" }
+fn flight_ids(member: TestClient, query: Str = "") -> List<Text> {
+  all_listed(member, "flights", "id", query)
+}
+
+// The ids of the flights whose launches are listed.
+fn launch_ids(member: TestClient, query: Str = "") -> List<Text> {
+  all_listed(member, "launches", "flight_id", query)
+}
+
+// Follows `next` to the end of a list, and returns one field of each item.
+fn all_listed(member: TestClient, list: Str, field: Str, query: Str) -> List<Text> {
   var ids = List<Text>(), from = ""
   loop {
     page = member.get("/{list}?{query}&from={from}")
@@ -886,7 +884,7 @@ test "its operator launches a flight once, when it's due and briefed" {
     expect outcome(land(ann, flight)) == "wrong_status"
     acknowledge_all(ann, flight)
     expect [bo, cy].map(member => launch(member, flight).status()) == [404, 403]
-    expect status_of(ann, flight) == "planned" and all_ids(cy, "launches", "") == []
+    expect status_of(ann, flight) == "planned" and launch_ids(cy) == []
 
     set_clock(at("09:50:00"))
     keyed = ann.with_header("idempotency-key", "go")
@@ -899,7 +897,7 @@ test "its operator launches a flight once, when it's due and briefed" {
     repeated = launch(keyed, flight)
     expect repeated.status() == 201 and repeated.body == launched.body
     expect outcome(launch(ann, flight)) == "wrong_status"
-    expect all_ids(cy, "launches", "") == [flight]
+    expect launch_ids(cy) == [flight]
 
     record = record_of(ann, flight)
     expect record.header("content-type") == "application/json"
@@ -925,7 +923,7 @@ test "a flight launches up to its departure, and a late one has to move it and b
     set_clock(at("10:00:01"))
     expect outcome(launch(ann, second)) == "not_due"
 
-    expect depart_at(ann, second, at("10:20:00")).status() == 200
+    expect delay(ann, second, at("10:20:00")).status() == 200
     set_clock(at("10:06:00"))
     expect outcome(launch(ann, second)) == "not_briefed"
     expect record_of(ann, second).status() == 404
@@ -937,7 +935,7 @@ test "a flight launches up to its departure, and a late one has to move it and b
     expect is_passed(record, 0, "10:20:12", "10:20:24")
       and is_passed(record, 1, "10:20:36", "10:20:48")
     expect record.json_at("entries.0.acknowledged_at") == first_acknowledged
-    expect all_ids(ann, "launches", "") == [second, first]
+    expect launch_ids(ann) == [second, first]
   })
 }
 
@@ -956,7 +954,7 @@ test "an airborne flight can't be delayed or canceled" {
   with_crew((Crew { ann, bo, cy, .. }) => {
     flight = airborne_flight(ann)
     for (member, refusal) in [(ann, "wrong_status"), (bo, "404"), (cy, "403")] {
-      expect outcome(depart_at(member, flight, at("10:05:00"))) == refusal
+      expect outcome(delay(member, flight, at("10:05:00"))) == refusal
       expect outcome(member.delete("/flights/{flight}")) == refusal
     }
   })
@@ -997,8 +995,8 @@ test "a record stays as it was while the flight is briefed again, lands and is d
     for refused in [
       land(ann, flight),
       launch(ann, flight),
-      depart_at(ann, flight, at("12:00:00")),
-      acknowledge(ann, briefing, 0),
+      delay(ann, flight, at("12:00:00")),
+      acknowledge_entry(ann, briefing, 0),
     ] {
       expect outcome(refused) == "wrong_status"
     }
@@ -1012,7 +1010,7 @@ test "a record stays as it was while the flight is briefed again, lands and is d
     scenarios.kill()
     start([])
     expect [ann, cy].all(member => record_of(member, flight).body == record.body)
-    expect record_of(bo, flight).status() == 404 and all_ids(bo, "launches", "") == []
+    expect record_of(bo, flight).status() == 404 and launch_ids(bo) == []
   })
 }
 
@@ -1026,8 +1024,8 @@ test "launches are listed latest first, a page at a time, even if the clock goes
     }
 
     for query in ["", "limit=1", "limit=3"] {
-      expect all_ids(cy, "launches", query) == [flights[3], flights[1], flights[0], flights[2]]
-      expect all_ids(ann, "launches", query) == [flights[3], flights[0], flights[2]]
+      expect launch_ids(cy, query) == [flights[3], flights[1], flights[0], flights[2]]
+      expect launch_ids(ann, query) == [flights[3], flights[0], flights[2]]
     }
 
     expect cy.get("/launches?limit=3").int_at("launches.size") == 3
@@ -1051,7 +1049,7 @@ test "a record outlasts its operator's account, and isn't inherited with their n
     expect record_of(cy, flight).body == record.body and record.text_at("operator") == "ann"
 
     new_ann = sign_up("ann")
-    expect record_of(new_ann, flight).status() == 404 and all_ids(new_ann, "launches", "") == []
+    expect record_of(new_ann, flight).status() == 404 and launch_ids(new_ann) == []
     expect [cy, chief, chief].map(member => member.delete("/launches/{flight}").status())
       == [403, 204, 404]
   })
@@ -1068,7 +1066,7 @@ test "only a chief deletes a record, which leaves its flight and other records a
 
     keyed = chief.with_header("idempotency-key", "gone")
     for _ in 0..2 { expect keyed.delete("/launches/{flight}").status() == 204 }
-    expect record_of(ann, flight).status() == 404 and all_ids(cy, "launches", "") == [other]
+    expect record_of(ann, flight).status() == 404 and launch_ids(cy) == [other]
     expect briefing_of(ann, flight).body == briefing.body
       and record_of(ann, other).body == kept.body
     expect outcome(launch(ann, flight)) == "wrong_status"
@@ -1117,16 +1115,16 @@ test "flights are found by their status, by whether they're briefed, or by both"
     (landed, anns) = (airborne_flight(ann), airborne_flight(ann))
     expect land(ann, landed).status() == 204
     bos = file_flight(bo, "Serum", clinic_route("12:00:00")).text_at("id")
-    expect all_ids(cy, "flights", "briefed=true") == [anns]
+    expect flight_ids(cy, "briefed=true") == [anns]
 
     _ = amend_notice(cy, crane, 1, Hazard { ..tower_crane, title: "Taller crane" })
     for limit in [1, 50] {
-      expect all_ids(cy, "flights", "limit={limit}&status=airborne&briefed=false") == [anns]
-      expect all_ids(cy, "flights", "limit={limit}&briefed=false") == [bos, anns]
-      expect all_ids(cy, "flights", "limit={limit}&briefed=true") == []
-      expect all_ids(cy, "flights", "limit={limit}&status=landed") == [landed]
-      expect all_ids(cy, "flights", "limit={limit}&status=landed&briefed=false") == []
-      expect all_ids(bo, "flights", "limit={limit}&status=airborne") == []
+      expect flight_ids(cy, "limit={limit}&status=airborne&briefed=false") == [anns]
+      expect flight_ids(cy, "limit={limit}&briefed=false") == [bos, anns]
+      expect flight_ids(cy, "limit={limit}&briefed=true") == []
+      expect flight_ids(cy, "limit={limit}&status=landed") == [landed]
+      expect flight_ids(cy, "limit={limit}&status=landed&briefed=false") == []
+      expect flight_ids(bo, "limit={limit}&status=airborne") == []
     }
   })
 }
@@ -1155,8 +1153,6 @@ const turning_south: List<Waypoint> = [
   over("10:00:30", 30.065),
   over("10:01:30", 30.065, lat: -1.96),
 ]
-
-const lower_down = clinic_route("10:00:00").map(filed => Waypoint { ..filed, height_m: 1_550 })
 
 // Starts at 09:00, with Ann's flight to the clinic briefed on a crane and kites. A mast lies
 // beyond.
@@ -1205,7 +1201,7 @@ test "a longer route keeps the entries that it had and opens the new one, and is
     expect as_read(ann, flight) == (reply.body, later.body)
     expect ann.get("/flights").body == page.body
 
-    expect acknowledge(ann, later, 2).status() == 204
+    expect acknowledge_entry(ann, later, 2).status() == 204
     set_clock(at("09:50:00"))
     expect launch(ann, flight).status() == 201
     record = record_of(ann, flight)
@@ -1261,13 +1257,13 @@ test "an entry that's met later after the departure is open" {
 test "an entry that's met at the same times in another place is open, and has to be read again" {
   with_flight_to_reroute((Crew { ann, .. }, flight) => {
     earlier = briefing_of(ann, flight)
-    expect send_route(ann, flight, lower_down).status() == 200
-    expect outcome(acknowledge(ann, earlier, 0)) == "stale_revision"
+    expect send_route(ann, flight, at_height(1_550)).status() == 200
+    expect outcome(acknowledge_entry(ann, earlier, 0)) == "stale_revision"
     later = briefing_of(ann, flight)
     expect is_passed(later, 0, "10:00:12", "10:00:24") and open_titles(later) == ["Crane", "Kites"]
 
     acknowledge_all(ann, flight)
-    expect depart_at(ann, flight, at("09:10:00")).status() == 200
+    expect delay(ann, flight, at("09:10:00")).status() == 200
     expect launch(ann, flight).status() == 201
   })
 }
@@ -1378,7 +1374,7 @@ test "a detour after the crane leaves it acknowledged, and its new passage is wh
     scenarios.kill()
     start([])
     expect briefing_of(ann, flight).body == later.body
-    expect depart_at(ann, flight, at("09:10:00")).status() == 200
+    expect delay(ann, flight, at("09:10:00")).status() == 200
     expect launch(ann, flight).status() == 201
     record = record_of(ann, flight)
     expect record.json_at("waypoints") == json.encode(route.leaving_at(detour, at("09:10:00")))
@@ -1401,7 +1397,7 @@ test "small changes don't add up, and an entry that has reopened stays open" {
     expect is_briefed_on(ann, flight, at_height(1_600.06))
     expect is_briefed_on(ann, flight, at_height(1_600.1))
     if each(false, true) { acknowledge_all(ann, flight) }
-    expect depart_at(ann, flight, at("11:00:00")).status() == 200
+    expect delay(ann, flight, at("11:00:00")).status() == 200
     start([])
     expect open_titles(briefing_of(ann, flight)) == []
     expect not is_briefed_on(ann, flight, at_height(1_600.11, "11:00:00"))
@@ -1447,7 +1443,7 @@ test "when memory is short, nobody adds to flights or notices, but they can stil
     officer = if each(true, false) { chief } else { cy }
     crane = officer.get("/notices").text_at("notices.0.id")
     flight = file_flight(officer, "Serum", eastward()).text_at("id")
-    expect send_route(officer, flight, lower_down).status() == 200
+    expect send_route(officer, flight, at_height(1_550)).status() == 200
     keyed = officer.with_header("idempotency-key", "first")
     (filed, posted) = (file_flight(keyed, "Plasma", eastward()), officer.get("/notices"))
 
@@ -1466,7 +1462,7 @@ test "when memory is short, nobody adds to flights or notices, but they can stil
     expect file_flight(keyed, "Plasma", eastward()).body == filed.body
     for allowed in [
       send_route(officer, flight, clinic_route("10:00:00")),
-      depart_at(officer, flight, at("10:05:00")),
+      delay(officer, flight, at("10:05:00")),
       amend_notice(officer, crane, 1, Hazard { ..tower_crane, title: "Tower" }),
     ] {
       expect allowed.status() == 200
@@ -1486,8 +1482,8 @@ test "an acknowledgement that races an amendment or a delay never covers the new
     seen = briefing_of(ann, flight)
     replies = simulate(only: [], () => tasks.map_index(5, i => match i {
       3 => amend_notice(chief, crane, 1, hazard("Crane", 2, 5))
-      4 => depart_at(ann, flight, at("10:23:00"))
-      _ => acknowledge(ann, seen, i)
+      4 => delay(ann, flight, at("10:23:00"))
+      _ => acknowledge_entry(ann, seen, i)
     }))
 
     expect replies[..2].all(
@@ -1506,15 +1502,19 @@ test "delays that race acknowledgements lose none of them, and each is done once
     seen = briefing_of(ann, flight)
     keyed = List.filled_by(2, i => ann.with_header("idempotency-key", "key-{i}"))
     replies = simulate(only: [], () => tasks.map_index(4, i => {
-      if i < 2 { depart_at(keyed[i], flight, clock(5 + i)) } else { acknowledge(ann, seen, i - 2) }
+      if i < 2 {
+        delay(keyed[i], flight, clock(5 + i))
+      } else {
+        acknowledge_entry(ann, seen, i - 2)
+      }
     }))
 
     expect replies.map(reply => reply.status()) == [200, 200, 204, 204]
     expect open_titles(briefing_of(ann, flight)) == []
 
-    expect depart_at(ann, flight, clock(9)).status() == 200
+    expect delay(ann, flight, clock(9)).status() == 200
     for i in 0..2 {
-      expect depart_at(keyed[i], flight, clock(5 + i)).body == replies[i].body
+      expect delay(keyed[i], flight, clock(5 + i)).body == replies[i].body
     }
 
     expect briefing_of(ann, flight).json_at("departure") == json.encode(clock(9))
@@ -1527,8 +1527,8 @@ test "an acknowledgement or a delay that races a cancellation never brings the f
     flight = file_flight(ann, "Blood", eastward()).text_at("id")
     seen = briefing_of(ann, flight)
     statuses = simulate(only: [], () => tasks.map_index(3, i => match i {
-      0 => acknowledge(ann, seen, 0).status()
-      1 => depart_at(ann, flight, at("10:05:00")).status()
+      0 => acknowledge_entry(ann, seen, 0).status()
+      1 => delay(ann, flight, at("10:05:00")).status()
       _ => ann.delete("/flights/{flight}").status()
     }))
 
@@ -1546,7 +1546,11 @@ test "a new route that races acknowledgements keeps just those of the entries th
       clinic_route("10:00:00") + [Waypoint { ..over("10:02:00", 30.08), height_m: 1_550 }]
     outcomes = simulate(only: [], () => tasks.map_index(4, i => {
       outcome(
-        if i == 0 { send_route(ann, flight, descending) } else { acknowledge(ann, seen, i - 1) }
+        if i == 0 {
+          send_route(ann, flight, descending)
+        } else {
+          acknowledge_entry(ann, seen, i - 1)
+        }
       )
     }))
 
@@ -1562,7 +1566,7 @@ test "two new routes, a delay and an amendment at once end as they would one aft
     statuses = simulate(only: [], () => tasks.map_index(4, i => match i {
       0 => send_route(ann, flight, past_the_mast).status()
       1 => send_route(ann, flight, turning_south).status()
-      2 => depart_at(ann, flight, at("10:20:00")).status()
+      2 => delay(ann, flight, at("10:20:00")).status()
       _ => amend_notice(cy, crane, 1, Hazard { ..tower_crane, details: "Taller" }).status()
     }))
 
@@ -1599,7 +1603,7 @@ test "of a launch and a new route that reopens an entry, at once, just one is do
     earlier = briefing_of(ann, flight)
     set_clock(at("09:50:00"))
     outcomes = simulate(only: [], () => tasks.map_index(2, i => {
-      outcome(if i == 0 { launch(ann, flight) } else { send_route(ann, flight, lower_down) })
+      outcome(if i == 0 { launch(ann, flight) } else { send_route(ann, flight, at_height(1_550)) })
     }))
 
     if status_of(ann, flight) == "airborne" {
@@ -1672,7 +1676,7 @@ test "of two launches and a delay at once, one launch is made, at the times in i
     flight = briefed_flight(ann)
     set_clock(at("09:50:00"))
     outcomes = simulate(only: [], () => tasks.map_index(3, i => {
-      outcome(if i < 2 { launch(ann, flight) } else { depart_at(ann, flight, at("10:02:00")) })
+      outcome(if i < 2 { launch(ann, flight) } else { delay(ann, flight, at("10:02:00")) })
     }))
 
     expect outcomes[..2].sorted() == ["201", "wrong_status"]
@@ -1726,7 +1730,7 @@ test "whatever fails, a flight is planned with no record or airborne with a whol
     record = record_of(ann, flight)
     expect retried.json_at("launched_at") == record.json_at("launched_at")
     expect record.json_at("entries") == briefing_of(ann, flight).json_at("entries")
-    expect all_ids(ann, "launches", "") == [flight]
+    expect launch_ids(ann) == [flight]
   })
 }
 
@@ -1777,8 +1781,8 @@ fn keyed_write(officer: TestClient, operator: TestClient, seen: Reply, which: In
     (if which == 0 { officer } else { operator }).with_header("idempotency-key", "key-{which}")
   match which {
     0 => post_notice(client, hazard("Kites", 6, 8))
-    1 => acknowledge(client, seen, 0)
-    _ => depart_at(client, seen.text_at("flight_id"), at("10:05:00"))
+    1 => acknowledge_entry(client, seen, 0)
+    _ => delay(client, seen.text_at("flight_id"), at("10:05:00"))
   }
 }
 
@@ -1838,7 +1842,7 @@ test "the earliest and latest times that can be sent are still there after a pow
     acknowledge_all(ann, flight)
     confirmed = briefing_of(ann, flight)
     expect titles(confirmed) == ["Crane"] and open_titles(confirmed) == []
-    expect depart_at(ann, flight, at("10:00:00")).text_at("field") == "departure"
+    expect delay(ann, flight, at("10:00:00")).text_at("field") == "departure"
 
     power_loss()
     start([])
@@ -1931,7 +1935,7 @@ fn Run.act(edit self, edit rng: random.Rng, action: Action) {
     :delay => {
       ModelFlight { id, operator, status, .. } = @model.flights[flight]
       departure = rng.below(12) - 2
-      expect outcome(depart_at(@operators[operator], id, clock(departure)))
+      expect outcome(delay(@operators[operator], id, clock(departure)))
         == if status == "planned" { "200" } else { "wrong_status" }
       if status == "planned" { @model.delay(flight, departure) }
     }
@@ -2008,13 +2012,9 @@ fn Run.current(self, flight: Int) -> List<Seen> {
   @seen.filter(seen => entries.has(seen.entry))
 }
 
-fn send_seen(member: TestClient, flight: Str, seen: Seen) -> Reply {
-  body = json.object().put("notice_id", seen.entry.notice_id).put("revision", seen.revision)
-  member.post("/flights/{flight}/acknowledgements", body.finish())
-}
-
 fn Run.acknowledge(edit self, flight: Int, seen: Seen) {
-  reply = send_seen(@operators[@model.flights[flight].operator], @model.flights[flight].id, seen)
+  ModelFlight { id, operator, .. } = @model.flights[flight]
+  reply = acknowledge(@operators[operator], id, seen.entry.notice_id, seen.revision)
   code = if reply.status() == 204 { "" } else { reply.text_at("error") }
   expect code == @model.acknowledge(flight, seen.entry)
 }
@@ -2023,8 +2023,11 @@ fn Run.acknowledge(edit self, flight: Int, seen: Seen) {
 fn Run.intrude(self, flight: Int, notice: Int) {
   ModelFlight { id, operator, .. } = @model.flights[flight]
   for (member, status) in [(@operators[1 - operator], 404), (@chief, 403)] {
-    for seen in @current(flight) { expect send_seen(member, id, seen).status() == status }
-    expect depart_at(member, id, clock(60)).status() == status
+    for seen in @current(flight) {
+      expect acknowledge(member, id, seen.entry.notice_id, seen.revision).status() == status
+    }
+
+    expect delay(member, id, clock(60)).status() == status
     expect send_route(member, id, eastward()).status() == status
     expect member.delete("/flights/{id}").status() == status
     expect launch(member, id).status() == status and land(member, id).status() == status
@@ -2086,11 +2089,11 @@ fn Run.check_filter(self, edit rng: random.Rng, member: TestClient, oldest_first
     matches.retain(flight => @model.listed_as_briefed(flight) == briefed)
   }
 
-  expect all_ids(member, "flights", query) == matches.map(flight => flight.id)
+  expect flight_ids(member, query) == matches.map(flight => flight.id)
 }
 
 fn check_records(member: TestClient, oldest_first: [ModelRecord]) {
-  expect all_ids(member, "launches", "") == oldest_first.reversed().map(record => record.flight_id)
+  expect launch_ids(member) == oldest_first.reversed().map(record => record.flight_id)
   for record in oldest_first {
     expect record_of(member, record.flight_id).body == record.body
   }
@@ -2137,7 +2140,7 @@ fn set_up_customer(name: Str) -> Customer {
   flight = file_flight(operator, "{name}'s blood", eastward()).text_at("id")
   acknowledge_all(operator, flight)
   _ = send_route(operator, flight, eastward() + [waypoint("10:20:00", 10, 10, 100)])
-  _ = depart_at(operator, flight, at("10:05:00"))
+  _ = delay(operator, flight, at("10:05:00"))
   due = route.leaving_at(eastward(), soon) else panic("that's within the years")
   flown = file_flight(operator, "{name}'s plasma", due).text_at("id")
   expect launch(operator, flown).status() == 201 and land(operator, flown).status() == 204

@@ -105,14 +105,6 @@ fn acknowledge_all(operator: TestClient, flight: Str) {
   }
 }
 
-// Starts with one notice. It's the whole base's, so it's posted before any operator is set up.
-fn with_crane(scene: fn()) {
-  with_server(() => {
-    _ = post_notice(log_in("chief"), hazard("Crane", 2, 4))
-    scene()
-  })
-}
-
 // Each member's name, role and number of flights.
 fn listed(page: Reply) -> List<(Text, Text, Int)> {
   List.filled_by(
@@ -231,8 +223,7 @@ test "an old session needs the password to delete the account" {
 }
 
 test "the only chief can't leave" {
-  with_server(() => {
-    (chief, _, _) = set_up_base()
+  with_briefed_flight([tower_crane], (Crew { chief, .. }, _) => {
     before = chief.get("/members")
     expect outcome(chief.delete("/me")) == "last_chief"
     expect chief.get("/members").body == before.body
@@ -334,17 +325,17 @@ test "a third chief can remove two that an earlier release saved" {
 
 test "only the chief appoints and dismisses officers, and their notices outlast them" {
   with_server(() => {
-    (chief, olga, ann) = (log_in("chief"), sign_up("olga"), sign_up("ann"))
+    (chief, cy, ann) = (log_in("chief"), sign_up("cy"), sign_up("ann"))
     expect ann.put("/officers/ann", "").status() == 403
     expect chief.put("/officers/nobody", "").status() == 404
-    expect chief.put("/officers/olga", "").status() == 204
-    expect olga.put("/officers/ann", "").status() == 403
-    expect olga.delete("/officers/chief").status() == 403
-    expect post_notice(olga, hazard("Crane", 2, 4)).status() == 201
+    expect chief.put("/officers/cy", "").status() == 204
+    expect cy.put("/officers/ann", "").status() == 403
+    expect cy.delete("/officers/chief").status() == 403
+    expect post_notice(cy, hazard("Crane", 2, 4)).status() == 201
 
-    expect chief.delete("/officers/olga").status() == 204
-    expect post_notice(olga, hazard("Kites", 6, 8)).status() == 403
-    expect olga.delete("/me").status() == 204
+    expect chief.delete("/officers/cy").status() == 204
+    expect post_notice(cy, hazard("Kites", 6, 8)).status() == 403
+    expect cy.delete("/me").status() == 204
     wait(day)
     expect ann.get("/notices").int_at("notices.size") == 1
   })
@@ -361,31 +352,30 @@ test "the chief can name any member in a path" {
   })
 }
 
-// Ann joins, and then Bo, who is an officer. He posts a crane and files two flights, and she files
-// one through the crane and acknowledges it.
-fn set_up_base() -> (TestClient, TestClient, TestClient) {
-  (chief, ann, bo) = (log_in("chief"), sign_up("ann"), sign_up("bo"))
-  expect chief.put("/officers/bo", "").status() == 204
-  expect post_notice(bo, hazard("Crane", 2, 4)).status() == 201
-  for label in ["Serum", "Plasma"] { expect file_flight(bo, label, eastward()).status() == 201 }
-  acknowledge_all(ann, file_flight(ann, "Blood", eastward()).text_at("id"))
-  (chief, ann, bo)
+fn file_two_flights(member: TestClient) {
+  for label in ["Serum", "Plasma"] {
+    expect file_flight(member, label, eastward()).status() == 201
+  }
 }
 
 test "only the chief invites, lists or removes members" {
-  with_server(() => {
-    (chief, ann, bo) = set_up_base()
-    for member in [ann, bo] {
+  with_briefed_flight([tower_crane], (Crew { chief, ann, cy, .. }, _) => {
+    file_two_flights(cy)
+    for member in [ann, cy] {
       expect member.post("/invitations", "").status() == 403
       expect member.get("/members").status() == 403
       expect member.get("/members?limit=0").status() == 403
-      for name in ["ann", "bo", "chief", "nobody"] {
+      for name in ["ann", "cy", "chief", "nobody"] {
         expect member.delete("/members/{name}").status() == 403
       }
     }
 
-    expect listed(chief.get("/members"))
-      == [("chief", "chief", 0), ("ann", "operator", 1), ("bo", "officer", 2)]
+    expect listed(chief.get("/members")) == [
+      ("chief", "chief", 0),
+      ("ann", "operator", 1),
+      ("bo", "operator", 0),
+      ("cy", "officer", 2),
+    ]
   })
 }
 
@@ -405,39 +395,43 @@ test "members are listed oldest first, a page at a time, even if one leaves betw
 }
 
 test "a removed member loses their tokens and flights, and nothing else changes" {
-  with_server(() => {
-    (chief, ann, bo) = set_up_base()
-    (spare, hers) = (log_in("bo"), flight_ids(ann))
+  with_briefed_flight([tower_crane], (Crew { chief, ann, cy, .. }, _) => {
+    file_two_flights(cy)
+    (spare, hers) = (log_in("cy"), flight_ids(ann))
     his = flight_ids(chief).filter(id => not hers.has(id))
     (notices, briefing) = (ann.get("/notices"), briefing_of(ann, hers[0]))
-    expect chief.delete("/members/bo").status() == 204
-    expect [bo, spare].all(client => client.get("/notices").status() == 401)
-    expect not can_log_in("bo")
+    expect chief.delete("/members/cy").status() == 204
+    expect [cy, spare].all(client => client.get("/notices").status() == 401)
+    expect not can_log_in("cy")
     expect becomes_true(1m, () => his.all(id => chief.get("/flights/{id}").status() == 404))
     expect ann.get("/notices").body == notices.body
     expect briefing_of(ann, hers[0]).body == briefing.body and open_titles(briefing) == []
 
-    expect chief.delete("/members/bo").status() == 404
+    expect chief.delete("/members/cy").status() == 404
     expect chief.delete("/members/chief").status() == 403
-    expect flight_ids(sign_up("bo")) == [] and bo.get("/flights").status() == 401
-    expect listed(chief.get("/members"))
-      == [("chief", "chief", 0), ("ann", "operator", 1), ("bo", "operator", 0)]
+    expect flight_ids(sign_up("cy")) == [] and cy.get("/flights").status() == 401
+    expect listed(chief.get("/members")) == [
+      ("chief", "chief", 0),
+      ("ann", "operator", 1),
+      ("bo", "operator", 0),
+      ("cy", "operator", 0),
+    ]
   })
 }
 
 test "whatever fails, a removal is kept and takes all of that member's flights and no others" {
   set_time_limit(120s)
-  with_server(() => {
-    (chief, ann, bo) = set_up_base()
+  with_briefed_flight([tower_crane], (Crew { chief, ann, cy, .. }, _) => {
+    file_two_flights(cy)
     (hers, filed) = (flight_ids(ann), flight_ids(chief))
     replies = simulate(() => tasks.map_index(2, i => {
-      if i == 0 { chief.delete("/members/bo") } else { file_flight(bo, "Late", eastward()) }
+      if i == 0 { chief.delete("/members/cy") } else { file_flight(cy, "Late", eastward()) }
     }))
 
     power_loss()
     start([])
     wait(1m)
-    is_removed = bo.get("/flights").status() == 401
+    is_removed = cy.get("/flights").status() == 401
     if replies[0].end is :status(204) { expect is_removed }
     left = flight_ids(chief)
     expect if is_removed { left == hers } else { filed.all(id => left.has(id)) }
@@ -586,9 +580,9 @@ const year_10_000 = year_0 + 24h * 3_652_425
 fn has_four_digit_year(moment: Moment) -> Bool { json.encode(moment)[1..].find('-') == 4 }
 
 test "each route takes a time exactly when it could send it back with a year of four digits" {
-  with_crane(() => {
+  with_server(() => {
     (chief, ann) = (log_in("chief"), sign_up("ann"))
-    crane = chief.get("/notices").text_at("notices.0.id")
+    crane = post_notice(chief, hazard("Crane", 2, 4)).text_at("id")
     flight = file_flight(ann, "Blood", eastward()).text_at("id")
     from = each(year_0, year_10_000)
       + each(-24h * 1_000_000, -10m - 1us, -10m, -1us, 0us, 24h * 1_000_000)
@@ -642,8 +636,9 @@ test "a briefing has each conflict once, in the order of encounter, with where i
 }
 
 test "a flight is briefed once its own operator has acknowledged every conflict" {
-  with_crane(() => {
+  with_server(() => {
     (chief, ann) = (log_in("chief"), sign_up("ann"))
+    _ = post_notice(chief, hazard("Crane", 2, 4))
     _ = post_notice(chief, hazard("Kites", 6, 8))
     flight = file_flight(ann, "Blood", eastward()).text_at("id")
     briefing = briefing_of(ann, flight)
@@ -670,8 +665,9 @@ test "a flight is briefed once its own operator has acknowledged every conflict"
 }
 
 test "a new or amended notice opens its own entry, and no other" {
-  with_crane(() => {
+  with_server(() => {
     (chief, ann) = (log_in("chief"), sign_up("ann"))
+    _ = post_notice(chief, hazard("Crane", 2, 4))
     kites = post_notice(chief, hazard("Kites", 6, 8)).text_at("id")
     flight = file_flight(ann, "Blood", eastward()).text_at("id")
     acknowledge_all(ann, flight)
@@ -724,8 +720,9 @@ test "more notices than fit on a page all count, and are listed oldest first if 
 const morning_kites = Hazard { ..hazard("Kites", 6, 8), active: [period("09:00:00", "10:30:00")] }
 
 test "a delay reopens only the entries whose stretch of the route changed" {
-  with_crane(() => {
+  with_server(() => {
     (chief, ann) = (log_in("chief"), sign_up("ann"))
+    _ = post_notice(chief, hazard("Crane", 2, 4))
     _ = post_notice(chief, morning_kites)
     _ = post_notice(chief, Hazard {
       ..hazard("Closed", 0, 1),
@@ -757,9 +754,10 @@ test "a delay reopens only the entries whose stretch of the route changed" {
 }
 
 test "an entry that one delay removes and another brings back is open" {
-  with_crane(() => {
-    ann = sign_up("ann")
-    _ = post_notice(log_in("chief"), morning_kites)
+  with_server(() => {
+    (chief, ann) = (log_in("chief"), sign_up("ann"))
+    _ = post_notice(chief, hazard("Crane", 2, 4))
+    _ = post_notice(chief, morning_kites)
     flight = file_flight(ann, "Blood", eastward()).text_at("id")
     acknowledge_all(ann, flight)
     _ = delay(ann, flight, at("12:00:00"))
@@ -814,9 +812,24 @@ fn with_crew(scene: fn(Crew), from: Str = "09:40:00") {
   })
 }
 
-// Files the route for 10:00 and acknowledges its briefing. Returns its id.
-fn briefed_flight(operator: TestClient) -> Text {
-  flight = file_flight(operator, "Blood", clinic_route("10:00:00")).text_at("id")
+// Starts at 09:00. Cy has posted these notices, and Ann has filed a flight and acknowledged its
+// briefing. The scene is given the flight's id.
+fn with_briefed_flight(
+  notices: [Hazard],
+  scene: fn(Crew, Text),
+  filed: List<Waypoint> = clinic_route("10:00:00"),
+) {
+  with_crew(crew => {
+    for posted in notices { expect post_notice(crew.cy, posted).status() == 201 }
+    flight = briefed_flight(crew.ann, filed)
+    wait(1s)  // so that an acknowledgement that's made afresh has another time
+    scene(crew, flight)
+  }, from: "09:00:00")
+}
+
+// Files a flight and acknowledges its briefing. Returns its id.
+fn briefed_flight(operator: TestClient, filed: List<Waypoint> = clinic_route("10:00:00")) -> Text {
+  flight = file_flight(operator, "Blood", filed).text_at("id")
   acknowledge_all(operator, flight)
   flight
 }
@@ -1154,23 +1167,12 @@ const turning_south: List<Waypoint> = [
   over("10:01:30", 30.065, lat: -1.96),
 ]
 
-// Starts at 09:00, with Ann's flight to the clinic briefed on a crane and kites. A mast lies
-// beyond.
-fn with_flight_to_reroute(scene: fn(Crew, Text)) {
-  with_crew(crew => {
-    for posted in [
-      tower_crane,
-      over_clinic_route("Kites", 30.066, 30.068, "06:00:00"),
-      over_clinic_route("Mast", 30.072, 30.074, "06:00:00"),
-    ] {
-      expect post_notice(crew.cy, posted).status() == 201
-    }
-
-    flight = briefed_flight(crew.ann)
-    wait(1s)  // so that an acknowledgement that's made afresh has another time
-    scene(crew, flight)
-  }, from: "09:00:00")
-}
+// The route to the clinic passes the first two, and the mast lies beyond.
+const crane_kites_and_mast = [
+  tower_crane,
+  over_clinic_route("Kites", 30.066, 30.068, "06:00:00"),
+  over_clinic_route("Mast", 30.072, 30.074, "06:00:00"),
+]
 
 // The flight and its briefing, as they're sent.
 fn as_read(member: TestClient, flight: Str) -> (Text, Text) {
@@ -1178,7 +1180,7 @@ fn as_read(member: TestClient, flight: Str) -> (Text, Text) {
 }
 
 test "a longer route keeps the entries that it had and opens the new one, and is what's launched" {
-  with_flight_to_reroute((Crew { ann, .. }, flight) => {
+  with_briefed_flight(crane_kites_and_mast, (Crew { ann, .. }, flight) => {
     earlier = briefing_of(ann, flight)
     reply = send_route(ann, flight, past_the_mast)
     expect reply.status() == 200 and reply.body == ann.get("/flights/{flight}").body
@@ -1211,7 +1213,7 @@ test "a longer route keeps the entries that it had and opens the new one, and is
 }
 
 test "an entry that one route avoids and another brings back is open" {
-  with_flight_to_reroute((Crew { ann, .. }, flight) => {
+  with_briefed_flight(crane_kites_and_mast, (Crew { ann, .. }, flight) => {
     crane = briefing_of(ann, flight).json_at("entries.0")
     expect send_route(ann, flight, turning_south).status() == 200
     south = briefing_of(ann, flight)
@@ -1224,7 +1226,7 @@ test "an entry that one route avoids and another brings back is open" {
 }
 
 test "the same route changes nothing, and one that only moves the clock reopens nothing" {
-  with_flight_to_reroute((Crew { ann, .. }, flight) => {
+  with_briefed_flight(crane_kites_and_mast, (Crew { ann, .. }, flight) => {
     earlier = as_read(ann, flight)
     same = send_route(ann, flight, clinic_route("10:00:00"))
     expect same.status() == 200 and same.body == earlier.0 and as_read(ann, flight) == earlier
@@ -1242,7 +1244,7 @@ test "the same route changes nothing, and one that only moves the clock reopens 
 }
 
 test "an entry that's met later after the departure is open" {
-  with_flight_to_reroute((Crew { ann, .. }, flight) => {
+  with_briefed_flight(crane_kites_and_mast, (Crew { ann, .. }, flight) => {
     hovering = [over("10:00:00", 30.06), over("10:01:00", 30.06), over("10:02:00", 30.07)]
     expect send_route(ann, flight, hovering).status() == 200
     later = briefing_of(ann, flight)
@@ -1255,7 +1257,7 @@ test "an entry that's met later after the departure is open" {
 }
 
 test "an entry that's met at the same times in another place is open, and has to be read again" {
-  with_flight_to_reroute((Crew { ann, .. }, flight) => {
+  with_briefed_flight(crane_kites_and_mast, (Crew { ann, .. }, flight) => {
     earlier = briefing_of(ann, flight)
     expect send_route(ann, flight, at_height(1_550)).status() == 200
     expect outcome(acknowledge_entry(ann, earlier, 0)) == "stale_revision"
@@ -1269,7 +1271,7 @@ test "an entry that's met at the same times in another place is open, and has to
 }
 
 test "a bad route is refused as it is when filed, and no refusal changes anything" {
-  with_flight_to_reroute((Crew { ann, bo, cy, .. }, flight) => {
+  with_briefed_flight(crane_kites_and_mast, (Crew { ann, bo, cy, .. }, flight) => {
     (earlier, first) = (as_read(ann, flight), over("10:00:00", 30.06))
     too_long = List.filled_by(201, i => Waypoint { ..first, at: first.at + i * 1s })
     var pairs = [[first], too_long, [first, over("10:00:00", 30.07)]].map(
@@ -1298,7 +1300,7 @@ test "a bad route is refused as it is when filed, and no refusal changes anythin
 }
 
 test "a launched flight takes no route but its own" {
-  with_flight_to_reroute((Crew { ann, .. }, flight) => {
+  with_briefed_flight(crane_kites_and_mast, (Crew { ann, .. }, flight) => {
     set_clock(at("09:50:00"))
     expect launch(ann, flight).status() == 201
     if each(true, false) { expect land(ann, flight).status() == 204 }
@@ -1313,7 +1315,7 @@ test "a launched flight takes no route but its own" {
 }
 
 test "a repeat of a new route gets the first reply, whatever has become of the flight" {
-  with_flight_to_reroute((Crew { ann, .. }, flight) => {
+  with_briefed_flight(crane_kites_and_mast, (Crew { ann, .. }, flight) => {
     second = briefed_flight(ann)
     (other, keyed) = (as_read(ann, second), ann.with_header("idempotency-key", "longer"))
     first = send_route(keyed, flight, past_the_mast)
@@ -1333,17 +1335,6 @@ test "a repeat of a new route gets the first reply, whatever has become of the f
 
 // The allowance
 
-// Starts at 09:00, with Ann's flight on this route briefed on the crane.
-fn with_crane_acknowledged(filed: List<Waypoint>, scene: fn(Crew, Text)) {
-  with_crew(crew => {
-    _ = post_notice(crew.cy, tower_crane)
-    flight = file_flight(crew.ann, "Blood", filed).text_at("id")
-    acknowledge_all(crew.ann, flight)
-    wait(1s)
-    scene(crew, flight)
-  }, from: "09:00:00")
-}
-
 fn is_briefed_on(operator: TestClient, flight: Str, waypoints: List<Waypoint>) -> Bool {
   expect send_route(operator, flight, waypoints).status() == 200
   briefing = briefing_of(operator, flight)
@@ -1362,7 +1353,7 @@ test "a detour after the crane leaves it acknowledged, and its new passage is wh
     over("10:01:34", 30.0880564, lat: -1.9516763),
     over("10:03:20", 30.0880564, lat: -1.98),
   ]
-  with_crane_acknowledged(filed, (Crew { ann, .. }, flight) => {
+  with_briefed_flight([tower_crane], (Crew { ann, .. }, flight) => {
     earlier = briefing_of(ann, flight)
     first_time = earlier.json_at("entries.0.acknowledged_at")
     expect is_passed(earlier, 0, "10:00:06.700781", "10:00:13.401563")
@@ -1380,20 +1371,22 @@ test "a detour after the crane leaves it acknowledged, and its new passage is wh
     expect record.json_at("waypoints") == json.encode(route.leaving_at(detour, at("09:10:00")))
     expect is_passed(record, 0, "09:10:06.700788", "09:10:13.401577")
     expect record.json_at("entries.0.acknowledged_at") == first_time
-  })
+  }, filed)
 }
 
 test "a waypoint that's exactly on the leg reopens nothing, however its heights are rounded" {
   first = Waypoint { ..over("10:00:00", 30.06), height_m: 1_590 }
   between = Waypoint { ..over("10:00:04", 30.0608), height_m: 1_590.25 }
   last = Waypoint { ..over("10:01:20", 30.076), height_m: 1_595 }
-  with_crane_acknowledged([first, last], (Crew { ann, .. }, flight) => {
-    expect is_briefed_on(ann, flight, [first, between, last])
-  })
+  with_briefed_flight(
+    [tower_crane],
+    (Crew { ann, .. }, flight) => { expect is_briefed_on(ann, flight, [first, between, last]) },
+    filed: [first, last],
+  )
 }
 
 test "small changes don't add up, and an entry that has reopened stays open" {
-  with_crane_acknowledged(clinic_route("10:00:00"), (Crew { ann, .. }, flight) => {
+  with_briefed_flight([tower_crane], (Crew { ann, .. }, flight) => {
     expect is_briefed_on(ann, flight, at_height(1_600.06))
     expect is_briefed_on(ann, flight, at_height(1_600.1))
     if each(false, true) { acknowledge_all(ann, flight) }
@@ -1422,13 +1415,13 @@ test "an entry stays acknowledged right up to the allowance, and with as many pa
     (after_hover(100ms + 1us), false),
     (clinic_route("10:00:00") + [over("10:02:00", 30.06)], false),
   )
-  with_crane_acknowledged(clinic_route("10:00:00"), (Crew { ann, .. }, flight) => {
+  with_briefed_flight([tower_crane], (Crew { ann, .. }, flight) => {
     expect is_briefed_on(ann, flight, waypoints) == is_kept
   })
 }
 
 test "the allowance doesn't close an entry that an amendment has reopened" {
-  with_crane_acknowledged(clinic_route("10:00:00"), (Crew { ann, cy, .. }, flight) => {
+  with_briefed_flight([tower_crane], (Crew { ann, cy, .. }, flight) => {
     if each(false, true) { expect is_briefed_on(ann, flight, at_height(1_600.02)) }
     crane = briefing_of(ann, flight).text_at("entries.0.notice.id")
     _ = amend_notice(cy, crane, 1, Hazard { ..tower_crane, details: "Lit at night" })
@@ -1439,7 +1432,7 @@ test "the allowance doesn't close an entry that an amendment has reopened" {
 // A full server
 
 test "when memory is short, nobody adds to flights or notices, but they can still be put right" {
-  with_flight_to_reroute((Crew { chief, cy, .. }, _) => {
+  with_briefed_flight(crane_kites_and_mast, (Crew { chief, cy, .. }, _) => {
     officer = if each(true, false) { chief } else { cy }
     crane = officer.get("/notices").text_at("notices.0.id")
     flight = file_flight(officer, "Serum", eastward()).text_at("id")
@@ -1495,9 +1488,10 @@ test "an acknowledgement that races an amendment or a delay never covers the new
 }
 
 test "delays that race acknowledgements lose none of them, and each is done once" {
-  with_crane(() => {
-    ann = sign_up("ann")
-    _ = post_notice(log_in("chief"), hazard("Kites", 6, 8))
+  with_server(() => {
+    (chief, ann) = (log_in("chief"), sign_up("ann"))
+    _ = post_notice(chief, hazard("Crane", 2, 4))
+    _ = post_notice(chief, hazard("Kites", 6, 8))
     flight = file_flight(ann, "Blood", eastward()).text_at("id")
     seen = briefing_of(ann, flight)
     keyed = List.filled_by(2, i => ann.with_header("idempotency-key", "key-{i}"))
@@ -1522,8 +1516,9 @@ test "delays that race acknowledgements lose none of them, and each is done once
 }
 
 test "an acknowledgement or a delay that races a cancellation never brings the flight back" {
-  with_crane(() => {
+  with_server(() => {
     ann = sign_up("ann")
+    _ = post_notice(log_in("chief"), hazard("Crane", 2, 4))
     flight = file_flight(ann, "Blood", eastward()).text_at("id")
     seen = briefing_of(ann, flight)
     statuses = simulate(only: [], () => tasks.map_index(3, i => match i {
@@ -1539,7 +1534,7 @@ test "an acknowledgement or a delay that races a cancellation never brings the f
 
 test "a new route that races acknowledgements keeps just those of the entries that it left alone" {
   set_time_limit(120s)
-  with_flight_to_reroute((Crew { ann, .. }, _) => {
+  with_briefed_flight(crane_kites_and_mast, (Crew { ann, .. }, _) => {
     flight = file_flight(ann, "Serum", past_the_mast).text_at("id")
     seen = briefing_of(ann, flight)
     descending =
@@ -1561,7 +1556,7 @@ test "a new route that races acknowledgements keeps just those of the entries th
 
 test "two new routes, a delay and an amendment at once end as they would one after another" {
   set_time_limit(120s)
-  with_flight_to_reroute((Crew { ann, cy, .. }, flight) => {
+  with_briefed_flight(crane_kites_and_mast, (Crew { ann, cy, .. }, flight) => {
     crane = briefing_of(ann, flight).text_at("entries.0.notice.id")
     statuses = simulate(only: [], () => tasks.map_index(4, i => match i {
       0 => send_route(ann, flight, past_the_mast).status()
@@ -1585,7 +1580,7 @@ test "two new routes, a delay and an amendment at once end as they would one aft
 }
 
 test "a new route that races a cancellation never brings the flight back" {
-  with_flight_to_reroute((Crew { ann, .. }, flight) => {
+  with_briefed_flight(crane_kites_and_mast, (Crew { ann, .. }, flight) => {
     statuses = simulate(only: [], () => tasks.map_index(2, i => {
       if i == 0 { return send_route(ann, flight, past_the_mast).status() }
       ann.delete("/flights/{flight}").status()
@@ -1619,7 +1614,7 @@ test "of a launch and a new route that reopens an entry, at once, just one is do
 
 test "whatever fails, a new route is saved with its acknowledgements, or nothing changes" {
   set_time_limit(120s)
-  with_flight_to_reroute((Crew { ann, .. }, flight) => {
+  with_briefed_flight(crane_kites_and_mast, (Crew { ann, .. }, flight) => {
     (earlier, keyed) = (as_read(ann, flight), ann.with_header("idempotency-key", "south"))
     sent = simulate(() => send_route(keyed, flight, turning_south))
     power_loss()
@@ -1756,8 +1751,9 @@ test "whatever fails, a confirmed landing or deletion of a record is kept" {
 
 // `simulate` runs this many times, each with a different crash, power loss or disk fault.
 test "whatever fails, a confirmed write is kept and a retry doesn't make it twice" {
-  with_crane(() => {
+  with_server(() => {
     (chief, ann) = (log_in("chief"), sign_up("ann"))
+    _ = post_notice(chief, hazard("Crane", 2, 4))
     flight = file_flight(ann, "Blood", eastward()).text_at("id")
     seen = briefing_of(ann, flight)
     replies = simulate(() => tasks.map_index(3, i => keyed_write(chief, ann, seen, i)))
@@ -1789,8 +1785,8 @@ fn keyed_write(officer: TestClient, operator: TestClient, seen: Reply, which: In
 test "whatever fails, a confirmed amendment, withdrawal, filing, cancellation or dismissal is kept" {
   set_time_limit(120s)
   with_server(() => {
-    (chief, ann, olga) = (log_in("chief"), sign_up("ann"), sign_up("olga"))
-    expect chief.put("/officers/olga", "").status() == 204
+    (chief, ann, cy) = (log_in("chief"), sign_up("ann"), sign_up("cy"))
+    expect chief.put("/officers/cy", "").status() == 204
     crane = post_notice(chief, hazard("Crane", 2, 4)).text_at("id")
     kites = post_notice(chief, hazard("Kites", 6, 8)).text_at("id")
     blood = file_flight(ann, "Blood", eastward()).text_at("id")
@@ -1801,7 +1797,7 @@ test "whatever fails, a confirmed amendment, withdrawal, filing, cancellation or
       1 => chief.delete("/notices/{kites}")
       2 => file_flight(ann, "Serum", eastward())
       3 => ann.delete("/flights/{spare}")
-      _ => chief.delete("/officers/olga")
+      _ => chief.delete("/officers/cy")
     }))
 
     power_loss()
@@ -1819,7 +1815,7 @@ test "whatever fails, a confirmed amendment, withdrawal, filing, cancellation or
 
     if replies[3].end is :status(204) { expect ann.get("/flights/{spare}").status() == 404 }
     if replies[4].end is :status(204) {
-      expect post_notice(olga, hazard("Mast", 1, 2)).status() == 403
+      expect post_notice(cy, hazard("Mast", 1, 2)).status() == 403
     }
   })
 }
@@ -2128,6 +2124,14 @@ test "every briefing and list agrees with a plain model after every action" (see
 // set-up moves the clock.
 const soon = at("09:10:00") - 24h
 
+// A notice is the whole base's, so it's posted before any customer is set up.
+fn with_shared_notice(scene: fn()) {
+  with_server(() => {
+    _ = post_notice(log_in("chief"), hazard("Crane", 2, 4))
+    scene()
+  })
+}
+
 // Each operator is a customer. The tests below find each route by themselves.
 fn set_up_customer(name: Str) -> Customer {
   (operator, spare, chief) = (sign_up(name), log_in(name), log_in("chief"))
@@ -2164,7 +2168,7 @@ fn stored_files() -> Map<Text, List<u8>> {
 }
 
 test "whatever a stranger sends to any route, nothing is stored" (guess: Text) {
-  with_crane(() => {
+  with_shared_notice(() => {
     before = stored_files()
     body = json.object()
       .put("name", "mallory")
@@ -2242,7 +2246,7 @@ test "as chiefs come and go, each can remove just those made before them, and de
 
 test "each route keeps operators apart" {
   set_time_limit(5m)
-  access_test.run(with_crane, set_up_customer, [
+  access_test.run(with_shared_notice, set_up_customer, [
     :shared("GET /notices/*"),
     :shared_input("POST /join", "invitation"),  // An unused code admits whoever holds it.
   ])
@@ -2252,13 +2256,13 @@ test "each route keeps operators apart" {
 // a panic or gets a 500.
 test "no sequence of requests breaks a rule" (seed: request_search.Seed) {
   set_time_limit(120s)
-  request_search.run(with_crane, seed, set_up_customer)
+  request_search.run(with_shared_notice, seed, set_up_customer)
 }
 
 // This runs in two worlds, and Ann files her flight in only one. Then Bo and a guest try every
 // route, and the test fails if they're sent anything different.
 test "no other operator can tell that Ann has a flight" {
-  two_worlds.run(with_crane, worlds => {
+  two_worlds.run(with_shared_notice, worlds => {
     (ann, bo) = (set_up_customer("ann").people[0], set_up_customer("bo").people[0])
     _ = worlds.secretly(
       owner: ann,

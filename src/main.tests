@@ -7,114 +7,35 @@ import time
 import server/access_test { Customer }
 import server/request_search
 import server/scenarios {
-  Reply, TestClient, anonymous, as_user, becomes_true, checkpoint, day, move_clock, power_loss,
-  start, wait,
+  Reply, TestClient, anonymous, as_user, becomes_true, day, power_loss, start, wait,
 }
 import server/two_worlds
 import ./base_model {
   Base, ModelEntry, ModelFlight, ModelNotice, ModelRecord, Shape, clock, random_shape,
 }
-import ./notice { Band, Hazard }
+import ./notice { Hazard }
 import ./period as periods { Period }
 import ./route { Route, Waypoint }
 import ./samples { at, eastward, hazard, period, waypoint }
-import ./space { Height, Latitude, Longitude, Position }
+import ./space { Latitude }
+import ./scenes/clinic {
+  at_height, clinic_route, crane_kites_and_mast, late_kites, over, past_the_mast, tower_crane,
+  turning_south,
+}
+import ./scenes/crew {
+  Crew, add_chief, airborne_flight, briefed_flight, set_clock, with_briefed_flight, with_crew,
+}
+import ./scenes/replies { is_not_invited, is_passed, listed, open_titles, outcome, time_at, titles }
+import ./scenes/requests {
+  acknowledge, acknowledge_all, acknowledge_entry, amend_notice, as_read, briefing_of, can_log_in,
+  delay, file_flight, flight_ids, invite, join, land, launch, launch_ids, leave, log_in,
+  post_notice, record_of, send_login, send_route, sign_up, status_of,
+}
 
 with scenarios
 
-fn with_server(scene: fn()) {
+pub fn with_server(scene: fn()) {
   scenarios.run(main, settings: ["CHIEF_NAME=chief", "CHIEF_PASSWORD=chief password"], scene)
-}
-
-fn invite(chief: TestClient) -> Text { chief.post("/invitations", "").text_at("code") }
-
-fn join(name: Str, code: Str) -> Reply {
-  anonymous().post("/join", "name={name}&password={name}+password&invitation={code}", :form)
-}
-
-fn is_not_invited(reply: Reply) -> Bool {
-  reply.status() == 403 and reply.text_at("error") == "not_invited"
-}
-
-fn sign_up(name: Str) -> TestClient {
-  as_user(name).with_login(join(name, invite(log_in("chief"))))
-}
-
-fn send_login(name: Str) -> Reply {
-  anonymous().post("/login", "name={name}&password={name}+password", :form)
-}
-
-fn log_in(name: Str) -> TestClient { as_user(name).with_login(send_login(name)) }
-
-fn can_log_in(name: Str) -> Bool { send_login(name).status() == 200 }
-
-fn post_notice(officer: TestClient, posted: Hazard) -> Reply {
-  officer.post("/notices", json.encode(posted))
-}
-
-fn amend_notice(officer: TestClient, id: Str, revision: Int, amended: Hazard) -> Reply {
-  officer.put("/notices/{id}", "\{\"revision\":{revision},{json.encode(amended)[1..]}")
-}
-
-fn file_flight(operator: TestClient, label: Str, waypoints: List<Waypoint>) -> Reply {
-  operator.post("/flights", json.object().put("label", label).put("waypoints", waypoints).finish())
-}
-
-fn delay(operator: TestClient, flight: Str, departure: Moment) -> Reply {
-  operator.put("/flights/{flight}/departure", json.object().put("departure", departure).finish())
-}
-
-fn send_route(operator: TestClient, flight: Str, waypoints: List<Waypoint>) -> Reply {
-  operator.put("/flights/{flight}/waypoints", json.object().put("waypoints", waypoints).finish())
-}
-
-fn briefing_of(member: TestClient, flight: Str) -> Reply {
-  member.get("/flights/{flight}/briefing")
-}
-
-fn titles(briefing: Reply) -> List<Text> {
-  List.filled_by(briefing.int_at("entries.size"), i => briefing.text_at("entries.{i}.notice.title"))
-}
-
-fn open_titles(briefing: Reply) -> List<Text> {
-  var open = List<Text>()
-  for i, title in titles(briefing) {
-    if briefing.json_at("entries.{i}.acknowledged_at") == "null" { open.push(title) }
-  }
-
-  expect briefing.json_at("briefed") == "{open.is_empty()}"
-  open
-}
-
-fn acknowledge(member: TestClient, flight: Str, notice: Str, revision: Str) -> Reply {
-  seen = json.object().put("notice_id", notice).put("revision", revision)
-  member.post("/flights/{flight}/acknowledgements", seen.finish())
-}
-
-// Acknowledges an entry as it was in this briefing.
-fn acknowledge_entry(member: TestClient, briefing: Reply, entry: Int) -> Reply {
-  notice = briefing.text_at("entries.{entry}.notice.id")
-  revision = briefing.text_at("entries.{entry}.revision")
-  acknowledge(member, briefing.text_at("flight_id"), notice, revision)
-}
-
-fn acknowledge_all(operator: TestClient, flight: Str) {
-  briefing = briefing_of(operator, flight)
-  for i in 0..briefing.int_at("entries.size") {
-    expect acknowledge_entry(operator, briefing, i).status() == 204
-  }
-}
-
-// Each member's name, role and number of flights.
-fn listed(page: Reply) -> List<(Text, Text, Int)> {
-  List.filled_by(
-    page.int_at("members.size"),
-    i => (
-      page.text_at("members.{i}.name"),
-      page.text_at("members.{i}.role"),
-      page.int_at("members.{i}.flights"),
-    ),
-  )
 }
 
 // Invitations
@@ -205,12 +126,6 @@ test "a code works for 48 hours, and is then deleted" {
 
 fn expiry_of(invitation: Reply) -> Moment { time_at(invitation, "expires_at") }
 
-fn time_at(reply: Reply, field: Str) -> Moment {
-  time.parse(reply.text_at(field)) else panic("that isn't a time")
-}
-
-fn set_clock(to: Moment) { move_clock(to - Moment.from_ms(checkpoint().at)) }
-
 // Accounts
 
 test "an old session needs the password to delete the account" {
@@ -228,11 +143,6 @@ test "the only chief can't leave" {
     expect outcome(chief.delete("/me")) == "last_chief"
     expect chief.get("/members").body == before.body
   })
-}
-
-// The settings add a chief each time that they give a new name.
-fn add_chief(name: Str) {
-  start(["CHIEF_NAME={name}", "CHIEF_PASSWORD={name} password"])
 }
 
 test "of two chiefs who leave at once, one has to stay" {
@@ -575,6 +485,7 @@ test "an operator can't put a time in an officer's list that isn't RFC 3339" {
 }
 
 const year_0 = time.parse("0000-01-01T00:00:00Z") else panic("that's a time")
+
 const year_10_000 = year_0 + 24h * 3_652_425
 
 fn has_four_digit_year(moment: Moment) -> Bool { json.encode(moment)[1..].find('-') == 4 }
@@ -767,124 +678,6 @@ test "an entry that one delay removes and another brings back is open" {
 }
 
 // Launches
-
-// A minute's flight east from longitude 30.06 to 30.07, at 1,600 m.
-fn clinic_route(departure: Str) -> List<Waypoint> {
-  [
-    Waypoint { at: at(departure), lat: -1.95, lon: 30.06, height_m: 1_600 },
-    Waypoint { at: at(departure) + 1m, lat: -1.95, lon: 30.07, height_m: 1_600 },
-  ]
-}
-
-fn over_clinic_route(title: Str, west: Longitude, east: Longitude, from: Str) -> Hazard {
-  Hazard {
-    title,
-    outline: [
-      Position { lat: -1.951, lon: west },
-      Position { lat: -1.951, lon: east },
-      Position { lat: -1.949, lon: east },
-      Position { lat: -1.949, lon: west },
-    ],
-    heights: Band { floor_m: 1_500, ceiling_m: 1_620 },
-    active: [period(from, "18:00:00")],
-  }
-}
-
-const tower_crane = over_clinic_route("Crane", 30.062, 30.064, "06:00:00")
-const late_kites = over_clinic_route("Kites", 30.066, 30.068, "10:10:00")
-
-// Ann and Bo are operators, and Cy is an officer.
-data Crew { chief: TestClient, ann: TestClient, bo: TestClient, cy: TestClient }
-
-// Starts on the day of the flights.
-fn with_crew(scene: fn(Crew), from: Str = "09:40:00") {
-  with_server(() => {
-    set_clock(at(from))
-    crew = Crew {
-      chief: log_in("chief"),
-      ann: sign_up("ann"),
-      bo: sign_up("bo"),
-      cy: sign_up("cy"),
-    }
-
-    expect crew.chief.put("/officers/cy", "").status() == 204
-    scene(crew)
-  })
-}
-
-// Starts at 09:00. Cy has posted these notices, and Ann has filed a flight and acknowledged its
-// briefing. The scene is given the flight's id.
-fn with_briefed_flight(
-  notices: [Hazard],
-  scene: fn(Crew, Text),
-  filed: List<Waypoint> = clinic_route("10:00:00"),
-) {
-  with_crew(crew => {
-    for posted in notices { expect post_notice(crew.cy, posted).status() == 201 }
-    flight = briefed_flight(crew.ann, filed)
-    wait(1s)  // so that an acknowledgement that's made afresh has another time
-    scene(crew, flight)
-  }, from: "09:00:00")
-}
-
-// Files a flight and acknowledges its briefing. Returns its id.
-fn briefed_flight(operator: TestClient, filed: List<Waypoint> = clinic_route("10:00:00")) -> Text {
-  flight = file_flight(operator, "Blood", filed).text_at("id")
-  acknowledge_all(operator, flight)
-  flight
-}
-
-fn launch(member: TestClient, flight: Str) -> Reply { member.post("/flights/{flight}/launch", "") }
-
-fn land(member: TestClient, flight: Str) -> Reply { member.post("/flights/{flight}/landing", "") }
-
-// Moves the clock to 09:50, and launches the route. Returns its id.
-fn airborne_flight(operator: TestClient) -> Text {
-  flight = briefed_flight(operator)
-  set_clock(at("09:50:00"))
-  expect launch(operator, flight).status() == 201
-  flight
-}
-
-fn leave(member: TestClient, name: Str) -> Reply {
-  member.call("DELETE", "/me", json.object().put("password", "{name} password").finish())
-}
-
-fn record_of(member: TestClient, flight: Str) -> Reply { member.get("/launches/{flight}") }
-
-fn flight_ids(member: TestClient, query: Str = "") -> List<Text> {
-  all_listed(member, "flights", "id", query)
-}
-
-// The ids of the flights whose launches are listed.
-fn launch_ids(member: TestClient, query: Str = "") -> List<Text> {
-  all_listed(member, "launches", "flight_id", query)
-}
-
-// Follows `next` to the end of a list, and returns one field of each item.
-fn all_listed(member: TestClient, list: Str, field: Str, query: Str) -> List<Text> {
-  var ids = List<Text>(), from = ""
-  loop {
-    page = member.get("/{list}?{query}&from={from}")
-    for i in 0..page.int_at("{list}.size") { ids.push(page.text_at("{list}.{i}.{field}")) }
-    if page.json_at("next") == "null" { return ids }
-    from = page.text_at("next")
-  }
-}
-
-fn is_passed(record: Reply, entry: Int, enter: Str, leave: Str) -> Bool {
-  record.json_at("entries.{entry}.passages.0.enter.at") == json.encode(at(enter))
-    and record.json_at("entries.{entry}.passages.0.leave.at") == json.encode(at(leave))
-}
-
-fn status_of(member: TestClient, flight: Str) -> Text {
-  member.get("/flights/{flight}").text_at("status")
-}
-
-// The code of a 409, or else the status.
-fn outcome(reply: Reply) -> Text {
-  if reply.status() == 409 { reply.text_at("error") } else { "{reply.status()}" }
-}
 
 test "its operator launches a flight once, when it's due and briefed" {
   with_crew((Crew { ann, bo, cy, .. }) => {
@@ -1155,30 +948,6 @@ test "a filter with any other value is refused" {
 
 // New routes
 
-fn over(clock: Str, lon: Longitude, lat: Latitude = -1.95) -> Waypoint {
-  Waypoint { at: at(clock), lat, lon, height_m: 1_600 }
-}
-
-const past_the_mast = clinic_route("10:00:00") + [over("10:02:00", 30.08)]
-
-const turning_south: List<Waypoint> = [
-  over("10:00:00", 30.06),
-  over("10:00:30", 30.065),
-  over("10:01:30", 30.065, lat: -1.96),
-]
-
-// The route to the clinic passes the first two, and the mast lies beyond.
-const crane_kites_and_mast = [
-  tower_crane,
-  over_clinic_route("Kites", 30.066, 30.068, "06:00:00"),
-  over_clinic_route("Mast", 30.072, 30.074, "06:00:00"),
-]
-
-// The flight and its briefing, as they're sent.
-fn as_read(member: TestClient, flight: Str) -> (Text, Text) {
-  (member.get("/flights/{flight}").body, briefing_of(member, flight).body)
-}
-
 test "a longer route keeps the entries that it had and opens the new one, and is what's launched" {
   with_briefed_flight(crane_kites_and_mast, (Crew { ann, .. }, flight) => {
     earlier = briefing_of(ann, flight)
@@ -1340,10 +1109,6 @@ fn is_briefed_on(operator: TestClient, flight: Str, waypoints: List<Waypoint>) -
   briefing = briefing_of(operator, flight)
   expect titles(briefing) == ["Crane"]
   open_titles(briefing).is_empty()
-}
-
-fn at_height(height_m: Height, departure: Str = "10:00:00") -> List<Waypoint> {
-  clinic_route(departure).map(filed => Waypoint { ..filed, height_m })
 }
 
 test "a detour after the crane leaves it acknowledged, and its new passage is what's recorded" {

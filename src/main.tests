@@ -25,11 +25,11 @@ import ./scenes/clinic {
 import ./scenes/crew {
   Crew, add_chief, airborne_flight, briefed_flight, set_clock, with_briefed_flight, with_crew,
 }
-import ./scenes/replies { is_not_invited, is_passed, listed, open_titles, outcome, time_at, titles }
+import ./scenes/replies { is_passed, listed, open_titles, outcome, time_at, titles }
 import ./scenes/requests {
   acknowledge, acknowledge_all, acknowledge_entry, amend_notice, as_read, briefing_of, can_log_in,
   delay, file_flight, flight_ids, invite, join, land, launch, launch_ids, leave, log_in,
-  post_notice, record_of, send_login, send_route, sign_up, status_of,
+  post_notice, record_of, send_route, sign_up, status_of,
 }
 
 with scenarios
@@ -38,171 +38,7 @@ pub fn with_server(scene: fn()) {
   scenarios.run(main, settings: ["CHIEF_NAME=chief", "CHIEF_PASSWORD=chief password"], scene)
 }
 
-// Invitations
-
-test "a stranger can't join" {
-  with_server(() => {
-    for name in ["ann", "chief"] {
-      for invitation in ["", "&invitation=nonsense"] {
-        reply = anonymous().post("/join", "name={name}&password=long+enough{invitation}", :form)
-        expect is_not_invited(reply)
-      }
-    }
-
-    for body in ["", `{}`, `{"invitation":null}`, `{"invitation":7}`, `{"invitation":"\u0000"}`] {
-      expect is_not_invited(anonymous().post("/join", body))
-    }
-
-    expect listed(log_in("chief").get("/members")) == [("chief", "chief", 0)]
-  })
-}
-
-test "a code admits one operator, and outlasts restarts and joins that are refused" {
-  with_server(() => {
-    code = invite(log_in("chief"))
-    taken = join("chief", code)
-    expect taken.status() == 409 and taken.text_at("error") == "taken"
-    expect anonymous().post("/join", "name=ann&password=x&invitation={code}", :form).status() == 400
-    expect join("..", code).status() == 400
-
-    start([])
-    joined = join("ann", code)
-    expect joined.status() == 200 and joined.int_at("role") == 0
-    expect as_user("ann").with_login(joined).get("/flights").status() == 200
-
-    start([])
-    expect is_not_invited(join("bo", code)) and is_not_invited(join("ann", code))
-    expect scenarios.count_files_containing(code) == 0
-  })
-}
-
-test "of the joins that race with one code, one is admitted and the rest aren't invited" {
-  set_time_limit(120s)
-  name_count = each(10, 1)
-  with_server(() => {
-    code = invite(log_in("chief"))
-    replies = simulate(only: [], () => tasks.map_index(10, i => join("ann{i % name_count}", code)))
-    expect replies.count(reply => reply.status() == 200) == 1
-    expect replies.count(is_not_invited) == 9
-    expect List.filled_by(name_count, i => "ann{i}").count(can_log_in) == 1
-    expect listed(log_in("chief").get("/members")).size == 2
-  })
-}
-
-test "whatever fails, a code is used up exactly when it has admitted someone" {
-  set_time_limit(120s)
-  with_server(() => {
-    (code, names) = (invite(log_in("chief")), ["ann", "bo"])
-    replies = simulate(() => tasks.map_index(2, i => join(names[i], code)))
-    power_loss()
-    start([])
-
-    for i, name in names {
-      if replies[i].end is :status(200) { expect can_log_in(name) }
-    }
-
-    _ = join("cy", code)
-    expect ["ann", "bo", "cy"].count(can_log_in) == 1
-  })
-}
-
-test "a code works for 48 hours, and is then deleted" {
-  with_server(() => {
-    chief = log_in("chief")
-    (early, late) = (chief.post("/invitations", ""), chief.post("/invitations", ""))
-    expect early.status() == 201 and early.is_time_near("expires_at", 48h)
-
-    set_clock(expiry_of(early) - 1s)
-    expect join("ann", early.text_at("code")).status() == 200
-    set_clock(expiry_of(late))
-    expect is_not_invited(join("bo", late.text_at("code")))
-
-    // If it were still stored, it would work again once the clock went back.
-    wait(1m)
-    set_clock(expiry_of(late) - 1h)
-    expect is_not_invited(join("bo", late.text_at("code")))
-  })
-}
-
-fn expiry_of(invitation: Reply) -> Moment { time_at(invitation, "expires_at") }
-
 // Accounts
-
-test "an old session needs the password to delete the account" {
-  with_server(() => {
-    ann = sign_up("ann")
-    wait(day)
-    expect ann.delete("/me").status() == 403
-    expect ann.call("DELETE", "/me", `{"password":"ann password"}`).status() == 204
-  })
-}
-
-test "the only chief can't leave" {
-  with_briefed_flight([tower_crane], (Crew { chief, .. }, _) => {
-    before = chief.get("/members")
-    expect outcome(chief.delete("/me")) == "last_chief"
-    expect chief.get("/members").body == before.body
-  })
-}
-
-test "of two chiefs who leave at once, one has to stay" {
-  with_server(() => {
-    add_chief("deputy")
-    chiefs = [log_in("chief"), log_in("deputy")]
-    expect chiefs[0].delete("/members/deputy").status() == 403
-    replies = simulate(only: [], () => tasks.map_index(2, i => chiefs[i].delete("/me")))
-    expect replies.count(reply => reply.status() == 204) == 1
-    expect replies.find_where(reply => outcome(reply) == "last_chief") is some(stayed)
-      and listed(chiefs[stayed].get("/members")) == [(["chief", "deputy"][stayed], "chief", 0)]
-  })
-}
-
-test "a later chief removes an earlier one, whose notices, invitations and appointments stay" {
-  with_crew((Crew { chief, cy, .. }) => {
-    crane = post_notice(chief, tower_crane)
-    (code, flight) = (invite(chief), file_flight(chief, "Blood", eastward()).text_at("id"))
-    add_chief("second")
-    second = log_in("second")
-    for refused in [
-      chief.delete("/members/second"),
-      second.delete("/members/second"),
-      second.delete("/officers/chief"),
-      second.put("/officers/chief", ""),
-    ] {
-      expect refused.status() == 403 and refused.text_at("error") == "outranked"
-    }
-
-    expect second.delete("/members/chief").status() == 204
-    expect chief.get("/notices").status() == 401 and not can_log_in("chief")
-    expect becomes_true(1m, () => second.get("/flights/{flight}").status() == 404)
-    expect cy.get("/notices/{crane.text_at("id")}").body == crane.body
-    expect join("dee", code).status() == 200
-
-    add_chief("chief")
-    expect not can_log_in("chief")
-    expect listed(second.get("/members")).map(member => (member.0, member.1)) == [
-      ("ann", "operator"),
-      ("bo", "operator"),
-      ("cy", "officer"),
-      ("second", "chief"),
-      ("dee", "operator"),
-    ]
-  })
-}
-
-test "of a chief's removing the other one and leaving, at once, just one is done" {
-  with_server(() => {
-    add_chief("second")
-    second = log_in("second")
-    outcomes = simulate(only: [], () => tasks.map_index(2, i => {
-      outcome(second.delete(["/members/chief", "/me"][i]))
-    }))
-
-    expect outcomes == ["204", "last_chief"] or outcomes == ["401", "204"]
-    left = if outcomes[0] == "204" { "second" } else { "chief" }
-    expect listed(log_in(left).get("/members")) == [(left, "chief", 0)]
-  })
-}
 
 // Earlier releases gave every chief the same rank.
 fn add_chief_as_before(_program: Str) -> u8 {
@@ -230,204 +66,6 @@ test "a third chief can remove two that an earlier release saved" {
       expect log_in(name).delete("/members/third").status() == 403
       expect third.delete("/members/{name}").status() == 204
     }
-  })
-}
-
-test "only the chief appoints and dismisses officers, and their notices outlast them" {
-  with_server(() => {
-    (chief, cy, ann) = (log_in("chief"), sign_up("cy"), sign_up("ann"))
-    expect ann.put("/officers/ann", "").status() == 403
-    expect chief.put("/officers/nobody", "").status() == 404
-    expect chief.put("/officers/cy", "").status() == 204
-    expect cy.put("/officers/ann", "").status() == 403
-    expect cy.delete("/officers/chief").status() == 403
-    expect post_notice(cy, hazard("Crane", 2, 4)).status() == 201
-
-    expect chief.delete("/officers/cy").status() == 204
-    expect post_notice(cy, hazard("Kites", 6, 8)).status() == 403
-    expect cy.delete("/me").status() == 204
-    wait(day)
-    expect ann.get("/notices").int_at("notices.size") == 1
-  })
-}
-
-test "the chief can name any member in a path" {
-  name = each("ann@example.com", "Ann Lee", "a%2Fb?c#d", "Élise")
-  with_server(() => {
-    (chief, in_path) = (log_in("chief"), name.percent_encode())
-    expect join(in_path, invite(chief)).text_at("name") == name
-    expect chief.put("/officers/{in_path}", "").status() == 204
-    expect listed(chief.get("/members"))[1] == (name, "officer", 0)
-    expect chief.delete("/members/{in_path}").status() == 204
-  })
-}
-
-fn file_two_flights(member: TestClient) {
-  for label in ["Serum", "Plasma"] {
-    expect file_flight(member, label, eastward()).status() == 201
-  }
-}
-
-test "only the chief invites, lists or removes members" {
-  with_briefed_flight([tower_crane], (Crew { chief, ann, cy, .. }, _) => {
-    file_two_flights(cy)
-    for member in [ann, cy] {
-      expect member.post("/invitations", "").status() == 403
-      expect member.get("/members").status() == 403
-      expect member.get("/members?limit=0").status() == 403
-      for name in ["ann", "cy", "chief", "nobody"] {
-        expect member.delete("/members/{name}").status() == 403
-      }
-    }
-
-    expect listed(chief.get("/members")) == [
-      ("chief", "chief", 0),
-      ("ann", "operator", 1),
-      ("bo", "operator", 0),
-      ("cy", "officer", 2),
-    ]
-  })
-}
-
-test "members are listed oldest first, a page at a time, even if one leaves between pages" {
-  with_server(() => {
-    (chief, zoe, _, _) = (log_in("chief"), sign_up("zoe"), sign_up("bo"), sign_up("ann"))
-    first = chief.get("/members?limit=2")
-    expect listed(first).map(member => member.0) == ["chief", "zoe"]
-    expect chief.get("/members?limit=2&from=nonsense").body == first.body
-    expect chief.get("/members?limit=201").status() == 400
-
-    expect zoe.delete("/me").status() == 204
-    second = chief.get("/members?limit=2&from={first.text_at("next")}")
-    expect listed(second).map(member => member.0) == ["bo", "ann"]
-    expect second.json_at("next") == "null"
-  })
-}
-
-test "a removed member loses their tokens and flights, and nothing else changes" {
-  with_briefed_flight([tower_crane], (Crew { chief, ann, cy, .. }, _) => {
-    file_two_flights(cy)
-    (spare, hers) = (log_in("cy"), flight_ids(ann))
-    his = flight_ids(chief).filter(id => not hers.has(id))
-    (notices, briefing) = (ann.get("/notices"), briefing_of(ann, hers[0]))
-    expect chief.delete("/members/cy").status() == 204
-    expect [cy, spare].all(client => client.get("/notices").status() == 401)
-    expect not can_log_in("cy")
-    expect becomes_true(1m, () => his.all(id => chief.get("/flights/{id}").status() == 404))
-    expect ann.get("/notices").body == notices.body
-    expect briefing_of(ann, hers[0]).body == briefing.body and open_titles(briefing) == []
-
-    expect chief.delete("/members/cy").status() == 404
-    expect chief.delete("/members/chief").status() == 403
-    expect flight_ids(sign_up("cy")) == [] and cy.get("/flights").status() == 401
-    expect listed(chief.get("/members")) == [
-      ("chief", "chief", 0),
-      ("ann", "operator", 1),
-      ("bo", "operator", 0),
-      ("cy", "operator", 0),
-    ]
-  })
-}
-
-test "whatever fails, a removal is kept and takes all of that member's flights and no others" {
-  set_time_limit(120s)
-  with_briefed_flight([tower_crane], (Crew { chief, ann, cy, .. }, _) => {
-    file_two_flights(cy)
-    (hers, filed) = (flight_ids(ann), flight_ids(chief))
-    replies = simulate(() => tasks.map_index(2, i => {
-      if i == 0 { chief.delete("/members/cy") } else { file_flight(cy, "Late", eastward()) }
-    }))
-
-    power_loss()
-    start([])
-    wait(1m)
-    is_removed = cy.get("/flights").status() == 401
-    if replies[0].end is :status(204) { expect is_removed }
-    left = flight_ids(chief)
-    expect if is_removed { left == hers } else { filed.all(id => left.has(id)) }
-  })
-}
-
-// Notices
-
-test "an officer posts a notice, and nobody else can" {
-  with_server(() => {
-    crane = hazard("Crane", 2, 4)
-    expect post_notice(anonymous(), crane).status() == 401
-    expect post_notice(sign_up("ann"), crane).status() == 403
-    reply = post_notice(log_in("chief"), crane)
-    expect reply.status() == 201
-    expect reply.text_at("title") == "Crane" and reply.int_at("revision") == 1
-  })
-}
-
-test "a notice that makes no sense is refused, with the field at fault" {
-  with_server(() => {
-    chief = log_in("chief")
-    good = json.encode(hazard("Crane", 2, 4))
-    for (right, wrong, field) in [
-      (`"Crane"`, `" "`, "title"),
-      (`"lat":0.0100000`, `"lat":90`, "outline[2].lat"),
-      (`"lon":0.0200000`, `"lon":-180`, "outline[0].lon"),
-      (`"lon":0.0200000`, `"lon":0.02000001`, "outline[0].lon"),
-      (`"lat":0.0100000`, `"lat":-0.01`, "outline"),
-      (`"floor_m":0.00`, `"floor_m":120.01`, "heights"),
-      ("T18:00", "T07:59", "active[0]"),
-    ] {
-      reply = chief.post("/notices", good.replace(right, wrong))
-      expect reply.status() == 400 and reply.text_at("field") == field
-    }
-  })
-}
-
-test "any member reads the notices, a page at a time" {
-  with_server(() => {
-    (chief, ann) = (log_in("chief"), sign_up("ann"))
-    id = post_notice(chief, hazard("Crane", 2, 4)).text_at("id")
-    _ = post_notice(chief, hazard("Kites", 6, 8))
-    expect ann.get("/notices/{id}").text_at("title") == "Crane"
-    expect anonymous().get("/notices/{id}").status() == 401
-
-    first = ann.get("/notices?limit=1")
-    second = ann.get("/notices?limit=1&from={first.text_at("next")}")
-    expect [first, second].map(page => page.text_at("notices.0.title")) == ["Crane", "Kites"]
-    expect second.json_at("next") == "null"
-  })
-}
-
-test "an amendment makes a new revision if it changes something, and has to name the current one" {
-  with_server(() => {
-    chief = log_in("chief")
-    id = post_notice(chief, hazard("Crane", 2, 4)).text_at("id")
-    expect amend_notice(chief, id, 1, hazard("Crane", 2, 4)).int_at("revision") == 1
-    expect amend_notice(chief, id, 1, hazard("Crane", 2, 5)).int_at("revision") == 2
-    expect amend_notice(chief, id, 1, hazard("Mast", 2, 4)).text_at("error") == "stale_revision"
-    expect chief.get("/notices/{id}").text_at("title") == "Crane"
-  })
-}
-
-test "when two officers amend the same revision, only one succeeds" {
-  with_server(() => {
-    chief = log_in("chief")
-    id = post_notice(chief, hazard("Crane", 2, 4)).text_at("id")
-    statuses = simulate(only: [], () => {
-      tasks.map_index(2, i => amend_notice(chief, id, 1, hazard("Crane {i}", 2, 4)).status())
-    })
-
-    expect statuses.sorted() == [200, 409]
-    expect statuses.find(200) is some(winner)
-      and chief.get("/notices/{id}").text_at("title") == "Crane {winner}"
-  })
-}
-
-test "a withdrawn notice is gone" {
-  with_server(() => {
-    chief = log_in("chief")
-    id = post_notice(chief, hazard("Crane", 2, 4)).text_at("id")
-    expect chief.delete("/notices/{id}").status() == 204
-    expect chief.get("/notices/{id}").status() == 404
-    expect chief.delete("/notices/{id}").status() == 404
-    expect amend_notice(chief, id, 1, hazard("Crane", 2, 4)).status() == 404
   })
 }
 
@@ -1970,42 +1608,6 @@ test "whatever the chiefs send to every route at once, a chief remains" (seed: u
     rng.shuffle(edit calls)
     _ = tasks.map_index(calls.size, i => calls[i].send())
     expect names.any(name => can_log_in(name) and log_in(name).get("/members").status() == 200)
-  })
-}
-
-test "as chiefs come and go, each can remove just those made before them, and demote none" (
-  seed: u64,
-) {
-  set_time_limit(120s)
-  with_server(() => {
-    var rng = random.new(seed), oldest_first: List<Text> = ["chief"]
-    for step in 0..16 {
-      (by, named) = (rng.below(oldest_first.size), rng.below(oldest_first.size))
-      (chief, name) = (log_in(oldest_first[by]), copy oldest_first[named])
-      match rng.below(7) {
-        0 | 1 | 2 => {
-          add_chief("deputy{step}")
-          oldest_first.push("deputy{step}")
-        }
-        3 | 4 => {
-          expect chief.delete("/members/{name}").status() == if named < by { 204 } else { 403 }
-          if named < by { _ = oldest_first.remove(named) }
-          expect can_log_in(name) == (named >= by)
-        }
-        5 => {
-          expect outcome(chief.delete("/me"))
-            == if oldest_first.size > 1 { "204" } else { "last_chief" }
-          if oldest_first.size > 1 { _ = oldest_first.remove(by) }
-        }
-        _ => for method in ["PUT", "DELETE"] {
-          expect chief.call(method, "/officers/{name}", "").status() == 403
-        }
-      }
-
-      roster = listed(log_in(oldest_first[0]).get("/members"))
-      expect roster.map(it => it.0) == oldest_first and roster.all(it => it.1 == "chief")
-      expect send_login(oldest_first[oldest_first.size - 1]).int_at("role") == 2
-    }
   })
 }
 

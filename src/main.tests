@@ -3,7 +3,6 @@ import json
 import random
 import runtime
 import tasks
-import time
 import server/access_test { Customer }
 import server/request_search
 import server/scenarios {
@@ -14,9 +13,8 @@ import ./base_model {
   Base, ModelEntry, ModelFlight, ModelNotice, ModelRecord, Shape, clock, random_shape,
 }
 import ./notice { Hazard }
-import ./period as periods { Period }
 import ./route { Route, Waypoint }
-import ./samples { at, eastward, hazard, period, waypoint }
+import ./samples { at, eastward, hazard, morning_kites, waypoint }
 import ./space { Latitude }
 import ./scenes/clinic {
   at_height, clinic_route, crane_kites_and_mast, late_kites, over, past_the_mast, tower_crane,
@@ -66,252 +64,6 @@ test "a third chief can remove two that an earlier release saved" {
       expect log_in(name).delete("/members/third").status() == 403
       expect third.delete("/members/{name}").status() == 204
     }
-  })
-}
-
-// Flights
-
-test "a flight is seen by its operator and by officers, and only its operator cancels it" {
-  with_server(() => {
-    (chief, ann, bo) = (log_in("chief"), sign_up("ann"), sign_up("bo"))
-    path = "/flights/{file_flight(ann, "Blood", eastward()).text_at("id")}"
-    expect ann.get(path).json_at("waypoints") == json.encode(eastward())
-    expect [chief, ann, bo].map(member => member.get(path).status()) == [200, 200, 404]
-    expect [chief, ann, bo].map(member => member.get("/flights").int_at("flights.size"))
-      == [1, 1, 0]
-    expect chief.get("/flights").text_at("flights.0.operator") == "ann"
-    expect [chief, bo, ann].map(member => member.delete(path).status()) == [403, 404, 204]
-    expect ann.get(path).status() == 404
-  })
-}
-
-test "a new flight is shown as planned, wherever it's read or listed" {
-  with_server(() => {
-    ann = sign_up("ann")
-    filed = file_flight(ann, "Blood", eastward())
-    id = filed.text_at("id")
-    shown = [filed, ann.get("/flights/{id}"), briefing_of(ann, id), delay(ann, id, at("10:05:00"))]
-    expect shown.all(reply => reply.text_at("status") == "planned")
-    expect ann.get("/flights").text_at("flights.0.status") == "planned"
-  })
-}
-
-test "a route needs two waypoints, in order of time, on one side of the 180th meridian" {
-  with_server(() => {
-    ann = sign_up("ann")
-    first = waypoint("10:00:00", 17_999, 0, 100)
-    expect file_flight(ann, "Blood", [first]).text_at("field") == "waypoints"
-    for second in [
-      waypoint("10:00:00", 17_998, 0, 100),
-      waypoint("09:59:59", 17_998, 0, 100),
-      waypoint("10:10:00", -17_999, 0, 100),
-    ] {
-      expect file_flight(ann, "Blood", [first, second]).text_at("field") == "waypoints"
-    }
-  })
-}
-
-// Times
-
-test "an operator can't put a time in an officer's list that isn't RFC 3339" {
-  with_server(() => {
-    filed = json.object().put("label", "Blood").put("waypoints", eastward()).finish()
-    too_early = filed.replace(json.encode(at("10:00:00")), `"0000-01-01T00:00:00+01:00"`)
-    expect sign_up("ann").post("/flights", too_early).status() == 400
-    expect log_in("chief").get("/flights").int_at("flights.size") == 0
-  })
-}
-
-const year_0 = time.parse("0000-01-01T00:00:00Z") else panic("that's a time")
-
-const year_10_000 = year_0 + 24h * 3_652_425
-
-fn has_four_digit_year(moment: Moment) -> Bool { json.encode(moment)[1..].find('-') == 4 }
-
-test "each route takes a time exactly when it could send it back with a year of four digits" {
-  with_server(() => {
-    (chief, ann) = (log_in("chief"), sign_up("ann"))
-    crane = post_notice(chief, hazard("Crane", 2, 4)).text_at("id")
-    flight = file_flight(ann, "Blood", eastward()).text_at("id")
-    from = each(year_0, year_10_000)
-      + each(-24h * 1_000_000, -10m - 1us, -10m, -1us, 0us, 24h * 1_000_000)
-    until = from + 10m
-    odd = Hazard {
-      ..hazard("Crane", 2, 4),
-      active: [period("08:00:00", "18:00:00"), Period { from, until }],
-    }
-
-    hover = [from, until].map(moment => Waypoint { ..eastward()[0], at: moment })
-    statuses = [
-      post_notice(chief, odd),
-      amend_notice(chief, crane, 1, odd),
-      file_flight(ann, "Serum", hover),
-      delay(ann, flight, from),
-      send_route(ann, flight, hover),
-    ].map(reply => reply.status())
-
-    expect statuses
-      == if [from, until].all(has_four_digit_year) { [201, 200, 201, 200, 200] } else { [400; 5] }
-  })
-}
-
-// Briefings
-
-test "a briefing has each conflict once, in the order of encounter, with where it's entered and left" {
-  with_server(() => {
-    (chief, ann) = (log_in("chief"), sign_up("ann"))
-    _ = post_notice(chief, hazard("Kites", 6, 8))
-    _ = post_notice(chief, hazard("Far away", 11, 12))
-    there_and_back = eastward() + [waypoint("10:20:00", 0, 0, 100)]
-    flight = file_flight(ann, "Blood", there_and_back).text_at("id")
-    _ = post_notice(chief, hazard("Crane", 2, 4))
-    _ = post_notice(chief, hazard("Met with the crane", 2, 3))
-
-    briefing = briefing_of(ann, flight)
-    expect titles(briefing) == ["Crane", "Met with the crane", "Kites"]
-    expect briefing.int_at("entries.0.passages.size") == 2
-    for (path, expected) in [
-      ("0.enter", waypoint("10:02:00", 2, 0, 100)),
-      ("0.leave", waypoint("10:04:00", 4, 0, 100)),
-      ("1.enter", waypoint("10:16:00", 4, 0, 100)),
-      ("1.leave", waypoint("10:18:00", 2, 0, 100)),
-    ] {
-      expect briefing.json_at("entries.0.passages.{path}") == json.encode(expected)
-    }
-
-    expect briefing_of(chief, flight).body == briefing.body
-    expect briefing_of(sign_up("bo"), flight).status() == 404
-  })
-}
-
-test "a flight is briefed once its own operator has acknowledged every conflict" {
-  with_server(() => {
-    (chief, ann) = (log_in("chief"), sign_up("ann"))
-    _ = post_notice(chief, hazard("Crane", 2, 4))
-    _ = post_notice(chief, hazard("Kites", 6, 8))
-    flight = file_flight(ann, "Blood", eastward()).text_at("id")
-    briefing = briefing_of(ann, flight)
-    expect acknowledge_entry(chief, briefing, 0).status() == 403
-    expect acknowledge_entry(sign_up("bo"), briefing, 0).status() == 404
-    expect open_titles(briefing_of(ann, flight)) == ["Crane", "Kites"]
-
-    expect acknowledge_entry(ann, briefing, 1).status() == 204
-    expect open_titles(briefing_of(ann, flight)) == ["Crane"]
-    expect chief.get("/flights").json_at("flights.0.briefed") == "false"
-
-    expect acknowledge_entry(ann, briefing, 0).status() == 204
-    done = briefing_of(ann, flight)
-    expect open_titles(done) == []
-    expect chief.get("/flights").json_at("flights.0.briefed") == "true"
-
-    // Doing it again changes nothing, and it says nothing for another flight on the same route.
-    wait(1h)
-    acknowledge_all(ann, flight)
-    expect briefing_of(ann, flight).body == done.body
-    second = file_flight(ann, "Serum", eastward()).text_at("id")
-    expect open_titles(briefing_of(ann, second)) == ["Crane", "Kites"]
-  })
-}
-
-test "a new or amended notice opens its own entry, and no other" {
-  with_server(() => {
-    (chief, ann) = (log_in("chief"), sign_up("ann"))
-    _ = post_notice(chief, hazard("Crane", 2, 4))
-    kites = post_notice(chief, hazard("Kites", 6, 8)).text_at("id")
-    flight = file_flight(ann, "Blood", eastward()).text_at("id")
-    acknowledge_all(ann, flight)
-    earlier = briefing_of(ann, flight)
-
-    _ = amend_notice(chief, kites, 1, hazard("Kites", 6, 8))
-    _ = post_notice(chief, hazard("Far away", 11, 12))
-    expect open_titles(briefing_of(ann, flight)) == []
-
-    _ = amend_notice(chief, kites, 1, Hazard { ..hazard("Kites", 6, 8), details: "Steel lines" })
-    expect acknowledge_entry(ann, earlier, 1).text_at("error") == "stale_revision"
-    expect open_titles(briefing_of(ann, flight)) == ["Kites"]
-
-    _ = amend_notice(chief, kites, 2, hazard("Kites", 16, 18))
-    expect acknowledge_entry(ann, earlier, 1).text_at("error") == "no_conflict"
-    expect open_titles(briefing_of(ann, flight)) == []
-
-    // It's back as it first was, but the operator may have seen it go.
-    _ = amend_notice(chief, kites, 3, hazard("Kites", 6, 8))
-    _ = post_notice(chief, hazard("Mast", 1, 2))
-    expect open_titles(briefing_of(ann, flight)) == ["Mast", "Kites"]
-
-    _ = chief.delete("/notices/{kites}")
-    expect acknowledge_entry(ann, earlier, 1).status() == 404
-    expect open_titles(briefing_of(ann, flight)) == ["Mast"]
-  })
-}
-
-test "more notices than fit on a page all count, and are listed oldest first if they tie" {
-  with_server(() => {
-    (chief, ann) = (log_in("chief"), sign_up("ann"))
-    posted = List.filled_by(201, i => "Crane {i}")
-    for title in posted { _ = post_notice(chief, hazard(title, 2, 4)) }
-    flight = file_flight(ann, "Blood", eastward()).text_at("id")
-    briefing = briefing_of(ann, flight)
-    expect titles(briefing) == posted
-
-    for i in 0..200 { expect acknowledge_entry(ann, briefing, i).status() == 204 }
-    expect delay(ann, flight, at("10:05:00")).status() == 200
-    expect open_titles(briefing_of(ann, flight)) == ["Crane 200"]
-    for member in [ann, chief] {
-      expect member.get("/flights").json_at("flights.0.briefed") == "false"
-    }
-  })
-}
-
-// Delays
-
-// `eastward` is over these 6 to 8 minutes after it leaves.
-const morning_kites = Hazard { ..hazard("Kites", 6, 8), active: [period("09:00:00", "10:30:00")] }
-
-test "a delay reopens only the entries whose stretch of the route changed" {
-  with_server(() => {
-    (chief, ann) = (log_in("chief"), sign_up("ann"))
-    _ = post_notice(chief, hazard("Crane", 2, 4))
-    _ = post_notice(chief, morning_kites)
-    _ = post_notice(chief, Hazard {
-      ..hazard("Closed", 0, 1),
-      active: [period("11:00:00", "12:00:00")],
-    })
-
-    flight = file_flight(ann, "Blood", eastward()).text_at("id")
-    acknowledge_all(ann, flight)
-    on_time = briefing_of(ann, flight)
-    expect delay(chief, flight, at("10:22:00")).status() == 403
-
-    // It leaves the kites just as they come down, so only the clock has moved.
-    expect delay(ann, flight, at("10:22:00")).status() == 200
-    delayed = briefing_of(ann, flight)
-    expect titles(delayed) == ["Crane", "Kites"] and open_titles(delayed) == []
-    expect delayed.json_at("entries.0.passages.0.enter")
-      == json.encode(waypoint("10:24:00", 2, 0, 100))
-
-    // Now they come down while it's half way across.
-    _ = delay(ann, flight, at("10:23:00"))
-    expect acknowledge_entry(ann, on_time, 1).text_at("error") == "stale_revision"
-    expect acknowledge_entry(ann, on_time, 0).status() == 204
-    expect open_titles(briefing_of(ann, flight)) == ["Kites"]
-
-    _ = delay(ann, flight, at("11:00:00"))
-    expect titles(briefing_of(ann, flight)) == ["Closed", "Crane"]
-    expect open_titles(briefing_of(ann, flight)) == ["Closed"]
-  })
-}
-
-test "an entry that one delay removes and another brings back is open" {
-  with_server(() => {
-    (chief, ann) = (log_in("chief"), sign_up("ann"))
-    _ = post_notice(chief, hazard("Crane", 2, 4))
-    _ = post_notice(chief, morning_kites)
-    flight = file_flight(ann, "Blood", eastward()).text_at("id")
-    acknowledge_all(ann, flight)
-    _ = delay(ann, flight, at("12:00:00"))
-    _ = delay(ann, flight, at("10:00:00"))
-    expect open_titles(briefing_of(ann, flight)) == ["Kites"]
   })
 }
 
@@ -550,37 +302,6 @@ test "on a full disk a launch gets 507 and stays planned, and works once there's
     expect ann.post("/flights/{flight}/launch", " ".repeat(200_000)).status() == 413
     expect becomes_true(1m, () => launch(ann, flight).status() == 201)
     expect titles(record_of(ann, flight)) == ["Crane"]
-  })
-}
-
-test "flights are found by their status, by whether they're briefed, or by both" {
-  with_crew((Crew { ann, bo, cy, .. }) => {
-    crane = post_notice(cy, tower_crane).text_at("id")
-    (landed, anns) = (airborne_flight(ann), airborne_flight(ann))
-    expect land(ann, landed).status() == 204
-    bos = file_flight(bo, "Serum", clinic_route("12:00:00")).text_at("id")
-    expect flight_ids(cy, "briefed=true") == [anns]
-
-    _ = amend_notice(cy, crane, 1, Hazard { ..tower_crane, title: "Taller crane" })
-    for limit in [1, 50] {
-      expect flight_ids(cy, "limit={limit}&status=airborne&briefed=false") == [anns]
-      expect flight_ids(cy, "limit={limit}&briefed=false") == [bos, anns]
-      expect flight_ids(cy, "limit={limit}&briefed=true") == []
-      expect flight_ids(cy, "limit={limit}&status=landed") == [landed]
-      expect flight_ids(cy, "limit={limit}&status=landed&briefed=false") == []
-      expect flight_ids(bo, "limit={limit}&status=airborne") == []
-    }
-  })
-}
-
-test "a filter with any other value is refused" {
-  with_server(() => {
-    chief = log_in("chief")
-    for field in ["status", "briefed"] {
-      for value in ["flown", "Planned", "", "null", "1", "0", "yes", "on", "TRUE"] {
-        expect chief.get("/flights?{field}={value}").status() == 400
-      }
-    }
   })
 }
 
@@ -1220,32 +941,6 @@ test "whatever fails, a confirmed amendment, withdrawal, filing, cancellation or
     if replies[4].end is :status(204) {
       expect post_notice(cy, hazard("Mast", 1, 2)).status() == 403
     }
-  })
-}
-
-test "the earliest and latest times that can be sent are still there after a power loss" {
-  with_server(() => {
-    (chief, ann) = (log_in("chief"), sign_up("ann"))
-    (first, last) = (`"0000-01-01T00:00:00Z"`, `"9999-12-31T23:59:59.999999Z"`)
-    always = json.encode(hazard("Crane", 2, 4))
-      .replace(json.encode(at("08:00:00")), first)
-      .replace(json.encode(at("18:00:00")), last)
-    expect chief.post("/notices", always).status() == 201
-    slowest = json.object()
-      .put("label", "Blood")
-      .put("waypoints", eastward())
-      .finish()
-      .replace(json.encode(at("10:00:00")), first)
-      .replace(json.encode(at("10:10:00")), last)
-    flight = ann.post("/flights", slowest).text_at("id")
-    acknowledge_all(ann, flight)
-    confirmed = briefing_of(ann, flight)
-    expect titles(confirmed) == ["Crane"] and open_titles(confirmed) == []
-    expect delay(ann, flight, at("10:00:00")).text_at("field") == "departure"
-
-    power_loss()
-    start([])
-    expect briefing_of(ann, flight).body == confirmed.body
   })
 }
 

@@ -38,3 +38,9 @@ pub fn waypoint(clock: Str, x: Int, y: Int, metres: Int) -> Waypoint {
 pub fn eastward() -> Route {
   [waypoint("10:00:00", 0, 0, 100), waypoint("10:10:00", 10, 0, 100)]
 }
+
+// `eastward` is over these 6 to 8 minutes after it leaves.
+pub const morning_kites = Hazard {
+  ..hazard("Kites", 6, 8),
+  active: [period("09:00:00", "10:30:00")],
+}

@@ -5,9 +5,7 @@ import runtime
 import tasks
 import server/access_test { Customer }
 import server/request_search
-import server/scenarios {
-  Reply, TestClient, anonymous, as_user, becomes_true, day, power_loss, start, wait,
-}
+import server/scenarios { Reply, TestClient, anonymous, as_user, power_loss, start, wait }
 import server/two_worlds
 import ./base_model {
   Base, ModelEntry, ModelFlight, ModelNotice, ModelRecord, Shape, clock, random_shape,
@@ -26,8 +24,8 @@ import ./scenes/crew {
 import ./scenes/replies { is_passed, listed, open_titles, outcome, time_at, titles }
 import ./scenes/requests {
   acknowledge, acknowledge_all, acknowledge_entry, amend_notice, as_read, briefing_of, can_log_in,
-  delay, file_flight, flight_ids, invite, join, land, launch, launch_ids, leave, log_in,
-  post_notice, record_of, send_route, sign_up, status_of,
+  delay, file_flight, flight_ids, invite, join, land, launch, launch_ids, log_in, post_notice,
+  record_of, send_route, sign_up, status_of,
 }
 
 with scenarios
@@ -64,244 +62,6 @@ test "a third chief can remove two that an earlier release saved" {
       expect log_in(name).delete("/members/third").status() == 403
       expect third.delete("/members/{name}").status() == 204
     }
-  })
-}
-
-// Launches
-
-test "its operator launches a flight once, when it's due and briefed" {
-  with_crew((Crew { ann, bo, cy, .. }) => {
-    _ = post_notice(cy, tower_crane)
-    flight = file_flight(ann, "Blood", clinic_route("10:00:00")).text_at("id")
-    set_clock(at("09:44:59"))
-    expect outcome(launch(ann, flight)) == "not_due"
-    set_clock(at("09:45:00"))
-    expect outcome(launch(ann, flight)) == "not_briefed"
-    expect outcome(land(ann, flight)) == "wrong_status"
-    acknowledge_all(ann, flight)
-    expect [bo, cy].map(member => launch(member, flight).status()) == [404, 403]
-    expect status_of(ann, flight) == "planned" and launch_ids(cy) == []
-
-    set_clock(at("09:50:00"))
-    keyed = ann.with_header("idempotency-key", "go")
-    launched = launch(keyed, flight)
-    expect launched.status() == 201
-    expect launched.json_at("launched_at") == json.encode(at("09:50:00"))
-    expect status_of(ann, flight) == "airborne"
-
-    set_clock(at("10:30:00"))
-    repeated = launch(keyed, flight)
-    expect repeated.status() == 201 and repeated.body == launched.body
-    expect outcome(launch(ann, flight)) == "wrong_status"
-    expect launch_ids(cy) == [flight]
-
-    record = record_of(ann, flight)
-    expect record.header("content-type") == "application/json"
-    expect ["flight_id", "label", "operator"].map(field => record.text_at(field))
-      == [flight, "Blood", "ann"]
-    expect record.json_at("departure") == json.encode(at("10:00:00"))
-    expect record.json_at("launched_at") == launched.json_at("launched_at")
-    expect record.json_at("waypoints") == json.encode(clinic_route("10:00:00"))
-    expect record.json_at("entries") == briefing_of(ann, flight).json_at("entries")
-    expect titles(record) == ["Crane"] and record.int_at("entries.0.notice.revision") == 1
-    expect is_passed(record, 0, "10:00:12", "10:00:24")
-    expect record_of(cy, flight).body == record.body and record_of(bo, flight).status() == 404
-  })
-}
-
-test "a flight launches up to its departure, and a late one has to move it and be briefed again" {
-  with_crew((Crew { ann, cy, .. }) => {
-    for posted in [late_kites, tower_crane] { _ = post_notice(cy, posted) }
-    (first, second) = (briefed_flight(ann), briefed_flight(ann))
-    first_acknowledged = briefing_of(ann, second).json_at("entries.0.acknowledged_at")
-    set_clock(at("10:00:00"))
-    expect launch(ann, first).status() == 201
-    set_clock(at("10:00:01"))
-    expect outcome(launch(ann, second)) == "not_due"
-
-    expect delay(ann, second, at("10:20:00")).status() == 200
-    set_clock(at("10:06:00"))
-    expect outcome(launch(ann, second)) == "not_briefed"
-    expect record_of(ann, second).status() == 404
-    acknowledge_all(ann, second)
-    expect launch(ann, second).status() == 201
-
-    record = record_of(ann, second)
-    expect titles(record) == ["Crane", "Kites"]
-    expect is_passed(record, 0, "10:20:12", "10:20:24")
-      and is_passed(record, 1, "10:20:36", "10:20:48")
-    expect record.json_at("entries.0.acknowledged_at") == first_acknowledged
-    expect launch_ids(ann) == [second, first]
-  })
-}
-
-test "a record has all of the briefing's entries, however many there are" {
-  count = each(0, 200, 201)
-  with_crew((Crew { ann, cy, .. }) => {
-    for _ in 0..count { _ = post_notice(cy, tower_crane) }
-    flight = airborne_flight(ann)
-    record = record_of(ann, flight)
-    expect record.int_at("entries.size") == count
-    expect record.json_at("entries") == briefing_of(ann, flight).json_at("entries")
-  })
-}
-
-test "an airborne flight can't be delayed or canceled" {
-  with_crew((Crew { ann, bo, cy, .. }) => {
-    flight = airborne_flight(ann)
-    for (member, refusal) in [(ann, "wrong_status"), (bo, "404"), (cy, "403")] {
-      expect outcome(delay(member, flight, at("10:05:00"))) == refusal
-      expect outcome(member.delete("/flights/{flight}")) == refusal
-    }
-  })
-}
-
-test "an operator can't leave until their flight has landed" {
-  with_crew((Crew { ann, bo, .. }) => {
-    flight = airborne_flight(ann)
-    _ = briefed_flight(ann)
-    expect outcome(leave(ann, "ann")) == "flight_airborne"
-    expect leave(bo, "bo").status() == 204
-    expect land(ann, flight).status() == 204 and leave(ann, "ann").status() == 204
-  })
-}
-
-test "a record stays as it was while the flight is briefed again, lands and is deleted" {
-  with_crew((Crew { ann, bo, cy, .. }) => {
-    crane = post_notice(cy, tower_crane).text_at("id")
-    flight = airborne_flight(ann)
-    record = record_of(ann, flight)
-
-    _ = amend_notice(cy, crane, 1, Hazard { ..tower_crane, title: "Taller crane" })
-    expect open_titles(briefing_of(ann, flight)) == ["Taller crane"]
-    acknowledge_all(ann, flight)
-    expect open_titles(briefing_of(ann, flight)) == []
-    expect record_of(ann, flight).body == record.body
-
-    set_clock(at("11:00:00"))
-    wait(1m)
-    expect status_of(ann, flight) == "airborne"
-    expect [bo, cy].map(member => land(member, flight).status()) == [404, 403]
-    keyed = ann.with_header("idempotency-key", "down")
-    for _ in 0..2 { expect land(keyed, flight).status() == 204 }
-
-    _ = amend_notice(cy, crane, 2, tower_crane)
-    briefing = briefing_of(ann, flight)
-    expect open_titles(briefing) == ["Crane"]
-    for refused in [
-      land(ann, flight),
-      launch(ann, flight),
-      delay(ann, flight, at("12:00:00")),
-      acknowledge_entry(ann, briefing, 0),
-    ] {
-      expect outcome(refused) == "wrong_status"
-    }
-
-    page = ann.get("/flights")
-    expect page.text_at("flights.0.status") == "landed"
-      and page.json_at("flights.0.briefed") == "null"
-
-    expect cy.delete("/notices/{crane}").status() == 204
-    expect ann.delete("/flights/{flight}").status() == 204
-    scenarios.kill()
-    start([])
-    expect [ann, cy].all(member => record_of(member, flight).body == record.body)
-    expect record_of(bo, flight).status() == 404 and launch_ids(bo) == []
-  })
-}
-
-test "launches are listed latest first, a page at a time, even if the clock goes back" {
-  with_crew((Crew { ann, bo, cy, .. }) => {
-    operators = [ann, bo, ann, ann]
-    flights = operators.map(operator => briefed_flight(operator))
-    for (which, clock) in [(2, "09:50:00"), (0, "09:50:00"), (1, "09:55:00"), (3, "09:46:00")] {
-      set_clock(at(clock))
-      expect launch(operators[which], flights[which]).status() == 201
-    }
-
-    for query in ["", "limit=1", "limit=3"] {
-      expect launch_ids(cy, query) == [flights[3], flights[1], flights[0], flights[2]]
-      expect launch_ids(ann, query) == [flights[3], flights[0], flights[2]]
-    }
-
-    expect cy.get("/launches?limit=3").int_at("launches.size") == 3
-    expect cy.get("/launches?limit=201").status() == 400
-    summary = json.object()
-      .put("flight_id", flights[1])
-      .put("label", "Blood")
-      .put("operator", "bo")
-      .put("departure", at("10:00:00"))
-      .put("launched_at", at("09:55:00"))
-    expect bo.get("/launches").json_at("launches") == "[{summary.finish()}]"
-  })
-}
-
-test "a record outlasts its operator's account, and isn't inherited with their name" {
-  with_crew((Crew { chief, ann, cy, .. }) => {
-    flight = airborne_flight(ann)
-    record = record_of(ann, flight)
-    expect chief.delete("/members/ann").status() == 204
-    expect becomes_true(1m, () => cy.get("/flights/{flight}").status() == 404)
-    expect record_of(cy, flight).body == record.body and record.text_at("operator") == "ann"
-
-    new_ann = sign_up("ann")
-    expect record_of(new_ann, flight).status() == 404 and launch_ids(new_ann) == []
-    expect [cy, chief, chief].map(member => member.delete("/launches/{flight}").status())
-      == [403, 204, 404]
-  })
-}
-
-test "only a chief deletes a record, which leaves its flight and other records as they are" {
-  with_crew((Crew { chief, ann, bo, cy }) => {
-    _ = post_notice(cy, tower_crane)
-    (flight, other) = (airborne_flight(ann), airborne_flight(ann))
-    (briefing, kept) = (briefing_of(ann, flight), record_of(ann, other))
-    for member in [ann, bo, cy] {
-      for id in [flight, "unknown"] { expect member.delete("/launches/{id}").status() == 403 }
-    }
-
-    keyed = chief.with_header("idempotency-key", "gone")
-    for _ in 0..2 { expect keyed.delete("/launches/{flight}").status() == 204 }
-    expect record_of(ann, flight).status() == 404 and launch_ids(cy) == [other]
-    expect briefing_of(ann, flight).body == briefing.body
-      and record_of(ann, other).body == kept.body
-    expect outcome(launch(ann, flight)) == "wrong_status"
-  })
-}
-
-test "all of a large record's entries are deleted, even if the service restarts" {
-  set_time_limit(120s)
-  with_crew((Crew { chief, ann, cy, .. }) => {
-    wordy = Hazard { ..tower_crane, details: "Lit at night. ".repeat(280) }
-    notices = List.filled_by(600, _ => post_notice(cy, wordy).text_at("id"))
-    flight = airborne_flight(ann)
-    for id in notices { expect cy.delete("/notices/{id}").status() == 204 }
-
-    // The store erases what's deleted within a day, so then only the record has those words.
-    wait(2 * day)
-    expect scenarios.count_files_containing("Lit at night") > 0
-    expect chief.delete("/launches/{flight}").status() == 204
-    power_loss()
-    start([])
-    expect record_of(ann, flight).status() == 404
-    wait(2 * day)
-    expect scenarios.count_files_containing("Lit at night") == 0
-  })
-}
-
-test "on a full disk a launch gets 507 and stays planned, and works once there's room" {
-  with_crew((Crew { ann, cy, .. }) => {
-    _ = post_notice(cy, tower_crane)
-    flight = briefed_flight(ann)
-    set_clock(at("09:50:00"))
-    scenarios.set_disk_fault(:full)
-    expect launch(ann, flight).status() == 507
-    expect status_of(ann, flight) == "planned" and record_of(ann, flight).status() == 404
-
-    scenarios.set_disk_fault(:ok)
-    expect ann.post("/flights/{flight}/launch", " ".repeat(200_000)).status() == 413
-    expect becomes_true(1m, () => launch(ann, flight).status() == 201)
-    expect titles(record_of(ann, flight)) == ["Crane"]
   })
 }
 

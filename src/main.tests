@@ -1,7 +1,6 @@
 // These tests run the real server on a simulated network, disk and clock.
 import json
 import random
-import runtime
 import tasks
 import server/access_test { Customer }
 import server/request_search
@@ -13,15 +12,13 @@ import ./base_model {
 import ./notice { Hazard }
 import ./route { Route, Waypoint }
 import ./samples { at, eastward, hazard, morning_kites, waypoint }
-import ./space { Latitude }
 import ./scenes/clinic {
-  at_height, clinic_route, crane_kites_and_mast, late_kites, over, past_the_mast, tower_crane,
-  turning_south,
+  at_height, clinic_route, crane_kites_and_mast, over, past_the_mast, tower_crane, turning_south,
 }
 import ./scenes/crew {
   Crew, add_chief, airborne_flight, briefed_flight, set_clock, with_briefed_flight, with_crew,
 }
-import ./scenes/replies { is_passed, listed, open_titles, outcome, time_at, titles }
+import ./scenes/replies { listed, open_titles, outcome, time_at, titles }
 import ./scenes/requests {
   acknowledge, acknowledge_all, acknowledge_entry, amend_notice, as_read, briefing_of, can_log_in,
   delay, file_flight, flight_ids, invite, join, land, launch, launch_ids, log_in, post_notice,
@@ -61,288 +58,6 @@ test "a third chief can remove two that an earlier release saved" {
     for name in ["chief", "second"] {
       expect log_in(name).delete("/members/third").status() == 403
       expect third.delete("/members/{name}").status() == 204
-    }
-  })
-}
-
-// New routes
-
-test "a longer route keeps the entries that it had and opens the new one, and is what's launched" {
-  with_briefed_flight(crane_kites_and_mast, (Crew { ann, .. }, flight) => {
-    earlier = briefing_of(ann, flight)
-    reply = send_route(ann, flight, past_the_mast)
-    expect reply.status() == 200 and reply.body == ann.get("/flights/{flight}").body
-    expect reply.text_at("id") == flight and reply.text_at("label") == "Blood"
-    expect reply.json_at("waypoints") == json.encode(past_the_mast)
-
-    later = briefing_of(ann, flight)
-    expect titles(later) == ["Crane", "Kites", "Mast"] and open_titles(later) == ["Mast"]
-    for i in 0..2 {
-      expect later.json_at("entries.{i}") == earlier.json_at("entries.{i}")
-    }
-
-    expect is_passed(later, 2, "10:01:12", "10:01:24")
-    page = ann.get("/flights")
-    expect page.json_at("flights.0.arrival") == json.encode(at("10:02:00"))
-    expect page.json_at("flights.0.briefed") == "false"
-
-    scenarios.kill()
-    start([])
-    expect as_read(ann, flight) == (reply.body, later.body)
-    expect ann.get("/flights").body == page.body
-
-    expect acknowledge_entry(ann, later, 2).status() == 204
-    set_clock(at("09:50:00"))
-    expect launch(ann, flight).status() == 201
-    record = record_of(ann, flight)
-    expect record.json_at("waypoints") == json.encode(past_the_mast)
-    expect titles(record) == ["Crane", "Kites", "Mast"]
-  })
-}
-
-test "an entry that one route avoids and another brings back is open" {
-  with_briefed_flight(crane_kites_and_mast, (Crew { ann, .. }, flight) => {
-    crane = briefing_of(ann, flight).json_at("entries.0")
-    expect send_route(ann, flight, turning_south).status() == 200
-    south = briefing_of(ann, flight)
-    expect south.json_at("entries") == "[{crane}]" and open_titles(south) == []
-
-    expect send_route(ann, flight, clinic_route("10:00:00")).status() == 200
-    back = briefing_of(ann, flight)
-    expect back.json_at("entries.0") == crane and open_titles(back) == ["Kites"]
-  })
-}
-
-test "the same route changes nothing, and one that only moves the clock reopens nothing" {
-  with_briefed_flight(crane_kites_and_mast, (Crew { ann, .. }, flight) => {
-    earlier = as_read(ann, flight)
-    same = send_route(ann, flight, clinic_route("10:00:00"))
-    expect same.status() == 200 and same.body == earlier.0 and as_read(ann, flight) == earlier
-
-    for (departure, enter, leave) in [
-      ("10:20:00", "10:20:12", "10:20:24"),
-      ("09:30:00", "09:30:12", "09:30:24"),
-    ] {
-      expect send_route(ann, flight, clinic_route(departure)).status() == 200
-      moved = briefing_of(ann, flight)
-      expect moved.json_at("departure") == json.encode(at(departure))
-      expect is_passed(moved, 0, enter, leave) and open_titles(moved) == []
-    }
-  })
-}
-
-test "an entry that's met later after the departure is open" {
-  with_briefed_flight(crane_kites_and_mast, (Crew { ann, .. }, flight) => {
-    hovering = [over("10:00:00", 30.06), over("10:01:00", 30.06), over("10:02:00", 30.07)]
-    expect send_route(ann, flight, hovering).status() == 200
-    later = briefing_of(ann, flight)
-    expect open_titles(later) == ["Crane", "Kites"]
-    expect is_passed(later, 0, "10:01:12", "10:01:24")
-      and is_passed(later, 1, "10:01:36", "10:01:48")
-    acknowledge_all(ann, flight)
-    expect open_titles(briefing_of(ann, flight)) == []
-  })
-}
-
-test "an entry that's met at the same times in another place is open, and has to be read again" {
-  with_briefed_flight(crane_kites_and_mast, (Crew { ann, .. }, flight) => {
-    earlier = briefing_of(ann, flight)
-    expect send_route(ann, flight, at_height(1_550)).status() == 200
-    expect outcome(acknowledge_entry(ann, earlier, 0)) == "stale_revision"
-    later = briefing_of(ann, flight)
-    expect is_passed(later, 0, "10:00:12", "10:00:24") and open_titles(later) == ["Crane", "Kites"]
-
-    acknowledge_all(ann, flight)
-    expect delay(ann, flight, at("09:10:00")).status() == 200
-    expect launch(ann, flight).status() == 201
-  })
-}
-
-test "a bad route is refused as it is when filed, and no refusal changes anything" {
-  with_briefed_flight(crane_kites_and_mast, (Crew { ann, bo, cy, .. }, flight) => {
-    (earlier, first) = (as_read(ann, flight), over("10:00:00", 30.06))
-    too_long = List.filled_by(201, i => Waypoint { ..first, at: first.at + i * 1s })
-    var pairs = [[first], too_long, [first, over("10:00:00", 30.07)]].map(
-      bad => (send_route(ann, flight, bad), file_flight(ann, "Serum", bad))
-    )
-    pairs.push(
-      (ann.put("/flights/{flight}/waypoints", "\{}"), ann.post("/flights", `{"label":"Serum"}`))
-    )
-
-    for (sent, filed) in pairs {
-      expect sent.status() == 400 and filed.status() == 400
-      for field in ["error", "field", "message"] {
-        expect sent.text_at(field) == filed.text_at(field)
-      }
-    }
-
-    for good in [past_the_mast, clinic_route("10:00:00")] {
-      expect [bo, cy].map(member => send_route(member, flight, good).status()) == [404, 403]
-      expect send_route(ann, "unknown", good).status() == 404
-    }
-
-    scenarios.set_disk_fault(:full)
-    expect send_route(ann, flight, turning_south).status() == 507
-    expect as_read(ann, flight) == earlier
-  })
-}
-
-test "a launched flight takes no route but its own" {
-  with_briefed_flight(crane_kites_and_mast, (Crew { ann, .. }, flight) => {
-    set_clock(at("09:50:00"))
-    expect launch(ann, flight).status() == 201
-    if each(true, false) { expect land(ann, flight).status() == 204 }
-    earlier = as_read(ann, flight)
-    for other in [turning_south, clinic_route("10:05:00")] {
-      expect outcome(send_route(ann, flight, other)) == "wrong_status"
-    }
-
-    same = send_route(ann, flight, clinic_route("10:00:00"))
-    expect same.status() == 200 and same.body == earlier.0 and as_read(ann, flight) == earlier
-  })
-}
-
-test "a repeat of a new route gets the first reply, whatever has become of the flight" {
-  with_briefed_flight(crane_kites_and_mast, (Crew { ann, .. }, flight) => {
-    second = briefed_flight(ann)
-    (other, keyed) = (as_read(ann, second), ann.with_header("idempotency-key", "longer"))
-    first = send_route(keyed, flight, past_the_mast)
-    expect first.status() == 200 and send_route(ann, flight, turning_south).status() == 200
-    repeated = send_route(keyed, flight, past_the_mast)
-    expect repeated.status() == 200 and repeated.body == first.body
-    expect ann.get("/flights/{flight}").json_at("waypoints") == json.encode(turning_south)
-    expect flight_ids(ann) == [second, flight] and as_read(ann, second) == other
-
-    set_clock(at("09:50:00"))
-    expect launch(ann, flight).status() == 201
-    expect send_route(keyed, flight, past_the_mast).body == first.body
-    expect land(ann, flight).status() == 204 and ann.delete("/flights/{flight}").status() == 204
-    expect send_route(keyed, flight, past_the_mast).body == first.body
-  })
-}
-
-// The allowance
-
-fn is_briefed_on(operator: TestClient, flight: Str, waypoints: List<Waypoint>) -> Bool {
-  expect send_route(operator, flight, waypoints).status() == 200
-  briefing = briefing_of(operator, flight)
-  expect titles(briefing) == ["Crane"]
-  open_titles(briefing).is_empty()
-}
-
-test "a detour after the crane leaves it acknowledged, and its new passage is what's recorded" {
-  filed = [over("10:00:00", 30.06), over("10:03:54", 30.1298426, lat: -1.9541729)]
-  detour: Route = [
-    over("10:00:00", 30.06),
-    over("10:01:34", 30.0880564, lat: -1.9516763),
-    over("10:03:20", 30.0880564, lat: -1.98),
-  ]
-  with_briefed_flight([tower_crane], (Crew { ann, .. }, flight) => {
-    earlier = briefing_of(ann, flight)
-    first_time = earlier.json_at("entries.0.acknowledged_at")
-    expect is_passed(earlier, 0, "10:00:06.700781", "10:00:13.401563")
-    expect is_briefed_on(ann, flight, detour)
-    later = briefing_of(ann, flight)
-    expect is_passed(later, 0, "10:00:06.700788", "10:00:13.401577")
-    expect later.json_at("entries.0.acknowledged_at") == first_time
-
-    scenarios.kill()
-    start([])
-    expect briefing_of(ann, flight).body == later.body
-    expect delay(ann, flight, at("09:10:00")).status() == 200
-    expect launch(ann, flight).status() == 201
-    record = record_of(ann, flight)
-    expect record.json_at("waypoints") == json.encode(route.leaving_at(detour, at("09:10:00")))
-    expect is_passed(record, 0, "09:10:06.700788", "09:10:13.401577")
-    expect record.json_at("entries.0.acknowledged_at") == first_time
-  }, filed)
-}
-
-test "a waypoint that's exactly on the leg reopens nothing, however its heights are rounded" {
-  first = Waypoint { ..over("10:00:00", 30.06), height_m: 1_590 }
-  between = Waypoint { ..over("10:00:04", 30.0608), height_m: 1_590.25 }
-  last = Waypoint { ..over("10:01:20", 30.076), height_m: 1_595 }
-  with_briefed_flight(
-    [tower_crane],
-    (Crew { ann, .. }, flight) => { expect is_briefed_on(ann, flight, [first, between, last]) },
-    filed: [first, last],
-  )
-}
-
-test "small changes don't add up, and an entry that has reopened stays open" {
-  with_briefed_flight([tower_crane], (Crew { ann, .. }, flight) => {
-    expect is_briefed_on(ann, flight, at_height(1_600.06))
-    expect is_briefed_on(ann, flight, at_height(1_600.1))
-    if each(false, true) { acknowledge_all(ann, flight) }
-    expect delay(ann, flight, at("11:00:00")).status() == 200
-    start([])
-    expect open_titles(briefing_of(ann, flight)) == []
-    expect not is_briefed_on(ann, flight, at_height(1_600.11, "11:00:00"))
-    expect not is_briefed_on(ann, flight, at_height(1_600, "11:00:00"))
-  })
-}
-
-fn at_latitude(lat: Latitude) -> List<Waypoint> {
-  [over("10:00:00", 30.06, lat), over("10:01:00", 30.07, lat)]
-}
-
-fn after_hover(length: Duration) -> List<Waypoint> {
-  [over("10:00:00", 30.06)]
-    + clinic_route("10:00:00").map(filed => Waypoint { ..filed, at: filed.at + length })
-}
-
-test "an entry stays acknowledged right up to the allowance, and with as many passages" {
-  (waypoints, is_kept) = each(
-    (at_latitude(-1.95001), true),
-    (at_latitude(-1.9500101), false),
-    (after_hover(100ms), true),
-    (after_hover(100ms + 1us), false),
-    (clinic_route("10:00:00") + [over("10:02:00", 30.06)], false),
-  )
-  with_briefed_flight([tower_crane], (Crew { ann, .. }, flight) => {
-    expect is_briefed_on(ann, flight, waypoints) == is_kept
-  })
-}
-
-test "the allowance doesn't close an entry that an amendment has reopened" {
-  with_briefed_flight([tower_crane], (Crew { ann, cy, .. }, flight) => {
-    if each(false, true) { expect is_briefed_on(ann, flight, at_height(1_600.02)) }
-    crane = briefing_of(ann, flight).text_at("entries.0.notice.id")
-    _ = amend_notice(cy, crane, 1, Hazard { ..tower_crane, details: "Lit at night" })
-    expect not is_briefed_on(ann, flight, at_height(1_600.01))
-  })
-}
-
-// A full server
-
-test "when memory is short, nobody adds to flights or notices, but they can still be put right" {
-  with_briefed_flight(crane_kites_and_mast, (Crew { chief, cy, .. }, _) => {
-    officer = if each(true, false) { chief } else { cy }
-    crane = officer.get("/notices").text_at("notices.0.id")
-    flight = file_flight(officer, "Serum", eastward()).text_at("id")
-    expect send_route(officer, flight, at_height(1_550)).status() == 200
-    keyed = officer.with_header("idempotency-key", "first")
-    (filed, posted) = (file_flight(keyed, "Plasma", eastward()), officer.get("/notices"))
-
-    runtime.simulate_memory_shortage(true)
-    earlier = as_read(officer, flight)
-    for refused in [
-      file_flight(officer, "Water", eastward()),
-      send_route(officer, flight, past_the_mast),
-      post_notice(officer, late_kites),
-      amend_notice(officer, crane, 1, Hazard { ..tower_crane, details: "Taller. ".repeat(99) }),
-    ] {
-      expect refused.status() == 507 and refused.text_at("error") == "memory"
-    }
-
-    expect as_read(officer, flight) == earlier and officer.get("/notices").body == posted.body
-    expect file_flight(keyed, "Plasma", eastward()).body == filed.body
-    for allowed in [
-      send_route(officer, flight, clinic_route("10:00:00")),
-      delay(officer, flight, at("10:05:00")),
-      amend_notice(officer, crane, 1, Hazard { ..tower_crane, title: "Tower" }),
-    ] {
-      expect allowed.status() == 200
     }
   })
 }

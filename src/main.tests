@@ -4,25 +4,19 @@ import random
 import tasks
 import server/access_test { Customer }
 import server/request_search
-import server/scenarios { Reply, TestClient, anonymous, as_user, power_loss, start, wait }
+import server/scenarios { TestClient, anonymous, as_user, power_loss, start, wait }
 import server/two_worlds
 import ./base_model {
   Base, ModelEntry, ModelFlight, ModelNotice, ModelRecord, Shape, clock, random_shape,
 }
-import ./notice { Hazard }
-import ./route { Route, Waypoint }
-import ./samples { at, eastward, hazard, morning_kites, waypoint }
-import ./scenes/clinic {
-  at_height, clinic_route, crane_kites_and_mast, over, past_the_mast, tower_crane, turning_south,
-}
-import ./scenes/crew {
-  Crew, add_chief, airborne_flight, briefed_flight, set_clock, with_briefed_flight, with_crew,
-}
-import ./scenes/replies { listed, open_titles, outcome, time_at, titles }
+import ./route
+import ./samples { at, eastward, hazard, waypoint }
+import ./scenes/crew { add_chief, set_clock }
+import ./scenes/replies { listed, outcome }
 import ./scenes/requests {
-  acknowledge, acknowledge_all, acknowledge_entry, amend_notice, as_read, briefing_of, can_log_in,
-  delay, file_flight, flight_ids, invite, join, land, launch, launch_ids, log_in, post_notice,
-  record_of, send_route, sign_up, status_of,
+  acknowledge, acknowledge_all, amend_notice, briefing_of, can_log_in, delay, file_flight,
+  flight_ids, invite, join, land, launch, launch_ids, log_in, post_notice, record_of, send_route,
+  sign_up,
 }
 
 with scenarios
@@ -58,363 +52,6 @@ test "a third chief can remove two that an earlier release saved" {
     for name in ["chief", "second"] {
       expect log_in(name).delete("/members/third").status() == 403
       expect third.delete("/members/{name}").status() == 204
-    }
-  })
-}
-
-// Races and failures
-
-test "an acknowledgement that races an amendment or a delay never covers the new revision" {
-  with_server(() => {
-    (chief, ann) = (log_in("chief"), sign_up("ann"))
-    crane = post_notice(chief, hazard("Crane", 2, 4)).text_at("id")
-    _ = post_notice(chief, morning_kites)
-    _ = post_notice(chief, hazard("Mast", 9, 10))
-    flight = file_flight(ann, "Blood", eastward()).text_at("id")
-    seen = briefing_of(ann, flight)
-    replies = simulate(only: [], () => tasks.map_index(5, i => match i {
-      3 => amend_notice(chief, crane, 1, hazard("Crane", 2, 5))
-      4 => delay(ann, flight, at("10:23:00"))
-      _ => acknowledge_entry(ann, seen, i)
-    }))
-
-    expect replies[..2].all(
-      reply => reply.status() == 204 or reply.text_at("error") == "stale_revision"
-    )
-    expect replies[2..].map(reply => reply.status()) == [204, 200, 200]
-    expect open_titles(briefing_of(ann, flight)) == ["Crane", "Kites"]
-  })
-}
-
-test "delays that race acknowledgements lose none of them, and each is done once" {
-  with_server(() => {
-    (chief, ann) = (log_in("chief"), sign_up("ann"))
-    _ = post_notice(chief, hazard("Crane", 2, 4))
-    _ = post_notice(chief, hazard("Kites", 6, 8))
-    flight = file_flight(ann, "Blood", eastward()).text_at("id")
-    seen = briefing_of(ann, flight)
-    keyed = List.filled_by(2, i => ann.with_header("idempotency-key", "key-{i}"))
-    replies = simulate(only: [], () => tasks.map_index(4, i => {
-      if i < 2 {
-        delay(keyed[i], flight, clock(5 + i))
-      } else {
-        acknowledge_entry(ann, seen, i - 2)
-      }
-    }))
-
-    expect replies.map(reply => reply.status()) == [200, 200, 204, 204]
-    expect open_titles(briefing_of(ann, flight)) == []
-
-    expect delay(ann, flight, clock(9)).status() == 200
-    for i in 0..2 {
-      expect delay(keyed[i], flight, clock(5 + i)).body == replies[i].body
-    }
-
-    expect briefing_of(ann, flight).json_at("departure") == json.encode(clock(9))
-  })
-}
-
-test "an acknowledgement or a delay that races a cancellation never brings the flight back" {
-  with_server(() => {
-    ann = sign_up("ann")
-    _ = post_notice(log_in("chief"), hazard("Crane", 2, 4))
-    flight = file_flight(ann, "Blood", eastward()).text_at("id")
-    seen = briefing_of(ann, flight)
-    statuses = simulate(only: [], () => tasks.map_index(3, i => match i {
-      0 => acknowledge_entry(ann, seen, 0).status()
-      1 => delay(ann, flight, at("10:05:00")).status()
-      _ => ann.delete("/flights/{flight}").status()
-    }))
-
-    expect statuses[0] is 204 | 404 and statuses[1] is 200 | 404 and statuses[2] == 204
-    expect ann.get("/flights").int_at("flights.size") == 0
-  })
-}
-
-test "a new route that races acknowledgements keeps just those of the entries that it left alone" {
-  set_time_limit(120s)
-  with_briefed_flight(crane_kites_and_mast, (Crew { ann, .. }, _) => {
-    flight = file_flight(ann, "Serum", past_the_mast).text_at("id")
-    seen = briefing_of(ann, flight)
-    descending =
-      clinic_route("10:00:00") + [Waypoint { ..over("10:02:00", 30.08), height_m: 1_550 }]
-    outcomes = simulate(only: [], () => tasks.map_index(4, i => {
-      outcome(
-        if i == 0 {
-          send_route(ann, flight, descending)
-        } else {
-          acknowledge_entry(ann, seen, i - 1)
-        }
-      )
-    }))
-
-    expect outcomes[..3] == ["200", "204", "204"] and ["204", "stale_revision"].has(outcomes[3])
-    expect open_titles(briefing_of(ann, flight)) == ["Mast"]
-  })
-}
-
-test "two new routes, a delay and an amendment at once end as they would one after another" {
-  set_time_limit(120s)
-  with_briefed_flight(crane_kites_and_mast, (Crew { ann, cy, .. }, flight) => {
-    crane = briefing_of(ann, flight).text_at("entries.0.notice.id")
-    statuses = simulate(only: [], () => tasks.map_index(4, i => match i {
-      0 => send_route(ann, flight, past_the_mast).status()
-      1 => send_route(ann, flight, turning_south).status()
-      2 => delay(ann, flight, at("10:20:00")).status()
-      _ => amend_notice(cy, crane, 1, Hazard { ..tower_crane, details: "Taller" }).status()
-    }))
-
-    expect statuses == [200; 4]
-    briefing = briefing_of(ann, flight)
-    is_south = titles(briefing) == ["Crane"]
-    last: Route = if is_south { turning_south } else { past_the_mast }
-    expect ["10:00:00", "10:20:00"].any(departure => {
-      ann.get("/flights/{flight}").json_at("waypoints")
-        == json.encode(route.leaving_at(last, at(departure)))
-    })
-
-    // The kites went away with the turn to the south, so they're open even if they came back.
-    expect open_titles(briefing) == if is_south { ["Crane"] } else { ["Crane", "Kites", "Mast"] }
-  })
-}
-
-test "a new route that races a cancellation never brings the flight back" {
-  with_briefed_flight(crane_kites_and_mast, (Crew { ann, .. }, flight) => {
-    statuses = simulate(only: [], () => tasks.map_index(2, i => {
-      if i == 0 { return send_route(ann, flight, past_the_mast).status() }
-      ann.delete("/flights/{flight}").status()
-    }))
-
-    expect statuses[0] is 200 | 404 and statuses[1] == 204 and flight_ids(ann) == []
-  })
-}
-
-test "of a launch and a new route that reopens an entry, at once, just one is done" {
-  set_time_limit(120s)
-  with_few_or_many_notices((Crew { ann, cy, .. }) => {
-    _ = post_notice(cy, tower_crane)
-    flight = briefed_flight(ann)
-    earlier = briefing_of(ann, flight)
-    set_clock(at("09:50:00"))
-    outcomes = simulate(only: [], () => tasks.map_index(2, i => {
-      outcome(if i == 0 { launch(ann, flight) } else { send_route(ann, flight, at_height(1_550)) })
-    }))
-
-    if status_of(ann, flight) == "airborne" {
-      expect outcomes == ["201", "wrong_status"]
-      for shown in [record_of(ann, flight), briefing_of(ann, flight)] {
-        expect shown.json_at("entries") == earlier.json_at("entries")
-      }
-    } else {
-      expect outcomes == ["not_briefed", "200"] and record_of(ann, flight).status() == 404
-    }
-  })
-}
-
-test "whatever fails, a new route is saved with its acknowledgements, or nothing changes" {
-  set_time_limit(120s)
-  with_briefed_flight(crane_kites_and_mast, (Crew { ann, .. }, flight) => {
-    (earlier, keyed) = (as_read(ann, flight), ann.with_header("idempotency-key", "south"))
-    sent = simulate(() => send_route(keyed, flight, turning_south))
-    power_loss()
-    start([])
-
-    saved = as_read(ann, flight)
-    retried = send_route(keyed, flight, turning_south)
-    expect retried.status() == 200 and retried.json_at("waypoints") == json.encode(turning_south)
-    expect saved == as_read(ann, flight) or (saved == earlier and sent.end is not :status(200))
-    expect send_route(ann, flight, clinic_route("10:00:00")).status() == 200
-    expect open_titles(briefing_of(ann, flight)) == ["Kites"]
-  })
-}
-
-// With many, a launch searches them in a read, and other requests can come before its change.
-fn with_few_or_many_notices(scene: fn(Crew)) {
-  count = each(0, 9)
-  with_crew(crew => {
-    for _ in 0..count { _ = post_notice(crew.cy, hazard("Far away", 11, 12)) }
-    scene(crew)
-  })
-}
-
-test "a launch that races a change to the notices is recorded as they were, or is refused" {
-  set_time_limit(120s)
-  is_amendment = each(true, false)
-  with_few_or_many_notices((Crew { ann, cy, .. }) => {
-    crane = post_notice(cy, tower_crane).text_at("id")
-    flight = briefed_flight(ann)
-    told = briefing_of(ann, flight)
-    set_clock(at("09:50:00"))
-    taller = Hazard { ..tower_crane, title: "Taller crane" }
-    replies = simulate(only: [], () => tasks.map_index(2, i => {
-      if i == 0 { return launch(ann, flight) }
-      if is_amendment { amend_notice(cy, crane, 1, taller) } else { post_notice(cy, taller) }
-    }))
-
-    expect open_titles(briefing_of(ann, flight)) == ["Taller crane"]
-    if replies[0].status() == 201 {
-      expect record_of(ann, flight).json_at("entries") == told.json_at("entries")
-      expect status_of(ann, flight) == "airborne"
-      expect time_at(replies[0], "launched_at") <= time_at(replies[1], "revised_at")
-    } else {
-      expect outcome(replies[0]) == "not_briefed"
-      expect status_of(ann, flight) == "planned" and record_of(ann, flight).status() == 404
-    }
-  })
-}
-
-test "of two launches and a delay at once, one launch is made, at the times in its record" {
-  set_time_limit(120s)
-  with_few_or_many_notices((Crew { ann, cy, .. }) => {
-    _ = post_notice(cy, tower_crane)
-    flight = briefed_flight(ann)
-    set_clock(at("09:50:00"))
-    outcomes = simulate(only: [], () => tasks.map_index(3, i => {
-      outcome(if i < 2 { launch(ann, flight) } else { delay(ann, flight, at("10:02:00")) })
-    }))
-
-    expect outcomes[..2].sorted() == ["201", "wrong_status"]
-    expect ["200", "wrong_status"].has(outcomes[2])
-    flown = json.encode(clinic_route(if outcomes[2] == "200" { "10:02:00" } else { "10:00:00" }))
-    record = record_of(ann, flight)
-    expect record.json_at("waypoints") == flown
-    expect ann.get("/flights/{flight}").json_at("waypoints") == flown
-    expect record.json_at("entries") == briefing_of(ann, flight).json_at("entries")
-  })
-}
-
-test "of a launch and a cancellation or its operator's leaving, at once, just one is done" {
-  set_time_limit(120s)
-  is_leaving = each(true, false)
-  with_few_or_many_notices((Crew { ann, cy, .. }) => {
-    flight = briefed_flight(ann)
-    set_clock(at("09:45:00"))
-    outcomes = simulate(only: [], () => tasks.map_index(2, i => {
-      if i == 0 { return outcome(launch(ann, flight)) }
-      outcome(if is_leaving { ann.delete("/me") } else { ann.delete("/flights/{flight}") })
-    }))
-
-    if record_of(cy, flight).status() == 200 {
-      expect outcomes == ["201", if is_leaving { "flight_airborne" } else { "wrong_status" }]
-    } else {
-      // An operator who has left has no token, and soon has no flight.
-      expect outcomes[1] == "204"
-        and (outcomes[0] == "404" or (is_leaving and outcomes[0] == "401"))
-    }
-  })
-}
-
-test "whatever fails, a flight is planned with no record or airborne with a whole one" {
-  set_time_limit(120s)
-  with_few_or_many_notices((Crew { ann, cy, .. }) => {
-    for _ in 0..2 { _ = post_notice(cy, tower_crane) }
-    flight = briefed_flight(ann)
-    set_clock(at("09:45:00"))
-    keyed = ann.with_header("idempotency-key", "go")
-    launched = simulate(() => launch(keyed, flight))
-    power_loss()
-    start([])
-
-    has_record = record_of(ann, flight).status() == 200
-    expect status_of(ann, flight) == if has_record { "airborne" } else { "planned" }
-    if launched.end is :status(201) { expect has_record }
-
-    set_clock(at("09:55:00"))
-    retried = launch(keyed, flight)
-    record = record_of(ann, flight)
-    expect retried.json_at("launched_at") == record.json_at("launched_at")
-    expect record.json_at("entries") == briefing_of(ann, flight).json_at("entries")
-    expect launch_ids(ann) == [flight]
-  })
-}
-
-test "whatever fails, a confirmed landing or deletion of a record is kept" {
-  set_time_limit(120s)
-  with_crew((Crew { chief, ann, cy, .. }) => {
-    _ = post_notice(cy, tower_crane)
-    flight = airborne_flight(ann)
-    record = record_of(ann, flight)
-    replies = simulate(() => tasks.map_index(2, i => {
-      if i == 0 { land(ann, flight) } else { chief.delete("/launches/{flight}") }
-    }))
-
-    power_loss()
-    start([])
-    if replies[0].end is :status(204) { expect status_of(ann, flight) == "landed" }
-    saved = record_of(ann, flight)
-    if saved.status() != 404 {
-      expect saved.body == record.body and replies[1].end is not :status(204)
-    }
-  })
-}
-
-// `simulate` runs this many times, each with a different crash, power loss or disk fault.
-test "whatever fails, a confirmed write is kept and a retry doesn't make it twice" {
-  with_server(() => {
-    (chief, ann) = (log_in("chief"), sign_up("ann"))
-    _ = post_notice(chief, hazard("Crane", 2, 4))
-    flight = file_flight(ann, "Blood", eastward()).text_at("id")
-    seen = briefing_of(ann, flight)
-    replies = simulate(() => tasks.map_index(3, i => keyed_write(chief, ann, seen, i)))
-
-    // A call that was cut off has no status, so this matches on how it ended.
-    saved = briefing_of(ann, flight)
-    if replies[0].end is :status(201) { expect titles(saved).has("Kites") }
-    if replies[1].end is :status(204) { expect not open_titles(saved).has("Crane") }
-    if replies[2].end is :status(200) {
-      expect saved.json_at("departure") == json.encode(at("10:05:00"))
-    }
-
-    expect tasks.map_index(3, i => keyed_write(chief, ann, seen, i).status()) == [201, 204, 200]
-    retried = briefing_of(ann, flight)
-    expect titles(retried) == ["Crane", "Kites"] and open_titles(retried) == ["Kites"]
-  })
-}
-
-fn keyed_write(officer: TestClient, operator: TestClient, seen: Reply, which: Int) -> Reply {
-  client =
-    (if which == 0 { officer } else { operator }).with_header("idempotency-key", "key-{which}")
-  match which {
-    0 => post_notice(client, hazard("Kites", 6, 8))
-    1 => acknowledge_entry(client, seen, 0)
-    _ => delay(client, seen.text_at("flight_id"), at("10:05:00"))
-  }
-}
-
-test "whatever fails, a confirmed amendment, withdrawal, filing, cancellation or dismissal is kept" {
-  set_time_limit(120s)
-  with_server(() => {
-    (chief, ann, cy) = (log_in("chief"), sign_up("ann"), sign_up("cy"))
-    expect chief.put("/officers/cy", "").status() == 204
-    crane = post_notice(chief, hazard("Crane", 2, 4)).text_at("id")
-    kites = post_notice(chief, hazard("Kites", 6, 8)).text_at("id")
-    blood = file_flight(ann, "Blood", eastward()).text_at("id")
-    spare = file_flight(ann, "Spare", eastward()).text_at("id")
-    acknowledge_all(ann, blood)
-    replies = simulate(() => tasks.map_index(5, i => match i {
-      0 => amend_notice(chief, crane, 1, hazard("Taller crane", 2, 4))
-      1 => chief.delete("/notices/{kites}")
-      2 => file_flight(ann, "Serum", eastward())
-      3 => ann.delete("/flights/{spare}")
-      _ => chief.delete("/officers/cy")
-    }))
-
-    power_loss()
-    start([])
-
-    // Whether or not it was confirmed, the amendment is never saved without reopening its entry.
-    saved = briefing_of(ann, blood)
-    is_amended = titles(saved)[0] == "Taller crane"
-    expect open_titles(saved) == if is_amended { ["Taller crane"] } else { [] }
-    if replies[0].end is :status(200) { expect is_amended }
-    if replies[1].end is :status(204) { expect titles(saved).size == 1 }
-    if replies[2].end is :status(201) {
-      expect ann.get("/flights/{replies[2].text_at("id")}").body == replies[2].body
-    }
-
-    if replies[3].end is :status(204) { expect ann.get("/flights/{spare}").status() == 404 }
-    if replies[4].end is :status(204) {
-      expect post_notice(cy, hazard("Mast", 1, 2)).status() == 403
     }
   })
 }

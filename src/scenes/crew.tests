@@ -1,9 +1,9 @@
-// The set-ups that scenes start from. Each builds on the one before: `main.with_server` has only
-// the chief, `with_crew` adds three members, and `with_briefed_flight` adds notices and a flight.
+// The set-ups that scenes start from. `main.with_server` has only the chief, `with_crew` adds three
+// members, and the others add to that.
 import server/scenarios { TestClient, checkpoint, move_clock, start, wait }
 import ../notice { Hazard }
 import ../route { Waypoint }
-import ../samples { at }
+import ../samples { at, hazard }
 import ../main { with_server }
 import ./clinic { clinic_route }
 import ./requests { acknowledge_all, file_flight, launch, log_in, post_notice, sign_up }
@@ -40,6 +40,16 @@ pub fn with_briefed_flight(
     wait(1s)  // so that an acknowledgement that's made afresh has another time
     scene(crew, flight)
   }, from: "09:00:00")
+}
+
+// Runs the scene with no other notices, and again with enough that a launch searches them in a
+// read, so that other requests can come before its change.
+pub fn with_few_or_many_notices(scene: fn(Crew)) {
+  count = each(0, 9)
+  with_crew(crew => {
+    for _ in 0..count { _ = post_notice(crew.cy, hazard("Far away", 11, 12)) }
+    scene(crew)
+  })
 }
 
 // Files a flight and acknowledges its briefing. Returns its id.

@@ -1,5 +1,5 @@
-// A plain model of the whole base, written from SPEC.md and NOTES.md. main.tests compares the
-// server with it.
+// A plain model of the whole base, written from SPEC.md and NOTES.md. scenes/against_model.tests
+// compares the server with it.
 //
 // A drone moves by whole squares of a grid, and whole storeys of 40 m, each minute, and notices are
 // boxes on that grid. So it only enters or leaves one on a whole minute, and looking every half

@@ -1,5 +1,5 @@
 // Proves that asking for a flight by its id tells an operator nothing about anyone else's. Nothing
-// calls this code. Lists of flights are only tested, in main.tests.
+// calls this code. Lists of flights are only tested, in scenes/every_route.tests.
 import error
 import server/http
 import server/private_rows { Private }

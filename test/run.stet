@@ -1,5 +1,5 @@
 // Runs the largest notice and the largest route through the built server, with real sockets and
-// files. Tests of behavior, races and failures are in src/main.tests.
+// files. Tests of behavior, races and failures are in src/scenes/.
 import exec
 import unix
 import /src/route { Waypoint }

@@ -3,13 +3,14 @@ import json
 import server/scenarios { TestClient, start }
 import ../notice { Hazard }
 import ../route { Route, Waypoint }
-import ../samples { at }
+import ../samples { at, period }
 import ../space { Latitude }
-import ./clinic { at_height, clinic_route, over, tower_crane }
+import ./clinic { at_height, clinic_route, kites, over, tower_crane }
 import ./crew { Crew, with_briefed_flight }
-import ./replies { is_passed, open_titles, titles }
+import ./replies { is_passed, open_titles, outcome, titles }
 import ./requests {
-  acknowledge_all, amend_notice, briefing_of, delay, launch, record_of, send_route,
+  acknowledge_all, acknowledge_entry, amend_notice, briefing_of, delay, launch, post_notice,
+  record_of, send_route,
 }
 
 with scenarios
@@ -101,5 +102,56 @@ test "the allowance doesn't close an entry that an amendment has reopened" {
     crane = briefing_of(ann, flight).text_at("entries.0.notice.id")
     _ = amend_notice(cy, crane, 1, Hazard { ..tower_crane, details: "Lit at night" })
     expect not is_briefed_on(ann, flight, at_height(1_600.01))
+  })
+}
+
+test "acknowledging an entry that's within the allowance changes nothing" {
+  with_briefed_flight([tower_crane], (Crew { ann, .. }, flight) => {
+    first = briefing_of(ann, flight)
+    expect is_briefed_on(ann, flight, at_height(1_600.05))
+    moved = briefing_of(ann, flight)
+    expect outcome(acknowledge_entry(ann, first, 0)) == "stale_revision"
+    expect acknowledge_entry(ann, moved, 0).status() == 204
+    expect briefing_of(ann, flight).body == moved.body
+
+    expect is_briefed_on(ann, flight, at_height(1_600))
+    expect briefing_of(ann, flight).body == first.body
+  })
+}
+
+test "each entry is measured from the route that it was acknowledged on, even after a restart" {
+  with_briefed_flight([tower_crane], (Crew { ann, cy, .. }, flight) => {
+    expect is_briefed_on(ann, flight, at_height(1_600.08))
+    expect post_notice(cy, kites).status() == 201
+    expect acknowledge_entry(ann, briefing_of(ann, flight), 1).status() == 204
+
+    scenarios.kill()
+    start([])
+    expect send_route(ann, flight, at_height(1_600.15)).status() == 200
+    expect open_titles(briefing_of(ann, flight)) == ["Crane"]
+    expect send_route(ann, flight, at_height(1_600.19)).status() == 200
+    expect open_titles(briefing_of(ann, flight)) == ["Crane", "Kites"]
+  })
+}
+
+// They come down while the flight is over them, so the later it leaves, the sooner it's clear.
+const falling_kites = Hazard { ..kites, active: [period("06:00:00", "10:00:42")] }
+
+test "a delay gets no allowance" {
+  with_briefed_flight([tower_crane, falling_kites], (Crew { ann, .. }, flight) => {
+    expect delay(ann, flight, at("10:00:00.06")).status() == 200
+    expect open_titles(briefing_of(ann, flight)) == ["Kites"]
+  })
+}
+
+test "a new route gets the allowance even if it only moves the clock" {
+  with_briefed_flight([tower_crane, falling_kites], (Crew { ann, .. }, flight) => {
+    expect send_route(ann, flight, clinic_route("10:00:00.06")).status() == 200
+    briefing = briefing_of(ann, flight)
+    expect open_titles(briefing) == []
+    expect briefing.json_at("entries.1.passages.0.leave") == json.encode(over("10:00:42", 30.06699))
+
+    expect send_route(ann, flight, clinic_route("10:00:00.07")).status() == 200
+    expect open_titles(briefing_of(ann, flight)) == ["Kites"]
   })
 }

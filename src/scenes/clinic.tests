@@ -49,11 +49,12 @@ fn over_clinic_route(title: Str, west: Longitude, east: Longitude, from: Str) ->
 
 pub const tower_crane = over_clinic_route("Crane", 30.062, 30.064, "06:00:00")
 
+pub const kites = over_clinic_route("Kites", 30.066, 30.068, "06:00:00")
 pub const late_kites = over_clinic_route("Kites", 30.066, 30.068, "10:10:00")
 
 // The route to the clinic passes the first two, and the mast lies beyond.
 pub const crane_kites_and_mast = [
   tower_crane,
-  over_clinic_route("Kites", 30.066, 30.068, "06:00:00"),
+  kites,
   over_clinic_route("Mast", 30.072, 30.074, "06:00:00"),
 ]

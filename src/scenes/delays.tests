@@ -1,12 +1,16 @@
 // Moving a flight's departure.
 import json
+import time
 import server/scenarios
 import ../notice { Hazard }
 import ../samples { at, eastward, hazard, morning_kites, period, waypoint }
 import ../main { with_server }
-import ./replies { open_titles, titles }
+import ./clinic { tower_crane }
+import ./crew { Crew, with_briefed_flight }
+import ./replies { open_titles, outcome, titles }
 import ./requests {
-  acknowledge_all, acknowledge_entry, briefing_of, delay, file_flight, log_in, post_notice, sign_up,
+  acknowledge_all, acknowledge_entry, briefing_of, delay, file_flight, land, launch, log_in,
+  post_notice, sign_up,
 }
 
 with scenarios
@@ -55,5 +59,23 @@ test "an entry that one delay removes and another brings back is open" {
     _ = delay(ann, flight, at("12:00:00"))
     _ = delay(ann, flight, at("10:00:00"))
     expect open_titles(briefing_of(ann, flight)) == ["Kites"]
+  })
+}
+
+test "a delay looks for its flight and checks its years before it's repeated or refused" {
+  with_briefed_flight([tower_crane], (Crew { ann, bo, cy, .. }, flight) => {
+    (keyed, due) = (ann.with_header("idempotency-key", "sooner"), at("09:10:00"))
+    first = delay(keyed, flight, due)
+    expect first.text_at("status") == "planned" and launch(ann, flight).status() == 201
+    repeated = delay(keyed, flight, due)
+    expect repeated.status() == 200 and repeated.body == first.body
+
+    expect [ann, cy, bo].map(member => outcome(delay(member, flight, due)))
+      == ["wrong_status", "403", "404"]
+    too_late = time.parse("9999-12-31T23:59:30Z") else panic("that's a time")
+    expect [ann, cy, bo].map(member => delay(member, flight, too_late).status()) == [400, 400, 404]
+
+    expect land(ann, flight).status() == 204 and ann.delete("/flights/{flight}").status() == 204
+    expect delay(keyed, flight, due).status() == 404
   })
 }

@@ -93,3 +93,12 @@ test "a code works for 48 hours, and is then deleted" {
 }
 
 fn expiry_of(invitation: Reply) -> Moment { time_at(invitation, "expires_at") }
+
+test "a join that's repeated under its key isn't invited, but the account is there" {
+  with_server(() => {
+    keyed = anonymous().with_header("idempotency-key", "hello")
+    form = "name=dee&password=dee+password&invitation={invite(log_in("chief"))}"
+    expect keyed.post("/join", form, :form).status() == 200
+    expect is_not_invited(keyed.post("/join", form, :form)) and can_log_in("dee")
+  })
+}

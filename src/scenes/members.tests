@@ -4,8 +4,8 @@ import server/scenarios { TestClient, becomes_true, day, power_loss, start, wait
 import ../samples { eastward, hazard }
 import ../main { with_server }
 import ./clinic { tower_crane }
-import ./crew { Crew, with_briefed_flight }
-import ./replies { listed, open_titles }
+import ./crew { Crew, with_briefed_flight, with_crew }
+import ./replies { listed, open_titles, outcome }
 import ./requests {
   briefing_of, can_log_in, file_flight, flight_ids, invite, join, log_in, post_notice, sign_up,
 }
@@ -133,5 +133,14 @@ test "whatever fails, a removal is kept and takes all of that member's flights a
     if replies[0].end is :status(204) { expect is_removed }
     left = flight_ids(chief)
     expect if is_removed { left == hers } else { filed.all(id => left.has(id)) }
+  })
+}
+
+test "an officer who appoints someone is refused before their key is looked at" {
+  with_crew((Crew { cy, .. }) => {
+    keyed = cy.with_header("idempotency-key", "used")
+    expect post_notice(keyed, tower_crane).status() == 201
+    expect keyed.put("/officers/ann", "").status() == 403
+    expect outcome(keyed.delete("/members/ann")) == "key_reused"
   })
 }

@@ -2,9 +2,13 @@
 import json
 import tasks
 import server/scenarios { anonymous }
+import ../notice { Hazard }
 import ../samples { hazard }
 import ../main { with_server }
-import ./requests { amend_notice, log_in, post_notice, sign_up }
+import ./clinic { tower_crane }
+import ./crew { Crew, with_briefed_flight }
+import ./replies { open_titles }
+import ./requests { amend_notice, briefing_of, log_in, post_notice, sign_up }
 
 with scenarios
 
@@ -86,5 +90,25 @@ test "a withdrawn notice is gone" {
     expect chief.get("/notices/{id}").status() == 404
     expect chief.delete("/notices/{id}").status() == 404
     expect amend_notice(chief, id, 1, hazard("Crane", 2, 4)).status() == 404
+  })
+}
+
+test "an amendment can't have an id, and erases the details if it leaves them out" {
+  lit = Hazard { ..tower_crane, details: "Lit at night" }
+  with_briefed_flight([lit], (Crew { ann, cy, .. }, flight) => {
+    path = "/notices/{cy.get("/notices").text_at("notices.0.id")}"
+    as_it_was_read = cy.put(path, cy.get(path).body)
+    expect as_it_was_read.status() == 400 and as_it_was_read.text_at("field") == "id"
+    expect open_titles(briefing_of(ann, flight)) == []
+
+    without_details = json.object()
+      .put("revision", 1)
+      .put("title", lit.title)
+      .put("outline", lit.outline)
+      .put("heights", lit.heights)
+      .put("active", lit.active)
+    amended = cy.put(path, without_details.finish())
+    expect amended.status() == 200 and amended.int_at("revision") == 2
+    expect amended.text_at("details") == "" and open_titles(briefing_of(ann, flight)) == ["Crane"]
   })
 }

@@ -5,12 +5,12 @@ import server/http { Request, Response, SignedIn }
 import server/private_rows { Private }
 import server/verbs { Verbs }
 import ./access
-import ./briefing { Entry }
+import ./briefing
 import ./flight { Status }
-import ./flight_routes { wrong_status }
-import ./notice_routes { NoticeView }
-import ./route { Route, Waypoint }
+import ./refusals { wrong_status }
+import ./route
 import ./state { database }
+import ./views { EntryView }
 
 pub fn add_routes(edit router: http.Router<Text>) {
   router.write("POST /flights/:id/acknowledgements", acknowledge)
@@ -21,17 +21,6 @@ pub fn add_routes(edit router: http.Router<Text>) {
   })
 }
 
-pub data Passage { enter: Waypoint, leave: Waypoint }
-
-pub data EntryView {
-  revision: Text,
-  acknowledged_at: Moment?,
-  notice: NoticeView,
-  passages: List<Passage>,
-}
-
-EntryView is Json { writes_null = true }
-
 data BriefingView is Json {
   flight_id: Text,
   label: Text,
@@ -39,18 +28,6 @@ data BriefingView is Json {
   departure: Moment,
   briefed: Bool,
   entries: List<EntryView>,
-}
-
-pub fn view(waypoints: Route, entry: Entry, acknowledged_at: Moment?) -> EntryView {
-  EntryView {
-    revision: entry.revision,
-    acknowledged_at,
-    notice: notice_routes.view(entry.notice_id, entry.notice),
-    passages: entry.passages.map(inside => Passage {
-      enter: route.point_at(waypoints, inside.from),
-      leave: route.point_at(waypoints, inside.until),
-    }),
-  }
 }
 
 // The JSON is written inside the read, so that a very large briefing doesn't hold up other
@@ -66,7 +43,7 @@ fn show(caller: SignedIn<Text>, request: Request, id: Str) -> Response {
       departure: route.departure(flight.waypoints),
       briefed: briefing.is_briefed(flight, notices),
       entries: briefing.entries(flight, notices).map(entry => {
-        view(flight.waypoints, entry, briefing.acknowledged_at(flight, entry))
+        views.of_entry(flight.waypoints, entry, briefing.acknowledged_at(flight, entry))
       }),
     }
 

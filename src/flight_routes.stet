@@ -12,9 +12,11 @@ import ./flight { Flight, Label, Status }
 import ./notice { Notice }
 import ./paging { PageQuery }
 import ./period { is_writable }
+import ./refusals { wrong_status }
 import ./room
 import ./route { Route }
 import ./state { database, State }
+import ./views { FlightView }
 
 pub fn add_routes(edit router: http.Router<Text>) {
   router.write("POST /flights", file)
@@ -27,16 +29,6 @@ pub fn add_routes(edit router: http.Router<Text>) {
   router.with(http.Options { time_limit: 30s }, group => group.read("GET /flights", list))
 }
 
-pub fn wrong_status(status: Status) -> error.Error {
-  error.conflict("That can't be done to a flight that's {status}.", code: "wrong_status")
-}
-
-data FlightView is Json { id: Text, label: Text, status: Status, waypoints: Route }
-
-fn view(id: Str, flight: Flight) -> FlightView {
-  FlightView { id, label: flight.label, status: flight.status, waypoints: flight.waypoints }
-}
-
 type NewRoute = Route
   where it.all(waypoint => is_writable(waypoint.at)), "must be within the years 0 to 9999"
 
@@ -47,12 +39,12 @@ fn file(caller: SignedIn<Text>, request: Request, new: NewFlight) -> Response {
     id = tx.new_id()
     flight = Flight { label: new.label, waypoints: new.waypoints }
     state.flights.insert(id, Private(tx.user_id, flight))
-    Created(view(id, flight)).respond()
+    Created(views.of_flight(id, flight)).respond()
   })
 }
 
 fn show(caller: SignedIn<Text>, id: Str) -> FlightView {
-  view(id, access.flight_to_read(database.state(), caller, id))
+  views.of_flight(id, access.flight_to_read(database.state(), caller, id))
 }
 
 data FlightSummary {
@@ -132,7 +124,7 @@ fn reschedule(caller: SignedIn<Text>, request: Request, id: Str, new: NewDepartu
       }
 
       state.flights.put(id, Private(tx.user_id, Flight { ..moved, status: current.status }))
-      http.json_of(200, view(id, moved))
+      http.json_of(200, views.of_flight(id, moved))
     })
 
     if response.status != flight_has_changed { return response }
@@ -185,12 +177,12 @@ fn try_reroute(
   searched: Rerouting?,
 ) -> Response {
   current = access.flight_to_change(state, tx, id)
-  if current.waypoints == waypoints { return http.json_of(200, view(id, current)) }
+  if current.waypoints == waypoints { return http.json_of(200, views.of_flight(id, current)) }
   if current.status != :planned { fail wrong_status(current.status) }
 
   if searched is some(Rerouting { was, moved }) and was == current {
     state.flights.put(id, Private(tx.user_id, Flight { ..moved, status: current.status }))
-    return http.json_of(200, view(id, moved))
+    return http.json_of(200, views.of_flight(id, moved))
   }
 
   tx.rollback()

@@ -8,22 +8,14 @@ import server/verbs { Verbs }
 import ./access
 import ./briefing
 import ./flight { Flight }
-import ./flight_routes { wrong_status }
 import ./launch { Launch, RecordedEntry }
+import ./refusals { wrong_status }
 import ./search { Search }
 import ./state { database, State }
 
 pub fn add_routes(edit router: http.Router<Text>) {
   router.write("POST /flights/:id/launch", launch_flight)
   router.write("POST /flights/:id/landing", land)
-}
-
-// The library gives 413 or 422 to a change that takes too much memory, disk or time. It may stop
-// the request to do so, which no handler can catch.
-pub fn is_too_large_to_record(request: Request, failure: error.Error) -> Bool {
-  request.route() == "/flights/:id/launch"
-    and failure.status is 413 | 422
-    and http.refusal_of(failure) is none
 }
 
 // The write is tried before any search, so a repeat or an early refusal doesn't wait for one, and

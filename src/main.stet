@@ -2,7 +2,6 @@
 // NOTES.md lists the rules that must always hold, and README.md says what checks each one.
 
 import cores
-import error
 import settings
 import system
 import server/auth
@@ -23,6 +22,7 @@ import ./launch_routes
 import ./notice_routes
 import ./privacy
 import ./record_routes
+import ./refusals
 import ./search
 import ./state { database }
 
@@ -62,21 +62,6 @@ fn sign_in(request: http.SignInRequest) -> auth.SignIn<Text> {
   members.identify_caller(request, database.members())
 }
 
-fn error_response(request: http.Request, failure: error.Error) -> http.Response {
-  if launch_routes.is_too_large_to_record(request, failure) {
-    too_large = error.new(507, code: "record_too_large")
-    return http.coded_errors(
-      request,
-      error.with_client_message(
-        too_large,
-        "The briefing is too large to record. File a shorter route.",
-      ),
-    )
-  }
-
-  http.coded_errors(request, failure)
-}
-
 // HOSTS lists the names that the server answers to, and DATA is the folder for its data. CHIEF_NAME
 // and CHIEF_PASSWORD make the chief officer's account.
 fn main() {
@@ -102,7 +87,7 @@ fn main() {
         port,
         http_config,
         sign_in,
-        error_response,
+        refusals.response_to,
         add_routes,
         store: database.upkeep(),
       )

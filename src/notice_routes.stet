@@ -9,6 +9,7 @@ import ./paging { PageQuery }
 import ./period { is_writable }
 import ./room
 import ./state { database }
+import ./views { NoticeView }
 
 pub fn add_routes(edit router: http.Router<Text>) {
   router.write("POST /notices", post)
@@ -16,22 +17,6 @@ pub fn add_routes(edit router: http.Router<Text>) {
   router.read("GET /notices/:id", show)
   router.write("PUT /notices/:id", amend)
   router.write("DELETE /notices/:id", withdraw)
-}
-
-pub data NoticeView is Json {
-  id: Text,
-  revision: Int,
-  revised_at: Moment,
-  hazard: format.Flat<Hazard>,
-}
-
-pub fn view(id: Str, notice: Notice) -> NoticeView {
-  NoticeView {
-    id,
-    revision: notice.revision,
-    revised_at: notice.revised_at,
-    hazard: format.Flat(notice.hazard.value),
-  }
 }
 
 fn check_years(hazard: Hazard) {
@@ -47,12 +32,12 @@ fn post(officer: Staff<Text>, request: Request, hazard: Hazard) -> Response {
     id = tx.new_id()
     notice = Notice { hazard: Frozen.of(hazard), revision: 1, revised_at: tx.now }
     state.notices.insert(id, notice)
-    Created(view(id, notice)).respond()
+    Created(views.of_notice(id, notice)).respond()
   })
 }
 
 fn show(_: SignedIn<Text>, id: Str) -> NoticeView {
-  view(id, error.found(database.state().notices.get(id)))
+  views.of_notice(id, error.found(database.state().notices.get(id)))
 }
 
 data NoticePage { notices: List<NoticeView>, next: Text? }
@@ -60,7 +45,8 @@ NoticePage is Json { writes_null = true }
 
 fn list(_: SignedIn<Text>, request: Request, query: PageQuery) -> NoticePage {
   database.read(request, state => {
-    page = state.notices.all().page(query.from, query.limit, (id, notice) => view(id, notice))
+    page =
+      state.notices.all().page(query.from, query.limit, (id, notice) => views.of_notice(id, notice))
     NoticePage { notices: page.items, next: page.next }
   })
 }
@@ -79,7 +65,7 @@ fn amend(officer: Staff<Text>, request: Request, id: Str, amendment: Amendment) 
 
     notice = current.amended(amendment.hazard.value, tx.now)
     state.notices.put(id, notice)
-    http.json_of(200, view(id, notice))
+    http.json_of(200, views.of_notice(id, notice))
   })
 }
 

@@ -6,11 +6,11 @@ import server/http { Request, Response, SignedIn, Staff }
 import server/jobs
 import server/verbs { Verbs }
 import ./access
-import ./briefing_routes
 import ./launch { Launch }
 import ./paging { PageQuery }
 import ./route { Route }
 import ./state { database, State }
+import ./views
 
 pub fn add_routes(edit router: http.Router<Text>) {
   router.read("GET /launches", list)
@@ -64,7 +64,7 @@ fn show(caller: SignedIn<Text>, edit out: http.Stream, request: Request, id: Str
     loop {
       page = database.read(request, state => access.recorded_entries(state, caller, id, from))
       for recorded in page.items {
-        view = briefing_routes.view(launch.waypoints, recorded.entry, recorded.acknowledged_at)
+        view = views.of_entry(launch.waypoints, recorded.entry, recorded.acknowledged_at)
         to.add(replace(edit separator, ","))
         to.add(json.encode(view))
       }

@@ -1,5 +1,4 @@
 // The routes for filing, reading, delaying, rerouting and canceling flights.
-import error
 import json { Json }
 import server/http { Created, Reply, Request, Response, SignedIn }
 import server/private_rows { Private }
@@ -11,12 +10,12 @@ import ./briefing
 import ./flight { Flight, Label, Status }
 import ./notice { Notice }
 import ./paging { PageQuery }
-import ./period { is_writable }
 import ./refusals { wrong_status }
 import ./room
 import ./route { Route }
 import ./state { database, State }
 import ./views { FlightView }
+import ./years { NewRoute }
 
 pub fn add_routes(edit router: http.Router<Text>) {
   router.write("POST /flights", file)
@@ -28,9 +27,6 @@ pub fn add_routes(edit router: http.Router<Text>) {
   // With a time limit of its own, a page may take its two seconds even when memory is short.
   router.with(http.Options { time_limit: 30s }, group => group.read("GET /flights", list))
 }
-
-type NewRoute = Route
-  where it.all(waypoint => is_writable(waypoint.at)), "must be within the years 0 to 9999"
 
 data NewFlight is Json { label: Label, waypoints: NewRoute }
 
@@ -134,11 +130,7 @@ fn reschedule(caller: SignedIn<Text>, request: Request, id: Str, new: NewDepartu
 const flight_has_changed = 412  // This status is never sent.
 
 fn rescheduled(state: State, take flight: Flight, departure: Moment) -> Flight {
-  delayed = error.check_field(
-    "departure",
-    route.leaving_at(flight.waypoints, departure),
-    "must keep the flight within the years 0 to 9999",
-  )
+  delayed = years.check_delay(flight.waypoints, departure)
   notices = state.notices.get_all(flight.acknowledged.keys())
   briefing.reschedule(edit flight, delayed, notices)
   flight

@@ -6,10 +6,10 @@ import server/http { Created, Reply, Request, Response, SignedIn, Staff }
 import server/verbs { Verbs }
 import ./notice { Hazard, Notice }
 import ./paging { PageQuery }
-import ./period { is_writable }
 import ./room
 import ./state { database }
 import ./views { NoticeView }
+import ./years
 
 pub fn add_routes(edit router: http.Router<Text>) {
   router.write("POST /notices", post)
@@ -19,15 +19,8 @@ pub fn add_routes(edit router: http.Router<Text>) {
   router.write("DELETE /notices/:id", withdraw)
 }
 
-fn check_years(hazard: Hazard) {
-  is_within = hazard.active.all(hours => is_writable(hours.from) and is_writable(hours.until))
-  if not is_within {
-    fail error.with_field(error.bad_request("must be within the years 0 to 9999"), "active")
-  }
-}
-
 fn post(officer: Staff<Text>, request: Request, hazard: Hazard) -> Response {
-  check_years(hazard)
+  years.check_hours(hazard)
   room.write(request, officer, (state, tx) => {
     id = tx.new_id()
     notice = Notice { hazard: Frozen.of(hazard), revision: 1, revised_at: tx.now }
@@ -56,7 +49,7 @@ fn list(_: SignedIn<Text>, request: Request, query: PageQuery) -> NoticePage {
 data Amendment is Json { revision: Int, hazard: format.Flat<Hazard> }
 
 fn amend(officer: Staff<Text>, request: Request, id: Str, amendment: Amendment) -> Response {
-  check_years(amendment.hazard.value)
+  years.check_hours(amendment.hazard.value)
   room.write(request, officer, (state, tx) => {
     current = error.found(state.notices.get(id))
     if amendment.revision != current.revision {

@@ -1,13 +1,5 @@
 // Stretches of time.
 import json { Json }
-import time
-
-pub const first_writable_time = time.parse("0000-01-01T00:00:00Z") else panic("that's a time")
-pub const last_writable_time = time.parse("9999-12-31T23:59:59.999999Z") else panic("that's a time")
-
-// Whether RFC 3339 can write this in UTC. Requests are tested for it, and not the stored types,
-// since those have to read whatever an earlier release accepted.
-pub fn is_writable(moment: Moment) -> Bool { first_writable_time <= moment <= last_writable_time }
 
 // Both ends are included.
 pub data Period is Json { from: Moment, until: Moment }

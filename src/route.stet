@@ -1,8 +1,8 @@
 // A route as timed waypoints. Between two of them, latitude, longitude and height each change at a
 // steady rate. Two in the same place are a hover, or a wait on the ground.
 import json { Json }
-import ./period { first_writable_time, is_writable, last_writable_time }
 import ./space { Degrees, Height, Latitude, Longitude, Metres, Position, is_short_way }
+import ./years
 
 pub data Waypoint is Json { at: Moment, lat: Latitude, lon: Longitude, height_m: Height }
 
@@ -29,8 +29,8 @@ pub fn leaving_at(route: Route, new_departure: Moment) -> Route? {
   spec shift = new_departure.micros() - route[0].at.micros()
   claim never panics
   claim (result is none)
-    == (new_departure < first_writable_time
-      or route[route.size - 1].at.micros() + shift > last_writable_time.micros())
+    == (new_departure < years.first_moment
+      or route[route.size - 1].at.micros() + shift > years.last_moment.micros())
   claim if result is some(moved) {
     moved.size == route.size and every i, was in route {
       moved[i].at.micros() == was.at.micros() + shift and Waypoint { ..moved[i], at: was.at } == was
@@ -38,7 +38,7 @@ pub fn leaving_at(route: Route, new_departure: Moment) -> Route? {
   }
 
   delay = new_departure - departure(route)
-  if not is_writable(new_departure) or not is_writable(arrival(route) + delay) { return none }
+  if not years.cover(new_departure, arrival(route) + delay) { return none }
   route.map(waypoint => Waypoint { ..waypoint, at: waypoint.at + delay })
 }
 

@@ -17,7 +17,7 @@ test "a new departure moves every waypoint, unless the flight would end after th
   later = leaving_at(dogleg, at("11:30:00")) else panic("it fits")
   expect later.map(moved => moved.at) == [at("11:30:00"), at("11:34:00"), at("11:36:00")]
   expect leaving_at(later, at("10:00:00")) == dogleg
-  expect leaving_at(dogleg, last_writable_time - 6m) is not none
-  expect leaving_at(dogleg, last_writable_time - 6m + 1us) is none
-  expect leaving_at(dogleg, last_writable_time - 5m) is none
+  expect leaving_at(dogleg, years.last_moment - 6m) is not none
+  expect leaving_at(dogleg, years.last_moment - 6m + 1us) is none
+  expect leaving_at(dogleg, years.last_moment - 5m) is none
 }

@@ -6,9 +6,10 @@ import settings
 import time
 import web
 import /src/notice { Band, Hazard }
-import /src/period { Period, first_writable_time, last_writable_time }
+import /src/period { Period }
 import /src/route { Waypoint }
 import /src/space { Degrees, Position }
+import /src/years
 
 data Joined is Json { token: Text }
 pub data Saved is Json { id: Text }
@@ -126,7 +127,7 @@ pub fn reroute(api: web.Client, flight: Str, waypoints: List<Waypoint>) {
 }
 
 // Launches go by the real clock, so their notices are active at any time.
-pub const always = Period { from: first_writable_time, until: last_writable_time }
+pub const always = Period { from: years.first_moment, until: years.last_moment }
 
 // Moves the departure to ten minutes from now.
 pub fn make_due(api: web.Client, flight: Str) { delay(api, flight, Clock.now() + 10m - departure) }

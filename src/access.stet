@@ -35,6 +35,9 @@ pub fn is_officer(rank: Int) -> Bool { rank >= Role.officer.rank }
 
 pub fn is_chief(rank: Int) -> Bool { rank >= Role.chief.rank }
 
+// A write usually calls this inside its change, on `tx.role`, since that's the role that
+// `State.rules` and `remove_account` are proved of. It's as safe to call it earlier, because a
+// chief's role never changes.
 pub fn check_chief(rank: Int) {
   if not is_chief(rank) { fail error.forbidden("Only the chief officer may do that.") }
 }

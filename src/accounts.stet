@@ -84,6 +84,8 @@ fn dismiss(chief: Staff<Text>, request: Request, name: Str) -> Response {
   set_role(chief, request, name, :operator)
 }
 
+// No proof needs this check inside the change. Moving it there would change the answer to an
+// officer who sends a used idempotency key, from 403 to 409.
 fn set_role(chief: Staff<Text>, request: Request, name: Str, role: Role) -> Response {
   access.check_chief(chief.role)
   database.write(request, chief, (_, tx) => {

@@ -5,7 +5,7 @@ import server/private_rows { Private }
 import server/saved_state { Tx }
 import server/store
 import server/verbs { Verbs }
-import ./access
+import ./access { FiledFlight }
 import ./briefing
 import ./flight { Flight, Label, Status }
 import ./notice { Notice }
@@ -47,10 +47,24 @@ data FlightSummary {
   id: Text,
   label: Text,
   status: Status,
-  operator: Text?,  // Their name, or none if they have just left.
+  operator: Text?,  // Their name, which is left out if they have just left.
   departure: Moment,
   arrival: Moment,
-  briefed: Bool??,  // It's null once the flight has landed, and never left out.
+
+  // It's null once the flight has landed. With only one `?`, JSON would leave it out instead.
+  briefed: Bool??,
+}
+
+fn summary(filed: FiledFlight, take operator: Text?, briefed: Bool?) -> FlightSummary {
+  FlightSummary {
+    id: filed.id,
+    label: filed.flight.label,
+    status: filed.flight.status,
+    operator,
+    departure: route.departure(filed.flight.waypoints),
+    arrival: route.arrival(filed.flight.waypoints),
+    briefed: some(briefed),
+  }
 }
 
 data FlightPage { flights: List<FlightSummary>, next: Text? }
@@ -67,9 +81,9 @@ fn Filter.allows_status(self, status: Status) -> Bool {
   (@status is none or @status == status) and (@briefed is none or status != :landed)
 }
 
-fn Filter.allows_briefed(self, briefed: Bool??) -> Bool {
+fn Filter.allows_briefed(self, briefed: Bool?) -> Bool {
   wanted = @briefed else return true
-  briefed == some(some(wanted == "true"))
+  briefed == (wanted == "true")
 }
 
 fn list(caller: SignedIn<Text>, request: Request, query: PageQuery, filter: Filter) -> FlightPage {
@@ -78,17 +92,12 @@ fn list(caller: SignedIn<Text>, request: Request, query: PageQuery, filter: Filt
     found =
       access.page_of_flights(state, caller, one, flight => filter.allows_status(flight.status))
     notices = state.notices.all().to_list()
-    summaries = found.items.map(filed => FlightSummary {
-      id: filed.id,
-      label: filed.flight.label,
-      status: filed.flight.status,
-      operator: members.get(filed.operator_id)?.name,
-      departure: route.departure(filed.flight.waypoints),
-      arrival: route.arrival(filed.flight.waypoints),
-      briefed: some(listed_as_briefed(filed.flight, notices)),
+    matches = found.items.filter_map(filed => {
+      briefed = listed_as_briefed(filed.flight, notices)
+      if not filter.allows_briefed(briefed) { return none }
+      summary(filed, members.get(filed.operator_id)?.name, briefed)
     })
 
-    matches = summaries.filter(summary => filter.allows_briefed(summary.briefed))
     store.Page { items: matches, next: found.next }
   }))
 

@@ -9,16 +9,13 @@ import ./briefing
 import ./flight { Status }
 import ./refusals { wrong_status }
 import ./route
+import ./searching
 import ./state { database }
 import ./views { EntryView }
 
 pub fn add_routes(edit router: http.Router<Text>) {
   router.write("POST /flights/:id/acknowledgements", acknowledge)
-
-  // With a time limit of its own, a search may take seconds even when memory is short.
-  router.with(http.Options { time_limit: 30s }, group => {
-    group.read("GET /flights/:id/briefing", show)
-  })
+  router.with(searching.long_read, group => group.read("GET /flights/:id/briefing", show))
 }
 
 data BriefingView is Json {

@@ -13,6 +13,7 @@ import ./paging { PageQuery }
 import ./refusals { wrong_status }
 import ./room
 import ./route { Route }
+import ./searching
 import ./state { database, State }
 import ./views { FlightView }
 import ./years { NewRoute }
@@ -20,12 +21,10 @@ import ./years { NewRoute }
 pub fn add_routes(edit router: http.Router<Text>) {
   router.write("POST /flights", file)
   router.read("GET /flights/:id", show)
-  router.write("PUT /flights/:id/departure", reschedule)
+  router.write("PUT /flights/:id/departure", delay)
   router.write("PUT /flights/:id/waypoints", reroute)
   router.write("DELETE /flights/:id", cancel)
-
-  // With a time limit of its own, a page may take its two seconds even when memory is short.
-  router.with(http.Options { time_limit: 30s }, group => group.read("GET /flights", list))
+  router.with(searching.long_read, group => group.read("GET /flights", list))
 }
 
 data NewFlight is Json { label: Label, waypoints: NewRoute }
@@ -108,86 +107,65 @@ fn listed_as_briefed(flight: Flight, notices: [(Text, Notice)]) -> Bool? {
   if flight.status == :landed { none } else { briefing.is_briefed(flight, notices) }
 }
 
-data NewDeparture is Json { departure: Moment }
+// A flight as a search read it, and as it's to be after a delay or a new route. The `where` lets
+// the prover see that saving it keeps the rules about a flight's status in `State.rules`.
+data Move { was: Flight, moved: Flight } where moved.status == was.status
 
-// It may be earlier too, so that a mistyped delay can be put right.
-fn reschedule(caller: SignedIn<Text>, request: Request, id: Str, new: NewDeparture) -> Response {
-  // It starts again if the operator changes the flight during the search. An amendment needs no
-  // such care, since it reopens its entry whichever acknowledgements are kept.
-  loop {
-    (was, moved) = database.read(request, state => {
-      flight = access.flight_to_read(state, caller, id)
-      (flight, rescheduled(state, flight, new.departure))
-    })
+// It starts again if the operator changed the flight during the search. An amendment needs no such
+// care, since it reopens its entry whichever acknowledgements are kept.
+fn save_move(edit state: State, edit tx: Tx, id: Str, current: Flight, found: Move?) -> Response {
+  if current.status != :planned { fail wrong_status(current.status) }
+  Move { was, moved } = found else return searching.start_again(edit tx)
+  if was != current { return searching.start_again(edit tx) }
 
-    response = database.write(request, caller, (state, tx) => {
-      current = access.flight_to_change(state, tx, id)
-      if current.status != :planned { fail wrong_status(current.status) }
-      if current != was {
-        tx.rollback()
-        return http.empty(flight_has_changed)
-      }
-
-      state.flights.put(id, Private(tx.user_id, Flight { ..moved, status: current.status }))
-      http.json_of(200, views.of_flight(id, moved))
-    })
-
-    if response.status != flight_has_changed { return response }
-  }
+  state.flights.put(id, Private(tx.user_id, moved))
+  http.json_of(200, views.of_flight(id, moved))
 }
 
-const flight_has_changed = 412  // This status is never sent.
+data NewDeparture is Json { departure: Moment }
 
-fn rescheduled(state: State, take flight: Flight, departure: Moment) -> Flight {
-  delayed = years.check_delay(flight.waypoints, departure)
-  notices = state.notices.get_all(flight.acknowledged.keys())
-  briefing.reschedule(edit flight, delayed, notices)
-  flight
+// The departure may be earlier too, so that a mistyped delay can be put right. The search is first,
+// so a missing flight and a departure outside the years are refused even for a repeat, and before
+// the checks of who sent it and of the flight's status.
+fn delay(caller: SignedIn<Text>, request: Request, id: Str, new: NewDeparture) -> Response {
+  searching.and_write<Move>(
+    request,
+    first: :search,
+    search: (state, _) => {
+      was = access.flight_to_read(state, caller, id)
+      delayed = years.check_delay(was.waypoints, new.departure)
+      var moved = was
+      briefing.reschedule(edit moved, delayed, state.notices.get_all(was.acknowledged.keys()))
+      Move { was, moved }
+    },
+    write: found => database.write(request, caller, (state, tx) => {
+      save_move(edit state, edit tx, id, access.flight_to_change(state, tx, id), found)
+    }),
+  )
 }
 
 data NewWaypoints is Json { waypoints: NewRoute }
 
-// A flight as it was read, and as it is with its new route.
-data Rerouting { was: Flight, moved: Flight }
-
-// The write is tried before any search, so a repeat or a refusal doesn't wait for one, and a repeat
-// doesn't need the flight to be there still. As with a delay, it searches again if the operator
-// changes the flight meanwhile.
+// Unlike a delay, a new route can make the flight larger, so it writes through `room`.
 fn reroute(caller: SignedIn<Text>, request: Request, id: Str, new: NewWaypoints) -> Response {
-  var searched: Rerouting? = none
-  loop {
-    response = room.write(request, caller, (state, tx) => {
-      try_reroute(edit state, edit tx, id, new.waypoints, searched)
-    })
-
-    if response.status != flight_has_changed { return response }
-    searched = database.read(request, state => {
+  searching.and_write<Move>(
+    request,
+    first: :write,
+    search: (state, _) => {
       was = access.flight_to_read(state, caller, id)
       var moved = was
       briefing.reroute(edit moved, new.waypoints, state.notices.get_all(was.acknowledged.keys()))
-      Rerouting { was, moved }
-    })
-  }
-}
+      Move { was, moved }
+    },
+    write: found => room.write(request, caller, (state, tx) => {
+      current = access.flight_to_change(state, tx, id)
+      if current.waypoints == new.waypoints {
+        return http.json_of(200, views.of_flight(id, current))
+      }
 
-fn try_reroute(
-  edit state: State,
-  edit tx: Tx,
-  id: Str,
-  waypoints: Route,
-  searched: Rerouting?,
-) -> Response {
-  current = access.flight_to_change(state, tx, id)
-  if current.waypoints == waypoints { return http.json_of(200, views.of_flight(id, current)) }
-  if current.status != :planned { fail wrong_status(current.status) }
-
-  if searched is some(Rerouting { was, moved }) and was == current {
-    state.flights.put(id, Private(tx.user_id, Flight { ..moved, status: current.status }))
-    return http.json_of(200, views.of_flight(id, moved))
-  }
-
-  tx.rollback()
-  http.empty(flight_has_changed)
+      save_move(edit state, edit tx, id, current, found)
+    }),
+  )
 }
 
 fn cancel(caller: SignedIn<Text>, request: Request, id: Str) -> Response {

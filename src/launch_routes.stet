@@ -11,6 +11,7 @@ import ./flight { Flight }
 import ./launch { Launch, RecordedEntry }
 import ./refusals { wrong_status }
 import ./search { Search }
+import ./searching
 import ./state { database, State }
 
 pub fn add_routes(edit router: http.Router<Text>) {
@@ -18,23 +19,19 @@ pub fn add_routes(edit router: http.Router<Text>) {
   router.write("POST /flights/:id/landing", land)
 }
 
-// The write is tried before any search, so a repeat or an early refusal doesn't wait for one, and
-// nor does a base with few notices.
+// The write is first, since a base with few notices needs no search ahead of it.
 fn launch_flight(caller: SignedIn<Text>, request: Request, id: Str) -> Response {
-  var search: Search? = none
-  loop {
-    response = database.write(request, caller, (state, tx) => {
+  searching.and_write<Search>(
+    request,
+    first: :write,
+    search: (state, earlier) => {
+      Search(access.flight_to_read(state, caller, id), state.notices.all().to_list(), earlier)
+    },
+    write: search => database.write(request, caller, (state, tx) => {
       try_launch(edit state, edit tx, id, search)
-    })
-
-    if response.status != needs_search { return response }
-    search = database.read(request, state => {
-      Search(access.flight_to_read(state, caller, id), state.notices.all().to_list(), search)
-    })
-  }
+    }),
+  )
 }
-
-const needs_search = 412  // This status is never sent.
 
 data Launched is Json { launched_at: Moment }
 
@@ -46,10 +43,7 @@ fn try_launch(edit state: State, edit tx: Tx, id: Str, search: Search?) -> Respo
       :not_due =>
         fail error.conflict("Launch in the 15 minutes up to the departure.", code: "not_due")
       :not_briefed => fail error.conflict("Acknowledge every entry first.", code: "not_briefed")
-      :needs_search => {
-        tx.rollback()
-        return http.empty(needs_search)
-      }
+      :needs_search => return searching.start_again(edit tx)
     }
   }
 

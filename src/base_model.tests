@@ -4,7 +4,7 @@
 // A drone moves by whole squares of a grid, and whole storeys of 40 m, each minute, and notices are
 // boxes on that grid. So it only enters or leaves one on a whole minute, and looking every half
 // minute finds every conflict exactly. Any change to a passage is far outside the allowance for a
-// new route, which has its own model in briefing.tests.
+// new route, which has its own model in carry_over.tests.
 import random
 import ./notice { Band, Hazard }
 import ./period { Period }

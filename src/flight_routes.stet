@@ -7,6 +7,7 @@ import server/store
 import server/verbs { Verbs }
 import ./access { FiledFlight }
 import ./briefing
+import ./carry_over
 import ./flight { Flight, Label, Status }
 import ./notice { Notice }
 import ./paging { PageQuery }
@@ -135,7 +136,7 @@ fn delay(caller: SignedIn<Text>, request: Request, id: Str, new: NewDeparture) -
       was = access.flight_to_read(state, caller, id)
       delayed = years.check_delay(was.waypoints, new.departure)
       var moved = was
-      briefing.reschedule(edit moved, delayed, state.notices.get_all(was.acknowledged.keys()))
+      carry_over.delay(edit moved, delayed, state.notices.get_all(was.acknowledged.keys()))
       Move { was, moved }
     },
     write: found => database.write(request, caller, (state, tx) => {
@@ -154,7 +155,7 @@ fn reroute(caller: SignedIn<Text>, request: Request, id: Str, new: NewWaypoints)
     search: (state, _) => {
       was = access.flight_to_read(state, caller, id)
       var moved = was
-      briefing.reroute(edit moved, new.waypoints, state.notices.get_all(was.acknowledged.keys()))
+      carry_over.reroute(edit moved, new.waypoints, state.notices.get_all(was.acknowledged.keys()))
       Move { was, moved }
     },
     write: found => room.write(request, caller, (state, tx) => {

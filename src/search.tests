@@ -1,6 +1,7 @@
 import random
 import ./base_model { clock, random_flight, random_shape }
 import ./briefing
+import ./carry_over
 import ./samples { eastward, hazard, posted }
 
 fn acknowledge_some(edit rng: random.Rng, edit flight: Flight, notices: [(Text, Notice)]) {
@@ -32,7 +33,7 @@ test "whatever changes after a search, a verdict is the briefing's, and a new se
         3 => model.departure = rng.below(6)
         _ => {
           model = model.varied(edit rng)
-          briefing.reroute(edit flight, model.waypoints(), notices)
+          carry_over.reroute(edit flight, model.waypoints(), notices)
         }
       }
     }

@@ -1,4 +1,5 @@
 import random
+import ./briefing { acknowledge, entries, is_briefed }
 import ./notice { Hazard }
 import ./samples { at, eastward, hazard, period, point, posted, waypoint }
 import ./space { Degrees, Metres }
@@ -59,7 +60,7 @@ test "an entry that was acknowledged on a second route outlasts a delay and a th
   acknowledge_crane(edit flight)
 
   delayed = route.leaving_at(lower, at("11:00:00")) else panic("that's within the years")
-  reschedule(edit flight, delayed, crane())
+  delay(edit flight, delayed, crane())
   reroute(edit flight, [waypoint("09:00:00", 0, 0, 50), waypoint("09:05:00", 5, 0, 50)], crane())
   expect is_briefed(flight, crane())
 
@@ -175,7 +176,7 @@ test "an entry is acknowledged until a new route takes it out of the allowance, 
       4 => {
         departure = flight.waypoints[0].at + [1us, -1us, 50ms, 2s][rng.below(4)]
         delayed = route.leaving_at(flight.waypoints, departure) else panic("it's within the years")
-        reschedule(edit flight, delayed, notices)
+        delay(edit flight, delayed, notices)
       }
       kind => {
         // It may come back through the mast, or stop doing so.

@@ -1,0 +1,176 @@
+// Which acknowledgements a flight keeps through a delay or a new route.
+import ./allowance
+import ./briefing { Entry, acknowledged_at, entry_for }
+import ./flight { Acknowledgement, Flight, Original }
+import ./notice { Notice }
+import ./revisions { Told }
+import ./route { Route }
+
+// Gives the flight its moved route, and forgets each acknowledgement whose entry has changed or
+// gone. Otherwise a second move could bring the entry back already acknowledged, after the
+// operator had seen it go. `notices` has to have every notice that was acknowledged.
+pub fn delay(edit flight: Flight, moved: Route, notices: [(Text, Notice)]) {
+  claim flight.waypoints == moved and flight.label == (old flight).label
+  claim flight.first_route == (old flight).first_route
+  claim flight.earlier_routes == (old flight).earlier_routes
+
+  // An acknowledgement is kept exactly when it's of the entry as that now is.
+  claim every (id, notice) in notices {
+    if (old flight).acknowledged.get(id) is some(given)
+        and entry_for(moved, flight.first_route, id, notice)?.revision == given.revision {
+      flight.acknowledged.get(id) == given
+    }
+  }
+
+  claim every id, given in flight.acknowledged {
+    (old flight).acknowledged.get(id) == given and any (notice_id, notice) in notices {
+      notice_id == id
+        and entry_for(moved, flight.first_route, id, notice)?.revision == given.revision
+    }
+  }
+
+  var kept = Map<Text, Acknowledgement>()
+  for (id, notice) in notices {
+    given = flight.acknowledged.get(id) else continue
+    if entry_for(moved, flight.first_route, id, notice)?.revision == given.revision {
+      kept[id] = given
+    }
+  }
+
+  flight.waypoints = moved
+  flight.acknowledged = kept
+}
+
+// Gives the flight any other route, and keeps each acknowledgement whose entry is still within the
+// allowance. `notices` has to have every notice that was acknowledged.
+pub fn reroute(edit flight: Flight, waypoints: Route, notices: [(Text, Notice)]) {
+  claim flight.waypoints == waypoints and flight.label == (old flight).label
+  claim flight.first_route == some((old flight).first_route else (old flight).waypoints)
+
+  spec is_each_once = notices.all_distinct(given => given.0)
+
+  // The operator never has to acknowledge again an entry that's left as it was.
+  claim if is_each_once {
+    every (id, notice) in notices {
+      if entry_for((old flight).waypoints, (old flight).first_route, id, notice) is some(was)
+          and entry_for(waypoints, flight.first_route, id, notice) is some(now)
+          and told(was, (old flight).waypoints).has_passages_of(told(now, waypoints))
+          and acknowledged_at(old flight, was) is some(first_time) {
+        acknowledged_at(flight, now) == first_time
+      }
+    }
+  }
+
+  // Nor one that's within the allowance of what they saw.
+  claim if is_each_once {
+    every (id, notice) in notices {
+      if (old flight).acknowledged.get(id) is some(given)
+          and entry_for(waypoints, flight.first_route, id, notice) is some(now)
+          and is_near_what_was_seen(old flight, flight.first_route, given, now, waypoints) {
+        acknowledged_at(flight, now) == given.at
+      }
+    }
+  }
+
+  // Setting `first_route` changes no revision by itself, so the old and the new can be compared.
+  claim every (id, notice) in notices {
+    entry_for((old flight).waypoints, flight.first_route, id, notice)?.revision
+      == entry_for((old flight).waypoints, (old flight).first_route, id, notice)?.revision
+  }
+
+  // Each acknowledgement that's kept is of the entry as that now is, which is either unchanged or
+  // within the allowance. What was seen stays the same, so small changes can't add up.
+  claim every id, kept in flight.acknowledged {
+    (old flight).acknowledged.get(id) is some(given)
+      and kept.at == given.at
+      and kept.revision_seen() == given.revision_seen()
+      and any (notice_id, notice) in notices {
+        notice_id == id
+          and entry_for(waypoints, flight.first_route, id, notice) is some(now)
+          and now.revision == kept.revision
+          and (kept == given
+            or is_near_what_was_seen(old flight, flight.first_route, given, now, waypoints))
+      }
+  }
+
+  // And the route that it was seen on is still there to measure the next change from.
+  claim every id, kept in flight.acknowledged {
+    if kept.original is some(original) and (old flight).acknowledged.get(id) is some(given) {
+      stored = flight.earlier_routes.get(original.route_number)
+      match given.original {
+        none => stored == (old flight).waypoints
+        some(earlier) => {
+          was_stored = (old flight).earlier_routes.get(earlier.route_number)
+          was_stored is none or stored == was_stored
+        }
+      }
+    }
+  }
+
+  if flight.first_route is none { flight.first_route = flight.waypoints }
+  route_number = flight.unused_route_number()
+  var kept = Map<Text, Acknowledgement>()
+  for done, (id, notice) in notices {
+    invariant if is_each_once {
+      every (done_id, searched) in notices[..done] {
+        if carried_over(flight, waypoints, done_id, searched, route_number) is some(carried) {
+          kept.get(done_id) == carried
+        }
+      }
+    }
+
+    invariant every kept_id, carried in kept {
+      flight.acknowledged.get(kept_id) is some(given)
+        and (carried.original == given.original
+          or (given.original is none and carried.original?.route_number == route_number))
+    }
+
+    kept[id] = carried_over(flight, waypoints, id, notice, route_number) else continue
+  }
+
+  flight.earlier_routes[route_number] = flight.waypoints
+  flight.waypoints = waypoints
+  flight.acknowledged = kept
+  flight.forget_unused_routes()
+}
+
+spec fn told(entry: Entry, waypoints: Route) -> Told {
+  Told { notice_revision: entry.notice.revision, passages: entry.passages, waypoints }
+}
+
+// The route that's kept for this acknowledgement gives the very revision that the operator saw, and
+// the entry on the new route is within the allowance of that one.
+spec fn is_near_what_was_seen(
+  flight: Flight,
+  first_route: Route?,
+  given: Acknowledgement,
+  now: Entry,
+  waypoints: Route,
+) -> Bool {
+  seen_on = flight.route_seen(given)
+  entry_for(seen_on, first_route, now.notice_id, now.notice) is some(seen)
+    and seen.revision == given.revision_seen()
+    and allowance.covers(seen_on, seen.passages, waypoints, now.passages)
+}
+
+// What the notice's acknowledgement becomes on a new route, or none if its entry is then open or
+// gone. `route_number` is what the flight's present route will be kept under.
+fn carried_over(
+  flight: Flight,
+  waypoints: Route,
+  id: Str,
+  notice: Notice,
+  route_number: Int,
+) -> Acknowledgement? {
+  given = try flight.acknowledged.get(id)
+  now = try entry_for(waypoints, flight.first_route, id, notice)
+  if now.revision == given.revision { return given }
+
+  seen_on = flight.route_seen(given)
+  seen = try entry_for(seen_on, flight.first_route, id, notice)
+  if seen.revision != given.revision_seen() { return none }  // The notice has been amended.
+  if not allowance.covers(seen_on, seen.passages, waypoints, now.passages) { return none }
+
+  original = given.original else Original { revision: given.revision, route_number }
+  Acknowledgement { revision: now.revision, at: given.at, original }
+}

@@ -3,11 +3,10 @@
 part proofs/briefing
 
 import ./conflict { periods_inside }
-import ./flight { Acknowledgement, Flight }
+import ./flight { Acknowledgement, Course, Flight }
 import ./notice { Notice }
 import ./period { Period }
 import ./revisions { revision_on }
-import ./route { Route }
 
 // A notice that conflicts with the flight, and each period that the flight is inside its space.
 pub data Entry { notice_id: Text, notice: Notice, passages: List<Period>, revision: Text }
@@ -16,18 +15,18 @@ pub data Entry { notice_id: Text, notice: Notice, passages: List<Period>, revisi
 pub fn Entry.first_met(self) -> Moment { @passages[0].from }
 
 // Returns none if the notice doesn't conflict with the flight.
-pub fn entry_for(waypoints: Route, first_route: Route?, notice_id: Str, notice: Notice) -> Entry? {
-  spec inside = periods_inside(waypoints, notice.hazard.value)
+pub fn entry_for(course: Course, notice_id: Str, notice: Notice) -> Entry? {
+  spec inside = periods_inside(course.waypoints, notice.hazard.value)
   claim result?.revision
     == if inside.is_empty() {
       none
     } else {
-      some(revision_on(waypoints, first_route, notice_id, notice.revision, inside))
+      some(revision_on(course, notice_id, notice.revision, inside))
     }
 
-  passages = periods_inside(waypoints, notice.hazard.value)
+  passages = periods_inside(course.waypoints, notice.hazard.value)
   if passages.is_empty() { return none }
-  revision = revision_on(waypoints, first_route, notice_id, notice.revision, passages)
+  revision = revision_on(course, notice_id, notice.revision, passages)
   Entry { notice_id, notice, passages, revision }
 }
 
@@ -41,18 +40,15 @@ pub fn entries(flight: Flight, notices: [(Text, Notice)]) -> List<Entry> {
   claim every entry in result {
     notices.has((entry.notice_id, entry.notice))
       and entry.passages == periods_inside(flight.waypoints, entry.notice.hazard.value)
-      and entry.revision == revision_on(
-        flight.waypoints, flight.first_route, entry.notice_id, entry.notice.revision,
-        entry.passages,
-      )
+      and entry.revision
+        == revision_on(flight.course(), entry.notice_id, entry.notice.revision, entry.passages)
   }
 
   claim every i in 1..result.size { result[i - 1].passages[0].from <= result[i].passages[0].from }
 
   // This lets a launch show that it records the same list.
   claim any unsorted: List<Entry> {
-    unsorted == conflicts(flight.waypoints, flight.first_route, notices)
-      and result == in_order_met(unsorted)
+    unsorted == conflicts(flight.course(), notices) and result == in_order_met(unsorted)
   }
 
   // No notice is listed twice.
@@ -71,9 +67,8 @@ pub fn entries(flight: Flight, notices: [(Text, Notice)]) -> List<Entry> {
     }
   }
 
-  found = notices.filter_map(
-    ((id, notice)) => entry_for(flight.waypoints, flight.first_route, id, notice)
-  )
+  course = flight.course()
+  found = notices.filter_map(((id, notice)) => entry_for(course, id, notice))
   spec unsorted = found
   prove is_in_given_order(found, notices)
   listed = in_order_met(found)
@@ -81,8 +76,8 @@ pub fn entries(flight: Flight, notices: [(Text, Notice)]) -> List<Entry> {
   listed
 }
 
-pub spec fn conflicts(waypoints: Route, first_route: Route?, notices: [(Text, Notice)]) -> [Entry] {
-  notices.filter_map(((id, notice)) => entry_for(waypoints, first_route, id, notice))
+pub spec fn conflicts(course: Course, notices: [(Text, Notice)]) -> [Entry] {
+  notices.filter_map(((id, notice)) => entry_for(course, id, notice))
 }
 
 pub fn in_order_met(take found: List<Entry>) -> List<Entry> {
@@ -103,7 +98,7 @@ pub fn acknowledged_at(flight: Flight, entry: Entry) -> Moment? {
 // The notice is no conflict, or its entry's current revision has been acknowledged.
 pub spec fn is_settled(flight: Flight, id: Str, notice: Notice) -> Bool {
   if id.size > Size.max_items() { return false }  // Only a proof's text can be that long.
-  revision = entry_for(flight.waypoints, flight.first_route, id, notice)?.revision
+  revision = entry_for(flight.course(), id, notice)?.revision
   revision is none or flight.acknowledged.get(id)?.revision == revision
 }
 
@@ -118,13 +113,14 @@ pub fn is_briefed(flight: Flight, notices: [(Text, Notice)]) -> Bool {
     passages = periods_inside(flight.waypoints, notice.hazard.value)
     passages.is_empty()
       or flight.acknowledged.get(id)?.revision
-        == revision_on(flight.waypoints, flight.first_route, id, notice.revision, passages)
+        == revision_on(flight.course(), id, notice.revision, passages)
   }
 
   claim result == are_settled(flight, notices)
 
+  course = flight.course()
   notices.all(((id, notice)) => {
-    entry = entry_for(flight.waypoints, flight.first_route, id, notice) else return true
+    entry = entry_for(course, id, notice) else return true
     acknowledged_at(flight, entry) is not none
   })
 }
@@ -139,8 +135,7 @@ pub fn acknowledge(
   revision: Str,
   now: Moment,
 ) {
-  claim succeeds
-    == (entry_for(flight.waypoints, flight.first_route, notice_id, notice)?.revision == revision)
+  claim succeeds == (entry_for(flight.course(), notice_id, notice)?.revision == revision)
   claim if succeeds { flight.acknowledged.get(notice_id)?.revision == revision }
   claim if succeeds {
     earlier = (old flight).acknowledged.get(notice_id)
@@ -160,8 +155,7 @@ pub fn acknowledge(
     other == notice_id or flight.acknowledged.get(other) == (old flight).acknowledged.get(other)
   }
 
-  entry =
-    entry_for(flight.waypoints, flight.first_route, notice_id, notice) else fail Refusal.no_conflict
+  entry = entry_for(flight.course(), notice_id, notice) else fail Refusal.no_conflict
   if entry.revision != revision { fail Refusal.stale_revision }
   if acknowledged_at(flight, entry) is none {
     flight.acknowledged[notice_id] = Acknowledgement { revision, at: now }

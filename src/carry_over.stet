@@ -1,7 +1,7 @@
 // Which acknowledgements a flight keeps through a delay or a new route.
 import ./allowance
 import ./briefing { Entry, acknowledged_at, entry_for }
-import ./flight { Acknowledgement, Flight, Original }
+import ./flight { Acknowledgement, Course, Flight, Original }
 import ./notice { Notice }
 import ./revisions { Told }
 import ./route { Route }
@@ -17,24 +17,22 @@ pub fn delay(edit flight: Flight, moved: Route, notices: [(Text, Notice)]) {
   // An acknowledgement is kept exactly when it's of the entry as that now is.
   claim every (id, notice) in notices {
     if (old flight).acknowledged.get(id) is some(given)
-        and entry_for(moved, flight.first_route, id, notice)?.revision == given.revision {
+        and entry_for(flight.course(), id, notice)?.revision == given.revision {
       flight.acknowledged.get(id) == given
     }
   }
 
   claim every id, given in flight.acknowledged {
     (old flight).acknowledged.get(id) == given and any (notice_id, notice) in notices {
-      notice_id == id
-        and entry_for(moved, flight.first_route, id, notice)?.revision == given.revision
+      notice_id == id and entry_for(flight.course(), id, notice)?.revision == given.revision
     }
   }
 
+  course = Course { waypoints: moved, first_route: flight.first_route }
   var kept = Map<Text, Acknowledgement>()
   for (id, notice) in notices {
     given = flight.acknowledged.get(id) else continue
-    if entry_for(moved, flight.first_route, id, notice)?.revision == given.revision {
-      kept[id] = given
-    }
+    if entry_for(course, id, notice)?.revision == given.revision { kept[id] = given }
   }
 
   flight.waypoints = moved
@@ -52,9 +50,9 @@ pub fn reroute(edit flight: Flight, waypoints: Route, notices: [(Text, Notice)])
   // The operator never has to acknowledge again an entry that's left as it was.
   claim if is_each_once {
     every (id, notice) in notices {
-      if entry_for((old flight).waypoints, (old flight).first_route, id, notice) is some(was)
-          and entry_for(waypoints, flight.first_route, id, notice) is some(now)
-          and told(was, (old flight).waypoints).has_passages_of(told(now, waypoints))
+      if entry_for((old flight).course(), id, notice) is some(was)
+          and entry_for(flight.course(), id, notice) is some(now)
+          and told(was, (old flight).course()).has_passages_of(told(now, flight.course()))
           and acknowledged_at(old flight, was) is some(first_time) {
         acknowledged_at(flight, now) == first_time
       }
@@ -65,8 +63,8 @@ pub fn reroute(edit flight: Flight, waypoints: Route, notices: [(Text, Notice)])
   claim if is_each_once {
     every (id, notice) in notices {
       if (old flight).acknowledged.get(id) is some(given)
-          and entry_for(waypoints, flight.first_route, id, notice) is some(now)
-          and is_near_what_was_seen(old flight, flight.first_route, given, now, waypoints) {
+          and entry_for(flight.course(), id, notice) is some(now)
+          and is_near_what_was_seen(old flight, given, now, flight.course()) {
         acknowledged_at(flight, now) == given.at
       }
     }
@@ -74,8 +72,8 @@ pub fn reroute(edit flight: Flight, waypoints: Route, notices: [(Text, Notice)])
 
   // Setting `first_route` changes no revision by itself, so the old and the new can be compared.
   claim every (id, notice) in notices {
-    entry_for((old flight).waypoints, flight.first_route, id, notice)?.revision
-      == entry_for((old flight).waypoints, (old flight).first_route, id, notice)?.revision
+    entry_for(flight.course().along((old flight).waypoints), id, notice)?.revision
+      == entry_for((old flight).course(), id, notice)?.revision
   }
 
   // Each acknowledgement that's kept is of the entry as that now is, which is either unchanged or
@@ -86,10 +84,9 @@ pub fn reroute(edit flight: Flight, waypoints: Route, notices: [(Text, Notice)])
       and kept.revision_seen() == given.revision_seen()
       and any (notice_id, notice) in notices {
         notice_id == id
-          and entry_for(waypoints, flight.first_route, id, notice) is some(now)
+          and entry_for(flight.course(), id, notice) is some(now)
           and now.revision == kept.revision
-          and (kept == given
-            or is_near_what_was_seen(old flight, flight.first_route, given, now, waypoints))
+          and (kept == given or is_near_what_was_seen(old flight, given, now, flight.course()))
       }
   }
 
@@ -108,12 +105,13 @@ pub fn reroute(edit flight: Flight, waypoints: Route, notices: [(Text, Notice)])
   }
 
   if flight.first_route is none { flight.first_route = flight.waypoints }
+  course = Course { waypoints, first_route: flight.first_route }
   route_number = flight.unused_route_number()
   var kept = Map<Text, Acknowledgement>()
   for done, (id, notice) in notices {
     invariant if is_each_once {
       every (done_id, searched) in notices[..done] {
-        if carried_over(flight, waypoints, done_id, searched, route_number) is some(carried) {
+        if carried_over(flight, course, done_id, searched, route_number) is some(carried) {
           kept.get(done_id) == carried
         }
       }
@@ -125,7 +123,7 @@ pub fn reroute(edit flight: Flight, waypoints: Route, notices: [(Text, Notice)])
           or (given.original is none and carried.original?.route_number == route_number))
     }
 
-    kept[id] = carried_over(flight, waypoints, id, notice, route_number) else continue
+    kept[id] = carried_over(flight, course, id, notice, route_number) else continue
   }
 
   flight.earlier_routes[route_number] = flight.waypoints
@@ -134,42 +132,43 @@ pub fn reroute(edit flight: Flight, waypoints: Route, notices: [(Text, Notice)])
   flight.forget_unused_routes()
 }
 
-spec fn told(entry: Entry, waypoints: Route) -> Told {
-  Told { notice_revision: entry.notice.revision, passages: entry.passages, waypoints }
+spec fn told(entry: Entry, course: Course) -> Told {
+  Told { notice_revision: entry.notice.revision, passages: entry.passages, course }
 }
 
 // The route that's kept for this acknowledgement gives the very revision that the operator saw, and
 // the entry on the new route is within the allowance of that one.
 spec fn is_near_what_was_seen(
   flight: Flight,
-  first_route: Route?,
   given: Acknowledgement,
   now: Entry,
-  waypoints: Route,
+  course: Course,
 ) -> Bool {
-  seen_on = flight.route_seen(given)
-  entry_for(seen_on, first_route, now.notice_id, now.notice) is some(seen)
+  seen_on = course.along(flight.route_seen(given))
+  entry_for(seen_on, now.notice_id, now.notice) is some(seen)
     and seen.revision == given.revision_seen()
-    and allowance.covers(seen_on, seen.passages, waypoints, now.passages)
+    and allowance.covers(seen_on.waypoints, seen.passages, course.waypoints, now.passages)
 }
 
 // What the notice's acknowledgement becomes on a new route, or none if its entry is then open or
 // gone. `route_number` is what the flight's present route will be kept under.
 fn carried_over(
   flight: Flight,
-  waypoints: Route,
+  course: Course,
   id: Str,
   notice: Notice,
   route_number: Int,
 ) -> Acknowledgement? {
   given = try flight.acknowledged.get(id)
-  now = try entry_for(waypoints, flight.first_route, id, notice)
+  now = try entry_for(course, id, notice)
   if now.revision == given.revision { return given }
 
-  seen_on = flight.route_seen(given)
-  seen = try entry_for(seen_on, flight.first_route, id, notice)
+  seen_on = course.along(flight.route_seen(given))
+  seen = try entry_for(seen_on, id, notice)
   if seen.revision != given.revision_seen() { return none }  // The notice has been amended.
-  if not allowance.covers(seen_on, seen.passages, waypoints, now.passages) { return none }
+  if not allowance.covers(seen_on.waypoints, seen.passages, course.waypoints, now.passages) {
+    return none
+  }
 
   original = given.original else Original { revision: given.revision, route_number }
   Acknowledgement { revision: now.revision, at: given.at, original }

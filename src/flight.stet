@@ -30,6 +30,18 @@ pub data Flight {
   earlier_routes: Map<Int, Route> = Map(),
 }
 
+// All that a flight's entries depend on. `waypoints` settle their passages, and their revisions are
+// measured against `first_route`.
+pub data Course { waypoints: Route, first_route: Route? }
+
+// This copies the routes, so call it once for all of the notices.
+pub fn Flight.course(self) -> Course { Course { waypoints: @waypoints, first_route: @first_route } }
+
+// The course of the same flight on other waypoints.
+pub fn Course.along(self, take waypoints: Route) -> Course {
+  Course { waypoints, first_route: @first_route }
+}
+
 // A route that meets the acknowledged notice just as the operator saw it.
 pub fn Flight.route_seen(self, given: Acknowledgement) -> Route {
   original = given.original else return @waypoints

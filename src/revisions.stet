@@ -4,6 +4,7 @@ part proofs/revisions
 
 import codec
 import sha256
+import ./flight { Course }
 import ./period { Period }
 import ./route { Route }
 
@@ -11,24 +12,24 @@ import ./route { Route }
 // names the places too, unless the first route was in those same places at those times. That way an
 // entry keeps its revision for as long as it stays as it was, and stored acknowledgements hold.
 pub fn revision_on(
-  waypoints: Route,
-  first_route: Route?,
+  course: Course,
   notice_id: Str,
   notice_revision: Int,
   passages: [Period],
 ) -> Text {
-  spec times = stretches(passages, waypoints[0].at)
+  spec times = stretches(passages, course.waypoints[0].at)
   claim result
     == signed_decimal(notice_revision)
       + "-"
       + fingerprint(
-        description(notice_id, passages, waypoints[0].at)
-          + addendum(changed_places(waypoints, first_route, times))
+        description(notice_id, passages, course.waypoints[0].at)
+          + addendum(changed_places(course, times))
       )
 
-  departure = route.departure(waypoints)
-  first = first_route else return revision_of(notice_id, notice_revision, passages, departure)
-  here = places_on(waypoints, passages, departure)
+  departure = route.departure(course.waypoints)
+  first =
+    course.first_route else return revision_of(notice_id, notice_revision, passages, departure)
+  here = places_on(course.waypoints, passages, departure)
   new_places = if here == places_on(first, passages, departure) { none } else { some(here) }
   revision_of(notice_id, notice_revision, passages, departure, new_places)
 }
@@ -110,60 +111,51 @@ spec fn places(waypoints: Route, times: [Int]) -> [Int] {
   times.flat_map(time => route.coordinates(waypoints, time))
 }
 
-spec fn changed_places(waypoints: Route, first_route: Route?, times: [Int]) -> [Int]? {
-  first = first_route else return none
-  if places(waypoints, times) == places(first, times) {
-    none
-  } else {
-    some(places(waypoints, times))
-  }
+spec fn changed_places(course: Course, times: [Int]) -> [Int]? {
+  first = course.first_route else return none
+  here = places(course.waypoints, times)
+  if here == places(first, times) { none } else { some(here) }
 }
 
 // What an entry tells the operator.
-pub data Told { notice_revision: Int, passages: List<Period>, waypoints: Route }
+pub data Told { notice_revision: Int, passages: List<Period>, course: Course }
 
-spec fn Told.stretches(self) -> [Int] { stretches(@passages, @waypoints[0].at) }
+spec fn Told.stretches(self) -> [Int] { stretches(@passages, @course.waypoints[0].at) }
+
+spec fn Told.places(self) -> [Int] { places(@course.waypoints, @stretches()) }
 
 // Each passage begins and ends as long after the departure as the other's, and in the same places.
 pub spec fn Told.has_passages_of(self, other: Told) -> Bool {
-  @stretches() == other.stretches()
-    and places(@waypoints, @stretches()) == places(other.waypoints, other.stretches())
+  @stretches() == other.stretches() and @places() == other.places()
 }
 
-spec fn Told.new_places(self, first_route: Route?) -> [Int]? {
-  changed_places(@waypoints, first_route, @stretches())
-}
+spec fn Told.new_places(self) -> [Int]? { changed_places(@course, @stretches()) }
 
-spec fn Told.text(self, id: Str, first_route: Route?) -> [u8] {
-  description(id, @passages, @waypoints[0].at) + addendum(@new_places(first_route))
+spec fn Told.text(self, id: Str) -> [u8] {
+  description(id, @passages, @course.waypoints[0].at) + addendum(@new_places())
 }
 
 // An entry's revision stays the same exactly when its notice's revision and its passages do, unless
 // two different texts have the same first 128 bits of SHA-256. Until a flight's route is changed,
 // the times of its passages settle their places.
-pub proof fn revision_follows_the_entry(id: Str, first_route: Route?, was: Told, now: Told) {
-  spec is_same_revision = revision_on(
-    was.waypoints, first_route, id, was.notice_revision, was.passages,
-  ) == revision_on(now.waypoints, first_route, id, now.notice_revision, now.passages)
-  spec is_same_passages = if first_route is none {
+pub proof fn revision_follows_the_entry(id: Str, was: Told, now: Told) {
+  require was.course.first_route == now.course.first_route
+
+  spec is_same_revision = revision_on(was.course, id, was.notice_revision, was.passages)
+    == revision_on(now.course, id, now.notice_revision, now.passages)
+  spec is_same_passages = if now.course.first_route is none {
     was.stretches() == now.stretches()
   } else {
     was.has_passages_of(now)
   }
 
-  spec a = was.text(id, first_route)
-  spec b = now.text(id, first_route)
+  spec a = was.text(id)
+  spec b = now.text(id)
   claim if was.notice_revision == now.notice_revision and is_same_passages { is_same_revision }
   claim if is_same_revision { was.notice_revision == now.notice_revision }
   claim if is_same_revision {
     is_same_passages or (a != b and fingerprint(a) == fingerprint(b))
   }
 
-  text_reads_back(
-    id,
-    was.stretches(),
-    was.new_places(first_route),
-    now.stretches(),
-    now.new_places(first_route),
-  )
+  text_reads_back(id, was.stretches(), was.new_places(), now.stretches(), now.new_places())
 }

@@ -2,9 +2,8 @@
 // and notices may be posted or amended meanwhile, so each finding is kept with the notice that it's
 // for. The change then only searches the few notices that differ.
 import ./briefing { Entry, acknowledged_at, entry_for, is_settled }
-import ./flight { Flight }
+import ./flight { Course, Flight }
 import ./notice { Notice }
-import ./route { Route }
 
 // Other requests wait for a change. If it searched none, a busy officer could put it off for ever.
 const most_searched_in_a_change = 8
@@ -12,25 +11,23 @@ const most_searched_in_a_change = 8
 data Finding { notice: Notice, entry: Entry? }
 
 // `findings` are by the notice's id.
-pub type Search { waypoints: Route, first_route: Route?, findings: Map<Text, Finding> }
-  claim every id, finding in @findings {
-    finding.entry == entry_for(@waypoints, @first_route, id, finding.notice)
-  }
+pub type Search { course: Course, findings: Map<Text, Finding> }
+  claim every id, finding in @findings { finding.entry == entry_for(@course, id, finding.notice) }
 
-fn Search.finding(self, flight: Flight, id: Str, notice: Notice) -> read Finding? {
+fn Search.finding(self, course: Course, id: Str, notice: Notice) -> read Finding? {
   finding = try @findings.get(id)
-  is_same_route = @waypoints == flight.waypoints and @first_route == flight.first_route
-  if finding.notice == notice and is_same_route { finding } else { none }
+  if finding.notice == notice and @course == course { finding } else { none }
 }
 
 // Reuses what still holds of an earlier search. It stops at the first entry that's open, since that
 // settles the matter.
 pub fn Search.new(flight: Flight, notices: [(Text, Notice)], earlier: Search?) -> Search {
+  course = flight.course()
   var findings = Map<Text, Finding>()
   for (id, notice) in notices {
-    entry = match earlier?.finding(flight, id, notice) {
+    entry = match earlier?.finding(course, id, notice) {
       some(finding) => finding.entry
-      none => entry_for(flight.waypoints, flight.first_route, id, notice)
+      none => entry_for(course, id, notice)
     }
 
     is_open = entry is some(conflict) and acknowledged_at(flight, conflict) is none
@@ -38,7 +35,7 @@ pub fn Search.new(flight: Flight, notices: [(Text, Notice)], earlier: Search?) -
     if is_open { break }
   }
 
-  Search { waypoints: flight.waypoints, first_route: flight.first_route, findings }
+  Search { course, findings }
 }
 
 pub type Verdict = briefed(List<Entry>) | not_briefed | out_of_date
@@ -54,18 +51,19 @@ pub fn verdict(search: Search?, flight: Flight, notices: [(Text, Notice)]) -> Ve
 
   claim entry_for.calls.size <= most_searched_in_a_change
 
+  course = flight.course()
   var found = List<Entry>(), searched = 0
   for done, (id, notice) in notices {
     invariant entry_for.calls.size == searched and searched <= most_searched_in_a_change
     invariant every i in 0..done { is_settled(flight, notices[i].0, notices[i].1) }
-    invariant found == briefing.conflicts(flight.waypoints, flight.first_route, notices[..done])
+    invariant found == briefing.conflicts(course, notices[..done])
 
-    entry = match search?.finding(flight, id, notice) {
+    entry = match search?.finding(course, id, notice) {
       some(finding) => copy finding.entry
       none => {
         if searched == most_searched_in_a_change { return :out_of_date }
         searched += 1
-        entry_for(flight.waypoints, flight.first_route, id, notice)
+        entry_for(course, id, notice)
       }
     }
 

@@ -4,6 +4,7 @@ import exec
 import json { Json }
 import web
 import /src/briefing
+import /src/flight { Course }
 import /src/notice { Hazard, Notice }
 import /src/route { Route }
 import ./built { Entry, Saved, check_status, comb, zigzag }
@@ -17,10 +18,10 @@ const hazard = Hazard { ..comb(), active: [built.always] }
 // The briefing is too large to send, so this works out each entry's revision for itself.
 fn post_and_acknowledge(api: web.Client, flight: Str, count: Int) {
   notice = Notice { hazard: Frozen.of(hazard), revision: 1, revised_at: Moment.epoch() }
+  course = Course { waypoints, first_route: none }
   for _ in 0..count {
     saved = api.post_json<Saved>("/notices", json.encode(hazard))
-    entry =
-      briefing.entry_for(waypoints, first_route: none, saved.id, notice) else panic("it conflicts")
+    entry = briefing.entry_for(course, saved.id, notice) else panic("it conflicts")
     built.acknowledge(api, flight, Entry { revision: entry.revision, notice: saved, passages: [] })
   }
 }

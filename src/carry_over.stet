@@ -1,7 +1,7 @@
 // Which acknowledgements a flight keeps through a delay or a new route.
 import ./allowance
 import ./briefing { Entry, acknowledged_at, entry_for }
-import ./flight { Acknowledgement, Course, Flight, Original }
+import ./flight { Acknowledgement, Course, Flight }
 import ./notice { Notice }
 import ./revisions { Told }
 import ./route { Route }
@@ -28,15 +28,14 @@ pub fn delay(edit flight: Flight, moved: Route, notices: [(Text, Notice)]) {
     }
   }
 
-  course = Course { waypoints: moved, first_route: flight.first_route }
+  course = flight.course().along(moved)
   var kept = Map<Text, Acknowledgement>()
   for (id, notice) in notices {
     given = flight.acknowledged.get(id) else continue
     if entry_for(course, id, notice)?.revision == given.revision { kept[id] = given }
   }
 
-  flight.waypoints = moved
-  flight.acknowledged = kept
+  flight.apply_delay(moved, kept)
 }
 
 // Gives the flight any other route, and keeps each acknowledgement whose entry is still within the
@@ -104,8 +103,7 @@ pub fn reroute(edit flight: Flight, waypoints: Route, notices: [(Text, Notice)])
     }
   }
 
-  if flight.first_route is none { flight.first_route = flight.waypoints }
-  course = Course { waypoints, first_route: flight.first_route }
+  course = flight.course_after_new_route(waypoints)
   route_number = flight.unused_route_number()
   var kept = Map<Text, Acknowledgement>()
   for done, (id, notice) in notices {
@@ -119,17 +117,25 @@ pub fn reroute(edit flight: Flight, waypoints: Route, notices: [(Text, Notice)])
 
     invariant every kept_id, carried in kept {
       flight.acknowledged.get(kept_id) is some(given)
+        and carried.at == given.at
+        and carried.revision_seen() == given.revision_seen()
         and (carried.original == given.original
           or (given.original is none and carried.original?.route_number == route_number))
+    }
+
+    invariant every kept_id, carried in kept {
+      flight.acknowledged.get(kept_id) is some(given) and any (notice_id, searched) in notices {
+        notice_id == kept_id
+          and entry_for(course, kept_id, searched) is some(now)
+          and now.revision == carried.revision
+          and (carried == given or is_near_what_was_seen(flight, given, now, course))
+      }
     }
 
     kept[id] = carried_over(flight, course, id, notice, route_number) else continue
   }
 
-  flight.earlier_routes[route_number] = flight.waypoints
-  flight.waypoints = waypoints
-  flight.acknowledged = kept
-  flight.forget_unused_routes()
+  flight.apply_new_route(waypoints, kept)
 }
 
 spec fn told(entry: Entry, course: Course) -> Told {
@@ -170,6 +176,5 @@ fn carried_over(
     return none
   }
 
-  original = given.original else Original { revision: given.revision, route_number }
-  Acknowledgement { revision: now.revision, at: given.at, original }
+  given.moved_to(now.revision, route_number)
 }

@@ -1,6 +1,7 @@
-// What the scripts share. Each starts in an empty folder, with the built program's path in PROGRAM
-// and its address in URL.
+// What the scripts share, apart from filling the server, which is in filling.stet. Each starts in
+// an empty folder, with the built program's path in PROGRAM and its address in URL.
 import exec
+import format
 import json { Json }
 import settings
 import time
@@ -13,6 +14,7 @@ import /src/years
 
 data Joined is Json { token: Text }
 pub data Saved is Json { id: Text }
+pub data Progress is Json { status: Text, waypoints: List<Waypoint> }
 pub data Entry is Json { revision: Text, notice: Saved, passages: List<json.RawJson> }
 pub data Briefing is Json { briefed: Bool, entries: List<Entry> }
 
@@ -44,6 +46,11 @@ pub fn zigzag() -> List<Waypoint> {
     Position { lat, lon } = point(100 * (i % 2), 0)
     Waypoint { at: departure + i * 1m, lat, lon, height_m: 100 }
   })
+}
+
+// The zigzag, flown above the comb.
+pub fn overhead() -> List<Waypoint> {
+  zigzag().map(waypoint => Waypoint { ..waypoint, height_m: 500 })
 }
 
 // Starts the server, and waits until it says that it's ready.
@@ -109,6 +116,12 @@ pub fn file_flight(api: web.Client, waypoints: List<Waypoint>) -> Text {
 pub fn post_notices(api: web.Client, hazard: Hazard, count: Int) {
   body = json.encode(hazard)
   for _ in 0..count { send(api, "POST", "/notices", body) }
+}
+
+pub data Amendment is Json { revision: Int, hazard: format.Flat<Hazard> }
+
+pub fn amendment(revision: Int, hazard: Hazard) -> Amendment {
+  Amendment { revision, hazard: format.Flat(hazard) }
 }
 
 pub fn acknowledge(api: web.Client, flight: Str, entry: Entry) {

@@ -8,7 +8,7 @@ import /src/notice { Band, Hazard }
 import /src/route { Waypoint }
 import /src/space { Position }
 import ./built { Briefing, Saved, check_status, comb, zigzag }
-import ./full_store
+import ./filling { try_to_send }
 
 // A box across the route to the clinic, from this many thousandths of a degree east.
 fn across_the_route(west: Int) -> Hazard {
@@ -42,17 +42,8 @@ fn briefed_flight(operator: web.Client) -> Text {
   flight
 }
 
-// Returns false if the server is full.
-fn try_to_send(member: web.Client, method: Literal, path: Url, body: json.Whole) -> Bool {
-  request = web.Request { method, body: :json(body) }
-  sent = member.send(path, request)
-  if sent.status() == some(507) { return false }
-  _ = sent.require_success(request)
-  true
-}
-
 // Each way in which a member can add to what's stored, and carry on until they get 507.
-type Filling = new_routes | large_flights | small_flights | amendments | large_notices
+type Way = new_routes | large_flights | small_flights | amendments | large_notices
 
 // What an officer has filed and posted, to make larger later.
 data Spares { flights: List<Text>, notices: List<Text> }
@@ -64,23 +55,24 @@ const far_away = Hazard {
   active: [built.always],
 }
 
-fn fill(officer: web.Client, way: Filling, spares: Spares) {
+fn fill(officer: web.Client, way: Way, spares: Spares) {
   match way {
-    :large_flights => while try_to_send(officer, "POST", "/flights", full_store.largest_flight) {}
-    :small_flights => {
-      body = json.object().put("label", "Blood").put("waypoints", zigzag()[..2]).finish()
-      while try_to_send(officer, "POST", "/flights", body) {}
-    }
+    :large_flights => while filling.try_to_file(officer) is not none {}
+    :small_flights => filling.file_small_flights(officer)
     :new_routes => {
       body = json.object().put("waypoints", zigzag()).finish()
-      if spares.flights.all(id => try_to_send(officer, "PUT", "/flights/{id}/waypoints", body)) {
+      if spares.flights.all(
+        id => try_to_send(officer, "PUT", "/flights/{id}/waypoints", body) is not none
+      ) {
         panic("new routes never filled the server")
       }
     }
-    :large_notices => while try_to_send(officer, "POST", "/notices", json.encode(comb())) {}
+    :large_notices => {
+      while try_to_send(officer, "POST", "/notices", json.encode(comb())) is not none {}
+    }
     :amendments => {
-      body = json.parse("\{\"revision\":1,{json.encode(comb())[1..]}").root().json()
-      if spares.notices.all(id => try_to_send(officer, "PUT", "/notices/{id}", body)) {
+      body = json.encode(built.amendment(1, comb()))
+      if spares.notices.all(id => try_to_send(officer, "PUT", "/notices/{id}", body) is not none) {
         panic("amendments never filled the server")
       }
     }
@@ -124,11 +116,11 @@ fn main() {
   planned = List.filled_by(500, _ => briefed_flight(ann))
   check_status(ann, "POST", "/logout", 204)
 
-  full_store.fill(chief, "filler")
+  filling.fill(chief, "filler")
   for id in records { _ = chief.get("/launches/{id}") }
   built.post_notices(cy, across_the_route(30_066), 2)
 
-  for way in Filling.all {
+  for way in Way.all {
     if way == :large_notices { _ = tasks.sleep(5s) }  // The store may free a little meanwhile.
     fill(cy, way, spares)
     _ = built.log_in("ann")

@@ -1,16 +1,14 @@
 // Gives the built server briefings of over a million passages. One that's too large to record has
 // to leave its flight planned. One that's recorded has to be read and deleted on a full store.
 import exec
-import json { Json }
+import json
 import web
 import /src/briefing
 import /src/flight { Course }
 import /src/notice { Hazard, Notice }
 import /src/route { Route }
-import ./built { Entry, Saved, check_status, comb, zigzag }
-import ./full_store
-
-data Progress is Json { status: Text }
+import ./built { Entry, Progress, Saved, check_status, comb, zigzag }
+import ./filling
 
 const waypoints: Route = zigzag()
 const hazard = Hazard { ..comb(), active: [built.always] }
@@ -51,7 +49,7 @@ fn use_a_full_store() {
   post_and_acknowledge(chief, flight, 130)
   check_status(chief, "POST", "/flights/{flight}/launch", 201)
 
-  server = full_store.overfill(server, chief, "filler")
+  server = filling.overfill(server, chief, "filler")
 
   // Each of the thousands that don't match is quick to search, but all of them take seconds.
   check_status(chief, "GET", "/flights?briefed=true", 200)

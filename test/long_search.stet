@@ -5,16 +5,10 @@ import json { Json }
 import tasks
 import web
 import /src/notice { Band, Hazard }
-import /src/route { Waypoint }
-import ./built { Briefing, Saved, comb, zigzag }
+import ./built { Briefing, Progress, Saved, comb, overhead }
 
 data Listed is Json { id: Text, briefed: Bool }
-data Progress is Json { status: Text, waypoints: List<Waypoint> }
 data Page is Json { flights: List<Listed>, next: Text }
-
-fn overhead() -> List<Waypoint> {
-  zigzag().map(waypoint => Waypoint { ..waypoint, height_m: 500 })
-}
 
 // Posts enough notices for a search to take two seconds. Returns how many, which depends on the
 // machine and on whether the build is optimized.
@@ -92,8 +86,7 @@ fn while_amending<E>(
     var revision = 1
     while not is_done(api.get_json<Progress>("/flights/{flight}")) {
       started = Clock.monotonic()
-      amended = json.encode(Hazard { ..high_up, details: "{revision}" })
-      body = json.parse("\{\"revision\":{revision},{amended[1..]}").root().json()
+      body = json.encode(built.amendment(revision, Hazard { ..high_up, details: "{revision}" }))
       _ = api.request("/notices/{id}", web.Request { method: "PUT", body: :json(body) })
       if Clock.monotonic() - started > 1s { panic("the change held up an amendment") }
       revision += 1

@@ -10,7 +10,6 @@ import /src/route { Waypoint }
 import /src/space { Degrees, Position }
 import ./built { Briefing, check_status, point }
 
-const settings: List<exec.EnvVar> = [exec.EnvVar { name: "STET_MEMORY", value: "256M" }]
 const notice_count = 5
 const connection_count = 8
 
@@ -64,7 +63,7 @@ fn count_launches(member: web.Client) -> Int {
 }
 
 pub fn fly_many(count: Int) {
-  var server = built.start(settings)
+  var server = built.start_with_memory("256M")
   chief = built.log_in_as_chief()
   ann = built.join(chief, "ann")
   for i in 0..notice_count { built.post_notices(chief, hazard(20 * i), 1) }
@@ -78,8 +77,7 @@ pub fn fly_many(count: Int) {
   last = fly(ann)
   last_record = record_of(ann, last)
 
-  _ = exec.stop(server, :kill, 0s)
-  server = built.start(settings)
+  server = built.restart(server, "256M")
   if record_of(ann, first) != first_record or record_of(ann, last) != last_record {
     panic("a record has changed")
   }

@@ -6,7 +6,7 @@ import /src/route { Waypoint }
 import ./built { Briefing, comb, zigzag }
 
 fn main() {
-  server = built.start([exec.EnvVar { name: "STET_MEMORY", value: "128M" }])
+  server = built.start_with_memory("128M")
   api = built.log_in_as_chief()
   built.post_notices(api, comb(), 4_000)
   far_away = built.file_flight(api, zigzag().map(waypoint => Waypoint { ..waypoint, lat: 5 }))

@@ -4,10 +4,9 @@ import exec
 import math { tau }
 import web
 import /src/notice { Band, Hazard }
-import /src/route { Waypoint }
 import /src/space { Degrees, Metres, Position }
-import ./built { Briefing, zigzag }
-import ./full_store
+import ./built { Briefing }
+import ./filling
 
 fn degrees(value: F64) -> Degrees {
   Degrees.units((value * 1e7).round().to_int() else panic("it's small"))
@@ -44,14 +43,14 @@ fn main() {
   ann = built.join(chief, "ann")
   built.post_notices(chief, circle(120), 3_000)
   built.post_notices(chief, circle(600), 1)
-  flight = built.file_flight(ann, zigzag().map(waypoint => Waypoint { ..waypoint, height_m: 500 }))
+  flight = built.file_flight(ann, built.overhead())
   built.make_due(ann, flight)
   before = read_everything(ann, flight)
 
-  full_store.fill(chief, "filler")
+  filling.fill(chief, "filler")
   if read_everything(ann, flight) != before { panic("an answer has changed") }
 
-  server = full_store.overfill(server, chief, "extra")
+  server = filling.overfill(server, chief, "extra")
   if read_everything(ann, flight) != before { panic("an answer has changed") }
 
   // A launch makes the same search.

@@ -1,5 +1,6 @@
 // Helpers that send the server's requests. A member's password is their name and then " password".
-import json
+import format
+import json { Json }
 import server/scenarios { Reply, TestClient, anonymous, as_user }
 import ../notice { Hazard }
 import ../route { Waypoint }
@@ -34,8 +35,10 @@ pub fn post_notice(officer: TestClient, posted: Hazard) -> Reply {
   officer.post("/notices", json.encode(posted))
 }
 
+data Amendment is Json { revision: Int, hazard: format.Flat<Hazard> }
+
 pub fn amend_notice(officer: TestClient, id: Str, revision: Int, amended: Hazard) -> Reply {
-  officer.put("/notices/{id}", "\{\"revision\":{revision},{json.encode(amended)[1..]}")
+  officer.put("/notices/{id}", json.encode(Amendment { revision, hazard: format.Flat(amended) }))
 }
 
 // Flights

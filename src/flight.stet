@@ -45,17 +45,18 @@ pub data Flight {
 pub data Course { waypoints: Route, first_route: Route? }
 
 // This copies the routes, so call it once for all of the notices.
-pub fn Flight.course(self) -> Course {
-  claim result.waypoints == @waypoints and result.first_route == @first_route
-
-  Course { waypoints: @waypoints, first_route: @first_route }
-}
+pub fn Flight.course(self) -> Course { Course { waypoints: @waypoints, first_route: @first_route } }
 
 // The course of the same flight on other waypoints.
 pub fn Course.along(self, take waypoints: Route) -> Course {
-  claim result.waypoints == old waypoints and result.first_route == @first_route
-
   Course { waypoints, first_route: @first_route }
+}
+
+// The code and its claims both use those two, so only this would notice a mistake in them.
+pub proof fn course_is_the_flights(flight: Flight, other: Route) {
+  spec course = flight.course()
+  claim course.waypoints == flight.waypoints and course.first_route == flight.first_route
+  claim course.along(other) == Course { waypoints: other, first_route: flight.first_route }
 }
 
 pub fn Flight.course_after_new_route(self, waypoints: Route) -> Course {

@@ -45,7 +45,7 @@ These are the ones that neither SPEC.md nor README.md gives.
 - A briefing shows the notices as they stand now, even after the flight has launched or landed. So withdrawing a notice, which deletes it, removes its entries from every briefing. An airborne flight's entries can be acknowledged, and a landed one's can't.
 - Notices that are first met in the same microsecond are listed oldest first. A passage's times are rounded outward to whole microseconds, and passages that then touch are shown as one.
 - A flight with no conflicts is briefed, with nothing to acknowledge. Being briefed isn't clearance to fly.
-- An entry changes when its notice is revised, or when a passage begins or ends at another time after the departure, or at another position or height, to the last decimal that's shown. Just then it gets another revision, even if the allowance keeps it acknowledged. An entry that goes away and comes back has to be acknowledged again.
+- An entry changes when its notice is revised, or when a passage begins or ends at another time after the departure, or at another position or height, to the last decimal that's shown. It then has another revision, even if the allowance keeps it acknowledged. Otherwise it keeps its revision. An entry that goes away and comes back has to be acknowledged again.
 - Any amendment that changes a notice revises it, even if it only rewords it or moves a far corner. One that changes nothing makes no new revision.
 
 ### Delays and new routes

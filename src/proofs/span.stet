@@ -14,6 +14,8 @@ proof fn pairs_cover(ends: [Fraction], spans: [Span], at: Fraction) {
   if spans.size > 0 {
     (rest, from, until) = (ends[..ends.size - 2], ends[ends.size - 2], ends[ends.size - 1])
     pairs_cover(rest, spans[..spans.size - 1], at)
+
+    // The last span adds those of its two ends that are beyond the point.
     prove count_beyond(ends, at)
       == count_beyond(rest, at) + Int(not at_most(from, at)) + Int(not at_most(until, at))
 

@@ -20,8 +20,8 @@ with scenarios
 // `simulate` runs this many times, each with a different crash, power loss or disk fault.
 test "whatever fails, a confirmed write is kept and a retry doesn't make it twice" {
   with_server(() => {
+    _ = post_notice(log_in("chief"), hazard("Crane", 2, 4))
     (chief, ann) = (log_in("chief"), sign_up("ann"))
-    _ = post_notice(chief, hazard("Crane", 2, 4))
     flight = file_flight(ann, "Blood", eastward()).text_at("id")
     seen = briefing_of(ann, flight)
     replies = simulate(() => tasks.map_index(3, i => keyed_write(chief, ann, seen, i)))
